@@ -61,3 +61,5 @@ pub fn Contract.window(self, now: Moment) -> Window {
   opens = renewal.plus_days(-@window_days) else panic("the clock is past the year 100")
   Window { opens, renewal }
 }
+
+pub fn Contract.rank_of(self, name: Str) -> Rank? { @tiers.find_where(tier => tier.name == name) }

@@ -6,6 +6,7 @@ import io
 import system
 import ./office { Office }
 import ./report
+import ./vendor
 
 // Trims a software subscription before it renews.
 type Command =
@@ -13,8 +14,14 @@ type Command =
 
 Command is cli.Cli
 
+fn print(text: Str) {
+  for line in text.lines() { Console.print(line) }
+}
+
 fn preview(office: Office) {
-  Console.print(report.heading(office.contract(), Clock.now()).trim_end())
+  contract = office.contract()
+  account = vendor.configured().account(contract)
+  print(report.heading(contract, Clock.now()) + report.seat_counts(contract, account))
 }
 
 fn main() -> u8 {

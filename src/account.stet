@@ -1,0 +1,20 @@
+// A subscription as it stands at the vendor: the seats that the bank pays for, and who uses them.
+import unicode
+import ./contract { Count, Rank }
+
+// The last time that someone used a feature that needs this tier.
+pub data Use { tier: Rank, at: Moment }
+
+// `since` is when the holder was given this tier.
+pub data Seat { tier: Rank, since: Moment, uses: List<Use> }
+
+pub data Account {
+  version: Int,            // goes up whenever a count or a holder changes
+  counts: List<Count>,     // the seats that are paid for, by rank
+  seats: Map<Text, Seat>,  // the seats that are held, by user
+}
+
+pub fn Account.held(self, tier: Rank) -> Size { @seats.count((_, seat) => seat.tier == tier) }
+
+// Every user's name goes through this, so that "Ann" isn't bought a seat when "ann" has one.
+pub fn user_named(name: Str) -> Text { unicode.lower(unicode.trim(name)) }

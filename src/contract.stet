@@ -63,3 +63,7 @@ pub fn Contract.window(self, now: Moment) -> Window {
 }
 
 pub fn Contract.rank_of(self, name: Str) -> Rank? { @tiers.find_where(tier => tier.name == name) }
+
+pub fn Contract.name_of(self, tier: Rank?) -> Text {
+  if tier is some(rank) { @tiers[rank].name } else { no_seat }
+}

@@ -4,6 +4,7 @@
 import cli
 import io
 import system
+import ./idle
 import ./office { Office }
 import ./report
 import ./vendor
@@ -21,7 +22,10 @@ fn print(text: Str) {
 fn preview(office: Office) {
   contract = office.contract()
   account = vendor.configured().account(contract)
-  print(report.heading(contract, Clock.now()) + report.seat_counts(contract, account))
+  now = Clock.now()
+  print(report.heading(contract, now))
+  print(report.idle_seats(contract, idle.find_cuts(contract, account, Map(), now)))
+  print(report.seat_counts(contract, account))
 }
 
 fn main() -> u8 {

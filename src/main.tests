@@ -14,17 +14,21 @@ fn bad_input(message: Str) -> CommandResult {
   CommandResult { exit_code: 2, stderr: "seats: {message}\n" }
 }
 
-test "a plan shows the window and the seats" {
+test "a plan shows the window, the seats and who is idle" {
   with_office(() => {
     Peers.give("ann", "pro")
     expect run_command("plan office").stdout == """
       Sketchpad on 2027-03-01. It renews on 2027-04-20, and seats can be returned from 2027-03-21.
 
+      Idle seats
+        user  has  needs  status
+        ann   pro  none   not warned yet
+
       Seats
         tier   paid for  held  minimum
         basic         2     0        2
         pro           1     1        1
-        max           0     0        0
+        top           0     0        0
 
       """
   })
@@ -49,7 +53,7 @@ test "a vendor that's down or refuses the token is reported" {
 }
 
 test "a subscription that doesn't add up is refused" {
-  counts = `"basic":2,"pro":0,"max":0`
+  counts = `"basic":2,"pro":0,"top":0`
   ann = `{"user":"ann","tier":"basic","since":"2020-01-01T00:00:00Z","last_used":{}}`
   (given_counts, seats, problem) = each(
     ("{counts}", "{ann},{ann.replace("ann", " Ann")}", "ann has two seats"),
@@ -57,7 +61,7 @@ test "a subscription that doesn't add up is refused" {
     ("{counts}", ann.replace("basic", "gold"), "the contract has no tier called gold"),
     ("{counts}", ann.replace(`,"last_used":{}`, ""), "last_used"),
     ("{counts},\"gold\":1", "", "the contract has no tier called gold"),
-    (counts.replace(`,"max":0`, ""), "", "it has no count of max seats"),
+    (counts.replace(`,"top":0`, ""), "", "it has no count of top seats"),
   )
   with_office(() => {
     body = "\{\"version\":1,\"counts\":\{{given_counts}\},\"seats\":[{seats}]\}"

@@ -3,6 +3,7 @@ import time
 import unicode { Align }
 import ./account { Account }
 import ./contract { Contract }
+import ./idle { Cut }
 
 pub fn heading(contract: Contract, now: Moment) -> Text {
   window = contract.window(now)
@@ -28,4 +29,14 @@ pub fn seat_counts(contract: Contract, account: Account) -> Text {
   }
 
   section("Seats", ["tier", "paid for", "held", "minimum"], 1, rows)
+}
+
+pub fn idle_seats(contract: Contract, cuts: [Cut]) -> Text {
+  rows: List<List<Text>> = cuts.map(cut => [
+    cut.user,
+    contract.name_of(cut.from),
+    contract.name_of(cut.to),
+    "not warned yet",
+  ])
+  section("Idle seats", ["user", "has", "needs", "status"], 4, rows)
 }

@@ -1,7 +1,7 @@
 // Values that several modules' tests share.
 import json
 import time
-import ./contract { Contract }
+import ./contract { Contract, Rank }
 
 // Scenario tests begin on 2027-03-01, so this contract's window opens 20 days later.
 pub const contract_json = `
@@ -11,10 +11,14 @@ pub const contract_json = `
     "tiers": [
       {"name": "basic", "yearly_price": 100, "minimum": 2},
       {"name": "pro", "yearly_price": 250.50, "minimum": 1},
-      {"name": "max", "yearly_price": 1000, "minimum": 0}
+      {"name": "top", "yearly_price": 1000, "minimum": 0}
     ]
   }
   `
+
+pub const basic: Rank = 0
+pub const pro: Rank = 1
+pub const top: Rank = 2
 
 pub fn sample_contract() -> Contract {
   json.try_decode<Contract>(contract_json) else panic("the sample is valid")

@@ -10,7 +10,7 @@ data Subscription is Json { version: Int, counts: Map<Text, Int>, seats: List<Fa
 
 pub shared type Services {
   pub version: Int = 1,
-  pub counts: Map<Text, Int> = Map.of_pairs([("basic", 2), ("pro", 1), ("max", 0)]),
+  pub counts: Map<Text, Int> = Map.of_pairs([("basic", 2), ("pro", 1), ("top", 0)]),
   pub seats: Map<Text, FakeSeat> = Map(),
 }
 
@@ -33,8 +33,8 @@ pub Services is Peers {
   }
 }
 
-pub fn Services.set_counts(edit self, basic: Int, pro: Int, max: Int) {
-  @counts = Map.of_pairs([("basic", basic), ("pro", pro), ("max", max)])
+pub fn Services.set_counts(edit self, basic: Int, pro: Int, top: Int) {
+  @counts = Map.of_pairs([("basic", basic), ("pro", pro), ("top", top)])
   @version += 1
 }
 

@@ -1,0 +1,62 @@
+// Decides who has more of a seat than they use, and whether a warning to them still stands.
+import ./account { Account, Seat }
+import ./contract { Contract, Rank }
+
+// A warning that the message server has accepted. It's saved, so it names its tier, whose rank
+// changes if the contract gains one.
+pub data Warning {
+  to: Text,              // the tier that the holder was told they would be left with
+  unused_since: Moment,  // they hadn't used anything above that tier since this time
+  sent: Moment,
+  ends: Moment,  // when their notice is over
+} where unused_since < sent < ends
+
+// A seat that should be taken back, or moved down if there's a `to`.
+pub data Cut { user: Text, from: Rank, to: Rank?, last_needed: Moment, warning: Warning? }
+
+pub fn Cut.is_due(self, now: Moment) -> Bool { @warning is some(warning) and warning.ends <= now }
+
+// A use has to be after this time to count. It's a whole second, so that JSON doesn't round it.
+pub fn cutoff(contract: Contract, now: Moment) -> Moment {
+  (now - 24h * contract.idle_days).round_down(1s)
+}
+
+// The highest tier that the holder has used since the cutoff. A new seat is presumed to be needed.
+fn needed_tier(seat: Seat, cutoff: Moment) -> Rank? {
+  if seat.since > cutoff { return seat.tier }
+  seat.uses.filter(use => use.at > cutoff).max_by(use => use.tier)?.tier
+}
+
+// When the holder was given the seat, or last used something that the tier `to` lacks.
+fn last_needed(seat: Seat, to: Rank?) -> Moment {
+  var last = seat.since
+  for use in seat.uses {
+    if not covers(to, use.tier) { last = max(last, use.at) }
+  }
+
+  last
+}
+
+fn covers(held: Rank?, needed: Rank) -> Bool { held is some(tier) and tier >= needed }
+
+// Returns none if the holder keeps the seat. The cut has the warning only if that still stands.
+fn review_seat(contract: Contract, user: Str, seat: Seat, given: Warning?, now: Moment) -> Cut? {
+  to = needed_tier(seat, cutoff(contract, now))
+  if covers(to, seat.tier) { return none }
+
+  last = last_needed(seat, to)
+  stands =
+    given is some(warning) and warning.to == contract.name_of(to) and last <= warning.unused_since
+  Cut { user, from: seat.tier, to, last_needed: last, warning: if stands { given } else { none } }
+}
+
+pub fn find_cuts(
+  contract: Contract,
+  account: Account,
+  warnings: Map<Text, Warning>,
+  now: Moment,
+) -> List<Cut> {
+  account.seats.filter_map(
+    (user, seat) => review_seat(contract, user, seat, warnings.get(user), now)
+  )
+}

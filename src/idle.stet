@@ -17,8 +17,18 @@ pub data Cut { user: Text, from: Rank, to: Rank?, last_needed: Moment, warning: 
 pub fn Cut.is_due(self, now: Moment) -> Bool { @warning is some(warning) and warning.ends <= now }
 
 // A use has to be after this time to count. It's a whole second, so that JSON doesn't round it.
-pub fn cutoff(contract: Contract, now: Moment) -> Moment {
+fn cutoff(contract: Contract, now: Moment) -> Moment {
   (now - 24h * contract.idle_days).round_down(1s)
+}
+
+// The warning for a cut that was found at `now`, and whose message was accepted at `accepted`.
+pub fn new_warning(contract: Contract, cut: Cut, now: Moment, accepted: Moment) -> Warning {
+  Warning {
+    to: contract.name_of(cut.to),
+    unused_since: cutoff(contract, now),
+    sent: now,
+    ends: max(now, accepted) + 24h * contract.notice_days,  // The clock may have been set back.
+  }
 }
 
 // The highest tier that the holder has used since the cutoff. A new seat is presumed to be needed.

@@ -1,6 +1,7 @@
 // These tests run the real main on a simulated machine. Each begins on 2027-03-01 at 09:00 UTC.
 import server/scenarios {
-  Behavior, CommandResult, Peers, run_command, set_peer, set_peer_behavior, write_file,
+  Behavior, CommandResult, Peers, checkpoint, read_file, run_command, wait, set_peer,
+  set_peer_behavior, write_file,
 }
 import ./samples { contract_json }
 import ./services { Services }
@@ -10,9 +11,20 @@ with Peers = Services {}
 
 fn with_office(story: fn()) { services.with_office(main, story) }
 
+// Runs the command, which has to succeed, and returns its report.
+fn run() -> Text {
+  result = run_command("run office")
+  expect result == CommandResult { stdout: result.stdout }
+  result.stdout
+}
+
+fn wait_days(days: Int) { wait(24h * days) }
+
 fn bad_input(message: Str) -> CommandResult {
   CommandResult { exit_code: 2, stderr: "seats: {message}\n" }
 }
+
+// ## Reading
 
 test "a plan shows the window, the seats and who is idle" {
   with_office(() => {
@@ -68,5 +80,78 @@ test "a subscription that doesn't add up is refused" {
     set_peer_behavior("vendor", Behavior { body })
     result = run_command("plan office")
     expect result.exit_code == 3 and result.stderr.contains(problem)
+  })
+}
+
+test "a damaged ledger is left alone" {
+  with_office(() => {
+    write_file("office/ledger.json", "\{")
+    expect run_command("run office").exit_code == 2
+    expect read_file("office/ledger.json") == "\{"
+  })
+}
+
+// ## Warnings
+
+test "each idle user is warned once, of what they would lose" {
+  with_office(() => {
+    Peers.give("ann", "basic")
+    Peers.give("bob", "pro")
+    Peers.record_use("bob", "basic", Clock.now())
+    Peers.give("cat", "basic")
+    Peers.record_use("cat", "basic", Clock.now())
+    expect run().contains("ann   basic  none   notice until 2027-03-15")
+
+    wait_days(1)
+    expect run().contains("bob   pro    basic  notice until 2027-03-15")
+    expect Peers.inbox("ann").map(message => message.body) == [
+      "You haven't used your Sketchpad basic seat for 90 days. "
+        + "Unless you do within 14 days of this message, it may be reclaimed.",
+    ]
+    expect Peers.inbox("bob").map(message => message.body) == [
+      "You haven't used any feature above basic on your Sketchpad pro seat for 90 days. "
+        + "Unless you do within 14 days of this message, it may be moved down to basic.",
+    ]
+    expect Peers.inbox("cat").is_empty()
+  })
+}
+
+test "a second idle spell gets its own warning" {
+  with_office(() => {
+    Peers.give("ann", "basic")
+    _ = run()
+    Peers.record_use("ann", "basic", Clock.now())
+    wait_days(91)
+    expect run().contains("notice until 2027-06-14")
+    expect Peers.inbox("ann").size == 2
+  })
+}
+
+test "a notice starts when the message server accepts the warning" {
+  with_office(() => {
+    Peers.give("ann", "basic")
+    set_peer("messages", each(:down, :status(401), :slow(20s)))
+    result = run_command("run office")
+    expect result.exit_code == 1 and result.stdout.contains("not warned yet")
+
+    set_peer("messages", :ok)
+    wait_days(3)
+    expect run().contains("notice until 2027-03-18")
+    expect Peers.inbox("ann").size == 1
+  })
+}
+
+test "an unknown address doesn't hold up other warnings, but a dead server ends them" {
+  with_office(() => {
+    Peers.set_counts(40, 1, 0)
+    for n in 0..40 { Peers.give("user{n}", "basic") }
+    for n in 0..39 { Peers.refuse_mail_to("user{n}") }
+    expect run_command("run office").stderr == "seats: 39 warnings couldn't be delivered\n"
+    expect Peers.inbox("user39").size == 1
+
+    set_peer("messages", :status(500))
+    since = checkpoint()
+    expect run_command("run office").exit_code == 1
+    expect since.outgoing_calls("POST").size == 16
   })
 }

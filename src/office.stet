@@ -3,6 +3,7 @@ import io
 import json
 import ./contract { Contract }
 import ./failure { Failure }
+import ./ledger { Ledger }
 
 pub data Office { folder: Path }
 
@@ -21,4 +22,20 @@ fn Office.read(self, name: Str) -> Text? {
 pub fn Office.contract(self) -> Contract {
   text = @read("contract.json") else fail bad_file("contract.json", "the folder has no such file")
   json.decode_strict<Contract>(text) catch e { fail bad_file("contract.json", "{e}") }
+}
+
+// Waits for any other run to finish, and keeps them out until the result is dropped.
+pub fn Office.lock(self) -> io.Lock {
+  io.lock("{@folder}/") catch e { fail Failure { kind: :bad_input, message: "{e}" } }
+}
+
+pub fn Office.ledger(self) -> Ledger {
+  text = @read("ledger.json") else return Ledger {}
+  json.decode_saved<Ledger>(text) catch e { fail bad_file("ledger.json", "{e}") }
+}
+
+pub fn Office.save(self, ledger: Ledger) {
+  io.save("{@folder}/ledger.json", json.encode(ledger)) catch e {
+    fail Failure { kind: :not_saved, message: "can't save the ledger: {e}" }
+  }
 }

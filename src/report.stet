@@ -4,6 +4,7 @@ import unicode { Align }
 import ./account { Account }
 import ./contract { Contract }
 import ./idle { Cut }
+import ./messenger { Undelivered }
 
 pub fn heading(contract: Contract, now: Moment) -> Text {
   window = contract.window(now)
@@ -31,12 +32,22 @@ pub fn seat_counts(contract: Contract, account: Account) -> Text {
   section("Seats", ["tier", "paid for", "held", "minimum"], 1, rows)
 }
 
+fn notice_status(cut: Cut) -> Text {
+  warning = cut.warning else return "not warned yet"
+  "notice until {time.date(warning.ends)}"
+}
+
 pub fn idle_seats(contract: Contract, cuts: [Cut]) -> Text {
   rows: List<List<Text>> = cuts.map(cut => [
     cut.user,
     contract.name_of(cut.from),
     contract.name_of(cut.to),
-    "not warned yet",
+    notice_status(cut),
   ])
   section("Idle seats", ["user", "has", "needs", "status"], 4, rows)
+}
+
+pub fn undelivered(failures: [Undelivered]) -> Text {
+  rows: List<List<Text>> = failures.map(failure => [failure.user, failure.problem])
+  section("Warnings that weren't delivered", ["user", "problem"], 2, rows)
 }

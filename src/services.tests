@@ -8,10 +8,14 @@ pub data FakeSeat { user: Text, tier: Text, since: Moment, last_used: Map<Text, 
 
 data Subscription is Json { version: Int, counts: Map<Text, Int>, seats: List<FakeSeat> }
 
+pub data Delivery { to: Text, subject: Text, body: Text, at: Moment }
+
 pub shared type Services {
   pub version: Int = 1,
   pub counts: Map<Text, Int> = Map.of_pairs([("basic", 2), ("pro", 1), ("top", 0)]),
   pub seats: Map<Text, FakeSeat> = Map(),
+  pub deliveries: Map<Text, Delivery> = Map(),  // by idempotency key
+  pub unknown_addresses: Set<Text> = Set(),
 }
 
 pub Services is Peers {
@@ -28,10 +32,28 @@ pub Services is Peers {
           seats: @seats.values(),
         }),
       }
+      ["POST", "messages"] => @deliver(request)
       else => FakeResponse { status: 404 }
     }
   }
 }
+
+fn Services.deliver(edit self, request: PeerRequest) -> FakeResponse {
+  key = request.header("idempotency-key") else panic("a message has a key")
+  (to, subject, body) = (request.text_at("to"), request.text_at("subject"), request.text_at("body"))
+  if @unknown_addresses.has(to) { return FakeResponse { status: 422 } }
+  if not @deliveries.has(key) {
+    @deliveries[key] = Delivery { to, subject, body, at: request.at }
+  }
+
+  FakeResponse { status: 202 }
+}
+
+pub fn Services.inbox(self, user: Str) -> List<Delivery> {
+  @deliveries.values().filter(delivery => delivery.to == user)
+}
+
+pub fn Services.refuse_mail_to(edit self, user: Str) { @unknown_addresses.add(user) }
 
 pub fn Services.set_counts(edit self, basic: Int, pro: Int, top: Int) {
   @counts = Map.of_pairs([("basic", basic), ("pro", pro), ("top", top)])
@@ -51,7 +73,12 @@ pub fn Services.record_use(edit self, user: Str, tier: Str, at: Moment) {
 
 // Runs a story on a machine that has the sample contract in office/.
 pub fn with_office(main: concurrent fn() -> u8, story: fn()) {
-  settings: [Str] = ["VENDOR_URL={peer_address("vendor")}", "VENDOR_TOKEN=vendor-token"]
+  settings: [Str] = [
+    "VENDOR_URL={peer_address("vendor")}",
+    "VENDOR_TOKEN=vendor-token",
+    "MESSAGES_URL={peer_address("messages")}",
+    "MESSAGES_TOKEN=messages-token",
+  ]
   files: [(Str, [u8])] = [("office/contract.json", contract_json)]
   scenarios.run(main, autostart: false, settings: settings, files: files, story)
 }

@@ -3,6 +3,7 @@ import ./failure { Failure }
 import ./idle
 import ./messenger
 import ./office { Office }
+import ./planner
 import ./report
 import ./vendor
 
@@ -16,8 +17,10 @@ pub fn preview(office: Office) {
   account = vendor.configured().account(contract)
   now = Clock.now()
   print(report.heading(contract, now))
-  print(report.idle_seats(contract, idle.find_cuts(contract, account, ledger.warnings, now)))
-  print(report.seat_counts(contract, account))
+  cuts = idle.find_cuts(contract, account, ledger.warnings, now)
+  plan = planner.make_plan(contract, account, cuts, now)
+  if not plan.order.is_empty() { print(report.order_details("A run would order", plan.order)) }
+  print(report.outlook(contract, cuts, plan, now))
 }
 
 pub fn run(office: Office) {
@@ -34,9 +37,10 @@ pub fn run(office: Office) {
   ledger.set_warnings(cuts)
   office.save(ledger)
 
-  print(report.idle_seats(contract, cuts))
+  plan = planner.make_plan(contract, account, cuts, now)
+  if not plan.order.is_empty() { print(report.order_details("To be ordered", plan.order)) }
+  print(report.outlook(contract, cuts, plan, now))
   print(report.undelivered(undelivered))
-  print(report.seat_counts(contract, account))
   if not undelivered.is_empty() {
     count = undelivered.size.with_noun("warning", "warnings")
     fail Failure { kind: :not_all_warned, message: "{count} couldn't be delivered" }

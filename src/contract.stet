@@ -67,3 +67,7 @@ pub fn Contract.rank_of(self, name: Str) -> Rank? { @tiers.find_where(tier => ti
 pub fn Contract.name_of(self, tier: Rank?) -> Text {
   if tier is some(rank) { @tiers[rank].name } else { no_seat }
 }
+
+pub fn Contract.price_of(self, tier: Rank?) -> Money {
+  if tier is some(rank) { @tiers[rank].yearly_price } else { 0 }
+}

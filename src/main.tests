@@ -26,23 +26,33 @@ fn bad_input(message: Str) -> CommandResult {
 
 // ## Reading
 
-test "a plan shows the window, the seats and who is idle" {
+test "a plan shows what's idle and what must wait, and changes nothing" {
   with_office(() => {
+    Peers.set_counts(14, 1, 0)
     Peers.give("ann", "pro")
+    since = checkpoint()
     expect run_command("plan office").stdout == """
       Sketchpad on 2027-03-01. It renews on 2027-04-20, and seats can be returned from 2027-03-21.
+
+      There's nothing to order.
+
+      Seats
+        tier   paid for  held  minimum
+        basic        14     0        2
+        pro           1     1        1
+        top           0     0        0
 
       Idle seats
         user  has  needs  status
         ann   pro  none   not warned yet
 
-      Seats
-        tier   paid for  held  minimum
-        basic         2     0        2
-        pro           1     1        1
-        top           0     0        0
+      Reductions that must wait for the window on 2027-03-21
+        from   to    seats  saving a year
+        basic  none     12       1,200.00
+        total           12       1,200.00
 
       """
+    expect since.outgoing_calls("POST").is_empty() and read_file("office/ledger.json") is none
   })
 }
 

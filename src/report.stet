@@ -1,10 +1,11 @@
 // The words and tables that the commands print.
 import time
 import unicode { Align }
-import ./account { Account }
-import ./contract { Contract }
+import ./contract { Contract, Money, Window }
 import ./idle { Cut }
 import ./messenger { Undelivered }
+import ./order { Order, Reason, Reduction }
+import ./planner { Plan }
 
 pub fn heading(contract: Contract, now: Moment) -> Text {
   window = contract.window(now)
@@ -23,28 +24,70 @@ fn section(title: Str, columns: List<Text>, words: Size, rows: List<List<Text>>)
   text
 }
 
-pub fn seat_counts(contract: Contract, account: Account) -> Text {
+fn amount(money: Money) -> Text { money.text().with_commas() }
+
+fn describe(reason: Reason) -> Text {
+  match reason {
+    :idle(since) => "unused since at least {time.date(since)}"
+  }
+}
+
+fn reduction_table(title: Str, reductions: [Reduction]) -> Text {
+  if reductions.is_empty() { return "" }
+  var rows: List<List<Text>> =
+    reductions.map(line => [line.from, line.to, "{line.seats}", amount(line.saving)])
+  rows.push([
+    "total",
+    "",
+    "{reductions.sum(line => line.seats)}",
+    amount(reductions.sum(line => line.saving)),
+  ])
+  section(title, ["from", "to", "seats", "saving a year"], 2, rows)
+}
+
+pub fn order_details(title: Str, order: Order) -> Text {
+  changes: List<List<Text>> =
+    order.changes.map(change => [change.user, change.from, change.to, describe(change.reason)])
+  "\n== {title} ==\n"
+    + section("Seat changes", ["user", "from", "to", "why"], 4, changes)
+    + reduction_table("Savings", order.reductions)
+}
+
+fn notice_status(cut: Cut, window: Window, now: Moment) -> Text {
+  warning = cut.warning else return "not warned yet"
+  if cut.is_due(now) { return "notice is over" }
+  is_late = time.date(warning.ends) >= window.renewal
+  "notice until {time.date(warning.ends)}{if is_late { ", too late for this renewal" } else { "" }}"
+}
+
+fn idle_seats(contract: Contract, cuts: [Cut], now: Moment) -> Text {
+  window = contract.window(now)
+  rows: List<List<Text>> = cuts.map(cut => [
+    cut.user,
+    contract.name_of(cut.from),
+    contract.name_of(cut.to),
+    notice_status(cut, window, now),
+  ])
+  section("Idle seats", ["user", "has", "needs", "status"], 4, rows)
+}
+
+fn seat_counts(contract: Contract, plan: Plan) -> Text {
   var rows = List<List<Text>>()
   for rank, tier in contract.tiers {
-    rows.push([tier.name, "{account.counts[rank]}", "{account.held(rank)}", "{tier.minimum}"])
+    rows.push([tier.name, "{plan.order.counts[rank].seats}", "{plan.held[rank]}", "{tier.minimum}"])
   }
 
   section("Seats", ["tier", "paid for", "held", "minimum"], 1, rows)
 }
 
-fn notice_status(cut: Cut) -> Text {
-  warning = cut.warning else return "not warned yet"
-  "notice until {time.date(warning.ends)}"
-}
-
-pub fn idle_seats(contract: Contract, cuts: [Cut]) -> Text {
-  rows: List<List<Text>> = cuts.map(cut => [
-    cut.user,
-    contract.name_of(cut.from),
-    contract.name_of(cut.to),
-    notice_status(cut),
-  ])
-  section("Idle seats", ["user", "has", "needs", "status"], 4, rows)
+// How things stand once the plan's order has been carried out.
+pub fn outlook(contract: Contract, cuts: [Cut], plan: Plan, now: Moment) -> Text {
+  changed = Set.of(plan.order.changes.map(change => change.user))
+  opens = contract.window(now).opens
+  (if plan.order.is_empty() { "\nThere's nothing to order.\n" } else { "\n== Afterward ==\n" })
+    + seat_counts(contract, plan)
+    + idle_seats(contract, cuts.filter(cut => not changed.has(cut.user)), now)
+    + reduction_table("Reductions that must wait for the window on {opens}", plan.deferred)
 }
 
 pub fn undelivered(failures: [Undelivered]) -> Text {

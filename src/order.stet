@@ -1,0 +1,27 @@
+// All that one run asks of the vendor, which carries it out whole or not at all. Orders are saved,
+// so they name their tiers. "none" stands for no seat.
+import ./contract { Contract, Money, Rank }
+
+pub type Reason =
+  | idle(unused_since: Moment)  // the vendor refuses the order if the seat has been needed since
+
+pub data Change { user: Text, from: Text, to: Text, reason: Reason }
+
+pub data TierCount { tier: Text, seats: Int }
+
+// Seats that the bank stops paying for, and what that saves each year.
+pub data Reduction { from: Text, to: Text, seats: Int, saving: Money }
+
+pub data Order {
+  version: Int,  // the vendor refuses the order unless the subscription is at this version
+  counts: List<TierCount>,  // the seats to pay for afterward, by rank
+  changes: List<Change>,
+  reductions: List<Reduction>,
+}
+
+pub fn Order.is_empty(self) -> Bool { @changes.is_empty() and @reductions.is_empty() }
+
+pub fn reduction(contract: Contract, from: Rank, to: Rank?, seats: Int) -> Reduction {
+  saving = (contract.price_of(from) - contract.price_of(to)) * seats
+  Reduction { from: contract.name_of(from), to: contract.name_of(to), seats, saving }
+}

@@ -1,0 +1,70 @@
+import ./account { Seat }
+import ./contract { Count }
+import ./idle { Warning }
+import ./samples { basic, midnight, pro, sample_contract, top }
+
+// An office with the sample contract, whose minimums are two basic seats and one pro seat.
+type Scene { now: Moment, account: Account, cuts: List<Cut> = [] }
+
+fn scene(today: Str, counts: List<Count>) -> Scene {
+  Scene { now: midnight(today), account: Account { version: 7, counts, seats: Map() } }
+}
+
+fn in_window(counts: List<Count>) -> Scene { scene("2027-04-01", counts) }
+
+fn before_window(counts: List<Count>) -> Scene { scene("2027-03-01", counts) }
+
+fn Scene.holds(edit self, user: Str, tier: Rank) {
+  @account.seats[user] = Seat { tier, since: Moment.epoch(), uses: [] }
+}
+
+// Adds a holder who needs only `to`, and whose notice has this many days left.
+fn Scene.warned(edit self, user: Str, from: Rank, to: Rank?, days_left: Int = 0) {
+  @holds(user, from)
+  ends = @now + 24h * days_left
+  sent = ends - 24h * 14
+  warning = Warning { to: sample_contract().name_of(to), unused_since: sent - 24h * 90, sent, ends }
+  @cuts.push(Cut { user, from, to, last_needed: Moment.epoch(), warning })
+}
+
+fn Scene.plan(self) -> Plan { make_plan(sample_contract(), @account, @cuts, @now) }
+
+fn Plan.counts(self) -> List<Int> { @order.counts.map(count => count.seats) }
+
+fn Plan.moves(self) -> List<Text> {
+  @order.changes.map(change => "{change.user}: {change.from} to {change.to}")
+}
+
+// ## Reclaiming and returning
+
+test "a seat is reclaimed only when its notice is over" {
+  var office = before_window([2, 1, 0])
+  office.warned("ann", basic, none)
+  office.warned("bob", basic, none, days_left: 1)
+  expect office.plan().moves() == ["ann: basic to none"]
+}
+
+test "in the window, free seats are returned down to the minimum" {
+  var office = in_window([5, 3, 1])
+  office.holds("ann", pro)
+  office.holds("bob", pro)
+  office.warned("cat", top, none)
+  plan = office.plan()
+  expect plan.counts() == [2, 2, 0] and plan.deferred.is_empty()
+  expect plan.order.reductions == [
+    Reduction { from: "basic", to: "none", seats: 3, saving: 300 },
+    Reduction { from: "pro", to: "none", seats: 1, saving: 250.50 },
+    Reduction { from: "top", to: "none", seats: 1, saving: 1000 },
+  ]
+}
+
+test "outside the window, the same reductions wait" {
+  plan = before_window([5, 3, 1]).plan()
+  expect plan.counts() == [5, 3, 1] and plan.order.is_empty()
+  expect plan.deferred == in_window([5, 3, 1]).plan().order.reductions
+}
+
+test "a count that's already below the minimum is left alone" {
+  plan = in_window([1, 0, 0]).plan()
+  expect plan.counts() == [1, 0, 0] and plan.order.is_empty()
+}

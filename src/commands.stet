@@ -1,48 +1,124 @@
 // What each command does, in order.
+import uuid
+import ./account { Account }
+import ./contract { Contract }
 import ./failure { Failure }
 import ./idle
+import ./ledger { Ledger }
 import ./messenger
 import ./office { Office }
+import ./order { Order, Placed }
 import ./planner
 import ./report
-import ./vendor
+import ./vendor { Vendor }
+
+// How many plans a run makes before it gives up on a subscription that keeps changing.
+const max_plans = 4
+
+type Session { office: Office, contract: Contract, vendor: Vendor, ledger: Ledger }
+
+fn Session.new(office: Office, take contract: Contract) -> Session {
+  Session { office, contract, vendor: vendor.configured(), ledger: office.ledger() }
+}
 
 fn print(text: Str) {
   for line in text.lines() { Console.print(line) }
 }
 
+// Reads the subscription, and settles the earlier orders whose replies were lost. One that was made
+// for the current version stays unconfirmed, since it could still be on its way.
+fn Session.catch_up(edit self) -> Account {
+  account = @vendor.account(@contract)
+  for placed in @ledger.unconfirmed.filter(placed => placed.order.version != account.version) {
+    @settle(placed, @vendor.has_carried_out(@contract, placed))
+  }
+
+  account
+}
+
+fn Session.settle(edit self, placed: Placed, was_carried_out: Bool) {
+  @ledger.settle(placed, was_carried_out)
+  if was_carried_out and not placed.order.is_empty() { print(report.confirmed_order(placed)) }
+}
+
+// Returns false if the order is out of date, so that a new plan is needed.
+fn Session.place(edit self, order: Order) -> Bool {
+  // It's saved first, so that whatever happens next, a later run can ask what became of it.
+  placed = Placed { id: "{uuid.v4(Random.bytes(16))}", at: Clock.now(), order }
+  @ledger.unconfirmed.push(placed)
+  @office.save(@ledger)
+
+  @vendor.submit(@contract, placed) catch refusal {
+    if not refusal.is_in_doubt {
+      @settle(placed, was_carried_out: false)
+      @office.save(@ledger)
+    }
+
+    if refusal.is_outdated { return false }
+    fail order_failure(placed, refusal)
+  }
+
+  // Any others were made for the version that this order has just ended, so they never will be.
+  for other in copy @ledger.unconfirmed { @settle(other, was_carried_out: other.id == placed.id) }
+  @office.save(@ledger)
+  true
+}
+
+fn order_failure(placed: Placed, refusal: vendor.NotConfirmed) -> Failure {
+  if not refusal.is_in_doubt {
+    return Failure { kind: :vendor_failed, message: "the order wasn't taken: {refusal.problem}" }
+  }
+
+  Failure {
+    kind: :unconfirmed,
+    message: "order {placed.id} may have been carried out, so don't repeat it by hand. "
+      + "Run again to find out: {refusal.problem}",
+  }
+}
+
 pub fn preview(office: Office) {
-  contract = office.contract()
-  ledger = office.ledger()
-  account = vendor.configured().account(contract)
+  var session = Session(office, office.contract())
+  contract = session.contract
+  print(report.heading(contract, Clock.now()))
+
+  account = session.catch_up()
   now = Clock.now()
-  print(report.heading(contract, now))
-  cuts = idle.find_cuts(contract, account, ledger.warnings, now)
+  cuts = idle.find_cuts(contract, account, session.ledger.warnings, now)
   plan = planner.make_plan(contract, account, cuts, now)
-  if not plan.order.is_empty() { print(report.order_details("A run would order", plan.order)) }
+  if not plan.order.is_empty() { print(report.planned_order(plan.order)) }
   print(report.outlook(contract, cuts, plan, now))
 }
 
 pub fn run(office: Office) {
   contract = office.contract()
-  (service, messages) = (vendor.configured(), messenger.configured())
+  messages = messenger.configured()
   _lock = office.lock()
-  var ledger = office.ledger()
+  var session = Session(office, contract)
   print(report.heading(contract, Clock.now()))
 
-  account = service.account(contract)
-  now = Clock.now()
-  var cuts = idle.find_cuts(contract, account, ledger.warnings, now)
-  undelivered = messages.warn(contract, edit cuts, now)
-  ledger.set_warnings(cuts)
-  office.save(ledger)
+  for _ in 0..max_plans {
+    account = session.catch_up()
+    found_at = Clock.now()
+    var cuts = idle.find_cuts(contract, account, session.ledger.warnings, found_at)
+    undelivered = messages.warn(contract, edit cuts, found_at)
+    session.ledger.set_warnings(cuts)
+    office.save(session.ledger)
 
-  plan = planner.make_plan(contract, account, cuts, now)
-  if not plan.order.is_empty() { print(report.order_details("To be ordered", plan.order)) }
-  print(report.outlook(contract, cuts, plan, now))
-  print(report.undelivered(undelivered))
-  if not undelivered.is_empty() {
+    now = Clock.now()  // The window may have closed while the warnings were sent.
+    plan = planner.make_plan(contract, account, cuts, now)
+
+    // Even an empty order ends the version, and so stops an unconfirmed one from arriving late.
+    needs_order = not plan.order.is_empty() or not session.ledger.unconfirmed.is_empty()
+    if needs_order and not session.place(plan.order) { continue }
+
+    print(report.outlook(contract, cuts, plan, now) + report.undelivered(undelivered))
+    if undelivered.is_empty() { return }
     count = undelivered.size.with_noun("warning", "warnings")
     fail Failure { kind: :not_all_warned, message: "{count} couldn't be delivered" }
+  }
+
+  fail Failure {
+    kind: if session.ledger.unconfirmed.is_empty() { :vendor_failed } else { :unconfirmed },
+    message: "the vendor said {max_plans} times that the order was out of date, so run again later",
   }
 }

@@ -4,6 +4,7 @@ pub table Kind   | exit_code: u8 {
   bad_input      | 2
   vendor_failed  | 3
   not_saved      | 4
+  unconfirmed    | 5
 }
 
 pub data Failure { kind: Kind, message: Text }

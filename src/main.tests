@@ -1,6 +1,7 @@
 // These tests run the real main on a simulated machine. Each begins on 2027-03-01 at 09:00 UTC.
+import tasks
 import server/scenarios {
-  Behavior, CommandResult, Peers, checkpoint, read_file, run_command, wait, set_peer,
+  Behavior, CommandResult, PeerResponse, Peers, checkpoint, read_file, run_command, wait, set_peer,
   set_peer_behavior, write_file,
 }
 import ./samples { contract_json }
@@ -34,7 +35,7 @@ test "a plan shows what's idle and what must wait, and changes nothing" {
     expect run_command("plan office").stdout == """
       Sketchpad on 2027-03-01. It renews on 2027-04-20, and seats can be returned from 2027-03-21.
 
-      There's nothing to order.
+      Nothing is left to order.
 
       Seats
         tier   paid for  held  minimum
@@ -163,5 +164,92 @@ test "an unknown address doesn't hold up other warnings, but a dead server ends 
     since = checkpoint()
     expect run_command("run office").exit_code == 1
     expect since.outgoing_calls("POST").size == 16
+  })
+}
+
+// ## Reclaiming and returning
+
+// Ann has the only top seat, and her notice is over. The window is open.
+fn make_ann_due() {
+  Peers.set_counts(2, 1, 1)
+  Peers.give("ann", "top")
+  _ = run()
+  wait_days(21)
+}
+
+// Sets how the vendor responds to orders, and leaves it able to show the subscription.
+fn set_ordering(response: PeerResponse) {
+  set_peer_behavior("vendor", Behavior { path: "/subscriptions/Sketchpad/orders", response })
+}
+
+fn orders_reported(report: Str) -> Int { report.count("== Ordered on") }
+
+test "a seat is reclaimed after the notice, and returned when the window opens" {
+  with_office(() => {
+    Peers.set_counts(2, 1, 1)
+    Peers.give("ann", "top")
+    _ = run()
+    wait(24h * 14 - 1m)
+    _ = run()
+    expect Peers.tier_of("ann") == "top"
+
+    wait(2m)
+    expect run().contains("Reductions that must wait for the window on 2027-03-21")
+    expect Peers.tier_of("ann") == "none" and Peers.counts["top"] == 1
+
+    wait_days(6)
+    expect run()
+      .contains("Savings\n  from   to    seats  saving a year\n  top    none      1       1,000.00")
+    expect Peers.counts["top"] == 0
+  })
+}
+
+test "someone who comes back after their notice keeps their seat" {
+  with_office(() => {
+    make_ann_due()
+    Peers.record_use("ann", "top", Clock.now())
+    _ = run()
+    expect Peers.tier_of("ann") == "top" and Peers.orders.is_empty()
+  })
+}
+
+test "so does someone who comes back while the order is on its way" {
+  with_office(() => {
+    make_ann_due()
+    set_ordering(:slow(10s))
+    _ = tasks.all(
+      () => run(),
+      () => {
+        wait(5s)
+        Peers.record_use("ann", "top", Clock.now())
+      },
+    )
+    expect Peers.tier_of("ann") == "top" and Peers.orders.is_empty()
+  })
+}
+
+test "an order whose reply is lost is reported by the next run" {
+  with_office(() => {
+    make_ann_due()
+    set_ordering(:late(5s))
+    result = run_command("run office")
+    expect result.exit_code == 5 and orders_reported(result.stdout) == 0
+
+    wait(1m)
+    set_peer("vendor", :ok)
+    expect orders_reported(run()) == 1
+    expect orders_reported(run()) == 0
+    expect Peers.orders.size == 1
+  })
+}
+
+test "an order that's refused, or always out of date, changes nothing" {
+  with_office(() => {
+    make_ann_due()
+    set_ordering(:status(each(409, 422)))
+    expect run_command("run office").exit_code == 3
+
+    set_peer("vendor", :ok)
+    expect orders_reported(run()) == 1 and Peers.tier_of("ann") == "none"
   })
 }

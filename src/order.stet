@@ -21,6 +21,9 @@ pub data Order {
 
 pub fn Order.is_empty(self) -> Bool { @changes.is_empty() and @reductions.is_empty() }
 
+// An order that has been sent to the vendor, or is about to be.
+pub data Placed { id: Text, at: Moment, order: Order }
+
 pub fn reduction(contract: Contract, from: Rank, to: Rank?, seats: Int) -> Reduction {
   saving = (contract.price_of(from) - contract.price_of(to)) * seats
   Reduction { from: contract.name_of(from), to: contract.name_of(to), seats, saving }

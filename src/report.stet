@@ -4,7 +4,7 @@ import unicode { Align }
 import ./contract { Contract, Money, Window }
 import ./idle { Cut }
 import ./messenger { Undelivered }
-import ./order { Order, Reason, Reduction }
+import ./order { Order, Placed, Reason, Reduction }
 import ./planner { Plan }
 
 pub fn heading(contract: Contract, now: Moment) -> Text {
@@ -45,7 +45,13 @@ fn reduction_table(title: Str, reductions: [Reduction]) -> Text {
   section(title, ["from", "to", "seats", "saving a year"], 2, rows)
 }
 
-pub fn order_details(title: Str, order: Order) -> Text {
+pub fn planned_order(order: Order) -> Text { order_details("A run would order", order) }
+
+pub fn confirmed_order(placed: Placed) -> Text {
+  order_details("Ordered on {time.date(placed.at)}, as {placed.id}", placed.order)
+}
+
+fn order_details(title: Str, order: Order) -> Text {
   changes: List<List<Text>> =
     order.changes.map(change => [change.user, change.from, change.to, describe(change.reason)])
   "\n== {title} ==\n"
@@ -84,7 +90,7 @@ fn seat_counts(contract: Contract, plan: Plan) -> Text {
 pub fn outlook(contract: Contract, cuts: [Cut], plan: Plan, now: Moment) -> Text {
   changed = Set.of(plan.order.changes.map(change => change.user))
   opens = contract.window(now).opens
-  (if plan.order.is_empty() { "\nThere's nothing to order.\n" } else { "\n== Afterward ==\n" })
+  (if plan.order.is_empty() { "\nNothing is left to order.\n" } else { "\n== Afterward ==\n" })
     + seat_counts(contract, plan)
     + idle_seats(contract, cuts.filter(cut => not changed.has(cut.user)), now)
     + reduction_table("Reductions that must wait for the window on {opens}", plan.deferred)

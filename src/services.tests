@@ -1,6 +1,7 @@
 // Fakes of the other servers, as they behave on a good day. They have their own types and their own
 // copy of the sample contract's terms, so that they don't share the program's mistakes.
 import json { Json }
+import time
 import server/scenarios { FakeResponse, PeerRequest, Peers, peer_address }
 import ./samples { contract_json }
 
@@ -10,10 +11,37 @@ data Subscription is Json { version: Int, counts: Map<Text, Int>, seats: List<Fa
 
 pub data Delivery { to: Text, subject: Text, body: Text, at: Moment }
 
+data SeatChange { user: Text, tier: Text, unless_used_after: Moment? }
+
+data FakeOrder is Json { version: Int, counts: Map<Text, Int>, seats: List<SeatChange> }
+
+table level(tier: Str) -> Int {
+  "basic" => 1
+  "pro"   => 2
+  "top"   => 3
+  else    => 0
+}
+
+table minimum(tier: Str) -> Int {
+  "basic" => 2
+  "pro"   => 1
+  else    => 0
+}
+
+fn is_in_window(at: Moment) -> Bool {
+  today = time.date(at)
+  (today.month == 3 and today.day >= 21) or (today.month == 4 and today.day < 20)
+}
+
+fn FakeSeat.was_used_above(self, tier: Str, after: Moment) -> Bool {
+  @last_used.any((used, at) => level(used) > level(tier) and at > after)
+}
+
 pub shared type Services {
   pub version: Int = 1,
   pub counts: Map<Text, Int> = Map.of_pairs([("basic", 2), ("pro", 1), ("top", 0)]),
   pub seats: Map<Text, FakeSeat> = Map(),
+  pub orders: Set<Text> = Set(),                // the ids of those that were carried out
   pub deliveries: Map<Text, Delivery> = Map(),  // by idempotency key
   pub unknown_addresses: Set<Text> = Set(),
 }
@@ -32,11 +60,60 @@ pub Services is Peers {
           seats: @seats.values(),
         }),
       }
+      ["PUT", "subscriptions", "Sketchpad", "orders", id] => @take_order(id, request)
+      ["GET", "subscriptions", "Sketchpad", "orders", id] if @orders.has(id) => FakeResponse {}
       ["POST", "messages"] => @deliver(request)
       else => FakeResponse { status: 404 }
     }
   }
 }
+
+fn Services.take_order(edit self, id: Str, request: PeerRequest) -> FakeResponse {
+  order = json.try_decode<FakeOrder>(request.body) else panic("an order is well formed")
+  was_used = order.seats.any(change => {
+    change.unless_used_after is some(after)
+      and @seats.get(change.user) is some(seat)
+      and seat.was_used_above(change.tier, after)
+  })
+
+  if order.version != @version or was_used { return FakeResponse { status: 409 } }
+
+  for change in order.seats { @change_seat(change, request.at) }
+  for tier, count in order.counts {
+    expect @held(tier) <= count
+    if count < @counts[tier] { expect count >= minimum(tier) and is_in_window(request.at) }
+  }
+
+  @counts = order.counts
+  @version += 1
+  @orders.add(id)
+  FakeResponse { status: 201 }
+}
+
+fn Services.change_seat(edit self, change: SeatChange, now: Moment) {
+  if @seats.swap_remove(change.user) is some(seat) and level(change.tier) < level(seat.tier) {
+    // They were told of this very change at least 14 days ago, and haven't needed the seat since.
+    outcome = if change.tier == "none" { "reclaimed" } else { "moved down to {change.tier}" }
+    expect @inbox(change.user).any(warning => {
+      warning.subject.ends_with(outcome)
+        and warning.at + 24h * 14 <= now
+        and warning.at > seat.since
+        and not seat.was_used_above(change.tier, warning.at)
+    })
+  }
+
+  if change.tier == "none" { return }
+  @seats[change.user] = FakeSeat {
+    user: change.user,
+    tier: change.tier,
+    since: now,
+    last_used: Map(),
+  }
+}
+
+pub fn Services.held(self, tier: Str) -> Int { @seats.count((_, seat) => seat.tier == tier) }
+
+pub fn Services.tier_of(self, user: Str) -> Text { @seats.get(user)?.tier else "none" }
 
 fn Services.deliver(edit self, request: PeerRequest) -> FakeResponse {
   key = request.header("idempotency-key") else panic("a message has a key")

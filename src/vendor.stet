@@ -5,6 +5,7 @@ import web
 import ./account { Account, Seat, Use, user_named }
 import ./contract { Contract, Count, Rank }
 import ./failure { Failure }
+import ./order { Change, Placed }
 
 pub type Vendor { api: web.Client }
 
@@ -15,6 +16,8 @@ pub fn configured() -> Vendor {
 
   Vendor { api: web.Client { ..api, timeout: 1m, retry: web.Retry { max_attempts: 3 } } }
 }
+
+// ## Reading the subscription
 
 // `last_used` has no default, since a reply that left it out would make everyone look idle.
 data SeatReply { user: Text, tier: Text, since: Moment, last_used: Map<Text, Moment> }
@@ -65,4 +68,49 @@ fn AccountReply.to_account(self, contract: Contract) -> Account {
   }
 
   account
+}
+
+// ## Ordering
+
+data SeatRequest { user: Text, tier: Text, unless_used_after: Moment? }
+data OrderRequest is Json { version: Int, counts: Map<Text, Int>, seats: List<SeatRequest> }
+
+fn seat_request(change: Change) -> SeatRequest {
+  unless_used_after: Moment? = match change.reason {
+    :idle(since) => since
+  }
+
+  SeatRequest { user: change.user, tier: change.to, unless_used_after }
+}
+
+// `is_outdated` means that the subscription changed, or a seat was used, after it was read.
+// `is_in_doubt` means that one of the attempts may have been carried out, or may yet be.
+pub data NotConfirmed { is_outdated: Bool, is_in_doubt: Bool, problem: Text }
+
+// The client may send this several times. Only one can take effect, since that ends the version.
+pub fn Vendor.submit(self, contract: Contract, placed: Placed) {
+  body = json.encode(OrderRequest {
+    version: placed.order.version,
+    counts: Map.of(placed.order.counts, count => (count.tier, count.seats)),
+    seats: placed.order.changes.map(seat_request),
+  })
+
+  call = web.Request { method: "PUT", body: :json(body) }
+  _ = @api.request("/subscriptions/{contract.product}/orders/{placed.id}", call) catch e {
+    fail NotConfirmed {
+      is_outdated: e.code == "409",
+      is_in_doubt: not e.had_no_effect(),
+      problem: e.operator_message(),
+    }
+  }
+}
+
+pub fn Vendor.has_carried_out(self, contract: Contract, placed: Placed) -> Bool {
+  _ = @api.get("/subscriptions/{contract.product}/orders/{placed.id}") catch e {
+    if e.cause is :missing { return false }
+    message = "can't find out what became of order {placed.id}: {e.operator_message()}"
+    fail Failure { kind: :unconfirmed, message }
+  }
+
+  true
 }

@@ -1,0 +1,72 @@
+// Staff requests, as the office lists them in requests.csv.
+import csv
+import time
+import ./account { user_named }
+import ./contract { Contract, Rank, no_seat }
+
+type Cell = Text where not it.is_blank(), "can't be blank"
+
+pub data Row { id: Cell, user: Cell, tier: Cell, needed_by: time.Date? }
+
+Row is csv.Csv
+
+// A row that has been dealt with. It can stay in the file, and is never acted on again.
+pub data Closed { user: Text, tier: Text, at: Moment }
+
+// What one user wants now. That's the last of their open `rows`, which all close together.
+pub data Request { user: Text, tier: Rank?, needed_by: time.Date?, rows: List<Row> }
+
+pub data BadRequest { problem: Text }
+
+pub fn read_rows(text: Str) -> List<Row> {
+  var rows = csv.decode<Row>(text, ',', csv.RecordOptions { trim_cells: true }) catch e {
+    fail BadRequest { problem: "{e}" }
+  }
+
+  var ids = Set<Text>()
+  for edit row in rows {
+    if ids.has(row.id) {
+      fail BadRequest { problem: "two requests have the id {row.id}" }
+    }
+
+    ids.add(row.id)
+    row.user = user_named(row.user)
+  }
+
+  rows
+}
+
+fn wanted_tier(contract: Contract, row: Row) -> Rank? {
+  if row.tier == no_seat { return none }
+  rank = contract.rank_of(row.tier)
+    else fail BadRequest { problem: "request {row.id} is for {row.tier}, which isn't a tier" }
+  rank
+}
+
+// Returns each user's open request, by user. `closed` is by id.
+pub fn still_open(
+  contract: Contract,
+  rows: [Row],
+  closed: Map<Text, Closed>,
+) -> Map<Text, Request> {
+  var requests = Map<Text, Request>()
+  for row in rows {
+    if closed.get(row.id) is some(earlier) {
+      if earlier.user == row.user and earlier.tier == row.tier { continue }
+      fail BadRequest { problem: "request {row.id} is closed, so a different one needs a new id" }
+    }
+
+    edit request = requests.get_or_insert(row.user, Request {
+      user: row.user,
+      tier: none,
+      needed_by: none,
+      rows: [],
+    })
+
+    request.tier = wanted_tier(contract, row)
+    request.needed_by = row.needed_by
+    request.rows.push(row)
+  }
+
+  requests
+}

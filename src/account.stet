@@ -16,5 +16,7 @@ pub data Account {
 
 pub fn Account.held(self, tier: Rank) -> Size { @seats.count((_, seat) => seat.tier == tier) }
 
+pub fn Account.tier_of(self, user: Str) -> Rank? { @seats.get(user)?.tier }
+
 // Every user's name goes through this, so that "Ann" isn't bought a seat when "ann" has one.
 pub fn user_named(name: Str) -> Text { unicode.lower(unicode.trim(name)) }

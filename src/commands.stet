@@ -3,13 +3,14 @@ import uuid
 import ./account { Account }
 import ./contract { Contract }
 import ./failure { Failure }
-import ./idle
+import ./idle { Cut }
 import ./ledger { Ledger }
 import ./messenger
 import ./office { Office }
 import ./order { Order, Placed }
 import ./planner
 import ./report
+import ./requests { Request }
 import ./vendor { Vendor }
 
 // How many plans a run makes before it gives up on a subscription that keeps changing.
@@ -36,6 +37,21 @@ fn Session.catch_up(edit self) -> Account {
   account
 }
 
+// What a plan is made from, as it was at `found_at`.
+data Facts { account: Account, requests: List<Request>, cuts: List<Cut>, found_at: Moment }
+
+fn Session.gather(edit self) -> Facts {
+  var account = @catch_up()
+  @ledger.add_requests_as_uses(@contract, edit account)
+  requests = @office.open_requests(@contract, @ledger)
+  found_at = Clock.now()
+
+  // Whoever has an open request is dealt with by that, and not as idle.
+  var cuts = idle.find_cuts(@contract, account, @ledger.warnings, found_at)
+  cuts.retain(cut => not requests.has(cut.user))
+  Facts { account, requests: requests.values(), cuts, found_at }
+}
+
 fn Session.settle(edit self, placed: Placed, was_carried_out: Bool) {
   @ledger.settle(placed, was_carried_out)
   if was_carried_out and not placed.order.is_empty() { print(report.confirmed_order(placed)) }
@@ -43,6 +59,13 @@ fn Session.settle(edit self, placed: Placed, was_carried_out: Bool) {
 
 // Returns false if the order is out of date, so that a new plan is needed.
 fn Session.place(edit self, order: Order) -> Bool {
+  // An empty order is still sent if another is unconfirmed, to stop that one from arriving late.
+  if order.is_empty() and @ledger.unconfirmed.is_empty() {
+    @ledger.close(order.requests, Clock.now())
+    @office.save(@ledger)
+    return true
+  }
+
   // It's saved first, so that whatever happens next, a later run can ask what became of it.
   placed = Placed { id: "{uuid.v4(Random.bytes(16))}", at: Clock.now(), order }
   @ledger.unconfirmed.push(placed)
@@ -81,10 +104,8 @@ pub fn preview(office: Office) {
   contract = session.contract
   print(report.heading(contract, Clock.now()))
 
-  account = session.catch_up()
-  now = Clock.now()
-  cuts = idle.find_cuts(contract, account, session.ledger.warnings, now)
-  plan = planner.make_plan(contract, account, cuts, now)
+  Facts { account, requests, cuts, found_at: now } = session.gather()
+  plan = planner.make_plan(contract, account, cuts, requests, now)
   if not plan.order.is_empty() { print(report.planned_order(plan.order)) }
   print(report.outlook(contract, cuts, plan, now))
 }
@@ -97,21 +118,16 @@ pub fn run(office: Office) {
   print(report.heading(contract, Clock.now()))
 
   for _ in 0..max_plans {
-    account = session.catch_up()
-    found_at = Clock.now()
-    var cuts = idle.find_cuts(contract, account, session.ledger.warnings, found_at)
-    undelivered = messages.warn(contract, edit cuts, found_at)
-    session.ledger.set_warnings(cuts)
+    var facts = session.gather()
+    undelivered = messages.warn(contract, edit facts.cuts, facts.found_at)
+    session.ledger.set_warnings(facts.cuts)
     office.save(session.ledger)
 
     now = Clock.now()  // The window may have closed while the warnings were sent.
-    plan = planner.make_plan(contract, account, cuts, now)
+    plan = planner.make_plan(contract, facts.account, facts.cuts, facts.requests, now)
+    if not session.place(plan.order) { continue }
 
-    // Even an empty order ends the version, and so stops an unconfirmed one from arriving late.
-    needs_order = not plan.order.is_empty() or not session.ledger.unconfirmed.is_empty()
-    if needs_order and not session.place(plan.order) { continue }
-
-    print(report.outlook(contract, cuts, plan, now) + report.undelivered(undelivered))
+    print(report.outlook(contract, facts.cuts, plan, now) + report.undelivered(undelivered))
     if undelivered.is_empty() { return }
     count = undelivered.size.with_noun("warning", "warnings")
     fail Failure { kind: :not_all_warned, message: "{count} couldn't be delivered" }

@@ -15,6 +15,8 @@ type Name = Text where not it.is_blank(), "can't be blank"
 // A tier's position in the contract. Each tier has all the features of those below it.
 pub type Rank = Size
 
+pub fn covers(held: Rank?, needed: Rank) -> Bool { held is some(tier) and tier >= needed }
+
 // The word that stands for no seat where a tier is expected.
 pub const no_seat = "none"
 

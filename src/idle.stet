@@ -1,6 +1,6 @@
 // Decides who has more of a seat than they use, and whether a warning to them still stands.
 import ./account { Account, Seat }
-import ./contract { Contract, Rank }
+import ./contract { Contract, Rank, covers }
 
 // A warning that the message server has accepted. It's saved, so it names its tier, whose rank
 // changes if the contract gains one.
@@ -46,8 +46,6 @@ fn last_needed(seat: Seat, to: Rank?) -> Moment {
 
   last
 }
-
-fn covers(held: Rank?, needed: Rank) -> Bool { held is some(tier) and tier >= needed }
 
 // Returns none if the holder keeps the seat. The cut has the warning only if that still stands.
 fn review_seat(contract: Contract, user: Str, seat: Seat, given: Warning?, now: Moment) -> Cut? {

@@ -253,3 +253,48 @@ test "an order that's refused, or always out of date, changes nothing" {
     expect orders_reported(run()) == 1 and Peers.tier_of("ann") == "none"
   })
 }
+
+// ## Requests
+
+fn ask(user: Str, tier: Str, needed_by: Str = "") {
+  earlier = read_file("office/requests.csv") else "id,user,tier,needed_by\n"
+  write_file("office/requests.csv", "{earlier}{earlier.lines().size},{user},{tier},{needed_by}\n")
+  Peers.note_request(user, tier)
+}
+
+test "a request is met once, and doesn't bring back a seat that was reclaimed later" {
+  with_office(() => {
+    ask("ann", "top")
+    expect run().contains("Purchases\n  tier   seats  cost a year\n  top        1     1,000.00")
+    expect Peers.tier_of("ann") == "top"
+
+    for days in [91, 15, 1] {
+      wait_days(days)
+      _ = run()
+    }
+
+    expect Peers.tier_of("ann") == "none" and Peers.bought == 1
+  })
+}
+
+test "someone who is warned can keep their seat by asking for it" {
+  with_office(() => {
+    make_ann_due()
+    ask("ann", "top")
+    _ = run()
+    wait_days(89)
+    expect not run().contains("ann")
+    expect Peers.tier_of("ann") == "top" and Peers.inbox("ann").size == 1
+  })
+}
+
+test "a mistake in the requests stops the run before anything is sent" {
+  with_office(() => {
+    Peers.give("ann", "pro")
+    ask("bob", "gold")
+    result = run_command("run office")
+    expect result.exit_code == 2
+    expect result.stderr == "seats: requests.csv: request 1 is for gold, which isn't a tier\n"
+    expect Peers.deliveries.is_empty()
+  })
+}

@@ -4,6 +4,7 @@ import json
 import ./contract { Contract }
 import ./failure { Failure }
 import ./ledger { Ledger }
+import ./requests { Request }
 
 pub data Office { folder: Path }
 
@@ -22,6 +23,13 @@ fn Office.read(self, name: Str) -> Text? {
 pub fn Office.contract(self) -> Contract {
   text = @read("contract.json") else fail bad_file("contract.json", "the folder has no such file")
   json.decode_strict<Contract>(text) catch e { fail bad_file("contract.json", "{e}") }
+}
+
+pub fn Office.open_requests(self, contract: Contract, ledger: Ledger) -> Map<Text, Request> {
+  text = @read("requests.csv") else return Map()
+  requests.still_open(contract, requests.read_rows(text), ledger.closed) catch e {
+    fail bad_file("requests.csv", e.problem)
+  }
 }
 
 // Waits for any other run to finish, and keeps them out until the result is dropped.

@@ -1,13 +1,18 @@
 // All that one run asks of the vendor, which carries it out whole or not at all. Orders are saved,
 // so they name their tiers. "none" stands for no seat.
 import ./contract { Contract, Money, Rank }
+import ./requests { Row }
 
 pub type Reason =
+  | requested
   | idle(unused_since: Moment)  // the vendor refuses the order if the seat has been needed since
 
 pub data Change { user: Text, from: Text, to: Text, reason: Reason }
 
 pub data TierCount { tier: Text, seats: Int }
+
+// Seats that the bank starts paying for, and what they cost each year.
+pub data Purchase { tier: Text, seats: Int, cost: Money }
 
 // Seats that the bank stops paying for, and what that saves each year.
 pub data Reduction { from: Text, to: Text, seats: Int, saving: Money }
@@ -16,10 +21,15 @@ pub data Order {
   version: Int,  // the vendor refuses the order unless the subscription is at this version
   counts: List<TierCount>,  // the seats to pay for afterward, by rank
   changes: List<Change>,
+  purchases: List<Purchase> = [],
   reductions: List<Reduction>,
+  requests: List<Row> = [],  // the requests that it closes
 }
 
-pub fn Order.is_empty(self) -> Bool { @changes.is_empty() and @reductions.is_empty() }
+// An empty order may still close requests, for what people already have.
+pub fn Order.is_empty(self) -> Bool {
+  @changes.is_empty() and @purchases.is_empty() and @reductions.is_empty()
+}
 
 // An order that has been sent to the vendor, or is about to be.
 pub data Placed { id: Text, at: Moment, order: Order }

@@ -4,7 +4,7 @@ import ./idle { Warning }
 import ./samples { basic, midnight, pro, sample_contract, top }
 
 // An office with the sample contract, whose minimums are two basic seats and one pro seat.
-type Scene { now: Moment, account: Account, cuts: List<Cut> = [] }
+type Scene { now: Moment, account: Account, cuts: List<Cut> = [], requests: List<Request> = [] }
 
 fn scene(today: Str, counts: List<Count>) -> Scene {
   Scene { now: midnight(today), account: Account { version: 7, counts, seats: Map() } }
@@ -27,7 +27,14 @@ fn Scene.warned(edit self, user: Str, from: Rank, to: Rank?, days_left: Int = 0)
   @cuts.push(Cut { user, from, to, last_needed: Moment.epoch(), warning })
 }
 
-fn Scene.plan(self) -> Plan { make_plan(sample_contract(), @account, @cuts, @now) }
+fn Scene.asks(edit self, user: Str, tier: Rank?) {
+  row = Row { id: "{@requests.size}", user, tier: sample_contract().name_of(tier), needed_by: none }
+  @requests.push(Request { user, tier, needed_by: none, rows: [row] })
+}
+
+fn Scene.plan(self) -> Plan {
+  make_plan(sample_contract(), @account, @cuts, @requests, @now)
+}
 
 fn Plan.counts(self) -> List<Int> { @order.counts.map(count => count.seats) }
 
@@ -67,4 +74,49 @@ test "outside the window, the same reductions wait" {
 test "a count that's already below the minimum is left alone" {
   plan = in_window([1, 0, 0]).plan()
   expect plan.counts() == [1, 0, 0] and plan.order.is_empty()
+}
+
+// ## Requests
+
+test "the cheapest suitable seat is reused, even if it could have been returned" {
+  var office = in_window([0, 2, 1])
+  office.holds("ann", pro)
+  office.asks("bob", basic)
+  expect office.plan().moves() == ["bob: none to pro"]
+  expect office.plan().counts() == [0, 2, 0]
+}
+
+test "a lower tier isn't suitable, so a seat is bought" {
+  var office = before_window([2, 0, 0])
+  office.asks("ann", pro)
+  office.asks("bob", pro)
+  expect office.plan().order.purchases == [Purchase { tier: "pro", seats: 2, cost: 501 }]
+  expect office.plan().counts() == [2, 2, 0]
+}
+
+test "seats that are reclaimed, given up or left by an upgrade are reused at once" {
+  var office = before_window([3, 1, 0])
+  for user in ["x", "y", "z"] { office.asks(user, basic) }
+  office.warned("ann", basic, none)
+  office.holds("bob", basic)
+  office.asks("bob", none)
+  office.holds("cat", basic)
+  office.asks("cat", pro)
+  expect office.plan().counts() == [3, 1, 0] and office.plan().held == [3, 1, 0]
+  expect office.plan().order.requests.size == 5
+}
+
+test "if one of two people has to be bought a seat, it's the cheaper seat" {
+  var office = before_window([0, 1, 0])
+  office.asks("ann", basic)
+  office.asks("bob", pro)
+  expect office.plan().moves() == ["bob: none to pro", "ann: none to basic"]
+}
+
+test "a request for what someone already has is closed with no change" {
+  var office = before_window([2, 1, 0])
+  office.holds("ann", pro)
+  office.asks("ann", pro)
+  office.asks("bob", none)
+  expect office.plan().order.is_empty() and office.plan().order.requests.size == 2
 }

@@ -2,7 +2,7 @@
 import ./account { Account }
 import ./contract { Rank }
 
-pub data Stock { held: Size, free: Size }
+pub data Stock { held: Size, free: Size, bought: Size = 0 }
 
 pub type Pool { pub readonly tiers: List<Stock> }
 
@@ -18,4 +18,27 @@ pub fn Pool.new(account: Account) -> Pool {
 pub fn Pool.vacate(edit self, tier: Rank) {
   @tiers[tier].held -= 1
   @tiers[tier].free += 1
+}
+
+// The cheapest tier that has a free seat, and has all the features of `need`.
+pub fn Pool.lowest_free(self, need: Rank) -> Rank? {
+  for tier in need..@tiers.size {
+    if @tiers[tier].free > 0 { return tier }
+  }
+
+  none
+}
+
+// Takes a seat for someone who needs this tier, and returns the tier that they get. This is the
+// only place where a seat is bought.
+pub fn Pool.occupy(edit self, need: Rank) -> Rank {
+  if @lowest_free(need) is some(tier) {
+    @tiers[tier].free -= 1
+    @tiers[tier].held += 1
+    return tier
+  }
+
+  @tiers[need].bought += 1
+  @tiers[need].held += 1
+  need
 }

@@ -4,7 +4,7 @@ import unicode { Align }
 import ./contract { Contract, Money, Window }
 import ./idle { Cut }
 import ./messenger { Undelivered }
-import ./order { Order, Placed, Reason, Reduction }
+import ./order { Order, Placed, Purchase, Reason, Reduction }
 import ./planner { Plan }
 
 pub fn heading(contract: Contract, now: Moment) -> Text {
@@ -28,8 +28,20 @@ fn amount(money: Money) -> Text { money.text().with_commas() }
 
 fn describe(reason: Reason) -> Text {
   match reason {
+    :requested => "requested"
     :idle(since) => "unused since at least {time.date(since)}"
   }
+}
+
+fn purchase_table(purchases: [Purchase]) -> Text {
+  if purchases.is_empty() { return "" }
+  var rows: List<List<Text>> = purchases.map(line => [line.tier, "{line.seats}", amount(line.cost)])
+  rows.push([
+    "total",
+    "{purchases.sum(line => line.seats)}",
+    amount(purchases.sum(line => line.cost)),
+  ])
+  section("Purchases", ["tier", "seats", "cost a year"], 1, rows)
 }
 
 fn reduction_table(title: Str, reductions: [Reduction]) -> Text {
@@ -56,6 +68,7 @@ fn order_details(title: Str, order: Order) -> Text {
     order.changes.map(change => [change.user, change.from, change.to, describe(change.reason)])
   "\n== {title} ==\n"
     + section("Seat changes", ["user", "from", "to", "why"], 4, changes)
+    + purchase_table(order.purchases)
     + reduction_table("Savings", order.reductions)
 }
 
@@ -77,6 +90,15 @@ fn idle_seats(contract: Contract, cuts: [Cut], now: Moment) -> Text {
   section("Idle seats", ["user", "has", "needs", "status"], 4, rows)
 }
 
+fn waiting_requests(contract: Contract, plan: Plan) -> Text {
+  rows: List<List<Text>> = plan.waiting.map(request => [
+    request.user,
+    contract.name_of(request.tier),
+    request.needed_by.map(date => "{date}") else "",
+  ])
+  section("Requests that are waiting for a seat", ["user", "wants", "needed by"], 3, rows)
+}
+
 fn seat_counts(contract: Contract, plan: Plan) -> Text {
   var rows = List<List<Text>>()
   for rank, tier in contract.tiers {
@@ -92,6 +114,7 @@ pub fn outlook(contract: Contract, cuts: [Cut], plan: Plan, now: Moment) -> Text
   opens = contract.window(now).opens
   (if plan.order.is_empty() { "\nNothing is left to order.\n" } else { "\n== Afterward ==\n" })
     + seat_counts(contract, plan)
+    + waiting_requests(contract, plan)
     + idle_seats(contract, cuts.filter(cut => not changed.has(cut.user)), now)
     + reduction_table("Reductions that must wait for the window on {opens}", plan.deferred)
 }

@@ -8,7 +8,7 @@ type Cell = Text where not it.is_blank(), "can't be blank"
 
 pub data Row { id: Cell, user: Cell, tier: Cell, needed_by: time.Date? }
 
-Row is csv.Csv
+pub Row is csv.Csv
 
 // A row that has been dealt with. It can stay in the file, and is never acted on again.
 pub data Closed { user: Text, tier: Text, at: Moment }

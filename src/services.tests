@@ -41,7 +41,9 @@ pub shared type Services {
   pub version: Int = 1,
   pub counts: Map<Text, Int> = Map.of_pairs([("basic", 2), ("pro", 1), ("top", 0)]),
   pub seats: Map<Text, FakeSeat> = Map(),
-  pub orders: Set<Text> = Set(),                // the ids of those that were carried out
+  pub orders: Set<Text> = Set(),  // the ids of those that were carried out
+  pub bought: Int = 0,
+  pub asked_for: Map<Text, Text> = Map(),       // each user's latest request
   pub deliveries: Map<Text, Delivery> = Map(),  // by idempotency key
   pub unknown_addresses: Set<Text> = Set(),
 }
@@ -82,6 +84,10 @@ fn Services.take_order(edit self, id: Str, request: PeerRequest) -> FakeResponse
   for tier, count in order.counts {
     expect @held(tier) <= count
     if count < @counts[tier] { expect count >= minimum(tier) and is_in_window(request.at) }
+    if count > @counts[tier] {
+      expect order.counts.all((other, seats) => level(other) < level(tier) or @held(other) == seats)
+      @bought += count - @counts[tier]
+    }
   }
 
   @counts = order.counts
@@ -91,7 +97,12 @@ fn Services.take_order(edit self, id: Str, request: PeerRequest) -> FakeResponse
 }
 
 fn Services.change_seat(edit self, change: SeatChange, now: Moment) {
-  if @seats.swap_remove(change.user) is some(seat) and level(change.tier) < level(seat.tier) {
+  has_asked = @asked_for.get(change.user) is some(tier) and level(change.tier) >= level(tier)
+  previous = @seats.swap_remove(change.user)
+  if not has_asked {
+    seat = previous else panic("nobody is given a seat without asking")
+    expect level(change.tier) < level(seat.tier)
+
     // They were told of this very change at least 14 days ago, and haven't needed the seat since.
     outcome = if change.tier == "none" { "reclaimed" } else { "moved down to {change.tier}" }
     expect @inbox(change.user).any(warning => {
@@ -110,6 +121,8 @@ fn Services.change_seat(edit self, change: SeatChange, now: Moment) {
     last_used: Map(),
   }
 }
+
+pub fn Services.note_request(edit self, user: Str, tier: Str) { @asked_for[user] = tier }
 
 pub fn Services.held(self, tier: Str) -> Int { @seats.count((_, seat) => seat.tier == tier) }
 

@@ -77,6 +77,7 @@ data OrderRequest is Json { version: Int, counts: Map<Text, Int>, seats: List<Se
 
 fn seat_request(change: Change) -> SeatRequest {
   unless_used_after: Moment? = match change.reason {
+    :requested => none
     :idle(since) => since
   }
 

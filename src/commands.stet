@@ -123,8 +123,12 @@ pub fn run(office: Office) {
     session.ledger.set_warnings(facts.cuts)
     office.save(session.ledger)
 
+    // Nobody should wait for the seat of someone who can't be warned.
+    unrmessageable =
+      Set.of(undelivered.filter(message => message.is_refused).map(message => message.user))
+    cuts = facts.cuts.filter(cut => not unrmessageable.has(cut.user))
     now = Clock.now()  // The window may have closed while the warnings were sent.
-    plan = planner.make_plan(contract, facts.account, facts.cuts, facts.requests, now)
+    plan = planner.make_plan(contract, facts.account, cuts, facts.requests, now)
     if not session.place(plan.order) { continue }
 
     print(report.outlook(contract, facts.cuts, plan, now) + report.undelivered(undelivered))

@@ -64,6 +64,8 @@ pub fn Contract.window(self, now: Moment) -> Window {
   Window { opens, renewal }
 }
 
+pub fn Contract.notice(self) -> Duration { 24h * @notice_days }
+
 pub fn Contract.rank_of(self, name: Str) -> Rank? { @tiers.find_where(tier => tier.name == name) }
 
 pub fn Contract.name_of(self, tier: Rank?) -> Text {

@@ -27,7 +27,7 @@ pub fn new_warning(contract: Contract, cut: Cut, now: Moment, accepted: Moment) 
     to: contract.name_of(cut.to),
     unused_since: cutoff(contract, now),
     sent: now,
-    ends: max(now, accepted) + 24h * contract.notice_days,  // The clock may have been set back.
+    ends: max(now, accepted) + contract.notice(),  // The clock may have been set back.
   }
 }
 

@@ -298,3 +298,30 @@ test "a mistake in the requests stops the run before anything is sent" {
     expect Peers.deliveries.is_empty()
   })
 }
+
+test "a request waits out an idle user's notice, and gets a new seat only if they come back" {
+  comes_back = each(false, true)
+  with_office(() => {
+    Peers.give("ann", "pro")
+    ask("bob", "pro", "2027-04-01")
+    expect run().contains("waiting for a seat\n  user  wants  needed by\n  bob   pro    2027-04-01")
+
+    wait_days(15)
+    if comes_back { Peers.record_use("ann", "pro", Clock.now()) }
+    _ = run()
+    expect Peers.tier_of("bob") == "pro" and Peers.bought == if comes_back { 1 } else { 0 }
+  })
+}
+
+test "nobody waits for a user who can't be reached, but an outage doesn't cause a purchase" {
+  with_office(() => {
+    Peers.give("ann", "pro")
+    ask("bob", "pro")
+    set_peer("messages", :down)
+    expect run_command("run office").exit_code == 1 and Peers.bought == 0
+
+    set_peer("messages", :ok)
+    Peers.refuse_mail_to("ann")
+    expect run_command("run office").exit_code == 1 and Peers.bought == 1
+  })
+}

@@ -1,4 +1,5 @@
 // Decides what to order from the vendor. Nothing here reads or changes the outside world.
+import time
 import ./account { Account }
 import ./contract { Contract, Rank, covers }
 import ./idle { Cut }
@@ -14,28 +15,57 @@ pub data Plan {
 }
 
 // Someone who is to be given a seat, or a different one, or to lose theirs if there's no `need`.
-data Move { user: Text, from: Rank?, need: Rank?, reason: Reason }
+data Move { user: Text, from: Rank?, need: Rank?, reason: Reason, needed_by: time.Date? = none }
+
+// A seat that will be left when its holder's notice ends, unless they come back.
+data Expected { from: Rank, to: Rank?, ends: Moment }
+
+// A seat whose notice ends on the day itself might not be reclaimed until the next day's run.
+fn Move.can_wait_for(self, seat: Expected) -> Bool {
+  day = @needed_by else return true
+  time.date(seat.ends) < day
+}
+
+// Whether a holder who goes from one tier to another leaves a seat that meets `need`, and takes
+// only one that doesn't.
+fn makes_room(from: Rank?, to: Rank?, need: Rank) -> Bool {
+  covers(from, need) and not covers(to, need)
+}
 
 // A plan that's being made.
 type Draft {
   pool: Pool,
-  wanted: List<Move> = [],  // the people who need a seat that they don't have yet
+  wanted: List<Move> = [],        // the people who need a seat that they don't have yet
+  expected: List<Expected> = [],  // the seats under notice that nobody is waiting for yet
   changes: List<Change> = [],
 }
 
 fn Draft.add_cut(edit self, contract: Contract, cut: Cut, now: Moment) {
-  if cut.is_due(now) and cut.to is none and cut.warning is some(warning) {
-    @carry_out(contract, Move {
+  if cut.is_due(now) and cut.warning is some(warning) {
+    move = Move {
       user: cut.user,
       from: cut.from,
       need: cut.to,
       reason: :idle(warning.unused_since),
-    })
+    }
+
+    if cut.to is none { @carry_out(contract, move) }
+  } else {
+    // A warning that hasn't gone out yet is expected to soon.
+    ends = cut.warning?.ends else (now + contract.notice())
+    @expected.push(Expected { from: cut.from, to: cut.to, ends })
   }
 }
 
 fn Draft.add_request(edit self, contract: Contract, request: Request, from: Rank?) {
-  move = Move { user: request.user, from, need: request.tier, reason: :requested }
+  move = Move {
+    user: request.user,
+    from,
+    need: request.tier,
+    reason: :requested,
+    needed_by: request.needed_by,
+  }
+
   if from == request.tier { return }
   if request.tier is some(need) {
     if not covers(from, need) { @wanted.push(move) }
@@ -57,9 +87,33 @@ fn Draft.carry_out(edit self, contract: Contract, move: Move) {
   })
 }
 
-// Finds seats for those who need this tier.
+// Finds seats for those who need this tier, the most urgent first. Each takes a free seat, or else
+// waits for one that's under notice, and only if neither will do is one bought.
 fn Draft.fill(edit self, contract: Contract, tier: Rank) {
-  for move in @wanted.filter(move => move.need == tier) { @carry_out(contract, move) }
+  var expected = extract(edit @expected, seat => makes_room(seat.from, seat.to, tier))
+  expected.sort_by(seat => seat.ends)
+  expected.reverse()  // The soonest is last, where it can be popped.
+
+  var queue = extract(edit @wanted, move => move.need == tier)
+  queue.sort_by(move => move.needed_by?.day_number() else Int.max_value())
+  for move in queue {
+    if @pool.lowest_free(tier) is none
+        and expected.last() is some(seat)
+        and move.can_wait_for(seat) {
+      _ = expected.pop()
+    } else {
+      @carry_out(contract, move)
+    }
+  }
+
+  @expected.append(expected)
+}
+
+// Removes the items that pass the test, and returns them.
+fn extract<T: Copy>(edit items: List<T>, test: fn(T) -> Bool) -> List<T> {
+  found = items.filter(test)
+  items.retain(item => not test(item))
+  found
 }
 
 fn Draft.purchases(self, contract: Contract) -> List<Purchase> {

@@ -1,3 +1,4 @@
+import time
 import ./account { Seat }
 import ./contract { Count }
 import ./idle { Warning }
@@ -27,9 +28,10 @@ fn Scene.warned(edit self, user: Str, from: Rank, to: Rank?, days_left: Int = 0)
   @cuts.push(Cut { user, from, to, last_needed: Moment.epoch(), warning })
 }
 
-fn Scene.asks(edit self, user: Str, tier: Rank?) {
-  row = Row { id: "{@requests.size}", user, tier: sample_contract().name_of(tier), needed_by: none }
-  @requests.push(Request { user, tier, needed_by: none, rows: [row] })
+fn Scene.asks(edit self, user: Str, tier: Rank?, days_to_spare: Int? = none) {
+  needed_by = days_to_spare.map(days => time.date(@now + 24h * days))
+  row = Row { id: "{@requests.size}", user, tier: sample_contract().name_of(tier), needed_by }
+  @requests.push(Request { user, tier, needed_by, rows: [row] })
 }
 
 fn Scene.plan(self) -> Plan {
@@ -119,4 +121,37 @@ test "a request for what someone already has is closed with no change" {
   office.asks("ann", pro)
   office.asks("bob", none)
   expect office.plan().order.is_empty() and office.plan().order.requests.size == 2
+}
+
+// ## Waiting
+
+fn Plan.waiting_users(self) -> List<Text> { @waiting.map(request => request.user) }
+
+test "a request waits for a seat under notice, if that ends before the day that it's needed" {
+  var office = before_window([0, 1, 0])
+  office.warned("ann", pro, none, days_left: 5)
+  (days_to_spare, waits) = each<(Int?, Bool)>((none, true), (6, true), (5, false), (-30, false))
+  office.asks("bob", each(basic, pro), days_to_spare)
+  expect office.plan().waiting_users().has("bob") == waits
+  expect office.plan().order.purchases.is_empty() == waits
+  expect office.plan().order.requests.is_empty() == waits
+}
+
+test "only one request waits for each seat, and only for a suitable one" {
+  var office = before_window([1, 1, 0])
+  office.warned("ann", pro, none, days_left: 5)
+  office.warned("bob", basic, none, days_left: 5)
+  office.asks("cat", pro)
+  office.asks("dan", pro)
+  expect office.plan().waiting_users() == ["cat"] and office.plan().counts() == [1, 2, 0]
+}
+
+test "the most urgent request gets the free seat, and the next gets the soonest" {
+  var office = before_window([3, 0, 0])
+  office.warned("ann", basic, none, days_left: 9)
+  office.warned("bob", basic, none, days_left: 2)
+  office.asks("patient", basic)
+  office.asks("soon", basic, 4)
+  office.asks("urgent", basic, 0)
+  expect office.plan().moves() == ["urgent: none to basic"] and office.plan().counts() == [3, 0, 0]
 }

@@ -228,6 +228,20 @@ test "so does someone who comes back while the order is on its way" {
   })
 }
 
+test "someone who uses only a lower tier is moved down, unless they use the higher one again" {
+  latest_use = each("basic", "pro", "top")
+  with_office(() => {
+    Peers.set_counts(0, 0, 1)
+    Peers.give("ann", "top")
+    Peers.record_use("ann", "basic", Clock.now())
+    _ = run()
+    wait_days(21)
+    Peers.record_use("ann", latest_use, Clock.now())
+    _ = run()
+    expect Peers.tier_of("ann") == if latest_use == "basic" { "basic" } else { "top" }
+  })
+}
+
 test "an order whose reply is lost is reported by the next run" {
   with_office(() => {
     make_ann_due()

@@ -15,13 +15,27 @@ pub data Plan {
 }
 
 // Someone who is to be given a seat, or a different one, or to lose theirs if there's no `need`.
-data Move { user: Text, from: Rank?, need: Rank?, reason: Reason, needed_by: time.Date? = none }
+data Move {
+  user: Text,
+  from: Rank?,
+  need: Rank?,
+  reason: Reason,
+  needed_by: time.Date? = none,
+  is_displaced: Bool = false,  // someone else has been given their old seat
+}
+
+// The tier that a downgrade leaves, and the one that it needs.
+fn Move.ranks(self) -> (Rank, Rank) {
+  (some(from), some(need)) = (@from, @need) else panic("a downgrade is from one tier to another")
+  (from, need)
+}
 
 // A seat that will be left when its holder's notice ends, unless they come back.
 data Expected { from: Rank, to: Rank?, ends: Moment }
 
 // A seat whose notice ends on the day itself might not be reclaimed until the next day's run.
 fn Move.can_wait_for(self, seat: Expected) -> Bool {
+  if @is_displaced { return false }
   day = @needed_by else return true
   time.date(seat.ends) < day
 }
@@ -36,20 +50,16 @@ fn makes_room(from: Rank?, to: Rank?, need: Rank) -> Bool {
 type Draft {
   pool: Pool,
   wanted: List<Move> = [],        // the people who need a seat that they don't have yet
+  downgrades: List<Move> = [],    // the people who may be moved down, and haven't been yet
   expected: List<Expected> = [],  // the seats under notice that nobody is waiting for yet
   changes: List<Change> = [],
+  conversions: Map<(Rank, Rank), Int> = Map(),  // how many seats go from one tier to another
 }
 
 fn Draft.add_cut(edit self, contract: Contract, cut: Cut, now: Moment) {
   if cut.is_due(now) and cut.warning is some(warning) {
-    move = Move {
-      user: cut.user,
-      from: cut.from,
-      need: cut.to,
-      reason: :idle(warning.unused_since),
-    }
-
-    if cut.to is none { @carry_out(contract, move) }
+    reason: Reason = :idle(warning.unused_since)
+    @add_move(contract, Move { user: cut.user, from: cut.from, need: cut.to, reason })
   } else {
     // A warning that hasn't gone out yet is expected to soon.
     ends = cut.warning?.ends else (now + contract.notice())
@@ -57,28 +67,20 @@ fn Draft.add_cut(edit self, contract: Contract, cut: Cut, now: Moment) {
   }
 }
 
-fn Draft.add_request(edit self, contract: Contract, request: Request, from: Rank?) {
-  move = Move {
-    user: request.user,
-    from,
-    need: request.tier,
-    reason: :requested,
-    needed_by: request.needed_by,
-  }
-
-  if from == request.tier { return }
-  if request.tier is some(need) {
-    if not covers(from, need) { @wanted.push(move) }
-  } else {
-    @carry_out(contract, move)
-  }
+fn Draft.add_move(edit self, contract: Contract, move: Move) {
+  if move.from == move.need { return }
+  need = move.need else return @carry_out(contract, move)
+  if covers(move.from, need) { @downgrades.push(move) } else { @wanted.push(move) }
 }
 
-// The new seat is taken before the old one is left, so that nobody is given their own.
 fn Draft.carry_out(edit self, contract: Contract, move: Move) {
   var to: Rank? = none
   if move.need is some(need) { to = @pool.occupy(need) }
-  if move.from is some(from) { @pool.vacate(from) }
+  if move.from is some(from) and not move.is_displaced { @pool.vacate(from) }
+  @record(contract, move, to)
+}
+
+fn Draft.record(edit self, contract: Contract, move: Move, to: Rank?) {
   @changes.push(Change {
     user: move.user,
     from: contract.name_of(move.from),
@@ -88,25 +90,64 @@ fn Draft.carry_out(edit self, contract: Contract, move: Move) {
 }
 
 // Finds seats for those who need this tier, the most urgent first. Each takes a free seat, or else
-// waits for one that's under notice, and only if neither will do is one bought.
+// that of someone who may be moved down, or else waits for one that's under notice. Only if none
+// of those will do is a seat bought.
 fn Draft.fill(edit self, contract: Contract, tier: Rank) {
+  // These are popped, so the best come last: who needs the least, and whose notice ends soonest.
+  var yielding = extract(edit @downgrades, move => makes_room(move.from, move.need, tier))
+  yielding.sort_by(move => move.ranks().1)
+  yielding.reverse()
   var expected = extract(edit @expected, seat => makes_room(seat.from, seat.to, tier))
   expected.sort_by(seat => seat.ends)
-  expected.reverse()  // The soonest is last, where it can be popped.
+  expected.reverse()
 
   var queue = extract(edit @wanted, move => move.need == tier)
-  queue.sort_by(move => move.needed_by?.day_number() else Int.max_value())
+  queue.sort_by(move => (not move.is_displaced, move.needed_by?.day_number() else Int.max_value()))
   for move in queue {
-    if @pool.lowest_free(tier) is none
-        and expected.last() is some(seat)
-        and move.can_wait_for(seat) {
-      _ = expected.pop()
-    } else {
-      @carry_out(contract, move)
+    if @pool.lowest_free(tier) is none {
+      if yielding.pop() is some(holder) {
+        @pool.vacate(holder.ranks().0)
+        @wanted.push(Move { ..holder, is_displaced: true })
+      } else if expected.last() is some(seat) and move.can_wait_for(seat) {
+        _ = expected.pop()
+        continue
+      }
     }
+
+    @carry_out(contract, move)
   }
 
+  @downgrades.append(yielding)
   @expected.append(expected)
+}
+
+// Leaving a tier saves nothing if the contract's minimum would keep the seat paid for.
+fn Draft.can_shrink(self, contract: Contract, tier: Rank) -> Bool {
+  @pool.tiers[tier].held > contract.tiers[tier].minimum
+}
+
+// Moves people down into cheaper seats that are free. It starts at the bottom, so that the seats
+// that they leave can be taken from above.
+fn Draft.move_down(edit self, contract: Contract) {
+  for move in replace(edit @downgrades, []).sorted_by(move => move.ranks()) {
+    (from, need) = move.ranks()
+    if @can_shrink(contract, from) and @pool.lowest_free(need) is some(free) and free < from {
+      @carry_out(contract, move)
+    } else {
+      @downgrades.push(move)
+    }
+  }
+}
+
+// Moves the rest down by converting their seats, which is a reduction and so needs the window.
+fn Draft.convert(edit self, contract: Contract) {
+  for move in replace(edit @downgrades, []) {
+    (from, to) = move.ranks()
+    if not @can_shrink(contract, from) { continue }
+    @pool.convert(from, to)
+    @conversions.increment((from, to))
+    @record(contract, move, to)
+  }
 }
 
 // Removes the items that pass the test, and returns them.
@@ -128,12 +169,17 @@ fn Draft.purchases(self, contract: Contract) -> List<Purchase> {
   purchases
 }
 
+// The seats of this tier that are paid for before any reduction takes one away.
+fn Draft.paid_for(self, account: Account, tier: Rank) -> Int {
+  account.counts[tier] + @pool.tiers[tier].bought + @pool.tiers[tier].converted_in
+}
+
 // How many seats of each tier to pay for, if those that are free may be returned or if they may
 // not.
 fn Draft.counts(self, contract: Contract, account: Account, may_return: Bool) -> List<TierCount> {
   List.filled_by(contract.tiers.size, rank => {
     tier = contract.tiers[rank]
-    paid_for = account.counts[rank] + @pool.tiers[rank].bought
+    paid_for = @paid_for(account, rank)
     needed = max(@pool.tiers[rank].held, tier.minimum)
     TierCount { tier: tier.name, seats: if may_return { min(paid_for, needed) } else { paid_for } }
   })
@@ -143,7 +189,13 @@ fn Draft.counts(self, contract: Contract, account: Account, may_return: Bool) ->
 fn Draft.reductions(self, contract: Contract, account: Account) -> List<Reduction> {
   var reductions = List<Reduction>()
   for rank, count in @counts(contract, account, may_return: true) {
-    returned = account.counts[rank] + @pool.tiers[rank].bought - count.seats
+    var returned = @paid_for(account, rank) - count.seats
+    for (from, to), seats in @conversions {
+      if from != rank { continue }
+      reductions.push(order.reduction(contract, from, to, seats))
+      returned -= seats
+    }
+
     if returned > 0 {
       reductions.push(order.reduction(contract, rank, none, returned))
     }
@@ -162,12 +214,26 @@ pub fn make_plan(
   var draft = Draft { pool: Pool(account) }
   for cut in cuts { draft.add_cut(contract, cut, now) }
   for request in requests {
-    draft.add_request(contract, request, account.tier_of(request.user))
+    draft.add_move(contract, Move {
+      user: request.user,
+      from: account.tier_of(request.user),
+      need: request.tier,
+      reason: :requested,
+      needed_by: request.needed_by,
+    })
   }
 
   // From the top down, so that a seat that an upgrade leaves is free before one like it is bought,
   // and so that a dear seat doesn't go to someone who could do with a cheap one.
   for tier in reverse 0..contract.tiers.size { draft.fill(contract, tier) }
+  draft.move_down(contract)
+
+  // The reductions are worked out on a copy, which is only adopted if the window is open.
+  is_open = contract.window(now).is_open(now)
+  var trimmed = copy draft
+  trimmed.convert(contract)
+  reductions = trimmed.reductions(contract, account)
+  if is_open { draft = trimmed }
 
   changed = Set.of(draft.changes.map(change => change.user))
   var closed = List<Row>(), waiting = List<Request>()
@@ -176,8 +242,6 @@ pub fn make_plan(
     if is_met { closed.extend(request.rows) } else { waiting.push(request) }
   }
 
-  is_open = contract.window(now).is_open(now)
-  reductions = draft.reductions(contract, account)
   Plan {
     order: Order {
       version: account.version,

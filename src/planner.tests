@@ -155,3 +155,59 @@ test "the most urgent request gets the free seat, and the next gets the soonest"
   office.asks("urgent", basic, 0)
   expect office.plan().moves() == ["urgent: none to basic"] and office.plan().counts() == [3, 0, 0]
 }
+
+// ## Moving down
+
+// Ann and Bob have the two pro seats, and Ann is due to move down to basic.
+fn with_light_user(take office: Scene) -> Scene {
+  office.warned("ann", pro, basic)
+  office.holds("bob", pro)
+  office
+}
+
+test "someone moves down into a free seat at any time" {
+  plan = with_light_user(before_window([1, 2, 0])).plan()
+  expect plan.moves() == ["ann: pro to basic"] and plan.counts() == [1, 2, 0]
+  expect plan.deferred == [Reduction { from: "pro", to: "none", seats: 1, saving: 250.50 }]
+}
+
+test "with none free, their seat is converted, which has to wait for the window" {
+  conversion = Reduction { from: "pro", to: "basic", seats: 1, saving: 150.50 }
+  early = with_light_user(before_window([0, 2, 0])).plan()
+  expect early.order.is_empty() and early.deferred == [conversion]
+
+  plan = with_light_user(in_window([0, 2, 0])).plan()
+  expect plan.moves() == ["ann: pro to basic"] and plan.counts() == [1, 1, 0]
+  expect plan.order.reductions == [conversion] and plan.order.purchases.is_empty()
+}
+
+test "nobody is moved out of a seat that the minimum keeps paid for" {
+  var office = in_window([each(0, 1), 1, 0])
+  office.warned("ann", pro, basic)
+  expect office.plan().order.is_empty()
+}
+
+test "a request takes their seat, so that only a cheaper one is bought" {
+  var office = with_light_user(before_window([1, 2, 0]))
+  office.warned("dan", basic, none, days_left: 3)
+  office.asks("cat", pro)
+  expect office.plan().moves() == ["cat: none to pro", "ann: pro to basic"]
+  expect office.plan().counts() == [2, 2, 0]
+}
+
+test "an upgrade and a downgrade swap seats" {
+  var office = with_light_user(before_window([1, 2, 0]))
+  office.holds("cat", basic)
+  office.asks("cat", pro)
+  expect office.plan().moves() == ["cat: basic to pro", "ann: pro to basic"]
+  expect office.plan().counts() == [1, 2, 0]
+}
+
+test "a request for a lower tier needs no notice, and stays open until it's met" {
+  is_free = each(false, true)
+  var office = before_window([if is_free { 1 } else { 0 }, 0, 1])
+  office.holds("ann", top)
+  office.asks("ann", basic)
+  expect office.plan().moves().has("ann: top to basic") == is_free
+  expect office.plan().waiting_users().is_empty() == is_free
+}

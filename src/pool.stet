@@ -2,7 +2,7 @@
 import ./account { Account }
 import ./contract { Rank }
 
-pub data Stock { held: Size, free: Size, bought: Size = 0 }
+pub data Stock { held: Size, free: Size, bought: Size = 0, converted_in: Size = 0 }
 
 pub type Pool { pub readonly tiers: List<Stock> }
 
@@ -41,4 +41,11 @@ pub fn Pool.occupy(edit self, need: Rank) -> Rank {
   @tiers[need].bought += 1
   @tiers[need].held += 1
   need
+}
+
+// Turns a held seat into one of a lower tier. The old one counts as free until it's returned.
+pub fn Pool.convert(edit self, from: Rank, to: Rank) {
+  @vacate(from)
+  @tiers[to].converted_in += 1
+  @tiers[to].held += 1
 }

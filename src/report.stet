@@ -74,7 +74,10 @@ fn order_details(title: Str, order: Order) -> Text {
 
 fn notice_status(cut: Cut, window: Window, now: Moment) -> Text {
   warning = cut.warning else return "not warned yet"
-  if cut.is_due(now) { return "notice is over" }
+  if cut.is_due(now) {
+    return "notice is over, and will move down when that saves money"
+  }
+
   is_late = time.date(warning.ends) >= window.renewal
   "notice until {time.date(warning.ends)}{if is_late { ", too late for this renewal" } else { "" }}"
 }

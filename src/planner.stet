@@ -1,6 +1,7 @@
 // Decides what to order from the vendor. Nothing here reads or changes the outside world.
 import time
 import ./account { Account }
+import ./audit
 import ./contract { Contract, Rank, covers }
 import ./idle { Cut }
 import ./order { Change, Order, Purchase, Reason, Reduction, TierCount }
@@ -242,15 +243,25 @@ pub fn make_plan(
     if is_met { closed.extend(request.rows) } else { waiting.push(request) }
   }
 
+  proposed = Order {
+    version: account.version,
+    counts: draft.counts(contract, account, may_return: is_open),
+    changes: draft.changes,
+    purchases: draft.purchases(contract),
+    reductions: if is_open { reductions } else { [] },
+    requests: closed,
+  }
+
+  if not audit.is_fair_to_users(contract, account, cuts, requests, proposed, now) {
+    panic("the plan would take a seat unfairly")
+  }
+
+  if not audit.buys_only_what_is_needed(contract, account, proposed) {
+    panic("the plan would buy the wrong seats")
+  }
+
   Plan {
-    order: Order {
-      version: account.version,
-      counts: draft.counts(contract, account, may_return: is_open),
-      changes: draft.changes,
-      purchases: draft.purchases(contract),
-      reductions: if is_open { reductions } else { [] },
-      requests: closed,
-    },
+    order: proposed,
     held: draft.pool.tiers.map(stock => stock.held),
     deferred: if is_open { [] } else { reductions },
     waiting,

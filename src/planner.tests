@@ -1,6 +1,6 @@
 import time
 import ./account { Seat }
-import ./contract { Count }
+import ./contract { Count, Money }
 import ./idle { Warning }
 import ./samples { basic, midnight, pro, sample_contract, top }
 
@@ -210,4 +210,70 @@ test "a request for a lower tier needs no notice, and stays open until it's met"
   office.asks("ann", basic)
   expect office.plan().moves().has("ann: top to basic") == is_free
   expect office.plan().waiting_users().is_empty() == is_free
+}
+
+// ## Any office
+
+type Tier = Int where 0 <= it <= 2
+type Few = Int where 0 <= it <= 3
+
+type Person =
+  | holder(Tier)
+  | idler(from: Tier, to: Tier?, days_left: Few)
+  | asker(from: Tier?, to: Tier?, days_to_spare: Few?)
+
+fn any_office(people: [Person], free: [Few; 3], is_open: Bool) -> Scene {
+  var office = if is_open { in_window([]) } else { before_window([]) }
+  for at, person in people {
+    user = "user{at}"
+    match person {
+      :holder(tier) => office.holds(user, tier)
+      :idler(from, to, days) =>
+        office.warned(user, from, if covers(to, from) { none } else { to }, days)
+      :asker(from, to, days) => {
+        if from is some(tier) { office.holds(user, tier) }
+        office.asks(user, to, days)
+      }
+    }
+  }
+
+  office.account.counts = List.filled_by(3, rank => office.account.held(rank) + free[rank])
+  office
+}
+
+// Making the plan also runs the audit, which panics at a bad one.
+test "any office gets a plan that passes the audit, and leaves nothing undone" (
+  people: List<Person>,
+  free: [Few; 3],
+  is_open: Bool,
+) {
+  office = any_office(people, free, is_open)
+  plan = office.plan()
+  changes = Map.of(plan.order.changes, change => (change.user, change))
+  expect changes.size == plan.order.changes.size
+  expect plan.order.changes.all(change => change.from != change.to)
+
+  for cut in office.cuts {
+    if cut.is_due(office.now) and cut.to is none { expect changes.get(cut.user)?.to == "none" }
+  }
+
+  // Someone waits for more than they have only if nothing suitable is free, and they have the time.
+  for request in plan.waiting {
+    need = request.tier else panic("giving up a seat never waits")
+    if covers(office.account.tier_of(request.user), need) { continue }
+    for rank in need..3 { expect plan.held[rank] == plan.counts()[rank] }
+    expect request.needed_by != time.date(office.now)
+  }
+
+  // The reported amounts add up to the change in the yearly bill.
+  var change: Money = 0
+  for rank, tier in sample_contract().tiers {
+    change += sample_contract().price_of(rank) * (plan.counts()[rank] - office.account.counts[rank])
+    if is_open {
+      expect plan.counts()[rank] <= max(plan.held[rank], tier.minimum)
+    }
+  }
+
+  expect change
+    == plan.order.purchases.sum(line => line.cost) - plan.order.reductions.sum(line => line.saving)
 }

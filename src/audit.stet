@@ -1,0 +1,70 @@
+// A second look at each order, against the rules that matter most. It works from the order's own
+// words, and shares no code with the planner, so that one mistake can't get past both.
+import ./account { Account, Seat }
+import ./contract { Contract }
+import ./idle { Cut, Warning }
+import ./order { Change, Order }
+import ./requests { Request }
+
+// A tier's rank, or -1 for no seat.
+fn level(contract: Contract, tier: Str) -> Int { contract.rank_of(tier) else -1 }
+
+// The holder's notice is over, it covered this loss, and they haven't since used what they'd lose.
+// The vendor is also told to refuse the order if they have by the time that it arrives.
+fn honors_warning(
+  contract: Contract,
+  seat: Seat,
+  warning: Warning,
+  change: Change,
+  now: Moment,
+) -> Bool {
+  kept = level(contract, change.to)
+  warning.ends <= now
+    and level(contract, warning.to) <= kept
+    and seat.since < warning.sent
+    and seat.uses.all(use => use.tier <= kept or use.at < warning.sent)
+    and change.reason is :idle(unused_since)
+    and unused_since < warning.sent
+}
+
+// Everyone whose seat changes either gets at least what they asked for, or was duly warned.
+pub fn is_fair_to_users(
+  contract: Contract,
+  account: Account,
+  cuts: [Cut],
+  requests: [Request],
+  order: Order,
+  now: Moment,
+) -> Bool {
+  warnings = Map.of(cuts, cut => (cut.user, cut.warning))
+  asked_for = Map.of(requests, request => (request.user, request.tier else -1))
+  order.changes.all(change => {
+    if asked_for.get(change.user) is some(tier) { return level(contract, change.to) >= tier }
+    account.seats.get(change.user) is some(seat)
+      and warnings.get(change.user) is some(some(warning))
+      and honors_warning(contract, seat, warning, change, now)
+  })
+}
+
+// Everyone has a seat, and wherever seats are bought, none of that tier or above is left free or
+// returned. A tier may grow without a purchase only by seats that are converted from above.
+pub fn buys_only_what_is_needed(contract: Contract, account: Account, order: Order) -> Bool {
+  var holders = Map<Text, Int>()
+  for user, seat in account.seats { holders[user] = seat.tier }
+  for change in order.changes { holders[change.user] = level(contract, change.to) }
+
+  var has_spare = false
+  for rank, count in reverse order.counts {
+    held = holders.count((_, tier) => tier == rank)
+    bought = order.purchases.filter(line => line.tier == count.tier).sum(line => line.seats)
+    leaving = order.reductions.filter(line => line.from == count.tier)
+    arriving = order.reductions.filter(line => line.to == count.tier)
+    growth = bought + arriving.sum(line => line.seats) - leaving.sum(line => line.seats)
+    if held < count.seats or leaving.any(line => level(contract, line.to) < 0) { has_spare = true }
+
+    if held > count.seats or count.seats != account.counts[rank] + growth { return false }
+    if bought > 0 and has_spare { return false }
+  }
+
+  true
+}

@@ -1,0 +1,99 @@
+import ./account { Use }
+import ./contract { Count }
+import ./order { Purchase, Reason, Reduction, TierCount }
+import ./samples { basic, midnight, pro, sample_contract }
+
+fn empty_order() -> Order {
+  Order { version: 1, counts: [], changes: [], reductions: [] }
+}
+
+// Ann was warned on March 1 that she'd be moved from pro to basic, and the order does that.
+data Demotion {
+  since: Moment = Moment.epoch(),
+  uses: List<Use> = [],
+  is_warned: Bool = true,
+  requests: List<Request> = [],
+  to: Text = "basic",
+  reason: Reason = :idle(Moment.epoch()),
+  today: Text = "2027-03-15",
+}
+
+fn Demotion.passes(self) -> Bool {
+  seat = Seat { tier: pro, since: @since, uses: @uses }
+  account = Account { version: 1, counts: [1, 1, 0], seats: Map.of_pairs([("ann", seat)]) }
+  warning = Warning {
+    to: "basic",
+    unused_since: Moment.epoch(),
+    sent: midnight("2027-03-01"),
+    ends: midnight("2027-03-15"),
+  }
+
+  cut = Cut {
+    user: "ann",
+    from: pro,
+    to: basic,
+    last_needed: @since,
+    warning: if @is_warned { warning } else { none },
+  }
+
+  order = Order {
+    ..empty_order(),
+    changes: [Change { user: "ann", from: "pro", to: @to, reason: @reason }],
+  }
+
+  is_fair_to_users(sample_contract(), account, [cut], @requests, order, midnight(@today))
+}
+
+test "a loss passes only if it was asked for, or the warning is honored" {
+  later = midnight("2027-03-02")
+  request = Request { user: "ann", tier: basic, needed_by: none, rows: [] }
+  expect Demotion {}.passes()
+  expect Demotion { uses: [Use { tier: basic, at: later }] }.passes()
+  expect Demotion { is_warned: false, requests: [request], reason: :requested }.passes()
+
+  expect not Demotion { uses: [Use { tier: pro, at: later }] }.passes()
+  expect not Demotion { since: later }.passes()
+  expect not Demotion { is_warned: false }.passes()
+  expect not Demotion { today: "2027-03-14" }.passes()
+  expect not Demotion { to: "none" }.passes()
+  expect not Demotion { reason: each(Reason.requested, Reason.idle(later)) }.passes()
+  expect not Demotion { requests: [request], reason: :requested, to: "none" }.passes()
+}
+
+// Ann is given a pro seat by an order that buys this many. Nobody else has a seat.
+fn passes(
+  before: List<Count>,
+  after: [Int],
+  bought: Int,
+  reductions: List<Reduction> = [],
+) -> Bool {
+  order = Order {
+    ..empty_order(),
+    counts: List.filled_by(3, rank => TierCount {
+      tier: sample_contract().name_of(rank),
+      seats: after[rank],
+    }),
+    changes: [Change { user: "ann", from: "none", to: "pro", reason: :requested }],
+    purchases: [Purchase { tier: "pro", seats: bought, cost: 0 }],
+    reductions,
+  }
+
+  buys_only_what_is_needed(
+    sample_contract(),
+    Account { version: 1, counts: before, seats: Map() },
+    order,
+  )
+}
+
+test "a purchase passes only if no suitable seat is spare" {
+  expect passes([5, 0, 0], [5, 1, 0], bought: 1)
+  expect passes([0, 1, 1], [0, 1, 1], bought: 0)
+
+  expect not passes([0, 1, 0], [0, 2, 0], bought: 1)
+  expect not passes([0, 0, 1], [0, 1, 1], bought: 1)
+  expect not passes([0, 0, 1], [0, 1, 0], 1, [
+    Reduction { from: "top", to: "none", seats: 1, saving: 0 },
+  ])
+  expect not passes([0, 1, 0], [0, 2, 0], bought: 0)
+  expect not passes([0, 0, 0], [0, 0, 0], bought: 0)
+}

@@ -1,11 +1,13 @@
 // These tests run the real main on a simulated machine. Each begins on 2027-03-01 at 09:00 UTC.
+import json
 import tasks
 import server/scenarios {
   Behavior, CommandResult, PeerResponse, Peers, checkpoint, read_file, run_command, wait, set_peer,
   set_peer_behavior, write_file,
 }
+import ./ledger { Ledger }
 import ./samples { contract_json }
-import ./services { Services }
+import ./services { Services, level }
 
 with scenarios
 with Peers = Services {}
@@ -337,5 +339,152 @@ test "nobody waits for a user who can't be reached, but an outage doesn't cause 
     set_peer("messages", :ok)
     Peers.refuse_mail_to("ann")
     expect run_command("run office").exit_code == 1 and Peers.bought == 1
+  })
+}
+
+// ## Failures
+// The fake vendor checks the rules at every order, so these tests only add what holds in the end.
+
+fn recorded_purchases() -> Int {
+  saved = read_file("office/ledger.json") else panic("a run saves the ledger")
+  json.decode_saved<Ledger>(saved).history
+    .sum(placed => placed.order.purchases.sum(line => line.seats))
+}
+
+// Ann's seat is due to be reclaimed, two people want one like it, and Dan has yet to be warned.
+fn make_busy_day() {
+  make_ann_due()
+  ask("bob", "top")
+  ask("cat", "top")
+  Peers.give("dan", "basic")
+}
+
+fn expect_day_done() {
+  expect Peers.seats.keys().sorted() == ["bob", "cat", "dan"]
+  expect Peers.counts["top"] == 2 and Peers.bought == 1 and recorded_purchases() == 1
+  expect Peers.inbox("dan").size == 1
+}
+
+test "whatever fails, a seat is bought once and recorded once" {
+  set_time_limit(120s)
+  with_office(() => {
+    make_busy_day()
+    _ = simulate(() => run_command("run office"))
+    expect run_command("run office").exit_code == 0
+    wait(1m)  // Any call that's still on its way arrives.
+    expect_day_done()
+  })
+}
+
+test "several runs at once, against flaky servers, buy once" {
+  set_time_limit(120s)
+  with_office(() => {
+    make_busy_day()
+    for peer in ["vendor", "messages"] { set_peer(peer, :flaky(30)) }
+    _ = simulate(only: [], () => tasks.map_index(3, _ => run_command("run office")))
+
+    for peer in ["vendor", "messages"] { set_peer(peer, :ok) }
+    expect run_command("run office").exit_code == 0
+    wait(1m)
+    expect_day_done()
+  })
+}
+
+test "a purchase that's carried out, but never answered in time, isn't repeated" {
+  with_office(() => {
+    make_busy_day()
+    set_ordering(:slow(90s))
+    _ = run_command("run office")
+    set_peer("vendor", :ok)
+    _ = run()
+    wait(5m)
+    expect_day_done()
+  })
+}
+
+test "a purchase that's still on its way is called off if the request is withdrawn" {
+  with_office(() => {
+    ask("bob", "top")
+    set_ordering(:late(20s))
+    expect run_command("run office").exit_code == 5
+
+    set_peer("vendor", :ok)
+    ask("bob", "none")
+    _ = run()
+    wait(1m)
+    expect Peers.bought == 0 and Peers.tier_of("bob") == "none"
+  })
+}
+
+test "a seat that someone frees at the vendor during a run is used, and none is bought" {
+  with_office(() => {
+    ask("bob", "top")
+    set_ordering(:slow(10s))
+    _ = tasks.all(
+      () => run(),
+      () => {
+        wait(5s)
+        Peers.set_counts(2, 1, 1)
+      },
+    )
+    expect Peers.bought == 0 and Peers.tier_of("bob") == "top"
+  })
+}
+
+// ## Any history
+
+type User = ann | bob | cat | dan
+type TierName = basic | pro | top
+
+table Pause | days: Int {
+  day       | 1
+  week      | 7
+  fortnight | 14
+  quarter   | 91
+}
+
+type Event =
+  | uses(User, TierName)
+  | asks(User, TierName?, is_urgent: Bool)
+  | runs(Pause)
+  | runs_with_flaky_servers(Pause)
+
+type Events = List<Event> where it.size <= 24
+
+fn play(event: Event) {
+  match event {
+    :uses(user, tier) => if level(tier.name) <= level(Peers.tier_of(user.name)) {
+      Peers.record_use(user.name, tier.name, Clock.now())
+    }
+    :asks(user, tier, is_urgent) =>
+      ask(user.name, tier?.name else "none", if is_urgent { "2027-01-01" } else { "" })
+    :runs(pause) => {
+      expect run_command("run office").exit_code == 0
+      wait_days(pause.days)
+    }
+    :runs_with_flaky_servers(pause) => {
+      for peer in ["vendor", "messages"] { set_peer(peer, :flaky(50), optional: true) }
+      expect run_command("run office").exit_code is 0 | 1 | 3 | 5
+      for peer in ["vendor", "messages"] { set_peer(peer, :ok) }
+      wait_days(pause.days)
+    }
+  }
+}
+
+test "whatever people do, the rules hold and every purchase is recorded" (events: Events) {
+  set_time_limit(120s)
+  with_office(() => {
+    Peers.set_counts(3, 2, 1)
+    for (user, tier) in [("ann", "top"), ("bob", "pro"), ("cat", "pro")] { Peers.give(user, tier) }
+    for event in events { play(event) }
+
+    // Then everyone leaves, so a run in each month shrinks the subscription to its minimum.
+    for _ in 0..20 {
+      expect run_command("run office").exit_code == 0
+      wait_days(28)
+    }
+
+    expect recorded_purchases() == Peers.bought
+    expect Peers.seats.is_empty() and Peers.counts.values() == [2, 1, 0]
   })
 }

@@ -50,9 +50,10 @@ fn makes_room(from: Rank?, to: Rank?, need: Rank) -> Bool {
 // A plan that's being made.
 type Draft {
   pool: Pool,
-  wanted: List<Move> = [],        // the people who need a seat that they don't have yet
-  downgrades: List<Move> = [],    // the people who may be moved down, and haven't been yet
+  wanted: List<Move> = [],  // the people who need a seat that they don't have yet
+  downgrades: List<Move> = [],  // the people who may be moved down, and haven't been yet
   expected: List<Expected> = [],  // the seats under notice that nobody is waiting for yet
+  staying: Set<Text> = Set(),  // the people whom the minimum leaves on a higher tier than they need
   changes: List<Change> = [],
   conversions: Map<(Rank, Rank), Int> = Map(),  // how many seats go from one tier to another
 }
@@ -144,7 +145,11 @@ fn Draft.move_down(edit self, contract: Contract) {
 fn Draft.convert(edit self, contract: Contract) {
   for move in replace(edit @downgrades, []) {
     (from, to) = move.ranks()
-    if not @can_shrink(contract, from) { continue }
+    if not @can_shrink(contract, from) {
+      @staying.add(move.user)
+      continue
+    }
+
     @pool.convert(from, to)
     @conversions.increment((from, to))
     @record(contract, move, to)
@@ -239,7 +244,11 @@ pub fn make_plan(
   changed = Set.of(draft.changes.map(change => change.user))
   var closed = List<Row>(), waiting = List<Request>()
   for request in requests {
-    is_met = changed.has(request.user) or request.tier == account.tier_of(request.user)
+    // If only the minimum is in the way, the request could stay open for good, and its user would
+    // never be found idle. They have what they asked for and more, so it's closed.
+    is_met = changed.has(request.user)
+      or request.tier == account.tier_of(request.user)
+      or trimmed.staying.has(request.user)
     if is_met { closed.extend(request.rows) } else { waiting.push(request) }
   }
 

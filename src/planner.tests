@@ -171,6 +171,12 @@ test "someone moves down into a free seat at any time" {
   expect plan.deferred == [Reduction { from: "pro", to: "none", seats: 1, saving: 250.50 }]
 }
 
+test "if the tier that they need has none free, one in between will do" {
+  var office = before_window([0, 1, 1])
+  office.warned("ann", top, basic)
+  expect office.plan().moves() == ["ann: top to pro"]
+}
+
 test "with none free, their seat is converted, which has to wait for the window" {
   conversion = Reduction { from: "pro", to: "basic", seats: 1, saving: 150.50 }
   early = with_light_user(before_window([0, 2, 0])).plan()
@@ -210,6 +216,13 @@ test "a request for a lower tier needs no notice, and stays open until it's met"
   office.asks("ann", basic)
   expect office.plan().moves().has("ann: top to basic") == is_free
   expect office.plan().waiting_users().is_empty() == is_free
+}
+
+test "a request for a lower tier is closed if the minimum keeps the seat paid for anyway" {
+  var office = before_window([2, 1, 0])
+  office.holds("ann", pro)
+  office.asks("ann", basic)
+  expect office.plan().order.is_empty() and office.plan().order.requests.size == 1
 }
 
 // ## Any office

@@ -11,11 +11,16 @@ data Subscription is Json { version: Int, counts: Map<Text, Int>, seats: List<Fa
 
 pub data Delivery { to: Text, subject: Text, body: Text, at: Moment }
 
+// The subject ends with the tier that the user would be left with, or else with "reclaimed".
+fn Delivery.level_left(self) -> Int {
+  level(@subject.words().last() else panic("a message has a subject"))
+}
+
 data SeatChange { user: Text, tier: Text, unless_used_after: Moment? }
 
 data FakeOrder is Json { version: Int, counts: Map<Text, Int>, seats: List<SeatChange> }
 
-table level(tier: Str) -> Int {
+pub table level(tier: Str) -> Int {
   "basic" => 1
   "pro"   => 2
   "top"   => 3
@@ -116,10 +121,9 @@ fn Services.change_seat(edit self, change: SeatChange, now: Moment) {
     seat = previous else panic("nobody is given a seat without asking")
     expect level(change.tier) < level(seat.tier)
 
-    // They were told of this very change at least 14 days ago, and haven't needed the seat since.
-    outcome = if change.tier == "none" { "reclaimed" } else { "moved down to {change.tier}" }
+    // They were told at least 14 days ago that they'd lose this much, and haven't needed it since.
     expect @inbox(change.user).any(warning => {
-      warning.subject.ends_with(outcome)
+      warning.level_left() <= level(change.tier)
         and warning.at + 24h * 14 <= now
         and warning.at > seat.since
         and not seat.was_used_above(change.tier, warning.at)

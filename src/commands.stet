@@ -108,6 +108,7 @@ pub fn preview(office: Office) {
   plan = planner.make_plan(contract, account, cuts, requests, now)
   if not plan.order.is_empty() { print(report.planned_order(plan.order)) }
   print(report.outlook(contract, cuts, plan, now))
+  print(report.unconfirmed_orders(session.ledger.unconfirmed))
 }
 
 pub fn run(office: Office) {
@@ -141,4 +142,10 @@ pub fn run(office: Office) {
     kind: if session.ledger.unconfirmed.is_empty() { :vendor_failed } else { :unconfirmed },
     message: "the vendor said {max_plans} times that the order was out of date, so run again later",
   }
+}
+
+pub fn show_history(office: Office) {
+  _ = office.contract()  // A mistyped folder shouldn't pass for one with no orders.
+  ledger = office.ledger()
+  print(report.history(ledger.history) + report.unconfirmed_orders(ledger.unconfirmed))
 }

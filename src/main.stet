@@ -1,4 +1,4 @@
-// seats plan|run FOLDER
+// seats plan|run|history FOLDER
 //
 // Trims a software subscription before it renews. FOLDER holds the subscription's files.
 import cli
@@ -9,8 +9,9 @@ import ./office { Office }
 
 // Trims a software subscription before it renews.
 type Command =
-  | plan(folder: cli.File)  // show what a run would do, and change nothing
-  | run(folder: cli.File)   // warn idle users, and update the vendor
+  | plan(folder: cli.File)     // show what a run would do, and change nothing
+  | run(folder: cli.File)      // warn idle users, and update the vendor
+  | history(folder: cli.File)  // list all the orders so far, and their totals
 
 Command is cli.Cli
 
@@ -19,6 +20,7 @@ fn main() -> u8 {
   match command {
     :plan(folder) => commands.preview(Office { folder: folder.path() })
     :run(folder) => commands.run(Office { folder: folder.path() })
+    :history(folder) => commands.show_history(Office { folder: folder.path() })
   } catch failure {
     return io.report(failure.kind.exit_code, "seats: {system.unquoted_line(failure.message)}")
   }

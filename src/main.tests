@@ -297,7 +297,7 @@ test "someone who is warned can keep their seat by asking for it" {
   with_office(() => {
     make_ann_due()
     ask("ann", "top")
-    _ = run()
+    expect run().contains("Requests that needed no change\n  id  user  wants\n  1   ann   top\n")
     wait_days(89)
     expect not run().contains("ann")
     expect Peers.tier_of("ann") == "top" and Peers.inbox("ann").size == 1
@@ -339,6 +339,54 @@ test "nobody waits for a user who can't be reached, but an outage doesn't cause 
     set_peer("messages", :ok)
     Peers.refuse_mail_to("ann")
     expect run_command("run office").exit_code == 1 and Peers.bought == 1
+  })
+}
+
+// ## History
+
+test "the history lists every order, with totals and what's still in doubt" {
+  with_office(() => {
+    make_ann_due()
+    _ = run()
+    ask("bob", "top")
+    ask("cat", "top")
+    _ = run()
+    ids = Peers.orders.keys()
+    expect run_command("history office").stdout == """
+      The vendor has confirmed 2 orders.
+
+      == Ordered on 2027-03-22, as {ids[0]} ==
+
+      Seat changes
+        user  from  to    why
+        ann   top   none  unused since at least 2026-12-01
+
+      Savings
+        from   to    seats  saving a year
+        top    none      1       1,000.00
+        total            1       1,000.00
+
+      == Ordered on 2027-03-22, as {ids[1]} ==
+
+      Seat changes
+        user  from  to   why
+        bob   none  top  requested
+        cat   none  top  requested
+
+      Purchases
+        tier   seats  cost a year
+        top        2     2,000.00
+        total      2     2,000.00
+
+      In all, purchases cost 2,000.00 a year, and reductions save 1,000.00.
+
+      """
+
+    ask("dan", "top")
+    set_ordering(:status(500))
+    expect run_command("run office").exit_code == 5
+    command = each("history office", "plan office")
+    expect run_command(command).stdout.contains("Orders that may have been carried out")
   })
 }
 

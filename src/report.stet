@@ -102,6 +102,12 @@ fn waiting_requests(contract: Contract, plan: Plan) -> Text {
   section("Requests that are waiting for a seat", ["user", "wants", "needed by"], 3, rows)
 }
 
+fn unchanged_requests(order: Order, changed: Set<Text>) -> Text {
+  rows: List<List<Text>> =
+    order.requests.filter(row => not changed.has(row.user)).map(row => [row.id, row.user, row.tier])
+  section("Requests that needed no change", ["id", "user", "wants"], 3, rows)
+}
+
 fn seat_counts(contract: Contract, plan: Plan) -> Text {
   var rows = List<List<Text>>()
   for rank, tier in contract.tiers {
@@ -117,6 +123,7 @@ pub fn outlook(contract: Contract, cuts: [Cut], plan: Plan, now: Moment) -> Text
   opens = contract.window(now).opens
   (if plan.order.is_empty() { "\nNothing is left to order.\n" } else { "\n== Afterward ==\n" })
     + seat_counts(contract, plan)
+    + unchanged_requests(plan.order, changed)
     + waiting_requests(contract, plan)
     + idle_seats(contract, cuts.filter(cut => not changed.has(cut.user)), now)
     + reduction_table("Reductions that must wait for the window on {opens}", plan.deferred)
@@ -125,4 +132,22 @@ pub fn outlook(contract: Contract, cuts: [Cut], plan: Plan, now: Moment) -> Text
 pub fn undelivered(failures: [Undelivered]) -> Text {
   rows: List<List<Text>> = failures.map(failure => [failure.user, failure.problem])
   section("Warnings that weren't delivered", ["user", "problem"], 2, rows)
+}
+
+pub fn history(orders: [Placed]) -> Text {
+  var text = "The vendor has confirmed {orders.size.with_noun("order", "orders")}.\n"
+  for placed in orders { text.add(confirmed_order(placed)) }
+  cost = orders.sum(placed => placed.order.purchases.sum(line => line.cost))
+  saving = orders.sum(placed => placed.order.reductions.sum(line => line.saving))
+  text + "\nIn all, purchases cost {amount(cost)} a year, and reductions save {amount(saving)}.\n"
+}
+
+pub fn unconfirmed_orders(orders: [Placed]) -> Text {
+  rows: List<List<Text>> = orders.map(placed => [placed.id, "{time.date(placed.at)}"])
+  section(
+    "Orders that may have been carried out, which the next run will settle",
+    ["id", "sent"],
+    2,
+    rows,
+  )
 }

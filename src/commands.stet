@@ -100,6 +100,10 @@ fn order_failure(placed: Placed, refusal: vendor.NotConfirmed) -> Failure {
 }
 
 pub fn preview(office: Office) {
+  claim Vendor.submit never called
+  claim messenger.Messenger.warn never called
+  claim Office.save never called
+
   var session = Session(office, office.contract())
   contract = session.contract
   print(report.heading(contract, Clock.now()))

@@ -23,6 +23,8 @@ fn cutoff(contract: Contract, now: Moment) -> Moment {
 
 // The warning for a cut that was found at `now`, and whose message was accepted at `accepted`.
 pub fn new_warning(contract: Contract, cut: Cut, now: Moment, accepted: Moment) -> Warning {
+  claim result.sent == now and result.ends >= accepted + 24h * contract.notice_days
+
   Warning {
     to: contract.name_of(cut.to),
     unused_since: cutoff(contract, now),
@@ -47,8 +49,35 @@ fn last_needed(seat: Seat, to: Rank?) -> Moment {
   last
 }
 
+spec fn is_lost(tier: Rank, left_with: Rank?) -> Bool {
+  match left_with {
+    some(kept) => tier > kept
+    none => true
+  }
+}
+
 // Returns none if the holder keeps the seat. The cut has the warning only if that still stands.
 fn review_seat(contract: Contract, user: Str, seat: Seat, given: Warning?, now: Moment) -> Cut? {
+  // Nobody is asked to give up anything that they've used within the contract's idle days.
+  claim if result is some(cut) {
+    seat.since <= now - 24h * contract.idle_days and every use in seat.uses {
+      if is_lost(use.tier, cut.to) { use.at <= now - 24h * contract.idle_days }
+    }
+  }
+
+  // A warning stands only if they've used nothing that they'd lose, from the moment it was sent.
+  claim if result is some(cut) and cut.warning is some(warning) {
+    given == warning and seat.since < warning.sent and every use in seat.uses {
+      if is_lost(use.tier, cut.to) { use.at < warning.sent }
+    }
+  }
+
+  // A seat with no use for a second longer than that is always found.
+  claim if seat.since < now - 24h * contract.idle_days - 1s
+      and every use in seat.uses { use.at < now - 24h * contract.idle_days - 1s } {
+    result is some(cut) and cut.to is none
+  }
+
   to = needed_tier(seat, cutoff(contract, now))
   if covers(to, seat.tier) { return none }
 

@@ -6,6 +6,20 @@ import io
 import system
 import ./commands
 import ./office { Office }
+import ./planner
+import ./vendor { Vendor }
+
+// Whatever is sent to the vendor is the order of the latest plan, and has been saved as
+// unconfirmed.
+claim before Vendor.submit(_, _, placed) {
+  last planner.make_plan returned plan and identical(plan.order, placed.order)
+}
+
+claim before Vendor.submit(_, _, placed) {
+  last Office.save(_, ledger) returned _
+    and ledger.unconfirmed.last() is some(saved)
+    and identical(saved, placed)
+}
 
 // Trims a software subscription before it renews.
 type Command =

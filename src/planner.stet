@@ -217,6 +217,25 @@ pub fn make_plan(
   requests: [Request],
   now: Moment,
 ) -> Plan {
+  // The order is good only for the version that was read, so it can't be carried out twice.
+  claim result.order.version == account.version
+
+  // No count falls below the minimum, or at all if it's below that already.
+  claim result.order.counts.size == contract.tiers.size
+  claim every rank, count in result.order.counts {
+    count.tier == contract.tiers[rank].name
+      and count.seats >= min(account.counts[rank], contract.tiers[rank].minimum)
+  }
+
+  // No count falls outside the window.
+  claim if not contract.window(now).is_open(now) {
+    every rank, count in result.order.counts { count.seats >= account.counts[rank] }
+  }
+
+  // These two hold because they're checked below.
+  claim audit.is_fair_to_users(contract, account, cuts, requests, result.order, now)
+  claim audit.buys_only_what_is_needed(contract, account, result.order)
+
   var draft = Draft { pool: Pool(account) }
   for cut in cuts { draft.add_cut(contract, cut, now) }
   for request in requests {

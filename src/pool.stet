@@ -32,6 +32,16 @@ pub fn Pool.lowest_free(self, need: Rank) -> Rank? {
 // Takes a seat for someone who needs this tier, and returns the tier that they get. This is the
 // only place where a seat is bought.
 pub fn Pool.occupy(edit self, need: Rank) -> Rank {
+  claim result >= need
+
+  // A seat is bought exactly when none of that tier or above is free, and then it's one of that
+  // tier.
+  spec has_free = any tier in need..(old @tiers).size { (old @tiers)[tier].free > 0 }
+  claim every tier in 0..@tiers.size {
+    @tiers[tier].bought
+      == (old @tiers)[tier].bought + if tier == need and not has_free { 1 } else { 0 }
+  }
+
   if @lowest_free(need) is some(tier) {
     @tiers[tier].free -= 1
     @tiers[tier].held += 1

@@ -5,7 +5,7 @@ import ./contract { Contract }
 import ./failure { Failure }
 import ./idle { Cut }
 import ./ledger { Ledger }
-import ./messenger
+import ./messenger { Messenger, Undelivered }
 import ./office { Office }
 import ./order { Order, Placed }
 import ./planner
@@ -78,7 +78,7 @@ fn Session.place(edit self, order: Order) -> Bool {
     }
 
     if refusal.is_outdated { return false }
-    fail order_failure(placed, refusal)
+    fail Failure { kind: :vendor_failed, message: "the order wasn't confirmed: {refusal.problem}" }
   }
 
   // Any others were made for the version that this order has just ended, so they never will be.
@@ -87,21 +87,19 @@ fn Session.place(edit self, order: Order) -> Bool {
   true
 }
 
-fn order_failure(placed: Placed, refusal: vendor.NotConfirmed) -> Failure {
-  if not refusal.is_in_doubt {
-    return Failure { kind: :vendor_failed, message: "the order wasn't taken: {refusal.problem}" }
-  }
-
+// However the vendor failed, the user has to know if an order may have gone through.
+fn Session.explain(self, take failure: Failure) -> Failure {
+  if failure.kind != :vendor_failed or @ledger.unconfirmed.is_empty() { return failure }
   Failure {
     kind: :unconfirmed,
-    message: "order {placed.id} may have been carried out, so don't repeat it by hand. "
-      + "Run again to find out: {refusal.problem}",
+    message: "{failure.message}. An order may have been carried out, so don't repeat it by hand. "
+      + "Run again to find out.",
   }
 }
 
 pub fn preview(office: Office) {
   claim Vendor.submit never called
-  claim messenger.Messenger.warn never called
+  claim Messenger.warn never called
   claim Office.save never called
 
   var session = Session(office, office.contract())
@@ -115,6 +113,31 @@ pub fn preview(office: Office) {
   print(report.unconfirmed_orders(session.ledger.unconfirmed))
 }
 
+// Warns those who are idle, places the order, and returns the warnings that weren't delivered.
+fn Session.trim(edit self, messages: Messenger) -> List<Undelivered> {
+  for _ in 0..max_plans {
+    var facts = @gather()
+    undelivered = messages.warn(@contract, edit facts.cuts, facts.found_at)
+    @ledger.set_warnings(facts.cuts)
+    @office.save(@ledger)
+
+    // Nobody should wait for the seat of someone who can't be warned.
+    unreachable = Set.of(undelivered.filter(one => one.is_refused).map(one => one.user))
+    cuts = facts.cuts.filter(cut => not unreachable.has(cut.user))
+    now = Clock.now()  // The window may have closed while the warnings were sent.
+    plan = planner.make_plan(@contract, facts.account, cuts, facts.requests, now)
+    if @place(plan.order) {
+      print(report.outlook(@contract, facts.cuts, plan, now))
+      return undelivered
+    }
+  }
+
+  fail Failure {
+    kind: :vendor_failed,
+    message: "the vendor said {max_plans} times that the order was out of date",
+  }
+}
+
 pub fn run(office: Office) {
   contract = office.contract()
   messages = messenger.configured()
@@ -122,30 +145,11 @@ pub fn run(office: Office) {
   var session = Session(office, contract)
   print(report.heading(contract, Clock.now()))
 
-  for _ in 0..max_plans {
-    var facts = session.gather()
-    undelivered = messages.warn(contract, edit facts.cuts, facts.found_at)
-    session.ledger.set_warnings(facts.cuts)
-    office.save(session.ledger)
-
-    // Nobody should wait for the seat of someone who can't be warned.
-    unrmessageable =
-      Set.of(undelivered.filter(message => message.is_refused).map(message => message.user))
-    cuts = facts.cuts.filter(cut => not unrmessageable.has(cut.user))
-    now = Clock.now()  // The window may have closed while the warnings were sent.
-    plan = planner.make_plan(contract, facts.account, cuts, facts.requests, now)
-    if not session.place(plan.order) { continue }
-
-    print(report.outlook(contract, facts.cuts, plan, now) + report.undelivered(undelivered))
-    if undelivered.is_empty() { return }
-    count = undelivered.size.with_noun("warning", "warnings")
-    fail Failure { kind: :not_all_warned, message: "{count} couldn't be delivered" }
-  }
-
-  fail Failure {
-    kind: if session.ledger.unconfirmed.is_empty() { :vendor_failed } else { :unconfirmed },
-    message: "the vendor said {max_plans} times that the order was out of date, so run again later",
-  }
+  undelivered = session.trim(messages) catch failure { fail session.explain(failure) }
+  if undelivered.is_empty() { return }
+  print(report.undelivered(undelivered))
+  count = undelivered.size.with_noun("warning", "warnings")
+  fail Failure { kind: :not_all_warned, message: "{count} couldn't be delivered" }
 }
 
 pub fn show_history(office: Office) {

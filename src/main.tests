@@ -259,6 +259,18 @@ test "an order whose reply is lost is reported by the next run" {
   })
 }
 
+test "while an order is in doubt, any failure of the vendor says so" {
+  with_office(() => {
+    make_ann_due()
+    set_ordering(:status(500))
+    expect run_command("run office").exit_code == 5
+
+    if each(false, true) { set_peer("vendor", :down) } else { set_ordering(:status(422)) }
+    result = run_command("run office")
+    expect result.exit_code == 5 and result.stderr.contains("An order may have been carried out")
+  })
+}
+
 test "an order that's refused, or always out of date, changes nothing" {
   with_office(() => {
     make_ann_due()

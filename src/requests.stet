@@ -30,6 +30,8 @@ pub fn read_rows(text: Str) -> List<Row> {
     }
 
     ids.add(row.id)
+
+    // allow(slow-guard): it only looks over one name.
     row.user = user_named(row.user)
   }
 

@@ -110,7 +110,7 @@ pub fn Vendor.has_carried_out(self, contract: Contract, placed: Placed) -> Bool 
   _ = @api.get("/subscriptions/{contract.product}/orders/{placed.id}") catch e {
     if e.cause is :missing { return false }
     message = "can't find out what became of order {placed.id}: {e.operator_message()}"
-    fail Failure { kind: :unconfirmed, message }
+    fail Failure { kind: :vendor_failed, message }
   }
 
   true

@@ -206,6 +206,23 @@ test "a seat is reclaimed after the notice, and returned when the window opens" 
   })
 }
 
+test "a notice that outlasts the window is served in full, and its seat is returned a year later" {
+  with_office(() => {
+    Peers.set_counts(2, 1, 1)
+    Peers.give("ann", "top")
+    wait_days(40)
+    expect run().contains("notice until 2027-04-24, too late for this renewal")
+
+    wait_days(15)
+    expect run().contains("Reductions that must wait for the window on 2028-03-21")
+    expect Peers.tier_of("ann") == "none" and Peers.counts["top"] == 1
+
+    wait_days(340)
+    _ = run()
+    expect Peers.counts["top"] == 0
+  })
+}
+
 test "someone who comes back after their notice keeps their seat" {
   with_office(() => {
     make_ann_due()

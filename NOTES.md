@@ -2,11 +2,12 @@
 
 ## Open questions
 SPEC.md is a brief, so these were decided without the owner.
-1. **What does the vendor's service look like?** No API was given, so this program has its own. The rules below rest on two things that the real service has to do: carry out an order whole or not at all, and refuse it if the subscription has changed, or a seat has been used, since it was read.
+1. **What does the vendor's service look like?** No API was given, so this program has its own, which README.md describes, as it does the message server's. The rules below rest on two things that the real service has to do: carry out an order whole or not at all, and refuse it if the subscription has changed, or a seat has been used, since it was read.
 2. **Where do usage records come from?** From the vendor, with the seats. An exported file is always a little old, and would miss someone who came back just before their seat was taken.
 3. **Does using only a lower tier's features keep a higher seat?** No. The holder is warned, and may then be moved down to the highest tier that they do use. Using anything that they would lose cancels the warning.
 4. **Is a free seat of a higher tier "suitable"?** Yes, even when returning it and buying a cheaper one would cost less.
 5. **Is the minimum for each tier, or for the whole contract?** For each tier.
+6. **What happens after a renewal?** The contract is taken to renew every `term_months` on the same terms, until the office edits it.
 
 ## Rules that must always hold
 1. Nobody loses a seat, or a tier, that they used after being warned.
@@ -15,3 +16,20 @@ SPEC.md is a brief, so these were decided without the owner.
 4. A lost reply, a crash or a second run never doubles a purchase.
 5. Seat counts never fall below the contract's minimum.
 6. Seat counts fall only in the window before a renewal.
+
+## Other rules
+- A seat isn't idle until its holder has had it for `idle_days`.
+- A notice starts when the message server accepts the warning, and keeps its length if the contract changes. Someone who can't be warned keeps their seat until the office files a `none` request for them.
+- Someone who was warned of a move down and then stops using the seat altogether gets a new warning and a new notice.
+- Idle seats are reclaimed all year, so that they can be reused, even when they can't be returned.
+- A request is the user's consent, so one for a lower tier or for `none` needs no warning. Nobody is warned while they have an open request.
+- A request that has been met counts as a use of its tier. So asking for the tier that you have cancels a warning.
+- If a user has several open requests, the last in the file wins. A closed one can stay in the file, but its id can't be used for another.
+- Users' names are compared, and sent, in lower case and without surrounding spaces.
+- Requests for higher tiers are met first, and within a tier the earliest `needed_by`.
+- A request waits for a seat only if that notice ends before its `needed_by` day, and only one waits for each seat. None waits for a user whose address the message server refused, though `plan` can't know of those.
+- If a request takes the seat of someone who may be moved down, they get a cheaper seat at once, even if it has to be bought.
+- Otherwise a move down takes the cheapest free seat that's enough, or else waits for the window and converts the seat. A conversion is a reduction and not a purchase, so it's made even if a dearer seat is free and held by the minimum.
+- Nobody is moved down from a tier that's at its minimum, unless a request needs the seat. A request for such a move is closed with no change.
+- A count that's already below the minimum isn't topped up.
+- Amounts are for a whole year at the contract's prices, and aren't prorated. Dates are in UTC.

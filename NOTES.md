@@ -32,4 +32,5 @@ SPEC.md is a brief, so these were decided without the owner.
 - Otherwise a move down takes the cheapest free seat that's enough, or else waits for the window and converts the seat. A conversion is a reduction and not a purchase, so it's made even if a dearer seat is free and held by the minimum.
 - Nobody is moved down from a tier that's at its minimum, unless a request needs the seat. A request for such a move is closed with no change.
 - A count that's already below the minimum isn't topped up.
+- Whether the window is open is judged when the order is planned. One that reaches the vendor just after it has closed is for the vendor to refuse.
 - Amounts are for a whole year at the contract's prices, and aren't prorated. Dates are in UTC.

@@ -453,6 +453,14 @@ test "whatever fails, a seat is bought once and recorded once" {
   })
 }
 
+test "two runs at once take turns" {
+  with_office(() => {
+    ask("bob", "top")
+    reports = simulate(only: [], () => tasks.map_index(2, _ => run()))
+    expect reports.sum(orders_reported) == 1 and Peers.bought == 1 and recorded_purchases() == 1
+  })
+}
+
 test "several runs at once, against flaky servers, buy once" {
   set_time_limit(120s)
   with_office(() => {

@@ -333,6 +333,20 @@ test "someone who is warned can keep their seat by asking for it" {
   })
 }
 
+test "a request that a later one replaced doesn't count as a use" {
+  replaced = each<List<Text>>([], ["pro"], ["top", "none", "pro"])
+  with_office(() => {
+    Peers.give("ann", "pro")
+    Peers.record_use("ann", "basic", Clock.now())
+    for tier in replaced { ask("ann", tier) }
+    ask("ann", "basic")
+    _ = run()
+    wait_days(1)
+    expect run().contains("ann   pro  basic  notice until 2027-03-16")
+    expect Peers.inbox("ann").size == 1
+  })
+}
+
 test "a mistake in the requests stops the run before anything is sent" {
   with_office(() => {
     Peers.give("ann", "pro")

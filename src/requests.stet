@@ -11,7 +11,12 @@ pub data Row { id: Cell, user: Cell, tier: Cell, needed_by: time.Date? }
 pub Row is csv.Csv
 
 // A row that has been dealt with. It can stay in the file, and is never acted on again.
-pub data Closed { user: Text, tier: Text, at: Moment }
+pub data Closed {
+  user: Text,
+  tier: Text,
+  at: Moment,
+  was_met: Bool = true,  // false if a later row replaced it
+}
 
 // What one user wants now. That's the last of their open `rows`, which all close together.
 pub data Request { user: Text, tier: Rank?, needed_by: time.Date?, rows: List<Row> }

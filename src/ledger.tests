@@ -1,0 +1,16 @@
+import ./samples { midnight }
+
+fn row(id: Str, user: Str, tier: Str) -> Row { Row { id, user, tier, needed_by: none } }
+
+test "all of an order's rows are closed, and only each user's last was met" {
+  var ledger = Ledger {}
+  rows = [row("9", "ann", "pro"), row("2", "bob", "pro"), row("3", "ann", "basic")]
+  ledger.close(rows, midnight("2027-03-01"))
+  expect ledger.closed.map((id, closed) => "{id} {closed.was_met}")
+    == ["9 false", "2 true", "3 true"]
+}
+
+test "a request that an earlier release closed still counts as met" {
+  saved = `{"closed": {"1": {"user": "ann", "tier": "pro", "at": "2027-01-01T00:00:00Z"}}}`
+  expect json.decode_saved<Ledger>(saved).closed["1"].was_met
+}

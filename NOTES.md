@@ -8,6 +8,7 @@ SPEC.md is a brief, so these were decided without the owner.
 4. **Is a free seat of a higher tier "suitable"?** Yes, even when returning it and buying a cheaper one would cost less.
 5. **Is the minimum for each tier, or for the whole contract?** For each tier.
 6. **What happens after a renewal?** The contract is taken to renew every `term_months` on the same terms, until the office edits it.
+7. **Can someone who was warned, and then used their seat, ever lose it?** Read to the letter, rule 1 would keep it for them for good, even after they leave. So a use is taken to outweigh all that came before it, warnings and requests alike. They lose what they used only through a warning or a request that's known to be later than their last use of it.
 
 ## Rules that must always hold
 1. Nobody loses a seat, or a tier, that they used after being warned.
@@ -23,7 +24,9 @@ SPEC.md is a brief, so these were decided without the owner.
 - Someone who was warned of a move down and then stops using the seat altogether gets a new warning and a new notice.
 - Idle seats are reclaimed all year, so that they can be reused, even when they can't be returned.
 - A request is the user's consent, so one for a lower tier or for `none` needs no warning. Nobody is warned while they have an open request.
-- A request that has been met counts as a use of its tier. So asking for the tier that you have cancels a warning.
+- If someone who was warned asks for less, and then uses what they would lose, the request is called off: it's reported and closed, and a new one needs a new id. That goes for any warning that may have reached them while they've held a seat, however old, and even if it was canceled or never confirmed.
+- Requests have no dates. So if a use and a request come between the same two runs, the use is taken to be the later.
+- A request that has been met counts as a use of its tier. So asking for the tier that you have cancels a warning. One that was replaced or called off doesn't count.
 - If a user has several open requests, the last in the file wins. A closed one can stay in the file, but its id can't be used for another.
 - Users' names are compared, and sent, in lower case and without surrounding spaces.
 - Requests for higher tiers are met first, and within a tier the earliest `needed_by`.

@@ -27,7 +27,18 @@ fn honors_warning(
     and unused_since < warning.sent
 }
 
-// Everyone whose seat changes either gets at least what they asked for, or was duly warned.
+// They get at least what they asked for. If they were warned, they haven't used what they'd lose
+// since they asked, and the vendor is told to refuse the order if they do.
+fn honors_request(contract: Contract, account: Account, request: Request, change: Change) -> Bool {
+  kept = level(contract, change.to)
+  if kept < (request.tier else -1) { return false }
+  after = request.unless_used_after else return true
+  account.seats.get(change.user) is some(seat)
+    and seat.uses.all(use => use.tier <= kept or use.at <= after)
+    and change.reason == :requested_after_warning(after)
+}
+
+// Everyone whose seat changes either has a request that still holds, or was duly warned.
 pub fn is_fair_to_users(
   contract: Contract,
   account: Account,
@@ -37,9 +48,12 @@ pub fn is_fair_to_users(
   now: Moment,
 ) -> Bool {
   warnings = Map.of(cuts, cut => (cut.user, cut.warning))
-  asked_for = Map.of(requests, request => (request.user, request.tier else -1))
+  asked_for = Map.of(requests, request => (request.user, request))
   order.changes.all(change => {
-    if asked_for.get(change.user) is some(tier) { return level(contract, change.to) >= tier }
+    if asked_for.get(change.user) is some(request) {
+      return honors_request(contract, account, request, change)
+    }
+
     account.seats.get(change.user) is some(seat)
       and warnings.get(change.user) is some(some(warning))
       and honors_warning(contract, seat, warning, change, now)

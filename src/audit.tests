@@ -60,6 +60,27 @@ test "a loss passes only if it was asked for, or the warning is honored" {
   expect not Demotion { requests: [request], reason: :requested, to: "none" }.passes()
 }
 
+test "a request from someone who was warned passes only if they haven't used the tier since" {
+  (asked, later) = (midnight("2027-03-02"), midnight("2027-03-02") + 1us)
+  request = Request {
+    user: "ann",
+    tier: basic,
+    needed_by: none,
+    rows: [],
+    unless_used_after: asked,
+  }
+
+  fair = Demotion { is_warned: false, requests: [request], reason: :requested_after_warning(asked) }
+  expect Demotion {
+    ..fair,
+    uses: [Use { tier: pro, at: asked }, Use { tier: basic, at: later }],
+  }.passes()
+
+  expect not Demotion { ..fair, uses: [Use { tier: pro, at: later }] }.passes()
+  expect not Demotion { ..fair, reason: :requested }.passes()
+  expect not Demotion { ..fair, reason: :requested_after_warning(later) }.passes()
+}
+
 // Ann is given a pro seat by an order that buys this many. Nobody else has a seat.
 fn passes(
   before: List<Count>,

@@ -37,19 +37,33 @@ fn Session.catch_up(edit self) -> Account {
   account
 }
 
+// Returns the open requests, after calling off any that a use has overtaken.
+fn Session.read_requests(edit self, account: Account) -> List<Request> {
+  read_at = Clock.now()
+  var requests = @office.open_requests(@contract, @ledger).values()
+  @ledger.add_conditions(account, edit requests, read_at)
+
+  overtaken = requests.filter(request => request.is_overtaken(account))
+  for request in overtaken { @ledger.call_off(request, read_at) }
+  print(report.called_off_requests(@contract, overtaken))
+  requests.retain(request => not request.is_overtaken(account))
+  requests
+}
+
 // What a plan is made from, as it was at `found_at`.
 data Facts { account: Account, requests: List<Request>, cuts: List<Cut>, found_at: Moment }
 
 fn Session.gather(edit self) -> Facts {
   var account = @catch_up()
   @ledger.add_requests_as_uses(@contract, edit account)
-  requests = @office.open_requests(@contract, @ledger)
+  requests = @read_requests(account)
   found_at = Clock.now()
 
   // Whoever has an open request is dealt with by that, and not as idle.
   var cuts = idle.find_cuts(@contract, account, @ledger.warnings, found_at)
-  cuts.retain(cut => not requests.has(cut.user))
-  Facts { account, requests: requests.values(), cuts, found_at }
+  askers = Set.of(requests.map(request => request.user))
+  cuts.retain(cut => not askers.has(cut.user))
+  Facts { account, requests, cuts, found_at }
 }
 
 fn Session.settle(edit self, placed: Placed, was_carried_out: Bool) {
@@ -113,13 +127,25 @@ pub fn preview(office: Office) {
   print(report.unconfirmed_orders(session.ledger.unconfirmed))
 }
 
+// Warns those who have no warning that stands, and returns the warnings that weren't delivered.
+fn Session.warn(edit self, messages: Messenger, edit facts: Facts) -> List<Undelivered> {
+  // This is saved first, since a message may arrive even if this run never hears that it did.
+  @ledger.note_warned(facts.account, facts.cuts)
+  @ledger.set_warnings(facts.cuts)
+  @office.save(@ledger)
+  if facts.cuts.all(cut => cut.warning is not none) { return [] }
+
+  undelivered = messages.warn(@contract, edit facts.cuts, facts.found_at)
+  @ledger.set_warnings(facts.cuts)
+  @office.save(@ledger)
+  undelivered
+}
+
 // Warns those who are idle, places the order, and returns the warnings that weren't delivered.
 fn Session.trim(edit self, messages: Messenger) -> List<Undelivered> {
   for _ in 0..max_plans {
     var facts = @gather()
-    undelivered = messages.warn(@contract, edit facts.cuts, facts.found_at)
-    @ledger.set_warnings(facts.cuts)
-    @office.save(@ledger)
+    undelivered = @warn(messages, edit facts)
 
     // Nobody should wait for the seat of someone who can't be warned.
     unreachable = Set.of(undelivered.filter(one => one.is_refused).map(one => one.user))

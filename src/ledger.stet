@@ -1,16 +1,23 @@
 // What the program remembers from one run to the next.
 import json { Json }
 import ./account { Account, Use }
-import ./contract { Contract }
+import ./contract { Contract, covers }
 import ./idle { Cut, Warning }
 import ./order { Placed }
-import ./requests { Closed, Row }
+import ./requests { Closed, Request, Row }
 
 pub data Ledger {
   warnings: Map<Text, Warning> = Map(),  // by user
   closed: Map<Text, Closed> = Map(),     // the requests that have been dealt with, by id
   unconfirmed: List<Placed> = [],        // orders that the vendor may have carried out, or may yet
   history: List<Placed> = [],            // orders that it has carried out, oldest first
+
+  // The holders who may ever have had a warning, even one that's unconfirmed or no longer stands.
+  warned: Set<Text> = Set(),
+
+  // A request has no date, so all that's known is that it came after the last run not to find it.
+  requests_read: Moment = Moment.epoch(),
+  filed_after: Map<Text, Moment> = Map(),  // for the open requests of those who were warned, by id
 }
 
 pub Ledger is Json { is_saved = true }
@@ -20,6 +27,45 @@ pub fn Ledger.set_warnings(edit self, cuts: [Cut]) {
   @warnings = Map()
   for cut in cuts {
     if cut.warning is some(warning) { @warnings[cut.user] = warning }
+  }
+}
+
+// Remembers that these cuts' users may be warned, for as long as they hold a seat.
+pub fn Ledger.note_warned(edit self, account: Account, cuts: [Cut]) {
+  for cut in cuts { @warned.add(cut.user) }
+  for user, _ in @warnings { @warned.add(user) }  // An earlier release saved only these.
+  @warned.retain(user => account.seats.has(user))
+}
+
+// A time before the request was filed, or none if its user has never been warned.
+fn Ledger.earliest_filing(self, request: Request) -> Moment? {
+  if @warned.has(request.user) { return @filed_after.get(request.id()) else @requests_read }
+  @warnings.get(request.user)?.sent  // This is from an earlier release.
+}
+
+// If someone who was warned asks for less, that holds only while they don't use what they'd lose.
+pub fn Ledger.add_conditions(
+  edit self,
+  account: Account,
+  edit requests: List<Request>,
+  read_at: Moment,
+) {
+  var filed_after = Map<Text, Moment>()
+  for edit request in requests {
+    earliest = @earliest_filing(request) else continue
+    filed_after[request.id()] = earliest
+    if account.tier_of(request.user) is some(held) and not covers(request.tier, held) {
+      request.unless_used_after = earliest
+    }
+  }
+
+  @filed_after = filed_after
+  @requests_read = read_at
+}
+
+pub fn Ledger.call_off(edit self, request: Request, at: Moment) {
+  for row in request.rows {
+    @closed[row.id] = Closed { user: row.user, tier: row.tier, at, was_met: false }
   }
 }
 

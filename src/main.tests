@@ -304,7 +304,7 @@ test "an order that's refused, or always out of date, changes nothing" {
 fn ask(user: Str, tier: Str, needed_by: Str = "") {
   earlier = read_file("office/requests.csv") else "id,user,tier,needed_by\n"
   write_file("office/requests.csv", "{earlier}{earlier.lines().size},{user},{tier},{needed_by}\n")
-  Peers.note_request(user, tier)
+  Peers.note_request(user, tier, Clock.now())
 }
 
 test "a request is met once, and doesn't bring back a seat that was reclaimed later" {
@@ -382,6 +382,134 @@ test "nobody waits for a user who can't be reached, but an outage doesn't cause 
     set_peer("messages", :ok)
     Peers.refuse_mail_to("ann")
     expect run_command("run office").exit_code == 1 and Peers.bought == 1
+  })
+}
+
+// ## Requests from people who were warned
+
+const called_off = "Requests that are called off, because the seat was used after a warning"
+
+// Ann uses a feature of this tier, at a time when nothing else happens.
+fn ann_uses(tier: Str) {
+  wait(1s)
+  Peers.record_use("ann", tier, Clock.now())
+  wait(1s)
+}
+
+// Ann has a pro seat but uses only basic. None of those is free, so she can't move down until the
+// window opens on 2028-03-21, which is 275 days away.
+fn make_ann_light_user() {
+  wait_days(111)
+  Peers.set_counts(0, 2, 0)
+  for user in ["ann", "bob"] { Peers.give(user, "pro") }
+  Peers.record_use("bob", "pro", Clock.now() + 24h * 1000)
+  ann_uses("basic")
+}
+
+fn ask_for_basic_and_wait() {
+  ask("ann", "basic")
+  expect run().contains("Requests that are waiting for a seat")
+  wait_days(274)
+  _ = run()
+}
+
+test "a request for less is called off if its user was warned, and then uses what they'd lose" {
+  (is_warned, latest_use) = (each(true, false), each("pro", "basic"))
+  with_office(() => {
+    make_ann_light_user()
+    if is_warned { _ = run() }
+    ask_for_basic_and_wait()
+    ann_uses(latest_use)
+    wait_days(1)
+
+    keeps_pro = is_warned and latest_use == "pro"
+    planned = run_command("plan office").stdout
+    for report in [planned, run()] {
+      expect report.contains("{called_off}\n  id  user  wants\n  1   ann   basic\n") == keeps_pro
+    }
+
+    expect not run().contains("Requests")
+    expect Peers.tier_of("ann") == if keeps_pro { "pro" } else { "basic" }
+  })
+}
+
+test "it's called off even if that use comes while the order is on its way" {
+  wanted = each("basic", "none")
+  with_office(() => {
+    make_ann_due()
+    ask("ann", wanted)
+    set_ordering(:slow(10s))
+    (report, _) = tasks.all(() => run(), () => ann_uses("top"))
+    expect report.contains(called_off) and Peers.tier_of("ann") == "top" and Peers.orders.is_empty()
+  })
+}
+
+test "it's called off even if the warning arrived, but was never confirmed" {
+  set_time_limit(120s)
+  with_office(() => {
+    make_ann_light_user()
+    _ = simulate(() => run_command("run office"))
+    wait(1m)
+    ask_for_basic_and_wait()
+    ann_uses("pro")
+    wait_days(1)
+    _ = run()
+    expect Peers.inbox("ann").is_empty() or Peers.tier_of("ann") == "pro"
+  })
+}
+
+test "if a use and a request come between the same two runs, it takes a second request" {
+  is_use_first = each(true, false)
+  with_office(() => {
+    make_ann_due()
+    if is_use_first { ann_uses("top") }
+    ask("ann", "none")
+    if not is_use_first { ann_uses("top") }
+    expect run().contains(called_off) and Peers.tier_of("ann") == "top"
+
+    ask("ann", "none")
+    expect run().contains("ann   top   none  requested")
+  })
+}
+
+test "a request that's known to be later than the use is met" {
+  with_office(() => {
+    make_ann_light_user()
+    _ = run()
+    ask("ann", "basic")
+    ann_uses("basic")
+    _ = run()
+    ask("ann", "none")
+    expect run().contains("ann   pro   none  requested")
+  })
+}
+
+test "a use doesn't call off a request for as much, or for more" {
+  wanted = each("pro", "top")
+  with_office(() => {
+    make_ann_light_user()
+    _ = run()
+    ask("ann", wanted)
+    ann_uses("top")
+    expect not run().contains(called_off) and Peers.tier_of("ann") == wanted
+  })
+}
+
+test "a warning that an earlier release saved protects its user too" {
+  with_office(() => {
+    make_ann_light_user()
+    write_file(
+      "office/ledger.json",
+      `
+        {"warnings": {"ann": {"to": "basic", "unused_since": "2027-03-01T00:00:00Z",
+          "sent": "2027-05-30T00:00:00Z", "ends": "2027-06-13T00:00:00Z"}}}
+        `,
+    )
+    Peers.record_use("ann", "pro", samples.midnight("2027-01-01"))
+    ask_for_basic_and_wait()
+    ann_uses("pro")
+    wait_days(1)
+    expect run().contains(called_off) and Peers.tier_of("ann") == "pro"
   })
 }
 
@@ -585,5 +713,31 @@ test "whatever people do, the rules hold and every purchase is recorded" (events
 
     expect recorded_purchases() == Peers.bought
     expect Peers.seats.is_empty() and Peers.counts.values() == [2, 1, 0]
+  })
+}
+
+// Generated histories seldom have a warning, a request and a use for the same person, in that
+// order.
+test "whatever three things someone does after a warning, the rules hold" {
+  set_time_limit(120s)
+  choices: List<Event> = [
+    :uses(:ann, :basic),
+    :uses(:ann, :pro),
+    :asks(:ann, none, false),
+    :asks(:ann, :basic, false),
+    :runs(:day),
+  ]
+  events = [each(choices), each(choices), each(choices)]
+  with_office(() => {
+    make_ann_light_user()
+    _ = run()
+    for event in events {
+      wait(1s)
+      play(event)
+    }
+
+    wait_days(275)
+    _ = run()
+    expect Peers.bought == 0
   })
 }

@@ -3,9 +3,11 @@
 import ./contract { Contract, Money, Rank }
 import ./requests { Row }
 
+// If a reason has a time, the vendor refuses the order if what's taken has been used since then.
 pub type Reason =
   | requested
-  | idle(unused_since: Moment)  // the vendor refuses the order if the seat has been needed since
+  | requested_after_warning(unused_since: Moment)
+  | idle(unused_since: Moment)
 
 pub data Change { user: Text, from: Text, to: Text, reason: Reason }
 

@@ -25,6 +25,11 @@ data Move {
   is_displaced: Bool = false,  // someone else has been given their old seat
 }
 
+fn reason_for(request: Request) -> Reason {
+  after = request.unless_used_after else return :requested
+  :requested_after_warning(after)
+}
+
 // The tier that a downgrade leaves, and the one that it needs.
 fn Move.ranks(self) -> (Rank, Rank) {
   (some(from), some(need)) = (@from, @need) else panic("a downgrade is from one tier to another")
@@ -243,7 +248,7 @@ pub fn make_plan(
       user: request.user,
       from: account.tier_of(request.user),
       need: request.tier,
-      reason: :requested,
+      reason: reason_for(request),
       needed_by: request.needed_by,
     })
   }

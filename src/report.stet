@@ -6,6 +6,7 @@ import ./idle { Cut }
 import ./messenger { Undelivered }
 import ./order { Order, Placed, Purchase, Reason, Reduction }
 import ./planner { Plan }
+import ./requests { Request }
 
 pub fn heading(contract: Contract, now: Moment) -> Text {
   window = contract.window(now)
@@ -28,7 +29,7 @@ fn amount(money: Money) -> Text { money.text().with_commas() }
 
 fn describe(reason: Reason) -> Text {
   match reason {
-    :requested => "requested"
+    :requested | :requested_after_warning(_) => "requested"
     :idle(since) => "unused since at least {time.date(since)}"
   }
 }
@@ -106,6 +107,13 @@ fn unchanged_requests(order: Order, changed: Set<Text>) -> Text {
   rows: List<List<Text>> =
     order.requests.filter(row => not changed.has(row.user)).map(row => [row.id, row.user, row.tier])
   section("Requests that needed no change", ["id", "user", "wants"], 3, rows)
+}
+
+pub fn called_off_requests(contract: Contract, requests: [Request]) -> Text {
+  rows: List<List<Text>> =
+    requests.map(request => [request.id(), request.user, contract.name_of(request.tier)])
+  title = "Requests that are called off, because the seat was used after a warning"
+  section(title, ["id", "user", "wants"], 3, rows)
 }
 
 fn seat_counts(contract: Contract, plan: Plan) -> Text {

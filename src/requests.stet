@@ -1,8 +1,8 @@
 // Staff requests, as the office lists them in requests.csv.
 import csv
 import time
-import ./account { user_named }
-import ./contract { Contract, Rank, no_seat }
+import ./account { Account, user_named }
+import ./contract { Contract, Rank, covers, no_seat }
 
 type Cell = Text where not it.is_blank(), "can't be blank"
 
@@ -15,11 +15,26 @@ pub data Closed {
   user: Text,
   tier: Text,
   at: Moment,
-  was_met: Bool = true,  // false if a later row replaced it
+  was_met: Bool = true,  // false if it was called off, or a later row replaced it
 }
 
 // What one user wants now. That's the last of their open `rows`, which all close together.
-pub data Request { user: Text, tier: Rank?, needed_by: time.Date?, rows: List<Row> }
+pub data Request {
+  user: Text,
+  tier: Rank?,
+  needed_by: time.Date?,
+  rows: List<Row>,
+  unless_used_after: Moment? = none,  // set if they were warned, and this asks for less
+}
+
+pub fn Request.id(self) -> Text { @rows.last()?.id else panic("a request has a row") }
+
+// Whether its user was warned, and may have used what they would lose since they asked.
+pub fn Request.is_overtaken(self, account: Account) -> Bool {
+  @unless_used_after is some(after)
+    and account.seats.get(@user) is some(seat)
+    and seat.uses.any(use => use.at > after and not covers(@tier, use.tier))
+}
 
 pub data BadRequest { problem: Text }
 

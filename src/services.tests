@@ -16,6 +16,8 @@ fn Delivery.level_left(self) -> Int {
   level(@subject.words().last() else panic("a message has a subject"))
 }
 
+pub data Ask { tier: Text, at: Moment }
+
 data SeatChange { user: Text, tier: Text, unless_used_after: Moment? }
 
 data FakeOrder is Json { version: Int, counts: Map<Text, Int>, seats: List<SeatChange> }
@@ -48,7 +50,7 @@ pub shared type Services {
   pub seats: Map<Text, FakeSeat> = Map(),
   pub orders: Set<Text> = Set(),  // the ids of those that were carried out
   pub bought: Int = 0,
-  pub asked_for: Map<Text, Text> = Map(),       // each user's latest request
+  pub asked_for: Map<Text, Ask> = Map(),        // each user's latest request
   pub deliveries: Map<Text, Delivery> = Map(),  // by idempotency key
   pub unknown_addresses: Set<Text> = Set(),
 }
@@ -115,9 +117,15 @@ fn Services.take_order(edit self, id: Str, request: PeerRequest) -> FakeResponse
 }
 
 fn Services.change_seat(edit self, change: SeatChange, now: Moment) {
-  has_asked = @asked_for.get(change.user) is some(tier) and level(change.tier) >= level(tier)
   previous = @seats.swap_remove(change.user)
-  if not has_asked {
+  if @asked_for.get(change.user) is some(ask) and level(change.tier) >= level(ask.tier) {
+    // If they were ever warned about this seat, their request has to be their last word.
+    if previous is some(seat) and seat.was_used_above(change.tier, ask.at) {
+      expect not @inbox(change.user).any(warning => {
+        warning.at > seat.since and seat.was_used_above(change.tier, warning.at)
+      })
+    }
+  } else {
     seat = previous else panic("nobody is given a seat without asking")
     expect level(change.tier) < level(seat.tier)
 
@@ -139,7 +147,9 @@ fn Services.change_seat(edit self, change: SeatChange, now: Moment) {
   }
 }
 
-pub fn Services.note_request(edit self, user: Str, tier: Str) { @asked_for[user] = tier }
+pub fn Services.note_request(edit self, user: Str, tier: Str, at: Moment) {
+  @asked_for[user] = Ask { tier, at }
+}
 
 pub fn Services.held(self, tier: Str) -> Int { @seats.count((_, seat) => seat.tier == tier) }
 

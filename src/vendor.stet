@@ -78,7 +78,7 @@ data OrderRequest is Json { version: Int, counts: Map<Text, Int>, seats: List<Se
 fn seat_request(change: Change) -> SeatRequest {
   unless_used_after: Moment? = match change.reason {
     :requested => none
-    :idle(since) => since
+    :requested_after_warning(since) | :idle(since) => since
   }
 
   SeatRequest { user: change.user, tier: change.to, unless_used_after }

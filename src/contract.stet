@@ -51,10 +51,49 @@ pub data Window { opens: time.Date, renewal: time.Date }
 
 pub fn Window.is_open(self, now: Moment) -> Bool { @opens <= time.date(now) < @renewal }
 
+spec fn month_number(date: time.Date) -> Int { date.year * 12 + date.month }
+
+// A whole number of terms after the first renewal, on the same day of the month, or on the last day
+// of a month that's too short.
+pub spec fn Contract.renews_on(self, date: time.Date) -> Bool {
+  months = month_number(date) - month_number(@renewal)
+  months >= 0
+    and months % @term_months == 0
+    and date.day == min(@renewal.day, time.month_length(date.year, date.month))
+}
+
+// Whether some renewal is from 1 to `window_days` days away.
+pub spec fn Contract.allows_reductions(self, now: Moment) -> Bool {
+  any date: time.Date {
+    @renews_on(date)
+      and 1 <= time.epoch_day(date) - time.epoch_day(time.date_of(now)) <= @window_days
+  }
+}
+
+pub fn Contract.is_window_open(self, now: Moment) -> Bool {
+  claim result == @allows_reductions(now)
+
+  @window(now).is_open(now)
+}
+
 // Returns the window that's open now, or else the next one.
 pub fn Contract.window(self, now: Moment) -> Window {
+  // It's for the first renewal after today, and opens `window_days` before that.
+  spec today = time.date_of(now)
+  claim @renews_on(result.renewal) and today < result.renewal
+  claim every date: time.Date {
+    if @renews_on(date) and today < date { result.renewal <= date }
+  }
+
+  claim time.epoch_day(result.renewal) - time.epoch_day(result.opens) == @window_days
+
   var renewal = @renewal, months = 0
   while renewal <= time.date(now) {
+    invariant @renews_on(renewal) and months == month_number(renewal) - month_number(@renewal)
+    invariant every date: time.Date {
+      if @renews_on(date) and today < date { renewal <= date }
+    }
+
     // Counting from the first date keeps a renewal on the 31st from drifting after a short month.
     months += @term_months
     renewal = @renewal.plus_months(months) else panic("the next renewal is before the year 10000")

@@ -233,8 +233,15 @@ pub fn make_plan(
   }
 
   // No count falls outside the window.
-  claim if not contract.window(now).is_open(now) {
+  claim if not contract.allows_reductions(now) {
     every rank, count in result.order.counts { count.seats >= account.counts[rank] }
+  }
+
+  // Inside it, only the minimum keeps a free seat paid for.
+  claim if contract.allows_reductions(now) {
+    every rank, count in result.order.counts {
+      count.seats <= max(result.held[rank], contract.tiers[rank].minimum)
+    }
   }
 
   // These two hold because they're checked below.
@@ -259,7 +266,7 @@ pub fn make_plan(
   draft.move_down(contract)
 
   // The reductions are worked out on a copy, which is only adopted if the window is open.
-  is_open = contract.window(now).is_open(now)
+  is_open = contract.is_window_open(now)
   var trimmed = copy draft
   trimmed.convert(contract)
   reductions = trimmed.reductions(contract, account)

@@ -4,7 +4,9 @@
 import cli
 import io
 import system
+import web
 import ./commands
+import ./messenger { Messenger }
 import ./office { Office }
 import ./planner
 import ./vendor { Vendor }
@@ -20,6 +22,17 @@ claim before Vendor.submit(_, _, placed) {
     and ledger.unconfirmed.last() is some(saved)
     and identical(saved, placed)
 }
+
+// There's no other way to reach a server, or to write a file.
+claim never uses network except [
+  Vendor.account,
+  Vendor.submit,
+  Vendor.has_carried_out,
+  Messenger.send,
+  web.from_env,
+]
+
+claim never uses files except [files.read, Office.lock, Office.save]
 
 // Trims a software subscription before it renews.
 type Command =

@@ -5,7 +5,7 @@ import web
 import ./account { Account, Seat, Use, user_named }
 import ./contract { Contract, Count, Rank }
 import ./failure { Failure }
-import ./order { Change, Placed }
+import ./order { Change, Order, Placed }
 
 pub type Vendor { api: web.Client }
 
@@ -43,13 +43,37 @@ fn known_tier(contract: Contract, name: Str) -> Rank {
   contract.rank_of(name) else fail unreadable("the contract has no tier called {name}")
 }
 
+// No use is lost, moved in time or put down to another tier.
+spec fn SeatReply.is_read_as(self, contract: Contract, seat: Seat) -> Bool {
+  contract.rank_of(@tier) == seat.tier and seat.since == @since and every name, at in @last_used {
+    any use in seat.uses { contract.rank_of(name) == use.tier and use.at == at }
+  }
+}
+
 fn SeatReply.to_seat(self, contract: Contract) -> Seat {
+  claim if succeeds { @is_read_as(contract, result) }
+
   var uses = List<Use>()
   for name, at in @last_used { uses.push(Use { tier: known_tier(contract, name), at }) }
   Seat { tier: known_tier(contract, @tier), since: @since, uses }
 }
 
 fn AccountReply.to_account(self, contract: Contract) -> Account {
+  // The account has the reply's version and counts, and every seat with all of its uses.
+  claim if succeeds {
+    result.version == @version and result.counts.size == contract.tiers.size
+  }
+
+  claim if succeeds {
+    every rank, tier in contract.tiers { @counts.get(tier.name) == result.counts[rank] }
+  }
+
+  claim if succeeds {
+    every reply in @seats {
+      result.seats.get(user_named(reply.user)) is some(seat) and reply.is_read_as(contract, seat)
+    }
+  }
+
   var account = Account { version: @version, counts: [], seats: Map() }
   for reply in @seats {
     user = user_named(reply.user)
@@ -84,20 +108,63 @@ fn seat_request(change: Change) -> SeatRequest {
   SeatRequest { user: change.user, tier: change.to, unless_used_after }
 }
 
+fn order_request(order: Order) -> OrderRequest {
+  claim result.asks_for(order)
+
+  OrderRequest {
+    version: order.version,
+    counts: Map.of(order.counts, count => (count.tier, count.seats)),
+    seats: order.changes.map(seat_request),
+  }
+}
+
+spec fn SeatRequest.asks_for(self, change: Change) -> Bool {
+  @user == change.user and @tier == change.to and match change.reason {
+    :requested => @unless_used_after is none
+    :requested_after_warning(since) | :idle(since) => @unless_used_after == since
+  }
+}
+
+// It has the order's version, each of its changes and counts, and nothing else.
+spec fn OrderRequest.asks_for(self, order: Order) -> Bool {
+  @version == order.version
+    and @seats.size == order.changes.size
+    and every at, seat in @seats { seat.asks_for(order.changes[at]) }
+    and every count in order.counts { @counts.has(count.tier) }
+    and every tier, seats in @counts {
+      any count in order.counts { count.tier == tier and count.seats == seats }
+    }
+}
+
+fn order_path(contract: Contract, placed: Placed) -> Url {
+  "/subscriptions/{contract.product}/orders/{placed.id}"
+}
+
 // `is_outdated` means that the subscription changed, or a seat was used, after it was read.
 // `is_in_doubt` means that one of the attempts may have been carried out, or may yet be.
 pub data NotConfirmed { is_outdated: Bool, is_in_doubt: Bool, problem: Text }
 
 // The client may send this several times. Only one can take effect, since that ends the version.
 pub fn Vendor.submit(self, contract: Contract, placed: Placed) {
-  body = json.encode(OrderRequest {
-    version: placed.order.version,
-    counts: Map.of(placed.order.counts, count => (count.tier, count.seats)),
-    seats: placed.order.changes.map(seat_request),
-  })
+  // The JSON that's sent says just what the order does, with all that the vendor needs for a 409.
+  claim before web.Client.request(_, path, call) {
+    identical(path, order_path(contract, placed))
+      and call.method == "PUT"
+      and call.body is :json(sent)
+      and any request: OrderRequest {
+        json.spells(sent, request) and request.asks_for(placed.order)
+      }
+  }
 
+  // It counts as carried out only if the vendor said so, and is in doubt unless no attempt can be.
+  claim if succeeds { web.Client.request returned _ }
+  claim if fails NotConfirmed(refusal) and not refusal.is_in_doubt {
+    any web.Client.request(_, _, _) failed e { e.had_no_effect() }
+  }
+
+  body = json.encode(order_request(placed.order))
   call = web.Request { method: "PUT", body: :json(body) }
-  _ = @api.request("/subscriptions/{contract.product}/orders/{placed.id}", call) catch e {
+  _ = @api.request(order_path(contract, placed), call) catch e {
     fail NotConfirmed {
       is_outdated: e.code == "409",
       is_in_doubt: not e.had_no_effect(),
@@ -107,7 +174,14 @@ pub fn Vendor.submit(self, contract: Contract, placed: Placed) {
 }
 
 pub fn Vendor.has_carried_out(self, contract: Contract, placed: Placed) -> Bool {
-  _ = @api.get("/subscriptions/{contract.product}/orders/{placed.id}") catch e {
+  // It asks where the order was sent, and only "not found" means no.
+  claim before web.Client.get(_, path) { identical(path, order_path(contract, placed)) }
+  claim if succeeds and result { web.Client.get returned _ }
+  claim if succeeds and not result {
+    any web.Client.get(_, _) failed e { e.cause is :missing }
+  }
+
+  _ = @api.get(order_path(contract, placed)) catch e {
     if e.cause is :missing { return false }
     message = "can't find out what became of order {placed.id}: {e.operator_message()}"
     fail Failure { kind: :vendor_failed, message }

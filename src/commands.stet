@@ -3,7 +3,7 @@ import uuid
 import ./account { Account }
 import ./contract { Contract }
 import ./failure { Failure }
-import ./idle { Cut }
+import ./idle { Cut, Warning }
 import ./ledger { Ledger }
 import ./messenger { Messenger, Undelivered }
 import ./office { Office }
@@ -16,7 +16,7 @@ import ./vendor { Vendor }
 // How many plans a run makes before it gives up on a subscription that keeps changing.
 const max_plans = 4
 
-type Session { office: Office, contract: Contract, vendor: Vendor, ledger: Ledger }
+type Session { office: Office, contract: Contract, vendor: Vendor, pub readonly ledger: Ledger }
 
 fn Session.new(office: Office, take contract: Contract) -> Session {
   Session { office, contract, vendor: vendor.configured(), ledger: office.ledger() }
@@ -54,6 +54,13 @@ fn Session.read_requests(edit self, account: Account) -> List<Request> {
 data Facts { account: Account, requests: List<Request>, cuts: List<Cut>, found_at: Moment }
 
 fn Session.gather(edit self) -> Facts {
+  claim identical(@ledger.warnings, old @ledger.warnings)
+  claim if succeeds {
+    every cut in result.cuts {
+      cut.warning is none or cut.warning == @ledger.warnings.get(cut.user)
+    }
+  }
+
   var account = @catch_up()
   @ledger.add_requests_as_uses(@contract, edit account)
   requests = @read_requests(account)
@@ -73,6 +80,9 @@ fn Session.settle(edit self, placed: Placed, was_carried_out: Bool) {
 
 // Returns false if the order is out of date, so that a new plan is needed.
 fn Session.place(edit self, order: Order) -> Bool {
+  claim identical(@ledger.warnings, old @ledger.warnings)
+  claim before Office.save(_, saved) { identical(saved.warnings, old @ledger.warnings) }
+
   // An empty order is still sent if another is unconfirmed, to stop that one from arriving late.
   if order.is_empty() and @ledger.unconfirmed.is_empty() {
     @ledger.close(order.requests, Clock.now())
@@ -127,8 +137,31 @@ pub fn preview(office: Office) {
   print(report.unconfirmed_orders(session.ledger.unconfirmed))
 }
 
+// The ledger had this warning already, or the message server has accepted it since.
+pub spec fn is_genuine(user: Str, warning: Warning, earlier: Ledger) -> Bool {
+  earlier.warnings.get(user) == warning or messenger.was_accepted(user, warning)
+}
+
+pub spec fn has_genuine_warnings(ledger: Ledger, earlier: Ledger) -> Bool {
+  every user, warning in ledger.warnings { is_genuine(user, warning, earlier) }
+}
+
+pub spec fn have_genuine_warnings(cuts: [Cut], earlier: Ledger) -> Bool {
+  every cut in cuts {
+    if cut.warning is some(warning) { is_genuine(cut.user, warning, earlier) }
+  }
+}
+
 // Warns those who have no warning that stands, and returns the warnings that weren't delivered.
 fn Session.warn(edit self, messages: Messenger, edit facts: Facts) -> List<Undelivered> {
+  proved require every cut in facts.cuts {
+    cut.warning is none or cut.warning == @ledger.warnings.get(cut.user)
+  }
+
+  claim has_genuine_warnings(@ledger, old @ledger)
+  claim before Office.save(_, saved) { has_genuine_warnings(saved, old @ledger) }
+  claim have_genuine_warnings(facts.cuts, old @ledger)
+
   // This is saved first, since a message may arrive even if this run never hears that it did.
   @ledger.note_warned(facts.account, facts.cuts)
   @ledger.set_warnings(facts.cuts)
@@ -143,7 +176,13 @@ fn Session.warn(edit self, messages: Messenger, edit facts: Facts) -> List<Undel
 
 // Warns those who are idle, places the order, and returns the warnings that weren't delivered.
 fn Session.trim(edit self, messages: Messenger) -> List<Undelivered> {
+  // A warning is saved, or handed to the planner and its audit, only if it's genuine.
+  claim before Office.save(_, saved) { has_genuine_warnings(saved, old @ledger) }
+  claim before planner.make_plan(cuts: cuts) { have_genuine_warnings(cuts, old @ledger) }
+
   for _ in 0..max_plans {
+    invariant has_genuine_warnings(@ledger, old @ledger)
+
     var facts = @gather()
     undelivered = @warn(messages, edit facts)
 

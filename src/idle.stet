@@ -93,6 +93,8 @@ pub fn find_cuts(
   warnings: Map<Text, Warning>,
   now: Moment,
 ) -> List<Cut> {
+  claim every cut in result { cut.warning is none or cut.warning == warnings.get(cut.user) }
+
   account.seats.filter_map(
     (user, seat) => review_seat(contract, user, seat, warnings.get(user), now)
   )

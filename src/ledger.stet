@@ -24,17 +24,30 @@ pub Ledger is Json { is_saved = true }
 
 // Keeps the warnings that these cuts have, and forgets the rest, which no longer stand.
 pub fn Ledger.set_warnings(edit self, cuts: [Cut]) {
+  claim every user, warning in @warnings {
+    any cut in cuts { cut.user == user and cut.warning == warning }
+  }
+
   @warnings = Map()
   for cut in cuts {
     if cut.warning is some(warning) { @warnings[cut.user] = warning }
   }
 }
 
+pub spec fn Ledger.may_have_warned(self, user: Str) -> Bool {
+  @warned.has(user) or @warnings.has(user)
+}
+
 // Remembers that these cuts' users may be warned, for as long as they hold a seat.
 pub fn Ledger.note_warned(edit self, account: Account, cuts: [Cut]) {
-  for cut in cuts { @warned.add(cut.user) }
-  for user, _ in @warnings { @warned.add(user) }  // An earlier release saved only these.
+  claim every cut in cuts { @warned.has(cut.user) }
+  claim every user, _ in account.seats {
+    if (old self).may_have_warned(user) { @warned.has(user) }
+  }
+
+  @warned.extend(@warnings.keys())  // An earlier release saved only these.
   @warned.retain(user => account.seats.has(user))
+  @warned.extend(cuts.map(cut => cut.user))
 }
 
 // A time before the request was filed, or none if its user has never been warned.

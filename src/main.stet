@@ -23,6 +23,21 @@ claim before Vendor.submit(_, _, placed) {
     and identical(saved, placed)
 }
 
+// All saving and sending is in Session.trim, which starts from the ledger that was read. So its
+// claims cover the whole program.
+claim never uses Office.save except [commands.Session.trim]
+claim never uses Vendor.submit except [commands.Session.trim]
+claim never uses Messenger.send except [commands.Session.trim]
+
+claim before commands.Session.trim(session, _) {
+  last Office.ledger returned loaded and identical(loaded, session.ledger)
+}
+
+// Nobody is sent a warning until the saved ledger says that they may have had one.
+claim before Messenger.send(cut: cut) {
+  last Office.save(_, ledger) returned _ and ledger.warned.has(cut.user)
+}
+
 // There's no other way to reach a server, or to write a file.
 claim never uses network except [
   Vendor.account,

@@ -154,6 +154,21 @@ test "a notice starts when the message server accepts the warning" {
   })
 }
 
+test "a message server that's slow to accept a warning doesn't shorten its notice" {
+  with_office(() => {
+    Peers.give("ann", "basic")
+    set_peer("messages", :slow(8s))
+    _ = run()
+    wait(24h * 14 - 4s)
+    _ = run()
+    expect Peers.tier_of("ann") == "basic"
+
+    wait(4s)
+    _ = run()
+    expect Peers.tier_of("ann") == "none"
+  })
+}
+
 test "an unknown address doesn't hold up other warnings, but a dead server ends them" {
   with_office(() => {
     Peers.set_counts(40, 1, 0)

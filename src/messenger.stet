@@ -45,8 +45,27 @@ fn message_for(contract: Contract, cut: Cut) -> Message {
   }
 }
 
-// Returns none if the server accepted the message.
-fn Messenger.send(self, contract: Contract, cut: Cut) -> Undelivered? {
+pub type Outcome = accepted(Warning) | undelivered(Undelivered)
+
+fn Messenger.send(self, contract: Contract, cut: Cut, now: Moment) -> Outcome {
+  // The message is for the cut's user.
+  claim before web.Client.request(_, _, call) {
+    call.method == "POST"
+      and call.body is :json(sent)
+      and any message: Message { json.spells(sent, message) and message.to == cut.user }
+  }
+
+  // There's a warning only if the server accepted it, and its whole notice comes after that.
+  claim if result is :accepted(warning) {
+    web.Client.request returned _ and after web.Client.request(_, _, _) returned _ {
+      any Clock.now returned accepted { warning.ends >= accepted + 24h * contract.notice_days }
+    }
+  }
+
+  claim if result is :accepted(warning) {
+    warning.sent == now and warning.to == contract.name_of(cut.to)
+  }
+
   body = json.encode(message_for(contract, cut))
 
   // The key is the same throughout one idle spell, so a message that's sent again arrives once.
@@ -54,10 +73,21 @@ fn Messenger.send(self, contract: Contract, cut: Cut) -> Undelivered? {
   call = web.Request { method: "POST", headers: [("idempotency-key", key)], body: :json(body) }
   _ = @api.request("/messages", call) catch e {
     is_refused = e.code == "400" or e.code == "422"
-    return Undelivered { user: cut.user, is_refused, problem: e.operator_message() }
+    return :undelivered(Undelivered { user: cut.user, is_refused, problem: e.operator_message() })
   }
 
-  none
+  :accepted(idle.new_warning(contract, cut, now, accepted: Clock.now()))
+}
+
+pub spec fn was_accepted(user: Str, warning: Warning) -> Bool {
+  any Messenger.send(cut: cut) returned :accepted(given) { cut.user == user and given == warning }
+}
+
+spec fn adds_accepted_warnings(was: [Cut], cuts: [Cut]) -> Bool {
+  cuts.size == was.size and every at, cut in cuts {
+    Cut { ..cut, warning: was[at].warning } == was[at]
+      and (cut == was[at] or (cut.warning is some(warning) and was_accepted(cut.user, warning)))
+  }
 }
 
 // Gives a warning to each cut that has none, and returns those that it couldn't deliver. `now` is
@@ -68,30 +98,43 @@ pub fn Messenger.warn(
   edit cuts: List<Cut>,
   now: Moment,
 ) -> List<Undelivered> {
+  claim before Messenger.send(cut: sent) {
+    any cut in old cuts { cut.user == sent.user }
+  }
+
+  claim adds_accepted_warnings(old cuts, cuts)
+
   var unwarned = List<Size>(), undelivered = List<Undelivered>(), is_down = false
   for at, cut in cuts {
     if cut.warning is none { unwarned.push(at) }
   }
 
   for batch in unwarned.chunks(calls_at_once) {
+    invariant adds_accepted_warnings(old cuts, cuts)
+
     // Once a whole batch has failed, the rest are left for the next run, and not to time out too.
     outcomes = if is_down {
-      batch.map(at => some(Undelivered {
+      batch.map(at => Outcome.undelivered(Undelivered {
         user: cuts[at].user,
         is_refused: false,
         problem: "not tried",
       }))
     } else {
-      tasks.map(batch, at => @send(contract, cuts[at]))
+      tasks.map(batch, at => @send(contract, cuts[at], now))
     }
 
-    is_down = outcomes.all(outcome => outcome is some(Undelivered { is_refused: false, .. }))
-    accepted = Clock.now()
+    is_down =
+      outcomes.all(outcome => outcome is :undelivered(Undelivered { is_refused: false, .. }))
+    prove every index, outcome in outcomes {
+      if outcome is :accepted(warning) { was_accepted((old cuts)[batch[index]].user, warning) }
+    }
+
     for index, outcome in outcomes {
-      edit cut = cuts[batch[index]]
+      invariant adds_accepted_warnings(old cuts, cuts)
+
       match outcome {
-        some(failure) => undelivered.push(failure)
-        none => cut.warning = idle.new_warning(contract, cut, now, accepted)
+        :undelivered(failure) => undelivered.push(failure)
+        :accepted(warning) => cuts[batch[index]].warning = warning
       }
     }
   }

@@ -92,7 +92,7 @@ fn Session.place(edit self, order: Order) -> Bool {
 
   // It's saved first, so that whatever happens next, a later run can ask what became of it.
   placed = Placed { id: "{uuid.v4(Random.bytes(16))}", at: Clock.now(), order }
-  @ledger.unconfirmed.push(placed)
+  @ledger.add_unconfirmed(placed)
   @office.save(@ledger)
 
   @vendor.submit(@contract, placed) catch refusal {

@@ -6,21 +6,30 @@ import ./idle { Cut, Warning }
 import ./order { Placed }
 import ./requests { Closed, Request, Row }
 
-pub data Ledger {
-  warnings: Map<Text, Warning> = Map(),  // by user
-  closed: Map<Text, Closed> = Map(),     // the requests that have been dealt with, by id
-  unconfirmed: List<Placed> = [],        // orders that the vendor may have carried out, or may yet
-  history: List<Placed> = [],            // orders that it has carried out, oldest first
+pub type Ledger {
+  pub readonly warnings: Map<Text, Warning> = Map(),  // by user
+  pub readonly closed: Map<Text, Closed> = Map(),  // the requests that have been dealt with, by id
+  pub readonly unconfirmed: List<Placed> = [],  // orders that the vendor may carry out, or may have
+  pub readonly history: List<Placed> = [],  // orders that it has carried out, oldest first
 
   // The holders who may ever have had a warning, even one that's unconfirmed or no longer stands.
-  warned: Set<Text> = Set(),
+  pub readonly warned: Set<Text> = Set(),
 
   // A request has no date, so all that's known is that it came after the last run not to find it.
   requests_read: Moment = Moment.epoch(),
   filed_after: Map<Text, Moment> = Map(),  // for the open requests of those who were warned, by id
 }
+  // A closed request is never reopened, and an order is in doubt until it's settled.
+  claim every method {
+    every id, _ in old @closed { @closed.has(id) }
+  }
+  claim every method except [settle] {
+    every placed in old @unconfirmed { @unconfirmed.has(placed) }
+  }
 
 pub Ledger is Json { is_saved = true }
+
+pub fn Ledger.new() -> Ledger { Ledger {} }
 
 // Keeps the warnings that these cuts have, and forgets the rest, which no longer stand.
 pub fn Ledger.set_warnings(edit self, cuts: [Cut]) {
@@ -76,14 +85,42 @@ pub fn Ledger.add_conditions(
   @requests_read = read_at
 }
 
+pub spec fn Ledger.has_closed(self, rows: [Row]) -> Bool {
+  every row in rows { @closed.has(row.id) }
+}
+
 pub fn Ledger.call_off(edit self, request: Request, at: Moment) {
+  claim @has_closed(request.rows)
+
   for row in request.rows {
     @closed[row.id] = Closed { user: row.user, tier: row.tier, at, was_met: false }
   }
 }
 
+pub fn Ledger.add_unconfirmed(edit self, placed: Placed) {
+  claim @unconfirmed == old @unconfirmed + [placed]
+
+  @unconfirmed.push(placed)
+}
+
 // Records whether the vendor carried out an unconfirmed order, once that can no longer change.
 pub fn Ledger.settle(edit self, placed: Placed, was_carried_out: Bool) {
+  claim @unconfirmed == (old @unconfirmed).filter(other => other.id != placed.id)
+
+  // Its requests are closed if it was carried out, and otherwise stay open for another order.
+  claim if was_carried_out {
+    @has_closed(placed.order.requests)
+  } else {
+    identical(@closed, old @closed)
+  }
+
+  claim @history
+    == if was_carried_out and not placed.order.is_empty() {
+      old @history + [placed]
+    } else {
+      old @history
+    }
+
   @unconfirmed.retain(other => other.id != placed.id)
   if not was_carried_out { return }
   @close(placed.order.requests, placed.at)
@@ -92,6 +129,8 @@ pub fn Ledger.settle(edit self, placed: Placed, was_carried_out: Bool) {
 
 // Only each user's last row was met, since it replaced their others.
 pub fn Ledger.close(edit self, rows: [Row], at: Moment) {
+  claim @has_closed(rows)
+
   last_ids = Map.of(rows, row => (row.user, row.id))
   for row in rows {
     was_met = last_ids[row.user] == row.id

@@ -38,11 +38,24 @@ pub fn Office.lock(self) -> io.Lock {
 }
 
 pub fn Office.ledger(self) -> Ledger {
-  text = @read("ledger.json") else return Ledger {}
+  // Whatever ledger was saved in the file is the one that's read.
+  claim every Office.read(_, _) returned text {
+    every saved: Ledger {
+      if text is some(written) and json.spells(written, saved) {
+        succeeds and json.is_copy(result, saved)
+      }
+    }
+  }
+
+  text = @read("ledger.json") else return Ledger()
   json.decode_saved<Ledger>(text) catch e { fail bad_file("ledger.json", "{e}") }
 }
 
 pub fn Office.save(self, ledger: Ledger) {
+  // It succeeds only if the file was written, with JSON that reads back as this ledger.
+  claim if succeeds { io.save returned _ }
+  claim before io.save(_, written, _) { json.spells(written, ledger) }
+
   io.save("{@folder}/ledger.json", json.encode(ledger)) catch e {
     fail Failure { kind: :not_saved, message: "can't save the ledger: {e}" }
   }

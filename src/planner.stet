@@ -244,6 +244,13 @@ pub fn make_plan(
     }
   }
 
+  // An order that changes someone's seat closes all of their request, so that it's met only once.
+  claim every request in requests {
+    if result.order.changes.any(change => change.user == request.user) {
+      every row in request.rows { result.order.requests.has(row) }
+    }
+  }
+
   // These two hold because they're checked below.
   claim audit.is_fair_to_users(contract, account, cuts, requests, result.order, now)
   claim audit.buys_only_what_is_needed(contract, account, result.order)

@@ -29,6 +29,10 @@ pub data Request {
 
 pub fn Request.id(self) -> Text { @rows.last()?.id else panic("a request has a row") }
 
+pub spec fn Request.is_open(self, closed: Map<Text, Closed>) -> Bool {
+  @rows.size > 0 and every row in @rows { not closed.has(row.id) }
+}
+
 // Whether its user was warned, and may have used what they would lose since they asked.
 pub fn Request.is_overtaken(self, account: Account) -> Bool {
   @unless_used_after is some(after)
@@ -71,6 +75,17 @@ pub fn still_open(
   rows: [Row],
   closed: Map<Text, Closed>,
 ) -> Map<Text, Request> {
+  // A closed row is never part of a request again, and every other row is part of its user's.
+  claim if succeeds {
+    every _, request in result { request.is_open(closed) }
+  }
+
+  claim if succeeds {
+    every row in rows {
+      closed.has(row.id) or (result.get(row.user) is some(request) and request.rows.has(row))
+    }
+  }
+
   var requests = Map<Text, Request>()
   for row in rows {
     if closed.get(row.id) is some(earlier) {

@@ -26,11 +26,38 @@ fn print(text: Str) {
   for line in text.lines() { Console.print(line) }
 }
 
+// The requests are closed of each order that the vendor has said that it carried out.
+spec fn has_closed_confirmed(ledger: Ledger) -> Bool {
+  every Vendor.has_carried_out(placed: asked) returned was_carried_out {
+    if was_carried_out { ledger.has_closed(asked.order.requests) }
+  }
+}
+
 // Reads the subscription, and settles the earlier orders whose replies were lost. One that was made
 // for the current version stays unconfirmed, since it could still be on its way.
 fn Session.catch_up(edit self) -> Account {
+  // An order is looked up only once its version is over, and is settled as the vendor then says.
+  claim before Vendor.has_carried_out(placed: asked) {
+    last Vendor.account returned current and current.version != asked.order.version
+  }
+
+  claim before Ledger.settle(_, settled, was_carried_out) {
+    last Vendor.has_carried_out(placed: asked) returned answer
+      and asked == settled
+      and answer == was_carried_out
+  }
+
+  claim if succeeds { @ledger.doubts_only(result.version) }
+  claim @ledger.reopens_nothing(old @ledger) and has_closed_confirmed(@ledger)
+
   account = @vendor.account(@contract)
-  for placed in @ledger.unconfirmed.filter(placed => placed.order.version != account.version) {
+  ended = @ledger.unconfirmed.filter(placed => placed.order.version != account.version)
+  for at, placed in ended {
+    invariant @ledger.reopens_nothing(old @ledger) and has_closed_confirmed(@ledger)
+    invariant every other in @ledger.unconfirmed {
+      other.order.version == account.version or ended[at..].has(other)
+    }
+
     @settle(placed, @vendor.has_carried_out(@contract, placed))
   }
 
@@ -39,6 +66,10 @@ fn Session.catch_up(edit self) -> Account {
 
 // Returns the open requests, after calling off any that a use has overtaken.
 fn Session.read_requests(edit self, account: Account) -> List<Request> {
+  claim if succeeds {
+    every request in result { request.is_open(old @ledger.closed) }
+  }
+
   read_at = Clock.now()
   var requests = @office.open_requests(@contract, @ledger).values()
   @ledger.add_conditions(account, edit requests, read_at)
@@ -61,6 +92,26 @@ fn Session.gather(edit self) -> Facts {
     }
   }
 
+  claim if succeeds { @ledger.doubts_only(result.account.version) }
+  claim if succeeds {
+    last Vendor.account returned current
+      and current.version == result.account.version
+      and current.counts == result.account.counts
+  }
+
+  // No request is open if it was closed before, or is in an order that has just been confirmed.
+  claim if succeeds {
+    every request in result.requests { request.is_open(old @ledger.closed) }
+  }
+
+  claim if succeeds {
+    every Vendor.has_carried_out(placed: asked) returned was_carried_out {
+      if was_carried_out {
+        every request in result.requests { not asked.order.closes_part_of(request) }
+      }
+    }
+  }
+
   var account = @catch_up()
   @ledger.add_requests_as_uses(@contract, edit account)
   requests = @read_requests(account)
@@ -80,6 +131,24 @@ fn Session.settle(edit self, placed: Placed, was_carried_out: Bool) {
 
 // Returns false if the order is out of date, so that a new plan is needed.
 fn Session.place(edit self, order: Order) -> Bool {
+  proved require @ledger.doubts_only(order.version)
+
+  // An order is settled only if the vendor carried it out, refused it outright, or carried out
+  // another for the same version.
+  claim before Ledger.settle(_, settled, was_carried_out) {
+    any Vendor.submit(placed: sent) returned _ {
+      sent.order.version == settled.order.version and was_carried_out == (sent.id == settled.id)
+    }
+      or any Vendor.submit(placed: sent) failed refusal {
+        sent == settled and not refusal.is_in_doubt and not was_carried_out
+      }
+  }
+
+  // Once the order is done, the saved ledger has closed its requests.
+  claim if succeeds and result {
+    last Office.save(_, saved) returned _ and saved.has_closed(order.requests)
+  }
+
   claim identical(@ledger.warnings, old @ledger.warnings)
   claim before Office.save(_, saved) { identical(saved.warnings, old @ledger.warnings) }
 
@@ -179,6 +248,22 @@ fn Session.trim(edit self, messages: Messenger) -> List<Undelivered> {
   // A warning is saved, or handed to the planner and its audit, only if it's genuine.
   claim before Office.save(_, saved) { has_genuine_warnings(saved, old @ledger) }
   claim before planner.make_plan(cuts: cuts) { have_genuine_warnings(cuts, old @ledger) }
+
+  // An order is sent only if all those that are in doubt are for the same version as it is.
+  claim before Vendor.submit(placed: sent) {
+    last Office.save(_, saved) returned _ and saved.doubts_only(sent.order.version)
+  }
+
+  // Each plan is made from the latest facts.
+  claim before planner.make_plan(_, account, _, open, _) {
+    last Session.gather returned latest
+      and identical(latest.account, account)
+      and latest.requests == open
+  }
+
+  // The ledger is never swapped for an empty or an older one.
+  claim never uses Ledger.new
+  claim never uses Office.ledger
 
   for _ in 0..max_plans {
     invariant has_genuine_warnings(@ledger, old @ledger)

@@ -20,14 +20,16 @@ pub type Ledger {
   filed_after: Map<Text, Moment> = Map(),  // for the open requests of those who were warned, by id
 }
   // A closed request is never reopened, and an order is in doubt until it's settled.
-  claim every method {
-    every id, _ in old @closed { @closed.has(id) }
-  }
+  claim every method { @reopens_nothing(old self) }
   claim every method except [settle] {
     every placed in old @unconfirmed { @unconfirmed.has(placed) }
   }
 
 pub Ledger is Json { is_saved = true }
+
+pub spec fn Ledger.reopens_nothing(self, earlier: Ledger) -> Bool {
+  every id, _ in earlier.closed { @closed.has(id) }
+}
 
 pub fn Ledger.new() -> Ledger { Ledger {} }
 
@@ -95,6 +97,11 @@ pub fn Ledger.call_off(edit self, request: Request, at: Moment) {
   for row in request.rows {
     @closed[row.id] = Closed { user: row.user, tier: row.tier, at, was_met: false }
   }
+}
+
+// The vendor carries out at most one order for each version, so only one of these can take effect.
+pub spec fn Ledger.doubts_only(self, version: Int) -> Bool {
+  every placed in @unconfirmed { placed.order.version == version }
 }
 
 pub fn Ledger.add_unconfirmed(edit self, placed: Placed) {

@@ -6,6 +6,7 @@ import io
 import system
 import web
 import ./commands
+import ./ledger { Ledger }
 import ./messenger { Messenger }
 import ./office { Office }
 import ./planner
@@ -18,8 +19,8 @@ claim before Vendor.submit(_, _, placed) {
 }
 
 claim before Vendor.submit(_, _, placed) {
-  last Office.save(_, ledger) returned _
-    and ledger.unconfirmed.last() is some(saved)
+  last Office.save(_, written) returned _
+    and written.unconfirmed.last() is some(saved)
     and identical(saved, placed)
 }
 
@@ -33,9 +34,12 @@ claim before commands.Session.trim(session, _) {
   last Office.ledger returned loaded and identical(loaded, session.ledger)
 }
 
+// Only these two settle an order, and each claims when it may.
+claim never uses Ledger.settle except [commands.Session.catch_up, commands.Session.place]
+
 // Nobody is sent a warning until the saved ledger says that they may have had one.
 claim before Messenger.send(cut: cut) {
-  last Office.save(_, ledger) returned _ and ledger.warned.has(cut.user)
+  last Office.save(_, written) returned _ and written.warned.has(cut.user)
 }
 
 // There's no other way to reach a server, or to write a file.

@@ -658,6 +658,41 @@ test "a purchase that's still on its way is called off if the request is withdra
   })
 }
 
+test "a purchase in doubt is made once, whether or not it got in before the vendor's own change" {
+  was_carried_out = each(true, false)
+  with_office(() => {
+    ask("bob", "top")
+    set_ordering(if was_carried_out { :late(5s) } else { :status(500) })
+    expect run_command("run office").exit_code == 5
+    wait(1m)
+    Peers.give("dan", "basic")
+    expect Peers.orders.is_empty() != was_carried_out
+
+    // Nothing more is ordered until the vendor can say what became of it.
+    set_ordering(:status(500))
+    since = checkpoint()
+    expect run_command("run office").exit_code == 5 and since.outgoing_calls("PUT").is_empty()
+
+    set_peer("vendor", :ok)
+    expect orders_reported(run()) == 1
+    expect Peers.tier_of("bob") == "top" and Peers.bought == 1 and recorded_purchases() == 1
+  })
+}
+
+test "a request whose reply was lost isn't met again, even if its seat has gone to someone else" {
+  with_office(() => {
+    ask("bob", "top")
+    set_ordering(:late(5s))
+    expect run_command("run office").exit_code == 5
+    wait(1m)
+    Peers.hand_over("bob", "cat")
+
+    set_peer("vendor", :ok)
+    _ = run()
+    expect Peers.tier_of("bob") == "none" and Peers.bought == 1
+  })
+}
+
 test "a seat that someone frees at the vendor during a run is used, and none is bought" {
   with_office(() => {
     ask("bob", "top")

@@ -1,7 +1,7 @@
 // All that one run asks of the vendor, which carries it out whole or not at all. Orders are saved,
 // so they name their tiers. "none" stands for no seat.
 import ./contract { Contract, Money, Rank }
-import ./requests { Row }
+import ./requests { Request, Row }
 
 // If a reason has a time, the vendor refuses the order if what's taken has been used since then.
 pub type Reason =
@@ -31,6 +31,12 @@ pub data Order {
 // An empty order may still close requests, for what people already have.
 pub fn Order.is_empty(self) -> Bool {
   @changes.is_empty() and @purchases.is_empty() and @reductions.is_empty()
+}
+
+pub spec fn Order.closes_part_of(self, request: Request) -> Bool {
+  any row in request.rows {
+    any closed in @requests { closed.id == row.id }
+  }
 }
 
 // An order that has been sent to the vendor, or is about to be.

@@ -183,6 +183,13 @@ pub fn Services.give(edit self, user: Str, tier: Str) {
   @version += 1
 }
 
+// An administrator gives one user's seat to another, at the vendor.
+pub fn Services.hand_over(edit self, from: Str, to: Str) {
+  seat = @seats.swap_remove(from) else panic("only a holder can hand a seat over")
+  @seats[to] = FakeSeat { ..seat, user: to }
+  @version += 1
+}
+
 pub fn Services.record_use(edit self, user: Str, tier: Str, at: Moment) {
   edit seat = @seats.get(user) else panic("only a holder can use a seat")
   seat.last_used[tier] = at

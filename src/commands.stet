@@ -70,6 +70,12 @@ fn Session.read_requests(edit self, account: Account) -> List<Request> {
     every request in result { request.is_open(old @ledger.closed) }
   }
 
+  claim if succeeds {
+    every request in result {
+      (old @ledger).protects(request, account) and request.meets_condition(account)
+    }
+  }
+
   read_at = Clock.now()
   var requests = @office.open_requests(@contract, @ledger).values()
   @ledger.add_conditions(account, edit requests, read_at)
@@ -109,6 +115,13 @@ fn Session.gather(edit self) -> Facts {
       if was_carried_out {
         every request in result.requests { not asked.order.closes_part_of(request) }
       }
+    }
+  }
+
+  // Rule 1 holds for those who have a request too.
+  claim if succeeds {
+    every request in result.requests {
+      (old @ledger).protects(request, result.account) and request.meets_condition(result.account)
     }
   }
 

@@ -68,12 +68,26 @@ fn Ledger.earliest_filing(self, request: Request) -> Moment? {
 }
 
 // If someone who was warned asks for less, that holds only while they don't use what they'd lose.
+pub spec fn Ledger.protects(self, request: Request, account: Account) -> Bool {
+  if account.seats.get(request.user) is some(seat)
+      and (request.tier else -1) < seat.tier
+      and @may_have_warned(request.user) {
+    request.unless_used_after is not none
+  }
+}
+
+// Puts that condition on the requests that need it. They're all those that were open at `read_at`.
 pub fn Ledger.add_conditions(
   edit self,
   account: Account,
   edit requests: List<Request>,
   read_at: Moment,
 ) {
+  claim requests.size == (old requests).size
+  claim every at, request in requests {
+    (old self).protects(request, account) and request.rows == (old requests)[at].rows
+  }
+
   var filed_after = Map<Text, Moment>()
   for edit request in requests {
     earliest = @earliest_filing(request) else continue
@@ -134,19 +148,66 @@ pub fn Ledger.settle(edit self, placed: Placed, was_carried_out: Bool) {
   if not placed.order.is_empty() { @history.push(placed) }
 }
 
+spec fn is_last(rows: [Row], index: Int) -> Bool {
+  0 <= index < rows.size
+    and every later in index + 1..rows.size { rows[later].user != rows[index].user }
+}
+
+// The position of each user's last row.
+fn last_rows(rows: [Row]) -> Map<Text, Size> {
+  claim every user, last in result { is_last(rows, last) and rows[last].user == user }
+
+  var positions = Map<Text, Size>()
+  for index, row in rows {
+    invariant every user, last in positions {
+      is_last(rows[..index], last) and rows[last].user == user
+    }
+
+    positions[row.user] = index
+  }
+
+  positions
+}
+
 // Only each user's last row was met, since it replaced their others.
 pub fn Ledger.close(edit self, rows: [Row], at: Moment) {
   claim @has_closed(rows)
+  claim if rows.all_distinct(row => row.id) {
+    every index, row in rows { @closed[row.id].was_met == is_last(rows, index) }
+  }
 
-  last_ids = Map.of(rows, row => (row.user, row.id))
-  for row in rows {
-    was_met = last_ids[row.user] == row.id
+  last = last_rows(rows)
+  for index, row in rows {
+    invariant if rows.all_distinct(one => one.id) {
+      every done in 0..index { @closed.get(rows[done].id)?.was_met == is_last(rows, done) }
+    }
+
+    was_met = last[row.user] == index
+    prove was_met == is_last(rows, index)
     @closed[row.id] = Closed { user: row.user, tier: row.tier, at, was_met }
+  }
+}
+
+spec fn Ledger.has_met(self, contract: Contract, user: Str, use: Use) -> Bool {
+  any _, request in @closed {
+    request.was_met
+      and request.user == user
+      and request.at == use.at
+      and contract.rank_of(request.tier) == use.tier
   }
 }
 
 // Asking for a tier counts as using it, so someone who is warned can keep their seat by asking.
 pub fn Ledger.add_requests_as_uses(self, contract: Contract, edit account: Account) {
+  // No use that the vendor reported is lost, and only a request that was met adds one.
+  claim every user, was in (old account).seats {
+    account.seats.get(user) is some(seat)
+      and seat.tier == was.tier
+      and seat.since == was.since
+      and every use in was.uses { seat.uses.has(use) }
+      and every use in seat.uses { was.uses.has(use) or @has_met(contract, user, use) }
+  }
+
   for _, request in @closed {
     if not request.was_met { continue }
     tier = contract.rank_of(request.tier) else continue

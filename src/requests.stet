@@ -33,8 +33,18 @@ pub spec fn Request.is_open(self, closed: Map<Text, Closed>) -> Bool {
   @rows.size > 0 and every row in @rows { not closed.has(row.id) }
 }
 
+pub spec fn Request.meets_condition(self, account: Account) -> Bool {
+  if @unless_used_after is some(after) and account.seats.get(@user) is some(seat) {
+    every use in seat.uses {
+      if use.tier > (@tier else -1) { use.at <= after }
+    }
+  }
+}
+
 // Whether its user was warned, and may have used what they would lose since they asked.
 pub fn Request.is_overtaken(self, account: Account) -> Bool {
+  claim result != @meets_condition(account)
+
   @unless_used_after is some(after)
     and account.seats.get(@user) is some(seat)
     and seat.uses.any(use => use.at > after and not covers(@tier, use.tier))

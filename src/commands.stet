@@ -126,13 +126,13 @@ fn Session.gather(edit self) -> Facts {
   }
 
   var account = @catch_up()
-  @ledger.add_requests_as_uses(@contract, edit account)
   requests = @read_requests(account)
   found_at = Clock.now()
 
   // Whoever has an open request is dealt with by that, and not as idle.
-  var cuts = idle.find_cuts(@contract, account, @ledger.warnings, found_at)
   askers = Set.of(requests.map(request => request.user))
+  @ledger.add_requests_as_uses(@contract, askers, edit account)
+  var cuts = idle.find_cuts(@contract, account, @ledger.warnings, found_at)
   cuts.retain(cut => not askers.has(cut.user))
   Facts { account, requests, cuts, found_at }
 }

@@ -198,7 +198,13 @@ spec fn Ledger.has_met(self, contract: Contract, user: Str, use: Use) -> Bool {
 }
 
 // Asking for a tier counts as using it, so someone who is warned can keep their seat by asking.
-pub fn Ledger.add_requests_as_uses(self, contract: Contract, edit account: Account) {
+// That leaves out `askers`, whose open requests overrule their earlier ones.
+pub fn Ledger.add_requests_as_uses(
+  self,
+  contract: Contract,
+  askers: Set<Text>,
+  edit account: Account,
+) {
   // No use that the vendor reported is lost, and only a request that was met adds one.
   claim every user, was in (old account).seats {
     account.seats.get(user) is some(seat)
@@ -209,7 +215,7 @@ pub fn Ledger.add_requests_as_uses(self, contract: Contract, edit account: Accou
   }
 
   for _, request in @closed {
-    if not request.was_met { continue }
+    if not request.was_met or askers.has(request.user) { continue }
     tier = contract.rank_of(request.tier) else continue
     if edit account.seats.get(request.user) is some(seat) {
       seat.uses.push(Use { tier, at: request.at })

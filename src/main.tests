@@ -499,6 +499,18 @@ test "a request that's known to be later than the use is met" {
   })
 }
 
+test "an earlier request counts as a use, but doesn't call off a later one" {
+  earlier = each("pro", "top")
+  with_office(() => {
+    make_ann_light_user()
+    _ = run()
+    ask("ann", earlier)
+    _ = run()
+    ask("ann", "none")
+    expect not run().contains(called_off) and Peers.tier_of("ann") == "none"
+  })
+}
+
 test "a use doesn't call off a request for as much, or for more" {
   wanted = each("pro", "top")
   with_office(() => {

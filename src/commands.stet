@@ -98,6 +98,7 @@ fn Session.gather(edit self) -> Facts {
     }
   }
 
+  claim @ledger.reopens_nothing(old @ledger)
   claim if succeeds { @ledger.doubts_only(result.account.version) }
   claim if succeeds {
     last Vendor.account returned current
@@ -164,6 +165,8 @@ fn Session.place(edit self, order: Order) -> Bool {
 
   claim identical(@ledger.warnings, old @ledger.warnings)
   claim before Office.save(_, saved) { identical(saved.warnings, old @ledger.warnings) }
+  claim before Office.save(_, saved) { saved.reopens_nothing(old @ledger) }
+  claim @ledger.reopens_nothing(old @ledger)
 
   // An empty order is still sent if another is unconfirmed, to stop that one from arriving late.
   if order.is_empty() and @ledger.unconfirmed.is_empty() {
@@ -220,15 +223,15 @@ pub fn preview(office: Office) {
 }
 
 // The ledger had this warning already, or the message server has accepted it since.
-pub spec fn is_genuine(user: Str, warning: Warning, earlier: Ledger) -> Bool {
+spec fn is_genuine(user: Str, warning: Warning, earlier: Ledger) -> Bool {
   earlier.warnings.get(user) == warning or messenger.was_accepted(user, warning)
 }
 
-pub spec fn has_genuine_warnings(ledger: Ledger, earlier: Ledger) -> Bool {
+spec fn has_genuine_warnings(ledger: Ledger, earlier: Ledger) -> Bool {
   every user, warning in ledger.warnings { is_genuine(user, warning, earlier) }
 }
 
-pub spec fn have_genuine_warnings(cuts: [Cut], earlier: Ledger) -> Bool {
+spec fn have_genuine_warnings(cuts: [Cut], earlier: Ledger) -> Bool {
   every cut in cuts {
     if cut.warning is some(warning) { is_genuine(cut.user, warning, earlier) }
   }
@@ -242,6 +245,7 @@ fn Session.warn(edit self, messages: Messenger, edit facts: Facts) -> List<Undel
 
   claim has_genuine_warnings(@ledger, old @ledger)
   claim before Office.save(_, saved) { has_genuine_warnings(saved, old @ledger) }
+  claim before Office.save(_, saved) { identical(saved.closed, old @ledger.closed) }
   claim have_genuine_warnings(facts.cuts, old @ledger)
 
   // This is saved first, since a message may arrive even if this run never hears that it did.
@@ -274,12 +278,13 @@ fn Session.trim(edit self, messages: Messenger) -> List<Undelivered> {
       and latest.requests == open
   }
 
-  // The ledger is never swapped for an empty or an older one.
+  // No save reopens a request, and the ledger is never started afresh or read again.
+  claim before Office.save(_, saved) { saved.reopens_nothing(old @ledger) }
   claim never uses Ledger.new
   claim never uses Office.ledger
 
   for _ in 0..max_plans {
-    invariant has_genuine_warnings(@ledger, old @ledger)
+    invariant has_genuine_warnings(@ledger, old @ledger) and @ledger.reopens_nothing(old @ledger)
 
     var facts = @gather()
     undelivered = @warn(messages, edit facts)
@@ -302,6 +307,9 @@ fn Session.trim(edit self, messages: Messenger) -> List<Undelivered> {
 }
 
 pub fn run(office: Office) {
+  // Otherwise it could read a ledger that another run is about to replace.
+  claim before Office.ledger(_) { Office.lock returned _ }
+
   contract = office.contract()
   messages = messenger.configured()
   _lock = office.lock()

@@ -105,7 +105,15 @@ pub fn Contract.window(self, now: Moment) -> Window {
 
 pub fn Contract.notice(self) -> Duration { 24h * @notice_days }
 
-pub fn Contract.rank_of(self, name: Str) -> Rank? { @tiers.find_where(tier => tier.name == name) }
+pub fn Contract.rank_of(self, name: Str) -> Rank? {
+  claim if result is some(rank) {
+    @tiers[rank].name == name
+  } else {
+    every tier in @tiers { tier.name != name }
+  }
+
+  @tiers.find_where(tier => tier.name == name)
+}
 
 pub fn Contract.name_of(self, tier: Rank?) -> Text {
   if tier is some(rank) { @tiers[rank].name } else { no_seat }

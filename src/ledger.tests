@@ -1,4 +1,5 @@
-import ./samples { midnight }
+import ./account { Seat }
+import ./samples { basic, midnight }
 
 fn row(id: Str, user: Str, tier: Str) -> Row { Row { id, user, tier, needed_by: none } }
 
@@ -13,4 +14,18 @@ test "all of an order's rows are closed, and only each user's last was met" {
 test "a request that an earlier release closed still counts as met" {
   saved = `{"closed": {"1": {"user": "ann", "tier": "pro", "at": "2027-01-01T00:00:00Z"}}}`
   expect json.decode_saved<Ledger>(saved).closed["1"].was_met
+}
+
+test "no part of a request that's called off was met" {
+  var ledger = Ledger {}
+  rows = [row("1", "ann", "pro"), row("2", "ann", "basic")]
+  ledger.call_off(Request { user: "ann", tier: basic, needed_by: none, rows }, Moment.epoch())
+  expect ledger.closed.map((_, closed) => closed.was_met) == [false, false]
+}
+
+test "someone counts as warned until they have no seat" {
+  var ledger = Ledger { warned: Set<Text>.of(["ann", "bob"]) }
+  seat = Seat { tier: basic, since: Moment.epoch(), uses: [] }
+  ledger.note_warned(Account { version: 1, counts: [1], seats: Map.of_pairs([("bob", seat)]) }, [])
+  expect ledger.warned.keys() == ["bob"]
 }

@@ -238,6 +238,17 @@ test "a notice that outlasts the window is served in full, and its seat is retur
   })
 }
 
+test "nothing is returned if the window closes while the warnings are being sent" {
+  with_office(() => {
+    Peers.set_counts(2, 1, 1)
+    Peers.give("ann", "basic")
+    wait(samples.midnight("2027-04-20") - 4s - Clock.now())
+    set_peer("messages", :slow(8s))
+    expect run().contains("Reductions that must wait for the window on 2028-03-21")
+    expect Peers.counts["top"] == 1
+  })
+}
+
 test "someone who comes back after their notice keeps their seat" {
   with_office(() => {
     make_ann_due()
@@ -456,6 +467,17 @@ test "it's called off even if that use comes while the order is on its way" {
     set_ordering(:slow(10s))
     (report, _) = tasks.all(() => run(), () => ann_uses("top"))
     expect report.contains(called_off) and Peers.tier_of("ann") == "top" and Peers.orders.is_empty()
+  })
+}
+
+test "it's called off even if the vendor shows that use a week late" {
+  with_office(() => {
+    make_ann_light_user()
+    _ = run()
+    ask_for_basic_and_wait()
+    Peers.record_use("ann", "pro", Clock.now() - 24h * 7)
+    wait_days(1)
+    expect run().contains(called_off) and Peers.tier_of("ann") == "pro"
   })
 }
 

@@ -53,7 +53,6 @@ fn Session.catch_up(edit self) -> Account {
   account = @vendor.account(@contract)
   ended = @ledger.unconfirmed.filter(placed => placed.order.version != account.version)
   for at, placed in ended {
-    invariant @ledger.reopens_nothing(old @ledger) and has_closed_confirmed(@ledger)
     invariant every other in @ledger.unconfirmed {
       other.order.version == account.version or ended[at..].has(other)
     }

@@ -90,6 +90,8 @@ pub fn Contract.window(self, now: Moment) -> Window {
   var renewal = @renewal, months = 0
   while renewal <= time.date(now) {
     invariant @renews_on(renewal) and months == month_number(renewal) - month_number(@renewal)
+
+    // No renewal after today has been skipped.
     invariant every date: time.Date {
       if @renews_on(date) and today < date { renewal <= date }
     }

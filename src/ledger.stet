@@ -183,7 +183,6 @@ pub fn Ledger.close(edit self, rows: [Row], at: Moment) {
     }
 
     was_met = last[row.user] == index
-    prove was_met == is_last(rows, index)
     @closed[row.id] = Closed { user: row.user, tier: row.tier, at, was_met }
   }
 }

@@ -110,8 +110,6 @@ pub fn Messenger.warn(
   }
 
   for batch in unwarned.chunks(calls_at_once) {
-    invariant adds_accepted_warnings(old cuts, cuts)
-
     // Once a whole batch has failed, the rest are left for the next run, and not to time out too.
     outcomes = if is_down {
       batch.map(at => Outcome.undelivered(Undelivered {

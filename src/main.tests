@@ -2,8 +2,8 @@
 import json
 import tasks
 import server/scenarios {
-  Behavior, CommandResult, PeerResponse, Peers, checkpoint, read_file, run_command, wait, set_peer,
-  set_peer_behavior, write_file,
+  Behavior, CommandResult, PeerResponse, Peers, checkpoint, read_file, remove_file, run_command,
+  wait, set_peer, set_peer_behavior, write_file,
 }
 import ./ledger { Ledger }
 import ./samples { contract_json }
@@ -476,6 +476,42 @@ test "it's called off even if the vendor shows that use a week late" {
     _ = run()
     ask_for_basic_and_wait()
     Peers.record_use("ann", "pro", Clock.now() - 24h * 7)
+    wait_days(1)
+    expect run().contains(called_off) and Peers.tier_of("ann") == "pro"
+  })
+}
+
+test "it's called off even if the file was missing for a run after that use" {
+  with_office(() => {
+    make_ann_light_user()
+    _ = run()
+    ask_for_basic_and_wait()
+    ann_uses("pro")
+    filed = read_file("office/requests.csv") else panic("Ann has asked")
+    remove_file("office/requests.csv")
+    _ = run()
+
+    write_file("office/requests.csv", filed)
+    wait_days(1)
+    expect run().contains(called_off) and Peers.tier_of("ann") == "pro"
+  })
+}
+
+test "it's called off even if a later request stood in its place, and was then deleted" {
+  with_office(() => {
+    make_ann_light_user()
+    _ = run()
+    ask_for_basic_and_wait()
+    ann_uses("pro")
+
+    // She waits for Cat's seat, which is under notice.
+    Peers.set_counts(0, 2, 1)
+    Peers.give("cat", "top")
+    filed = read_file("office/requests.csv") else panic("Ann has asked")
+    write_file("office/requests.csv", "{filed}2,ann,top,\n")
+    expect run().contains("user  wants  needed by\n  ann   top")
+
+    write_file("office/requests.csv", filed)
     wait_days(1)
     expect run().contains(called_off) and Peers.tier_of("ann") == "pro"
   })

@@ -25,6 +25,11 @@ pub type Ledger {
     every placed in old @unconfirmed { @unconfirmed.has(placed) }
   }
 
+  // A row that's still open keeps its time, so a use that was later than it always will be.
+  claim every method {
+    every id, time in old @filed_after { @closed.has(id) or @filed_after.get(id) == time }
+  }
+
 pub Ledger is Json { is_saved = true }
 
 pub spec fn Ledger.reopens_nothing(self, earlier: Ledger) -> Bool {
@@ -86,6 +91,17 @@ pub fn Ledger.add_conditions(
   claim requests.size == (old requests).size
   claim every at, request in requests {
     (old self).protects(request, account) and request.rows == (old requests)[at].rows
+  }
+
+  // Every row that a run finds is given a time, and a request's condition is its last row's.
+  claim every request in requests {
+    every row in request.rows { @filed_after.has(row.id) }
+  }
+
+  claim every at, request in requests {
+    request.unless_used_after == (old requests)[at].unless_used_after
+      or (request.rows.last() is some(row)
+        and request.unless_used_after == @filed_after.get(row.id))
   }
 
   var filed_after = Map<Text, Moment>()

@@ -25,7 +25,7 @@ SPEC.md is a brief, so these were decided without the owner.
 - Idle seats are reclaimed all year, so that they can be reused, even when they can't be returned.
 - A request is the user's consent, so one for a lower tier or for `none` needs no warning, though rule 1 still applies. Nobody is warned while they have an open request.
 - If someone who was warned asks for less, and then uses what they would lose, the request is called off: it's reported and closed, and a new one needs a new id. That goes for any warning that may have reached them while they've held a seat, however old, and even if it was canceled, or the message server didn't accept it.
-- Requests have no dates. So if a use and a request come between the same two runs, the use is taken to be the later.
+- Requests have no dates. So if a use and a request come between the same two runs, the use is taken to be the later. A row keeps the time at which it was first found, by its id, even if it's edited, or leaves the file and comes back.
 - A request that has been met counts as a use of its tier. So asking for the tier that you have cancels a warning. One that was replaced or called off doesn't count.
 - If a user has several open requests, the last in the file wins. A closed one can stay in the file, but its id can't be used for another.
 - Users' names are compared, and sent, in lower case and without surrounding spaces.

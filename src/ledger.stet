@@ -17,7 +17,7 @@ pub type Ledger {
 
   // A request has no date, so all that's known is that it came after the last run not to find it.
   requests_read: Moment = Moment.epoch(),
-  filed_after: Map<Text, Moment> = Map(),  // for the open requests of those who were warned, by id
+  filed_after: Map<Text, Moment> = Map(),  // by id, for the open rows, even if they leave the file
 }
   // A closed request is never reopened, and an order is in doubt until it's settled.
   claim every method { @reopens_nothing(old self) }
@@ -66,10 +66,10 @@ pub fn Ledger.note_warned(edit self, account: Account, cuts: [Cut]) {
   @warned.extend(cuts.map(cut => cut.user))
 }
 
-// A time before the request was filed, or none if its user has never been warned.
-fn Ledger.earliest_filing(self, request: Request) -> Moment? {
-  if @warned.has(request.user) { return @filed_after.get(request.id()) else @requests_read }
-  @warnings.get(request.user)?.sent  // This is from an earlier release.
+// A time before the filing of a row that no run has found until now.
+fn Ledger.earliest_filing(self, user: Str) -> Moment {
+  if @warned.has(user) { return @requests_read }
+  @warnings.get(user)?.sent else @requests_read  // An earlier release saved only the warnings.
 }
 
 // If someone who was warned asks for less, that holds only while they don't use what they'd lose.
@@ -104,16 +104,20 @@ pub fn Ledger.add_conditions(
         and request.unless_used_after == @filed_after.get(row.id))
   }
 
-  var filed_after = Map<Text, Moment>()
+  @filed_after.retain((id, _) => not @closed.has(id))
   for edit request in requests {
-    earliest = @earliest_filing(request) else continue
-    filed_after[request.id()] = earliest
-    if account.tier_of(request.user) is some(held) and not covers(request.tier, held) {
-      request.unless_used_after = earliest
+    earliest = @earliest_filing(request.user)
+    for row in request.rows {
+      if not @filed_after.has(row.id) { @filed_after[row.id] = earliest }
+    }
+
+    if (@warned.has(request.user) or @warnings.has(request.user))
+        and account.tier_of(request.user) is some(held)
+        and not covers(request.tier, held) {
+      request.unless_used_after = @filed_after[request.id()]
     }
   }
 
-  @filed_after = filed_after
   @requests_read = read_at
 }
 

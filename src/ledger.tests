@@ -29,3 +29,16 @@ test "someone counts as warned until they have no seat" {
   ledger.note_warned(Account { version: 1, counts: [1], seats: Map.of_pairs([("bob", seat)]) }, [])
   expect ledger.warned.keys() == ["bob"]
 }
+
+test "a row keeps the time before it was first found, until it's closed" {
+  var ledger = Ledger { requests_read: midnight("2027-03-01") }
+  account = Account { version: 1, counts: [1], seats: Map() }
+  rows = [row("1", "ann", "pro"), row("2", "ann", "basic")]
+  var found: List<Request> = [Request { user: "ann", tier: basic, needed_by: none, rows }]
+  ledger.add_conditions(account, edit found, midnight("2027-03-02"))
+
+  ledger.close(rows[1..], midnight("2027-03-02"))
+  found.clear()
+  ledger.add_conditions(account, edit found, midnight("2027-03-03"))
+  expect ledger.filed_after.map((id, time) => (id, time)) == [("1", midnight("2027-03-01"))]
+}

@@ -325,6 +325,18 @@ test "an order that's refused, or always out of date, changes nothing" {
   })
 }
 
+test "a folder that's copied for another product doesn't take a seat on the first one's warning" {
+  command = each("run", "plan")
+  with_office(() => {
+    make_ann_due()
+    saved = read_file("office/ledger.json")
+    write_file("office/contract.json", contract_json.replace("Sketchpad", "Easel"))
+    result = run_command("{command} office")
+    expect Peers.tier_of("ann") == "top" and read_file("office/ledger.json") == saved
+    expect result.exit_code == 2 and result.stderr.contains("it's for Sketchpad")
+  })
+}
+
 // ## Requests
 
 fn ask(user: Str, tier: Str, needed_by: Str = "") {

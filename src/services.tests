@@ -61,16 +61,18 @@ pub Services is Peers {
       return FakeResponse { status: 401 }
     }
 
+    // Easel stands for a second product, whose seats and usage happen to be the same.
     match request.route {
-      ["GET", "subscriptions", "Sketchpad"] => FakeResponse {
+      ["GET", "subscriptions", "Sketchpad" | "Easel"] => FakeResponse {
         body: json.encode(Subscription {
           version: @version,
           counts: @counts,
           seats: @seats.values(),
         }),
       }
-      ["PUT", "subscriptions", "Sketchpad", "orders", id] => @take_order(id, request)
-      ["GET", "subscriptions", "Sketchpad", "orders", id] if @orders.has(id) => FakeResponse {}
+      ["PUT", "subscriptions", "Sketchpad" | "Easel", "orders", id] => @take_order(id, request)
+      ["GET", "subscriptions", "Sketchpad" | "Easel", "orders", id]
+        if @orders.has(id) => FakeResponse {}
       ["POST", "messages"] => @deliver(request)
       else => FakeResponse { status: 404 }
     }

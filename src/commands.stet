@@ -265,6 +265,13 @@ fn Session.trim(edit self, messages: Messenger) -> List<Undelivered> {
   claim before Office.save(_, saved) { has_genuine_warnings(saved, old @ledger) }
   claim before planner.make_plan(cuts: cuts) { have_genuine_warnings(cuts, old @ledger) }
 
+  // A ledger serves one product for good. Every message and order comes after a save, so none is
+  // sent on the strength of another product's.
+  spec product = old @contract.product
+  claim before Office.save(_, saved) {
+    saved.product == product and ((old @ledger).product is none or (old @ledger).product == product)
+  }
+
   // An order is sent only if all those that are in doubt are for the same version as it is.
   claim before Vendor.submit(placed: sent) {
     last Office.save(_, saved) returned _ and saved.doubts_only(sent.order.version)

@@ -7,6 +7,7 @@ import ./order { Placed }
 import ./requests { Closed, Request, Row }
 
 pub type Ledger {
+  pub readonly product: Text? = none,  // none if it's new, or an earlier release saved it
   pub readonly warnings: Map<Text, Warning> = Map(),  // by user
   pub readonly closed: Map<Text, Closed> = Map(),  // the requests that have been dealt with, by id
   pub readonly unconfirmed: List<Placed> = [],  // orders that the vendor may carry out, or may have

@@ -90,6 +90,10 @@ fn Session.read_requests(edit self, account: Account) -> List<Request> {
 data Facts { account: Account, requests: List<Request>, cuts: List<Cut>, found_at: Moment }
 
 fn Session.gather(edit self) -> Facts {
+  claim if succeeds {
+    (old @ledger).may_serve(@contract.product) and @ledger.product == @contract.product
+  }
+
   claim identical(@ledger.warnings, old @ledger.warnings)
   claim if succeeds {
     every cut in result.cuts {
@@ -125,6 +129,7 @@ fn Session.gather(edit self) -> Facts {
     }
   }
 
+  @ledger.dedicate_to(@contract.product)
   var account = @catch_up()
   requests = @read_requests(account)
   found_at = Clock.now()
@@ -164,6 +169,7 @@ fn Session.place(edit self, order: Order) -> Bool {
 
   claim identical(@ledger.warnings, old @ledger.warnings)
   claim before Office.save(_, saved) { identical(saved.warnings, old @ledger.warnings) }
+  claim before Office.save(_, saved) { saved.product == old @ledger.product }
   claim before Office.save(_, saved) { saved.reopens_nothing(old @ledger) }
   claim @ledger.reopens_nothing(old @ledger)
 
@@ -245,6 +251,7 @@ fn Session.warn(edit self, messages: Messenger, edit facts: Facts) -> List<Undel
   claim has_genuine_warnings(@ledger, old @ledger)
   claim before Office.save(_, saved) { has_genuine_warnings(saved, old @ledger) }
   claim before Office.save(_, saved) { identical(saved.closed, old @ledger.closed) }
+  claim before Office.save(_, saved) { saved.product == old @ledger.product }
   claim have_genuine_warnings(facts.cuts, old @ledger)
 
   // This is saved first, since a message may arrive even if this run never hears that it did.
@@ -269,7 +276,7 @@ fn Session.trim(edit self, messages: Messenger) -> List<Undelivered> {
   // sent on the strength of another product's.
   spec product = old @contract.product
   claim before Office.save(_, saved) {
-    saved.product == product and ((old @ledger).product is none or (old @ledger).product == product)
+    saved.product == product and (old @ledger).may_serve(product)
   }
 
   // An order is sent only if all those that are in doubt are for the same version as it is.
@@ -291,6 +298,7 @@ fn Session.trim(edit self, messages: Messenger) -> List<Undelivered> {
 
   for _ in 0..max_plans {
     invariant has_genuine_warnings(@ledger, old @ledger) and @ledger.reopens_nothing(old @ledger)
+    invariant if @ledger.may_serve(product) { (old @ledger).may_serve(product) }
 
     var facts = @gather()
     undelivered = @warn(messages, edit facts)

@@ -2,6 +2,7 @@
 import json { Json }
 import ./account { Account, Use }
 import ./contract { Contract, covers }
+import ./failure { Failure }
 import ./idle { Cut, Warning }
 import ./order { Placed }
 import ./requests { Closed, Request, Row }
@@ -26,6 +27,8 @@ pub type Ledger {
     every placed in old @unconfirmed { @unconfirmed.has(placed) }
   }
 
+  claim every method except [dedicate_to] { @product == old @product }
+
   // A row that's still open keeps its time, so a use that was later than it always will be.
   claim every method {
     every id, time in old @filed_after { @closed.has(id) or @filed_after.get(id) == time }
@@ -38,6 +41,24 @@ pub spec fn Ledger.reopens_nothing(self, earlier: Ledger) -> Bool {
 }
 
 pub fn Ledger.new() -> Ledger { Ledger {} }
+
+pub spec fn Ledger.may_serve(self, product: Str) -> Bool { @product is none or @product == product }
+
+// A copied folder brings its ledger along, whose warnings mustn't take another product's seats.
+pub fn Ledger.dedicate_to(edit self, product: Str) {
+  claim succeeds == (old self).may_serve(product)
+  claim if succeeds { @product == product }
+
+  if @product is some(other) and other != product {
+    fail Failure {
+      kind: :bad_input,
+      message: "ledger.json: it's for {other}, but the contract is for {product}. "
+        + "A new subscription starts with no ledger.",
+    }
+  }
+
+  @product = product
+}
 
 // Keeps the warnings that these cuts have, and forgets the rest, which no longer stand.
 pub fn Ledger.set_warnings(edit self, cuts: [Cut]) {

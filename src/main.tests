@@ -385,6 +385,16 @@ test "a request that a later one replaced doesn't count as a use" {
   })
 }
 
+test "a holder's seat is changed under the name that the vendor has for them" {
+  wanted = each("top", "none")
+  with_office(() => {
+    Peers.give("Ann", "pro")
+    ask("Ann", wanted)
+    _ = run()
+    expect Peers.tier_of("Ann") == wanted and Peers.held("pro") == 0
+  })
+}
+
 test "a mistake in the requests stops the run before anything is sent" {
   with_office(() => {
     Peers.give("ann", "pro")

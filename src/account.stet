@@ -5,8 +5,8 @@ import ./contract { Count, Rank }
 // The last time that someone used a feature that needs this tier.
 pub data Use { tier: Rank, at: Moment }
 
-// `since` is when the holder was given this tier.
-pub data Seat { tier: Rank, since: Moment, uses: List<Use> }
+// `holder` is their name as the vendor spells it, and `since` is when they were given this tier.
+pub data Seat { holder: Text, tier: Rank, since: Moment, uses: List<Use> }
 
 pub data Account {
   version: Int,            // goes up whenever a count or a holder changes

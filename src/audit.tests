@@ -19,7 +19,7 @@ data Demotion {
 }
 
 fn Demotion.passes(self) -> Bool {
-  seat = Seat { tier: pro, since: @since, uses: @uses }
+  seat = Seat { holder: "ann", tier: pro, since: @since, uses: @uses }
   account = Account { version: 1, counts: [1, 1, 0], seats: Map.of_pairs([("ann", seat)]) }
   warning = Warning {
     to: "basic",

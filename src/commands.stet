@@ -148,7 +148,7 @@ fn Session.settle(edit self, placed: Placed, was_carried_out: Bool) {
 }
 
 // Returns false if the order is out of date, so that a new plan is needed.
-fn Session.place(edit self, order: Order) -> Bool {
+fn Session.place(edit self, account: Account, order: Order) -> Bool {
   proved require @ledger.doubts_only(order.version)
 
   // An order is settled only if the vendor carried it out, refused it outright, or carried out
@@ -185,7 +185,7 @@ fn Session.place(edit self, order: Order) -> Bool {
   @ledger.add_unconfirmed(placed)
   @office.save(@ledger)
 
-  @vendor.submit(@contract, placed) catch refusal {
+  @vendor.submit(@contract, account, placed) catch refusal {
     if not refusal.is_in_doubt {
       @settle(placed, was_carried_out: false)
       @office.save(@ledger)
@@ -284,11 +284,15 @@ fn Session.trim(edit self, messages: Messenger) -> List<Undelivered> {
     last Office.save(_, saved) returned _ and saved.doubts_only(sent.order.version)
   }
 
-  // Each plan is made from the latest facts.
+  // Each plan is made from the latest facts, and its order takes its names from them.
   claim before planner.make_plan(_, account, _, open, _) {
     last Session.gather returned latest
       and identical(latest.account, account)
       and latest.requests == open
+  }
+
+  claim before Vendor.submit(account: account) {
+    last Session.gather returned latest and identical(latest.account, account)
   }
 
   // No save reopens a request, and the ledger is never started afresh or read again.
@@ -308,7 +312,7 @@ fn Session.trim(edit self, messages: Messenger) -> List<Undelivered> {
     cuts = facts.cuts.filter(cut => not unreachable.has(cut.user))
     now = Clock.now()  // The window may have closed while the warnings were sent.
     plan = planner.make_plan(@contract, facts.account, cuts, facts.requests, now)
-    if @place(plan.order) {
+    if @place(facts.account, plan.order) {
       print(report.outlook(@contract, facts.cuts, plan, now))
       return undelivered
     }

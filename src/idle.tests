@@ -8,6 +8,7 @@ fn today() -> Moment { midnight("2027-03-01") }
 // A pro seat that has been held for years. Each use is a tier, and how long ago it was.
 fn pro_seat(uses: [(Rank, Duration)]) -> Seat {
   Seat {
+    holder: "ann",
     tier: pro,
     since: Moment.epoch(),
     uses: uses.map(((tier, ago)) => Use { tier, at: today() - ago }),
@@ -30,8 +31,8 @@ test "a seat is idle once it has gone unused for 90 days" {
 }
 
 test "a new seat has 90 days to be used" {
-  expect review(Seat { tier: pro, since: today() - day * 89, uses: [] }) is none
-  expect review(Seat { tier: pro, since: today() - day * 90, uses: [] }) is not none
+  expect review(Seat { holder: "ann", tier: pro, since: today() - day * 89, uses: [] }) is none
+  expect review(Seat { holder: "ann", tier: pro, since: today() - day * 90, uses: [] }) is not none
 }
 
 test "someone who uses only a lower tier should move down to it" {
@@ -56,7 +57,7 @@ test "a use cancels the warning, even if the seat has gone idle again since" {
 }
 
 test "a warning doesn't carry over to a seat that was given later" {
-  seat = Seat { tier: pro, since: today() - day * 100, uses: [] }
+  seat = Seat { holder: "ann", tier: pro, since: today() - day * 100, uses: [] }
   expect review(seat, warned("none", day * 200)) is some(Cut { warning: none, .. })
 }
 

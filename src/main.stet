@@ -14,11 +14,11 @@ import ./vendor { Vendor }
 
 // Whatever is sent to the vendor is the order of the latest plan, and has been saved as
 // unconfirmed.
-claim before Vendor.submit(_, _, placed) {
+claim before Vendor.submit(placed: placed) {
   last planner.make_plan returned plan and identical(plan.order, placed.order)
 }
 
-claim before Vendor.submit(_, _, placed) {
+claim before Vendor.submit(placed: placed) {
   last Office.save(_, written) returned _
     and written.unconfirmed.last() is some(saved)
     and identical(saved, placed)

@@ -16,7 +16,7 @@ fn in_window(counts: List<Count>) -> Scene { scene("2027-04-01", counts) }
 fn before_window(counts: List<Count>) -> Scene { scene("2027-03-01", counts) }
 
 fn Scene.holds(edit self, user: Str, tier: Rank) {
-  @account.seats[user] = Seat { tier, since: Moment.epoch(), uses: [] }
+  @account.seats[user] = Seat { holder: user, tier, since: Moment.epoch(), uses: [] }
 }
 
 // Adds a holder who needs only `to`, and whose notice has this many days left.

@@ -45,9 +45,12 @@ fn known_tier(contract: Contract, name: Str) -> Rank {
 
 // No use is lost, moved in time or put down to another tier.
 spec fn SeatReply.is_read_as(self, contract: Contract, seat: Seat) -> Bool {
-  contract.rank_of(@tier) == seat.tier and seat.since == @since and every name, at in @last_used {
-    any use in seat.uses { contract.rank_of(name) == use.tier and use.at == at }
-  }
+  seat.holder == @user
+    and contract.rank_of(@tier) == seat.tier
+    and seat.since == @since
+    and every name, at in @last_used {
+      any use in seat.uses { contract.rank_of(name) == use.tier and use.at == at }
+    }
 }
 
 fn SeatReply.to_seat(self, contract: Contract) -> Seat {
@@ -55,7 +58,7 @@ fn SeatReply.to_seat(self, contract: Contract) -> Seat {
 
   var uses = List<Use>()
   for name, at in @last_used { uses.push(Use { tier: known_tier(contract, name), at }) }
-  Seat { tier: known_tier(contract, @tier), since: @since, uses }
+  Seat { holder: @user, tier: known_tier(contract, @tier), since: @since, uses }
 }
 
 fn AccountReply.to_account(self, contract: Contract) -> Account {
@@ -108,8 +111,8 @@ fn seat_request(change: Change) -> SeatRequest {
   SeatRequest { user: change.user, tier: change.to, unless_used_after }
 }
 
-fn order_request(order: Order) -> OrderRequest {
-  claim result.asks_for(order)
+fn order_request(account: Account, order: Order) -> OrderRequest {
+  claim result.asks_for(account, order)
 
   OrderRequest {
     version: order.version,
@@ -118,18 +121,20 @@ fn order_request(order: Order) -> OrderRequest {
   }
 }
 
-spec fn SeatRequest.asks_for(self, change: Change) -> Bool {
-  @user == change.user and @tier == change.to and match change.reason {
+// A holder is named just as the vendor listed them.
+spec fn SeatRequest.asks_for(self, account: Account, change: Change) -> Bool {
+  name = if account.seats.get(change.user) is some(seat) { seat.holder } else { change.user }
+  @user == name and @tier == change.to and match change.reason {
     :requested => @unless_used_after is none
     :requested_after_warning(since) | :idle(since) => @unless_used_after == since
   }
 }
 
 // It has the order's version, each of its changes and counts, and nothing else.
-spec fn OrderRequest.asks_for(self, order: Order) -> Bool {
+spec fn OrderRequest.asks_for(self, account: Account, order: Order) -> Bool {
   @version == order.version
     and @seats.size == order.changes.size
-    and every at, seat in @seats { seat.asks_for(order.changes[at]) }
+    and every at, seat in @seats { seat.asks_for(account, order.changes[at]) }
     and every count in order.counts { @counts.has(count.tier) }
     and every tier, seats in @counts {
       any count in order.counts { count.tier == tier and count.seats == seats }
@@ -145,14 +150,14 @@ fn order_path(contract: Contract, placed: Placed) -> Url {
 pub data NotConfirmed { is_outdated: Bool, is_in_doubt: Bool, problem: Text }
 
 // The client may send this several times. Only one can take effect, since that ends the version.
-pub fn Vendor.submit(self, contract: Contract, placed: Placed) {
+pub fn Vendor.submit(self, contract: Contract, account: Account, placed: Placed) {
   // The JSON that's sent says just what the order does, with all that the vendor needs for a 409.
   claim before web.Client.request(_, path, call) {
     identical(path, order_path(contract, placed))
       and call.method == "PUT"
       and call.body is :json(sent)
       and any request: OrderRequest {
-        json.spells(sent, request) and request.asks_for(placed.order)
+        json.spells(sent, request) and request.asks_for(account, placed.order)
       }
   }
 
@@ -162,7 +167,7 @@ pub fn Vendor.submit(self, contract: Contract, placed: Placed) {
     any web.Client.request(_, _, _) failed e { e.had_no_effect() }
   }
 
-  body = json.encode(order_request(placed.order))
+  body = json.encode(order_request(account, placed.order))
   call = web.Request { method: "PUT", body: :json(body) }
   _ = @api.request(order_path(contract, placed), call) catch e {
     fail NotConfirmed {

@@ -20,7 +20,8 @@ test "an order is written as README.md says" {
     reductions: [],
   }
 
-  expect json.encode(order_request(order))
+  account = Account { version: 7, counts: [], seats: Map() }
+  expect json.encode(order_request(account, order))
     == `{"version":7,"counts":{"basic":2,"pro":0},"seats":[`
       + `{"user":"ann","tier":"none","unless_used_after":"2026-10-10T00:00:00.000Z"},`
       + `{"user":"bob","tier":"basic","unless_used_after":"2026-10-10T00:00:00.000001Z"},`

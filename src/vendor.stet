@@ -102,13 +102,14 @@ fn AccountReply.to_account(self, contract: Contract) -> Account {
 data SeatRequest { user: Text, tier: Text, unless_used_after: Moment? }
 data OrderRequest is Json { version: Int, counts: Map<Text, Int>, seats: List<SeatRequest> }
 
-fn seat_request(change: Change) -> SeatRequest {
+fn seat_request(account: Account, change: Change) -> SeatRequest {
   unless_used_after: Moment? = match change.reason {
     :requested => none
     :requested_after_warning(since) | :idle(since) => since
   }
 
-  SeatRequest { user: change.user, tier: change.to, unless_used_after }
+  user = account.seats.get(change.user)?.holder else change.user
+  SeatRequest { user, tier: change.to, unless_used_after }
 }
 
 fn order_request(account: Account, order: Order) -> OrderRequest {
@@ -117,7 +118,7 @@ fn order_request(account: Account, order: Order) -> OrderRequest {
   OrderRequest {
     version: order.version,
     counts: Map.of(order.counts, count => (count.tier, count.seats)),
-    seats: order.changes.map(seat_request),
+    seats: order.changes.map(change => seat_request(account, change)),
   }
 }
 

@@ -395,6 +395,16 @@ test "a holder's seat is changed under the name that the vendor has for them" {
   })
 }
 
+test "a holder isn't bought a second seat because an accent in their name is encoded another way" {
+  (listed, typed) = each(("jos\u{e9}", "Jose\u{301}"), ("jose\u{301}", "JOS\u{c9}"))
+  with_office(() => {
+    Peers.give(listed, "pro")
+    Peers.record_use(listed, "pro", Clock.now())
+    ask(typed, "pro")
+    expect run().contains("Requests that needed no change") and Peers.orders.is_empty()
+  })
+}
+
 test "a mistake in the requests stops the run before anything is sent" {
   with_office(() => {
     Peers.give("ann", "pro")

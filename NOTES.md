@@ -28,7 +28,7 @@ SPEC.md is a brief, so these were decided without the owner.
 - Requests have no dates. So if a use and a request come between the same two runs, the use is taken to be the later. A row keeps the time at which it was first found, by its id, even if it's edited, or leaves the file and comes back.
 - A request that has been met counts as a use of its tier. So asking for the tier that you have cancels a warning. One that was replaced or called off doesn't count.
 - If a user has several open requests, the last in the file wins. A closed one can stay in the file, but its id can't be used for another.
-- Users' names are compared in lower case and without surrounding spaces. That's also how they're reported, addressed in a warning, and named for a first seat.
+- Users' names are compared in lower case, without surrounding spaces, and with accents composed (NFC). That's also how they're reported, addressed in a warning, and named for a first seat.
 - Requests for higher tiers are met first, and within a tier the earliest `needed_by`.
 - A request waits for a seat only if that notice ends before its `needed_by` day, and only one waits for each seat. None waits for a user whose address the message server refused, though `plan` can't know of those.
 - If a request takes the seat of someone who may be moved down, they get a cheaper seat at once, even if it has to be bought.

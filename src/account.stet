@@ -19,4 +19,5 @@ pub fn Account.held(self, tier: Rank) -> Size { @seats.count((_, seat) => seat.t
 pub fn Account.tier_of(self, user: Str) -> Rank? { @seats.get(user)?.tier }
 
 // Every user's name goes through this, so that "Ann" isn't bought a seat when "ann" has one.
-pub fn user_named(name: Str) -> Text { unicode.lower(unicode.trim(name)) }
+// The result is also an address, which `unicode.name_key` would respell.
+pub fn user_named(name: Str) -> Text { unicode.nfc(unicode.lower(unicode.trim(name))) }

@@ -99,7 +99,8 @@ pub fn still_open(
   var requests = Map<Text, Request>()
   for row in rows {
     if closed.get(row.id) is some(earlier) {
-      if earlier.user == row.user and earlier.tier == row.tier { continue }
+      // An earlier release didn't compose the accents in the names that it saved.
+      if user_named(earlier.user) == row.user and earlier.tier == row.tier { continue }
       fail BadRequest { problem: "request {row.id} is closed, so a different one needs a new id" }
     }
 

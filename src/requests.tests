@@ -17,6 +17,12 @@ test "a user's last request wins, however their name is typed" {
     and request.rows.map(row => row.id) == ["2", "3"]
 }
 
+test "a request that an earlier release closed is known, however its accents were encoded" {
+  earlier = Closed { user: "jose\u{301}", tier: "pro", at: Moment.epoch() }
+  rows = read_rows("id,user,tier,needed_by\n1,Jose\u{301},pro,\n")
+  expect still_open(sample_contract(), rows, Map.of_pairs([("1", earlier)])).is_empty()
+}
+
 test "a seat can be given up" {
   expect open_requests("2,bob,none,\n") is [Request { tier: none, .. }]
 }

@@ -781,6 +781,22 @@ test "a purchase in doubt is made once, whether or not it got in before the vend
   })
 }
 
+test "an order that the vendor says is gone isn't taken for one that never happened" {
+  with_office(() => {
+    ask("bob", "top")
+    set_ordering(:late(5s))
+    expect run_command("run office").exit_code == 5
+    wait(1m)
+
+    set_ordering(:status(410))
+    exit_code = run_command("run office").exit_code
+    set_peer("vendor", :ok)
+    _ = run()
+    expect Peers.bought == 1 and recorded_purchases() == 1
+    expect exit_code == 5
+  })
+}
+
 test "a request whose reply was lost isn't met again, even if its seat has gone to someone else" {
   with_office(() => {
     ask("bob", "top")

@@ -180,11 +180,11 @@ pub fn Vendor.submit(self, contract: Contract, account: Account, placed: Placed)
 }
 
 pub fn Vendor.has_carried_out(self, contract: Contract, placed: Placed) -> Bool {
-  // It asks where the order was sent, and only "not found" means no.
+  // It asks where the order was sent, and only a 404 means no.
   claim before web.Client.get(_, path) { identical(path, order_path(contract, placed)) }
   claim if succeeds and result { web.Client.get returned _ }
   claim if succeeds and not result {
-    any web.Client.get(_, _) failed e { e.cause is :missing }
+    any web.Client.get(_, _) failed e { e.code == "404" }
   }
 
   _ = @api.get(order_path(contract, placed)) catch e {

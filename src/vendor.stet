@@ -188,7 +188,7 @@ pub fn Vendor.has_carried_out(self, contract: Contract, placed: Placed) -> Bool 
   }
 
   _ = @api.get(order_path(contract, placed)) catch e {
-    if e.cause is :missing { return false }
+    if e.code == "404" { return false }
     message = "can't find out what became of order {placed.id}: {e.operator_message()}"
     fail Failure { kind: :vendor_failed, message }
   }

@@ -225,6 +225,25 @@ test "a request for a lower tier is closed if the minimum keeps the seat paid fo
   expect office.plan().order.is_empty() and office.plan().order.requests.size == 1
 }
 
+test "someone moves down from a tier that the same order lifts above its minimum" {
+  var office = in_window([0, 1, 1])
+  office.holds("ann", pro)
+  office.asks("ann", basic)
+  office.warned("bob", top, pro)
+  expect office.plan().moves().sorted() == ["ann: pro to basic", "bob: top to pro"]
+  expect office.plan().counts() == [1, 1, 0]
+}
+
+test "a request for a lower tier isn't closed because someone else may move down later" {
+  var office = before_window([0, 2, 0])
+  for user in ["ann", "bob"] {
+    office.holds(user, pro)
+    office.asks(user, basic)
+  }
+
+  expect office.plan().waiting_users() == ["ann", "bob"]
+}
+
 // ## Any office
 
 type Tier = Int where 0 <= it <= 2

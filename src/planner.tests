@@ -4,8 +4,14 @@ import ./contract { Count, Money }
 import ./idle { Warning }
 import ./samples { basic, midnight, pro, sample_contract, top }
 
-// An office with the sample contract, whose minimums are two basic seats and one pro seat.
-type Scene { now: Moment, account: Account, cuts: List<Cut> = [], requests: List<Request> = [] }
+// An office. The sample contract's minimums are two basic seats and one pro seat.
+type Scene {
+  now: Moment,
+  account: Account,
+  contract: Contract = sample_contract(),
+  cuts: List<Cut> = [],
+  requests: List<Request> = [],
+}
 
 fn scene(today: Str, counts: List<Count>) -> Scene {
   Scene { now: midnight(today), account: Account { version: 7, counts, seats: Map() } }
@@ -34,9 +40,7 @@ fn Scene.asks(edit self, user: Str, tier: Rank?, days_to_spare: Int? = none) {
   @requests.push(Request { user, tier, needed_by, rows: [row] })
 }
 
-fn Scene.plan(self) -> Plan {
-  make_plan(sample_contract(), @account, @cuts, @requests, @now)
-}
+fn Scene.plan(self) -> Plan { make_plan(@contract, @account, @cuts, @requests, @now) }
 
 fn Plan.counts(self) -> List<Int> { @order.counts.map(count => count.seats) }
 
@@ -254,8 +258,16 @@ type Person =
   | idler(from: Tier, to: Tier?, days_left: Few)
   | asker(from: Tier?, to: Tier?, days_to_spare: Few?)
 
-fn any_office(people: [Person], free: [Few; 3], is_open: Bool) -> Scene {
+fn any_office(people: [Person], free: [Few; 3], minimums: [Few; 3], is_open: Bool) -> Scene {
   var office = if is_open { in_window([]) } else { before_window([]) }
+  office.contract = Contract {
+    ..office.contract,
+    tiers: List.filled_by(3, rank => contract.Tier {
+      ..office.contract.tiers[rank],
+      minimum: minimums[rank],
+    }),
+  }
+
   for at, person in people {
     user = "user{at}"
     match person {
@@ -274,12 +286,8 @@ fn any_office(people: [Person], free: [Few; 3], is_open: Bool) -> Scene {
 }
 
 // Making the plan also runs the audit, which panics at a bad one.
-test "any office gets a plan that passes the audit, and leaves nothing undone" (
-  people: List<Person>,
-  free: [Few; 3],
-  is_open: Bool,
-) {
-  office = any_office(people, free, is_open)
+fn expect_sound_plan(office: Scene) {
+  is_open = office.contract.is_window_open(office.now)
   plan = office.plan()
   changes = Map.of(plan.order.changes, change => (change.user, change))
   expect changes.size == plan.order.changes.size
@@ -297,9 +305,24 @@ test "any office gets a plan that passes the audit, and leaves nothing undone" (
     expect request.needed_by != time.date(office.now)
   }
 
+  // Only a tier that ends at its minimum keeps someone who could leave it. Before the window they
+  // may wait, but their request isn't closed.
+  is_at_minimum = List.filled_by(3, rank => plan.held[rank] <= office.contract.tiers[rank].minimum)
+  for cut in office.cuts {
+    if is_open and cut.is_due(office.now) and not changes.has(cut.user) {
+      expect is_at_minimum[cut.from]
+    }
+  }
+
+  for request in office.requests {
+    held = office.account.tier_of(request.user) else continue
+    if changes.has(request.user) or covers(request.tier, held) { continue }
+    if is_open or not plan.waiting.has(request) { expect is_at_minimum[held] }
+  }
+
   // The reported amounts add up to the change in the yearly bill.
   var change: Money = 0
-  for rank, tier in sample_contract().tiers {
+  for rank, tier in office.contract.tiers {
     change += sample_contract().price_of(rank) * (plan.counts()[rank] - office.account.counts[rank])
     if is_open {
       expect plan.counts()[rank] <= max(plan.held[rank], tier.minimum)
@@ -308,4 +331,31 @@ test "any office gets a plan that passes the audit, and leaves nothing undone" (
 
   expect change
     == plan.order.purchases.sum(line => line.cost) - plan.order.reductions.sum(line => line.saving)
+}
+
+test "any office gets a plan that passes the audit, and leaves nothing undone" (
+  people: List<Person>,
+  free: [Few; 3],
+  minimums: [Few; 3],
+  is_open: Bool,
+) {
+  expect_sound_plan(any_office(people, free, minimums, is_open))
+}
+
+// Generated offices seldom have several people moving down through a tier that's near its minimum.
+test "so does every small office in which three people may move down" {
+  var movers = List<Person>()
+  for (from, to) in [(pro, basic), (top, basic), (top, pro)] {
+    movers.extend([:idler(from, to, 0), :asker(from, to, none)])
+  }
+
+  people = [each(movers), each(movers), each(movers)]
+  is_open = each(false, true)
+  stocks: List<[Few; 3]> = [[0, 0, 0], [1, 0, 0], [0, 1, 0], [1, 1, 0]]
+  floors: List<[Few; 3]> = [[0, 1, 0], [0, 2, 0], [0, 0, 1], [1, 1, 1]]
+  for free in stocks {
+    for minimums in floors {
+      expect_sound_plan(any_office(people, free, minimums, is_open))
+    }
+  }
 }

@@ -33,7 +33,7 @@ SPEC.md is a brief, so these were decided without the owner.
 - A request waits for a seat only if that notice ends before its `needed_by` day, and only one waits for each seat. None waits for a user whose address the message server refused, though `plan` can't know of those.
 - If a request takes the seat of someone who may be moved down, they get a cheaper seat at once, even if it has to be bought.
 - Otherwise a move down takes the cheapest free seat that's enough, or else waits for the window and converts the seat. A conversion is a reduction and not a purchase, so it's made even if a dearer seat is free and held by the minimum.
-- Nobody is moved down from a tier that's at its minimum, unless a request needs the seat. A request for such a move is closed with no change.
+- Nobody is moved down from a tier that's at its minimum, unless a request needs the seat. A request for such a move is closed with no change, unless a conversion that's waiting for the window would make room for it.
 - A count that's already below the minimum isn't topped up.
 - Whether the window is open is judged when the order is planned. One that reaches the vendor just after it has closed is for the vendor to refuse.
 - Amounts are for a whole year at the contract's prices, and aren't prorated. Dates are in UTC.

@@ -146,9 +146,10 @@ fn Draft.move_down(edit self, contract: Contract) {
   }
 }
 
-// Moves the rest down by converting their seats, which is a reduction and so needs the window.
+// Moves the rest down by converting their seats, which is a reduction and so needs the window. It
+// starts at the top, so that those who arrive in a tier count before its minimum holds anyone back.
 fn Draft.convert(edit self, contract: Contract) {
-  for move in replace(edit @downgrades, []) {
+  for move in replace(edit @downgrades, []).sorted_by(move => (-move.ranks().0, move.ranks().1)) {
     (from, to) = move.ranks()
     if not @can_shrink(contract, from) {
       @staying.add(move.user)
@@ -283,10 +284,13 @@ pub fn make_plan(
   var closed = List<Row>(), waiting = List<Request>()
   for request in requests {
     // If only the minimum is in the way, the request could stay open for good, and its user would
-    // never be found idle. They have what they asked for and more, so it's closed.
-    is_met = changed.has(request.user)
-      or request.tier == account.tier_of(request.user)
-      or trimmed.staying.has(request.user)
+    // never be found idle. They have what they asked for and more, so it's closed. The tier has to
+    // be at its minimum already, since the conversions that are still to come may be called off.
+    held = account.tier_of(request.user)
+    is_held_back = trimmed.staying.has(request.user)
+      and held is some(tier)
+      and not draft.can_shrink(contract, tier)
+    is_met = changed.has(request.user) or request.tier == held or is_held_back
     if is_met { closed.extend(request.rows) } else { waiting.push(request) }
   }
 

@@ -297,6 +297,21 @@ fn expect_sound_plan(office: Scene) {
     if cut.is_due(office.now) and cut.to is none { expect changes.get(cut.user)?.to == "none" }
   }
 
+  // The claim that no free seat is kept relies on the plan's own count of those that are held.
+  var tiers = Map<Text, Rank?>()
+  for user, seat in office.account.seats { tiers[user] = seat.tier }
+  for user, change in changes { tiers[user] = office.contract.rank_of(change.to) }
+  expect plan.held == List.filled_by(3, rank => tiers.count((_, tier) => tier == rank))
+
+  // The claims would let an order close a request without meeting it.
+  for request in office.requests {
+    is_closed = plan.order.requests.has(request.rows[0])
+    expect is_closed != plan.waiting.has(request)
+    if is_closed and request.tier is some(need) {
+      expect tiers.get(request.user) is some(tier) and covers(tier, need)
+    }
+  }
+
   // Someone waits for more than they have only if nothing suitable is free, and they have the time.
   for request in plan.waiting {
     need = request.tier else panic("giving up a seat never waits")

@@ -9,6 +9,12 @@ SPEC.md is a brief, so these were decided without the owner.
 5. **Is the minimum for each tier, or for the whole contract?** For each tier.
 6. **What happens after a renewal?** The contract is taken to renew every `term_months` on the same terms, until the office edits it.
 7. **Can someone who was warned, and then used their seat, ever lose it?** Read to the letter, rule 1 would keep it for them for good, even after they leave. So a use is taken to outweigh all that came before it, warnings and requests alike. They lose what they used only through a warning or a request that's known to be later than their last use of it.
+8. **Should a request wait for a seat under notice, if taking a light user's seat means buying them a cheaper one?** It takes the light user's seat at once, so nobody waits. Waiting could save that purchase.
+9. **In the window, should a move down go to whichever seat costs the bank least?** It takes any free seat that's cheaper and enough, even if returning that seat and converting their own would save more. And a seat is converted even if a dearer one is free and held by the minimum. If a conversion counts as buying, that breaks rule 3.
+10. **Should a request that's waiting for the window stop its user from being found idle?** It does. So if they leave meanwhile, their seat is converted and renewed, unless the office files a `none` request. Warning them too would let it be returned.
+11. **Who checks the names in requests.csv?** Nobody. A misspelled name is a new person, and is bought a seat. If the vendor refuses that name, the whole order fails each day, returns and all, and the error doesn't say whose fault it is. A staff list would catch both.
+12. **Does the message server refuse a bad address only with 400 or 422?** It's taken to. If a batch of 16 warnings all fail in another way, it's taken to be down, and the rest wait for the next run. So 16 addresses in a row that always get, say, a 404 hold up everyone after them. Trying them all would make a run very slow in an outage.
+13. **Does the vendor refuse a reduction that arrives just after the window?** It's taken to, since the window is judged in UTC when the order is planned. Otherwise the window needs a margin.
 
 ## Rules that must always hold
 1. Nobody loses a seat, or a tier, that they used after being warned.
@@ -35,5 +41,4 @@ SPEC.md is a brief, so these were decided without the owner.
 - Otherwise a move down takes the cheapest free seat that's enough, or else waits for the window and converts the seat. A conversion is a reduction and not a purchase, so it's made even if a dearer seat is free and held by the minimum.
 - Nobody is moved down from a tier that's at its minimum, unless a request needs the seat. A request for such a move is closed with no change, unless a conversion that's waiting for the window would make room for it.
 - A count that's already below the minimum isn't topped up.
-- Whether the window is open is judged when the order is planned. One that reaches the vendor just after it has closed is for the vendor to refuse.
 - Amounts are for a whole year at the contract's prices, and aren't prorated. Dates are in UTC.

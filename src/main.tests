@@ -630,6 +630,70 @@ test "a warning that an earlier release saved protects its user too" {
   })
 }
 
+// ## Dearer seats than people need
+
+// The renewal is on day 200, so the window opens on day 180.
+fn day(number: Int) -> Moment { samples.midnight("2028-04-20") + 24h * (number - 200) + 9h }
+
+fn wait_until(number: Int) { wait(day(number) - Clock.now()) }
+
+fn run_on(number: Int) -> Text {
+  wait_until(number)
+  run()
+}
+
+// The tiers cost 120, 480 and 2,400, and have no minimum unless it's given.
+fn set_plain_terms(pro_minimum: Int = 0, top_minimum: Int = 0) {
+  terms = contract_json
+    .replace(`100, "minimum": 2`, `120, "minimum": 0`)
+    .replace(`250.50, "minimum": 1`, "480, \"minimum\": {pro_minimum}")
+    .replace(`1000, "minimum": 0`, "2400, \"minimum\": {top_minimum}")
+  write_file("office/contract.json", terms)
+  Peers.set_minimums(0, pro_minimum, top_minimum)
+}
+
+fn expect_totals(cost: Str, saving: Str) {
+  expect run_command("history office").stdout
+    .contains("purchases cost {cost} a year, and reductions save {saving}.")
+}
+
+test "in the window, a free dearer seat is converted to the tier that was asked for" {
+  with_office(() => {
+    set_plain_terms()
+    Peers.set_counts(0, 0, 1)
+    ask("bob", "basic")
+    expect run_on(190).contains("top    basic      1       2,280.00")
+    expect Peers.tier_of("bob") == "basic" and Peers.counts.values() == [1, 0, 0]
+    expect_totals(cost: "0.00", saving: "2,280.00")
+  })
+}
+
+test "it's taken as it is before the window, or if the minimum keeps it paid for" {
+  (today, top_minimum) = each((0, 0), (190, 1))
+  with_office(() => {
+    set_plain_terms(top_minimum: top_minimum)
+    Peers.set_counts(0, 0, 1)
+    ask("bob", "basic")
+    expect not run_on(today).contains("Reductions that must wait")
+    expect Peers.tier_of("bob") == "top" and Peers.counts.values() == [0, 0, 1]
+  })
+}
+
+test "in the window, a move down stops at a free middle tier only if the minimum keeps that" {
+  (pro_minimum, tier, saving) = each((0, "basic", "2,760.00"), (1, "pro", "2,400.00"))
+  with_office(() => {
+    set_plain_terms(pro_minimum)
+    Peers.set_counts(0, 1, 1)
+    Peers.give("ann", "top")
+    Peers.record_use("ann", "top", day(189))
+    ask("ann", "basic")
+    _ = run_on(190)
+    expect Peers.tier_of("ann") == tier
+    expect Peers.counts.values() == [1 - pro_minimum, pro_minimum, 0]
+    expect_totals(cost: "0.00", saving: saving)
+  })
+}
+
 // ## History
 
 test "the history lists every order, with totals and what's still in doubt" {

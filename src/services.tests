@@ -29,12 +29,6 @@ pub table level(tier: Str) -> Int {
   else    => 0
 }
 
-table minimum(tier: Str) -> Int {
-  "basic" => 2
-  "pro"   => 1
-  else    => 0
-}
-
 fn is_in_window(at: Moment) -> Bool {
   today = time.date(at)
   (today.month == 3 and today.day >= 21) or (today.month == 4 and today.day < 20)
@@ -47,6 +41,7 @@ fn FakeSeat.was_used_above(self, tier: Str, after: Moment) -> Bool {
 pub shared type Services {
   pub version: Int = 1,
   pub counts: Map<Text, Int> = Map.of_pairs([("basic", 2), ("pro", 1), ("top", 0)]),
+  pub minimums: Map<Text, Int> = Map.of_pairs([("basic", 2), ("pro", 1), ("top", 0)]),
   pub seats: Map<Text, FakeSeat> = Map(),
   pub orders: Set<Text> = Set(),  // the ids of those that were carried out
   pub bought: Int = 0,
@@ -95,7 +90,7 @@ fn Services.take_order(edit self, id: Str, request: PeerRequest) -> FakeResponse
   for change in order.seats { @change_seat(change, request.at) }
   for tier, count in order.counts {
     expect @held(tier) <= count
-    if count < @counts[tier] { expect count >= minimum(tier) and is_in_window(request.at) }
+    if count < @counts[tier] { expect count >= @minimums[tier] and is_in_window(request.at) }
 
     // A tier also grows when seats are converted down to it, which isn't a purchase.
     higher_lost = @counts
@@ -177,6 +172,10 @@ pub fn Services.refuse_mail_to(edit self, user: Str) { @unknown_addresses.add(us
 pub fn Services.set_counts(edit self, basic: Int, pro: Int, top: Int) {
   @counts = Map.of_pairs([("basic", basic), ("pro", pro), ("top", top)])
   @version += 1
+}
+
+pub fn Services.set_minimums(edit self, basic: Int, pro: Int, top: Int) {
+  @minimums = Map.of_pairs([("basic", basic), ("pro", pro), ("top", top)])
 }
 
 // Gives the user a seat that they've had for years and never used.

@@ -82,3 +82,22 @@ pub fn buys_only_what_is_needed(contract: Contract, account: Account, order: Ord
 
   true
 }
+
+// In the window, someone is put on a tier above their need only if the minimum keeps it paid for.
+pub fn renews_no_dearer_seat(
+  contract: Contract,
+  cuts: [Cut],
+  requests: [Request],
+  order: Order,
+  now: Moment,
+) -> Bool {
+  if not contract.is_window_open(now) { return true }
+  var needs = Map.of(cuts, cut => (cut.user, cut.to))
+  for request in requests { needs[request.user] = request.tier }
+
+  order.changes.all(change => {
+    given = contract.rank_of(change.to) else return true
+    given <= (needs[change.user] else -1)
+      or order.counts[given].seats <= contract.tiers[given].minimum
+  })
+}

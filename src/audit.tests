@@ -1,7 +1,7 @@
 import ./account { Use }
 import ./contract { Count }
 import ./order { Purchase, Reason, Reduction, TierCount }
-import ./samples { basic, midnight, pro, sample_contract }
+import ./samples { basic, midnight, pro, sample_contract, top }
 
 fn empty_order() -> Order {
   Order { version: 1, counts: [], changes: [], reductions: [] }
@@ -117,4 +117,24 @@ test "a purchase passes only if no suitable seat is spare" {
   ])
   expect not passes([0, 1, 0], [0, 2, 0], bought: 0)
   expect not passes([0, 0, 0], [0, 0, 0], bought: 0)
+}
+
+test "in the window, a tier above someone's need passes only if it ends within its minimum" {
+  (today, need, pro_seats, is_allowed) = each(
+    ("2027-04-01", basic, 2, false),
+    ("2027-04-01", basic, 1, true),
+    ("2027-04-01", pro, 2, true),
+    ("2027-03-01", basic, 2, true),
+  )
+  order = Order {
+    ..empty_order(),
+    counts: [TierCount { tier: "basic", seats: 0 }, TierCount { tier: "pro", seats: pro_seats }],
+    changes: [Change { user: "ann", from: "top", to: "pro", reason: :requested }],
+  }
+
+  cut = Cut { user: "ann", from: top, to: need, last_needed: Moment.epoch(), warning: none }
+  request = Request { user: "ann", tier: need, needed_by: none, rows: [] }
+  now = midnight(today)
+  expect renews_no_dearer_seat(sample_contract(), [cut], [], order, now) == is_allowed
+  expect renews_no_dearer_seat(sample_contract(), [], [request], order, now) == is_allowed
 }

@@ -252,9 +252,10 @@ pub fn make_plan(
     }
   }
 
-  // These two hold because they're checked below.
+  // These three hold because they're checked below.
   claim audit.is_fair_to_users(contract, account, cuts, requests, result.order, now)
   claim audit.buys_only_what_is_needed(contract, account, result.order)
+  claim audit.renews_no_dearer_seat(contract, cuts, requests, result.order, now)
 
   var draft = Draft { pool: Pool(account) }
   for cut in cuts { draft.add_cut(contract, cut, now) }
@@ -309,6 +310,10 @@ pub fn make_plan(
 
   if not audit.buys_only_what_is_needed(contract, account, proposed) {
     panic("the plan would buy the wrong seats")
+  }
+
+  if not audit.renews_no_dearer_seat(contract, cuts, requests, proposed, now) {
+    panic("the plan would renew a dearer seat than someone needs")
   }
 
   Plan {

@@ -303,6 +303,17 @@ fn expect_sound_plan(office: Scene) {
   for user, change in changes { tiers[user] = office.contract.rank_of(change.to) }
   expect plan.held == List.filled_by(3, rank => tiers.count((_, tier) => tier == rank))
 
+  // Nobody who is moving down is moved up, and no tier gains a seat that stays free.
+  for cut in office.cuts { expect not covers(tiers[cut.user], cut.from + 1) }
+  for request in office.requests {
+    held = office.account.tier_of(request.user) else continue
+    if not covers(request.tier, held) { expect not covers(tiers[request.user], held + 1) }
+  }
+
+  for rank, count in plan.counts() {
+    expect count <= max(office.account.counts[rank], plan.held[rank])
+  }
+
   // The claims would let an order close a request without meeting it.
   for request in office.requests {
     is_closed = plan.order.requests.has(request.rows[0])
@@ -371,6 +382,25 @@ test "so does every small office in which three people may move down" {
   for free in stocks {
     for minimums in floors {
       expect_sound_plan(any_office(people, free, minimums, is_open))
+    }
+  }
+}
+
+test "so does every small office in which dearer seats are free in the window" {
+  choices: List<Person> = [
+    :asker(none, basic, none),
+    :asker(none, pro, none),
+    :asker(basic, pro, none),
+    :asker(top, basic, none),
+    :idler(pro, basic, 0),
+    :idler(top, pro, 0),
+  ]
+  people = [each(choices), each(choices), each(choices)]
+  stocks: List<[Few; 3]> = [[0, 0, 1], [0, 1, 1], [1, 0, 2], [0, 2, 0]]
+  floors: List<[Few; 3]> = [[0, 0, 0], [0, 1, 0], [0, 0, 1], [2, 1, 0], [1, 2, 2]]
+  for free in stocks {
+    for minimums in floors {
+      expect_sound_plan(any_office(people, free, minimums, is_open: true))
     }
   }
 }

@@ -23,6 +23,7 @@ SPEC.md is a brief, so these were decided without the owner.
 4. A lost reply, a crash or a second run never doubles a purchase.
 5. Seat counts never fall below the contract's minimum.
 6. Seat counts fall only in the window before a renewal.
+7. In the window, an order puts someone on a tier above their need only where the minimum keeps that seat paid for.
 
 ## Other rules
 - A seat isn't idle until its holder has had it for `idle_days`.
@@ -38,7 +39,9 @@ SPEC.md is a brief, so these were decided without the owner.
 - Requests for higher tiers are met first, and within a tier the earliest `needed_by`.
 - A request waits for a seat only if that notice ends before its `needed_by` day, and only one waits for each seat. None waits for a user whose address the message server refused, though `plan` can't know of those.
 - If a request takes the seat of someone who may be moved down, they get a cheaper seat at once, even if it has to be bought.
-- Otherwise a move down takes the cheapest free seat that's enough, or else waits for the window and converts the seat. A conversion is a reduction and not a purchase, so it's made even if a dearer seat is free and held by the minimum.
+- Otherwise a move down takes the cheapest free seat that's enough, or else waits for the window and converts the seat. Nobody who is moving down is moved up.
+- A free seat of a higher tier is suitable, and the cheapest is taken. Outside the window it's taken as it is. In the window it's converted to the tier that's needed, unless its own tier's count ends at or below the minimum. If the minimum allows only some conversions, the tier's holders who are moving down come first, and then whoever needs least.
+- A conversion is a reduction and not a purchase, so it's made even if a dearer seat is free and held by the minimum.
 - Nobody is moved down from a tier that's at its minimum, unless a request needs the seat. A request for such a move is closed with no change, unless a conversion that's waiting for the window would make room for it.
 - A count that's already below the minimum isn't topped up.
 - Amounts are for a whole year at the contract's prices, and aren't prorated. Dates are in UTC.

@@ -52,6 +52,9 @@ fn makes_room(from: Rank?, to: Rank?, need: Rank) -> Bool {
   covers(from, need) and not covers(to, need)
 }
 
+// A seat that one of the plan's changes gives to someone who needs less. `change` is its position.
+data Oversized { change: Size, tier: Rank, need: Rank }
+
 // A plan that's being made.
 type Draft {
   pool: Pool,
@@ -60,6 +63,7 @@ type Draft {
   expected: List<Expected> = [],  // the seats under notice that nobody is waiting for yet
   staying: Set<Text> = Set(),  // the people whom the minimum leaves on a higher tier than they need
   changes: List<Change> = [],
+  oversized: List<Oversized> = [],
   conversions: Map<(Rank, Rank), Int> = Map(),  // how many seats go from one tier to another
 }
 
@@ -82,7 +86,15 @@ fn Draft.add_move(edit self, contract: Contract, move: Move) {
 
 fn Draft.carry_out(edit self, contract: Contract, move: Move) {
   var to: Rank? = none
-  if move.need is some(need) { to = @pool.occupy(need) }
+  if move.need is some(need) {
+    tier = @pool.occupy(need)
+    if tier > need {
+      @oversized.push(Oversized { change: @changes.size, tier, need })
+    }
+
+    to = tier
+  }
+
   if move.from is some(from) and not move.is_displaced { @pool.vacate(from) }
   @record(contract, move, to)
 }
@@ -146,19 +158,39 @@ fn Draft.move_down(edit self, contract: Contract) {
   }
 }
 
-// Moves the rest down by converting their seats, which is a reduction and so needs the window. It
-// starts at the top, so that those who arrive in a tier count before its minimum holds anyone back.
-fn Draft.convert(edit self, contract: Contract) {
-  for move in replace(edit @downgrades, []).sorted_by(move => (-move.ranks().0, move.ranks().1)) {
-    (from, to) = move.ranks()
-    if not @can_shrink(contract, from) {
-      @staying.add(move.user)
-      continue
-    }
-
+// Puts the holder of a seat on a lower tier, by converting the seat unless one has come free there.
+fn Draft.shrink(edit self, from: Rank, to: Rank) {
+  if @pool.lowest_free(to) == to {
+    _ = @pool.occupy(to)
+    @pool.vacate(from)
+  } else {
     @pool.convert(from, to)
     @conversions.increment((from, to))
-    @record(contract, move, to)
+  }
+}
+
+// Moves the rest down by converting their seats, which is a reduction and so needs the window. It
+// starts at the top, so that those who arrive in a tier count before its minimum holds anyone back.
+fn Draft.convert(edit self, contract: Contract, is_open: Bool) {
+  for tier in reverse 0..contract.tiers.size {
+    leaving = extract(edit @downgrades, move => move.from == tier)
+    for move in leaving.sorted_by(move => move.ranks()) {
+      if not @can_shrink(contract, tier) {
+        @staying.add(move.user)
+        continue
+      }
+
+      @shrink(tier, move.ranks().1)
+      @record(contract, move, move.need)
+    }
+
+    // An oversized seat that's given before the window is kept, so it's no reduction to wait for.
+    if not is_open { continue }
+    for seat in @oversized.filter(seat => seat.tier == tier).sorted_by(seat => seat.need) {
+      if not @can_shrink(contract, tier) { break }
+      @shrink(tier, seat.need)
+      @changes[seat.change].to = contract.name_of(seat.need)
+    }
   }
 }
 
@@ -277,7 +309,7 @@ pub fn make_plan(
   // The reductions are worked out on a copy, which is only adopted if the window is open.
   is_open = contract.is_window_open(now)
   var trimmed = copy draft
-  trimmed.convert(contract)
+  trimmed.convert(contract, is_open)
   reductions = trimmed.reductions(contract, account)
   if is_open { draft = trimmed }
 

@@ -84,12 +84,31 @@ test "a count that's already below the minimum is left alone" {
 
 // ## Requests
 
-test "the cheapest suitable seat is reused, even if it could have been returned" {
-  var office = in_window([0, 2, 1])
+test "the cheapest suitable seat is reused as it is, before the window" {
+  var office = before_window([0, 2, 1])
   office.holds("ann", pro)
   office.asks("bob", basic)
   expect office.plan().moves() == ["bob: none to pro"]
-  expect office.plan().counts() == [0, 2, 0]
+  expect office.plan().deferred == [Reduction { from: "top", to: "none", seats: 1, saving: 1000 }]
+}
+
+test "in the window it's converted, which isn't a purchase" {
+  var office = in_window([0, 2, 1])
+  office.holds("ann", pro)
+  office.asks("bob", basic)
+  plan = office.plan()
+  expect plan.moves() == ["bob: none to basic"] and plan.counts() == [1, 1, 0]
+  expect plan.order.purchases.is_empty()
+  expect plan.order.reductions == [
+    Reduction { from: "pro", to: "basic", seats: 1, saving: 150.50 },
+    Reduction { from: "top", to: "none", seats: 1, saving: 1000 },
+  ]
+}
+
+test "only as many people are left on a dearer tier as its minimum pays for" {
+  var office = in_window([0, 3, 0])
+  for user in ["ann", "bob", "cat"] { office.asks(user, basic) }
+  expect office.plan().held == [2, 1, 0] and office.plan().counts() == [2, 1, 0]
 }
 
 test "a lower tier isn't suitable, so a seat is bought" {

@@ -84,23 +84,17 @@ fn Services.take_order(edit self, id: Str, request: PeerRequest) -> FakeResponse
 
   if order.version != @version or was_used { return FakeResponse { status: 409 } }
 
-  moved_down = order.seats
-    .filter(change => level(change.tier) < level(@tier_of(change.user)))
-    .map(change => change.tier)
   for change in order.seats { @change_seat(change, request.at) }
-  for tier, count in order.counts {
+  var higher_lost = 0
+  for tier in ["top", "pro", "basic"] {
+    count = order.counts[tier]
     expect @held(tier) <= count
     if count < @counts[tier] { expect count >= @minimums[tier] and is_in_window(request.at) }
+    if count > @counts[tier] { expect @held(tier) == count }
 
     // A tier also grows when seats are converted down to it, which isn't a purchase.
-    higher_lost = @counts
-      .filter_map((other, had) => if level(other) > level(tier) {
-        some(max(had - order.counts[other], 0))
-      } else {
-        none
-      })
-      .sum()
-    bought = count - @counts[tier] - min(moved_down.count(to => to == tier), higher_lost)
+    bought = count - @counts[tier] - higher_lost
+    higher_lost = max(-bought, 0)
     if bought > 0 {
       expect order.counts.all((other, seats) => level(other) < level(tier) or @held(other) == seats)
       @bought += bought

@@ -694,6 +694,105 @@ test "in the window, a move down stops at a free middle tier only if the minimum
   })
 }
 
+// ## Leavers whose requests are waiting
+
+const ann_is_waiting = "waiting for a seat\n  user  wants  needed by\n  ann   basic"
+
+fn subjects(user: Str) -> List<Text> { Peers.inbox(user).map(message => message.subject) }
+
+fn give_ann_the_only_seat() {
+  set_plain_terms()
+  Peers.set_counts(0, 1, 0)
+  Peers.give("ann", "pro")
+}
+
+// Ann last used pro on day -1. Her request for basic is found on day 0, and she's warned on day 91.
+fn warn_ann_while_she_waits() {
+  give_ann_the_only_seat()
+  Peers.record_use("ann", "pro", day(-1))
+  wait_until(0)
+  ask("ann", "basic")
+  _ = run()
+  expect not run_on(89).contains("Idle seats") and Peers.deliveries.is_empty()
+  expect run_on(91).contains(ann_is_waiting)
+  expect subjects("ann") == ["Your Sketchpad pro seat may be reclaimed"]
+}
+
+test "a leaver's seat is reclaimed though they asked to move down, and that closes the request" {
+  (is_reply_lost, replaced) = (each(false, true), each<List<Text>>([], ["top"]))
+  with_office(() => {
+    for tier in replaced { ask("ann", tier) }
+    warn_ann_while_she_waits()
+    wait_until(106)
+    if is_reply_lost { set_ordering(:late(5s)) }
+    expect run_command("run office").exit_code == if is_reply_lost { 5 } else { 0 }
+    wait(1m)
+    expect Peers.tier_of("ann") == "none"
+
+    set_peer("vendor", :ok)
+    expect not run_on(180).contains("Requests")
+    expect Peers.tier_of("ann") == "none" and Peers.counts.values() == [0, 0, 0]
+  })
+}
+
+test "someone who comes back to the tier that they asked for keeps their seat and their request" {
+  with_office(() => {
+    warn_ann_while_she_waits()
+    Peers.record_use("ann", "basic", day(100))
+    expect run_on(106).contains(ann_is_waiting) and Peers.tier_of("ann") == "pro"
+    _ = run_on(180)
+    expect Peers.tier_of("ann") == "basic" and Peers.counts.values() == [1, 0, 0]
+    expect Peers.inbox("ann").size == 1
+  })
+}
+
+test "if they come back to the tier that they'd lose, the request is called off" {
+  with_office(() => {
+    warn_ann_while_she_waits()
+    ann_uses("pro")
+    expect run_on(106).contains(called_off)
+    _ = run_on(180)
+    expect Peers.tier_of("ann") == "pro"
+  })
+}
+
+test "a request to move down cancels a warning, but only once" {
+  with_office(() => {
+    give_ann_the_only_seat()
+    _ = run_on(0)
+    ask("ann", "basic")
+    for today in [5, 15, 94] { _ = run_on(today) }
+    expect Peers.tier_of("ann") == "pro" and Peers.inbox("ann").size == 1
+    _ = run_on(96)
+    expect Peers.tier_of("ann") == "pro" and Peers.inbox("ann").size == 2
+  })
+}
+
+test "a request that can be met during the notice is met" {
+  with_office(() => {
+    warn_ann_while_she_waits()
+    Peers.set_counts(1, 1, 0)
+    expect run_on(100).contains("ann   pro   basic  requested")
+    _ = run_on(106)
+    expect Peers.tier_of("ann") == "basic"
+  })
+}
+
+test "a request that an earlier release left waiting counts from the next run" {
+  with_office(() => {
+    give_ann_the_only_seat()
+    ask("ann", "basic")
+    write_file(
+      "office/ledger.json",
+      `{"requests_read": "2027-02-28T09:00:00Z", "filed_after": {"1": "2026-06-01T09:00:00Z"}}`,
+    )
+    for today in [0, 89] { _ = run_on(today) }
+    expect Peers.inbox("ann").is_empty()
+    _ = run_on(91)
+    expect Peers.inbox("ann").size == 1
+  })
+}
+
 // ## History
 
 test "the history lists every order, with totals and what's still in doubt" {

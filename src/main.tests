@@ -1072,3 +1072,51 @@ test "whatever three things someone does after a warning, the rules hold" {
     expect Peers.bought == 0
   })
 }
+
+type Mishap = nothing | file_is_missing | reply_is_lost | order_is_lost
+
+fn run_despite(mishap: Mishap) {
+  filed = read_file("office/requests.csv") else panic("someone has asked")
+  match mishap {
+    :nothing => {}
+    :file_is_missing => remove_file("office/requests.csv")
+    :reply_is_lost => set_ordering(:late(5s))
+    :order_is_lost => set_ordering(:status(500))
+  }
+
+  since = checkpoint()
+  exit_code = run_command("run office").exit_code
+  is_lost = mishap is :reply_is_lost | :order_is_lost
+  expect exit_code == if is_lost and since.outgoing_calls("PUT").size > 0 { 5 } else { 0 }
+  wait(1m)
+  set_peer("vendor", :ok)
+  write_file("office/requests.csv", filed)
+}
+
+test "whatever a leaver asked for, their seat goes after one notice, and never comes back" {
+  set_time_limit(120s)
+  tiers: List<Text> = ["basic", "pro", "top"]
+  (first, second, was_warned) = (each(tiers), each(tiers), each(false, true))
+  mishap = each(Mishap.all)
+  with_office(() => {
+    set_plain_terms()
+    Peers.set_counts(0, 0, 1)
+    Peers.give("ann", "top")
+    if not was_warned { Peers.record_use("ann", "top", day(-3)) }
+    _ = run_on(-2)
+    for (today, tier) in [(-1, first), (0, second)] {
+      ask("ann", tier)
+      _ = run_on(today)
+    }
+
+    _ = run_on(91)
+    wait_until(106)
+    run_despite(mishap)
+    expect Peers.seats.is_empty() == (mishap != :order_is_lost)
+    for today in [107, 180] {
+      expect not run_on(today).contains("Requests") and Peers.seats.is_empty()
+    }
+
+    expect Peers.counts.values() == [0, 0, 0]
+  })
+}

@@ -127,6 +127,9 @@ fn Services.change_seat(edit self, change: SeatChange, now: Moment) {
         and warning.at > seat.since
         and not seat.was_used_above(change.tier, warning.at)
     })
+
+    // Nothing that they asked for before their seat was reclaimed can get them another.
+    if change.tier == "none" { _ = @asked_for.swap_remove(change.user) }
   }
 
   if change.tier == "none" { return }

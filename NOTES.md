@@ -24,15 +24,18 @@ SPEC.md is a brief, so these were decided without the owner.
 5. Seat counts never fall below the contract's minimum.
 6. Seat counts fall only in the window before a renewal.
 7. In the window, an order puts someone on a tier above their need only where the minimum keeps that seat paid for.
+8. A request that was waiting when its user's seat was reclaimed never gets them a seat again, even after a lost reply.
 
 ## Other rules
 - A seat isn't idle until its holder has had it for `idle_days`.
 - A notice starts when the message server accepts the warning, and keeps its length if the contract changes. Someone who can't be warned keeps their seat until the office files a `none` request for them.
 - Someone who was warned of a move down and then stops using the seat altogether gets a new warning and a new notice.
 - Idle seats are reclaimed all year, so that they can be reused, even when they can't be returned.
-- A request is the user's consent, so one for a lower tier or for `none` needs no warning, though rule 1 still applies. Nobody is warned while they have an open request.
-- If someone who was warned asks for less, and then uses what they would lose, the request is called off: it's reported and closed, and a new one needs a new id. That goes for any warning that may have reached them while they've held a seat, however old, and even if it was canceled, or the message server didn't accept it.
-- Requests have no dates. So if a use and a request come between the same two runs, the use is taken to be the later. A row keeps the time at which it was first found, by its id, even if it's edited, or leaves the file and comes back.
+- A request is the user's consent, so one for a lower tier or for `none` needs no warning, though rule 1 still applies. Nobody is warned while they have an open request, unless it's to move down.
+- A request to move down that's waiting counts as one use of the tier that it asks for, at the run that first finds it, or at the next run if an earlier release left it waiting. Once its user has used nothing for `idle_days`, they're warned and reclaimed like anyone else. They get no warning of a move down, and the request is met during the notice if it can be.
+- Reclaiming a seat closes every row of its user's that a run has found, even one that's no longer in the file.
+- If someone who was warned asks for less, and then uses what they would lose, the request is called off: it's reported and closed, and a new one needs a new id. That goes for any warning that may have reached them while they've held a seat, however old, and even if it was canceled, or the message server didn't accept it. If their first warning comes while the request is waiting, only a use after that calls it off.
+- Requests have no dates. So if a use and a request come between the same two runs, the use is taken to be the later. A row keeps the time at which it was first found, by its id, even if it's edited, or leaves the file and comes back. If its id passes to another user, it counts as their use from the run that finds that.
 - A request that has been met counts as a use of its tier. So asking for the tier that you have cancels a warning. One that was replaced or called off doesn't count.
 - If a user has several open requests, the last in the file wins. A closed one can stay in the file, but its id can't be used for another.
 - Users' names are compared in lower case, without surrounding spaces, and with accents composed (NFC). That's also how they're reported, addressed in a warning, and named for a first seat.
@@ -42,6 +45,6 @@ SPEC.md is a brief, so these were decided without the owner.
 - Otherwise a move down takes the cheapest free seat that's enough, or else waits for the window and converts the seat. Nobody who is moving down is moved up.
 - A free seat of a higher tier is suitable, and the cheapest is taken. Outside the window it's taken as it is. In the window it's converted to the tier that's needed, unless its own tier's count ends at or below the minimum. If the minimum allows only some conversions, the tier's holders who are moving down come first, and then whoever needs least.
 - A conversion is a reduction and not a purchase, so it's made even if a dearer seat is free and held by the minimum.
-- Nobody is moved down from a tier that's at its minimum, unless a request needs the seat. A request for such a move is closed with no change, unless a conversion that's waiting for the window would make room for it.
+- Nobody is moved down from a tier that's at its minimum, unless a request needs the seat. A request for such a move is closed with no change, unless a conversion that's waiting for the window would make room for it, or its user is under notice.
 - A count that's already below the minimum isn't topped up.
 - Amounts are for a whole year at the contract's prices, and aren't prorated. Dates are in UTC.

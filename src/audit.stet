@@ -38,7 +38,8 @@ fn honors_request(contract: Contract, account: Account, request: Request, change
     and change.reason == :requested_after_warning(after)
 }
 
-// Everyone whose seat changes either has a request that still holds, or was duly warned.
+// Everyone whose seat changes either has a request that still holds, or was duly warned. A warning
+// overrules a request only to take the whole seat.
 pub fn is_fair_to_users(
   contract: Contract,
   account: Account,
@@ -50,7 +51,8 @@ pub fn is_fair_to_users(
   warnings = Map.of(cuts, cut => (cut.user, cut.warning))
   asked_for = Map.of(requests, request => (request.user, request))
   order.changes.all(change => {
-    if asked_for.get(change.user) is some(request) {
+    is_reclaimed = change.reason is :idle(_) and level(contract, change.to) < 0
+    if not is_reclaimed and asked_for.get(change.user) is some(request) {
       return honors_request(contract, account, request, change)
     }
 

@@ -51,6 +51,7 @@ test "a loss passes only if it was asked for, or the warning is honored" {
   expect Demotion { uses: [Use { tier: basic, at: later }] }.passes()
   expect Demotion { is_warned: false, requests: [request], reason: :requested }.passes()
 
+  expect not Demotion { requests: [request], to: "none" }.passes()
   expect not Demotion { uses: [Use { tier: pro, at: later }] }.passes()
   expect not Demotion { since: later }.passes()
   expect not Demotion { is_warned: false }.passes()

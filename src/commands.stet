@@ -77,6 +77,7 @@ fn Session.read_requests(edit self, account: Account) -> List<Request> {
 
   read_at = Clock.now()
   var requests = @office.open_requests(@contract, @ledger).values()
+  @ledger.note_requests(requests, read_at)
   @ledger.add_conditions(account, edit requests, read_at)
 
   overtaken = requests.filter(request => request.is_overtaken(account))
@@ -137,8 +138,17 @@ fn Session.gather(edit self) -> Facts {
   // Whoever has an open request is dealt with by that, and not as idle.
   askers = Set.of(requests.map(request => request.user))
   @ledger.add_requests_as_uses(@contract, askers, edit account)
+  prove every request in requests { askers.has(request.user) }
+  prove every request in requests { request.meets_condition(account) }
   var cuts = idle.find_cuts(@contract, account, @ledger.warnings, found_at)
   cuts.retain(cut => not askers.has(cut.user))
+
+  // But a move down can wait for months, so its user can still lose a seat that's not used at all.
+  movers = @ledger.moving_down(@contract, account, requests)
+  for cut in idle.find_cuts(@contract, movers, @ledger.warnings, found_at) {
+    if cut.to is none { cuts.push(cut) }
+  }
+
   Facts { account, requests, cuts, found_at }
 }
 

@@ -1,11 +1,19 @@
 // What the program remembers from one run to the next.
 import json { Json }
-import ./account { Account, Use }
+import ./account { Account, Seat, Use }
 import ./contract { Contract, covers }
 import ./failure { Failure }
 import ./idle { Cut, Warning }
 import ./order { Placed }
 import ./requests { Closed, Request, Row }
+
+// What's known of a row that hasn't been closed.
+data OpenRow {
+  user: Text,
+  tier: Text,
+  first_found: Moment,
+  unwarned_at: Moment? = none,  // the latest run to find it before its user was ever warned
+}
 
 pub type Ledger {
   pub readonly product: Text? = none,  // none if it's new, or an earlier release saved it
@@ -20,6 +28,7 @@ pub type Ledger {
   // A request has no date, so all that's known is that it came after the last run not to find it.
   requests_read: Moment = Moment.epoch(),
   filed_after: Map<Text, Moment> = Map(),  // by id, for the open rows, even if they leave the file
+  open_rows: Map<Text, OpenRow> = Map(),   // likewise
 }
   // A closed request is never reopened, and an order is in doubt until it's settled.
   claim every method { @reopens_nothing(old self) }
@@ -32,6 +41,11 @@ pub type Ledger {
   // A row that's still open keeps its time, so a use that was later than it always will be.
   claim every method {
     every id, time in old @filed_after { @closed.has(id) or @filed_after.get(id) == time }
+  }
+
+  // Nor is it forgotten, so it can be closed even while it's out of the file.
+  claim every method {
+    every id, _ in old @open_rows { @closed.has(id) or @open_rows.has(id) }
   }
 
 pub Ledger is Json { is_saved = true }
@@ -88,6 +102,35 @@ pub fn Ledger.note_warned(edit self, account: Account, cuts: [Cut]) {
   @warned.extend(cuts.map(cut => cut.user))
 }
 
+// Remembers the rows of these requests, which were open at `read_at`.
+pub fn Ledger.note_requests(edit self, requests: [Request], read_at: Moment) {
+  claim every request in requests {
+    every row in request.rows { @open_rows.has(row.id) }
+  }
+
+  // Once someone may have been warned, no row of theirs gets a later `unwarned_at`.
+  claim every id, row in @open_rows {
+    if @may_have_warned(row.user) and row.unwarned_at is not none {
+      (old @open_rows).get(id) is some(was)
+        and was.user == row.user
+        and was.unwarned_at == row.unwarned_at
+    }
+  }
+
+  @open_rows.retain((id, _) => not @closed.has(id))
+  for request in requests {
+    for row in request.rows {
+      var noted = OpenRow { user: row.user, tier: row.tier, first_found: read_at }
+      if @open_rows.get(row.id) is some(known) and known.user == row.user {
+        noted = OpenRow { ..known, tier: row.tier }
+      }
+
+      if not @warned.has(row.user) and not @warnings.has(row.user) { noted.unwarned_at = read_at }
+      @open_rows[row.id] = noted
+    }
+  }
+}
+
 // A time before the filing of a row that no run has found until now.
 fn Ledger.earliest_filing(self, user: Str) -> Moment {
   if @warned.has(user) { return @requests_read }
@@ -115,7 +158,8 @@ pub fn Ledger.add_conditions(
     (old self).protects(request, account) and request.rows == (old requests)[at].rows
   }
 
-  // Every row that a run finds is given a time, and a request's condition is its last row's.
+  // Every row that a run finds is given a time, and a request's condition is its last row's. If
+  // its user was first warned later than that, it's the time just before the warning.
   claim every request in requests {
     every row in request.rows { @filed_after.has(row.id) }
   }
@@ -123,7 +167,8 @@ pub fn Ledger.add_conditions(
   claim every at, request in requests {
     request.unless_used_after == (old requests)[at].unless_used_after
       or (request.rows.last() is some(row)
-        and request.unless_used_after == @filed_after.get(row.id))
+        and (request.unless_used_after == @filed_after.get(row.id)
+          or request.unless_used_after == @open_rows.get(row.id)?.unwarned_at))
   }
 
   @filed_after.retain((id, _) => not @closed.has(id))
@@ -136,7 +181,9 @@ pub fn Ledger.add_conditions(
     if (@warned.has(request.user) or @warnings.has(request.user))
         and account.tier_of(request.user) is some(held)
         and not covers(request.tier, held) {
-      request.unless_used_after = @filed_after[request.id()]
+      id = request.id()
+      filed = @filed_after[id]
+      request.unless_used_after = max(filed, @open_rows.get(id)?.unwarned_at else filed)
     }
   }
 
@@ -177,6 +224,13 @@ pub fn Ledger.settle(edit self, placed: Placed, was_carried_out: Bool) {
     identical(@closed, old @closed)
   }
 
+  // Nobody whose seat it reclaimed has a row left that could get them another.
+  claim if was_carried_out {
+    every id, row in @open_rows {
+      if placed.order.reclaims_from(row.user) { @closed.get(id)?.was_met == false }
+    }
+  }
+
   claim @history
     == if was_carried_out and not placed.order.is_empty() {
       old @history + [placed]
@@ -187,7 +241,22 @@ pub fn Ledger.settle(edit self, placed: Placed, was_carried_out: Bool) {
   @unconfirmed.retain(other => other.id != placed.id)
   if not was_carried_out { return }
   @close(placed.order.requests, placed.at)
+  @close_reclaimed(placed)
   if not placed.order.is_empty() { @history.push(placed) }
+}
+
+// Closes, as not met, every row of those who lost an idle seat, even one that's out of the file.
+fn Ledger.close_reclaimed(edit self, placed: Placed) {
+  claim every id, row in @open_rows {
+    if placed.order.reclaims_from(row.user) { @closed.get(id)?.was_met == false }
+  }
+
+  reclaimed = placed.order.reclaimed_users()
+  for id, row in @open_rows {
+    if reclaimed.has(row.user) {
+      @closed[id] = Closed { user: row.user, tier: row.tier, at: placed.at, was_met: false }
+    }
+  }
 }
 
 spec fn is_last(rows: [Row], index: Int) -> Bool {
@@ -255,6 +324,9 @@ pub fn Ledger.add_requests_as_uses(
       and every use in seat.uses { was.uses.has(use) or @has_met(contract, user, use) }
   }
 
+  claim every user, _ in account.seats { (old account).seats.has(user) }
+  claim every user in askers { account.seats.get(user) == (old account).seats.get(user) }
+
   for _, request in @closed {
     if not request.was_met or askers.has(request.user) { continue }
     tier = contract.rank_of(request.tier) else continue
@@ -262,4 +334,35 @@ pub fn Ledger.add_requests_as_uses(
       seat.uses.push(Use { tier, at: request.at })
     }
   }
+}
+
+// A copy of the account with just the seats of those who are waiting to move down. Each such
+// request counts as one use, when it was first found. So do their met ones, which here can't call
+// it off.
+pub fn Ledger.moving_down(
+  self,
+  contract: Contract,
+  account: Account,
+  requests: [Request],
+) -> Account {
+  // No use that the vendor reported is lost.
+  claim every user, seat in result.seats {
+    account.seats.get(user) is some(was)
+      and seat.tier == was.tier
+      and seat.since == was.since
+      and every use in was.uses { seat.uses.has(use) }
+  }
+
+  var movers = Account { version: account.version, counts: account.counts, seats: Map() }
+  for request in requests {
+    if request.tier is some(tier)
+        and account.seats.get(request.user) is some(seat)
+        and tier < seat.tier {
+      asking = Use { tier, at: @open_rows[request.id()].first_found }
+      movers.seats[request.user] = Seat { ..seat, uses: seat.uses + [asking] }
+    }
+  }
+
+  @add_requests_as_uses(contract, Set(), edit movers)
+  movers
 }

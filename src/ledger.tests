@@ -1,5 +1,5 @@
 import ./account { Seat }
-import ./samples { basic, midnight }
+import ./samples { basic, midnight, pro, sample_contract }
 
 fn row(id: Str, user: Str, tier: Str) -> Row { Row { id, user, tier, needed_by: none } }
 
@@ -41,4 +41,32 @@ test "a row keeps the time before it was first found, until it's closed" {
   found.clear()
   ledger.add_conditions(account, edit found, midnight("2027-03-03"))
   expect ledger.filed_after.map((id, time) => (id, time)) == [("1", midnight("2027-03-01"))]
+}
+
+fn asks_for_basic(id: Str, user: Str) -> Request {
+  Request { user, tier: basic, needed_by: none, rows: [row(id, user, "basic")] }
+}
+
+// The times at which this request's user counts as having used their seat.
+fn Ledger.counts_at(self, request: Request) -> List<Moment> {
+  seat = Seat { holder: request.user, tier: pro, since: Moment.epoch(), uses: [] }
+  account = Account { version: 1, counts: [0, 1], seats: Map.of_pairs([(request.user, seat)]) }
+  @moving_down(sample_contract(), account, [request]).seats[request.user].uses.map(use => use.at)
+}
+
+test "a move down counts from when it was first found, unless its id passes to someone else" {
+  (user, counted) = each(("ann", "2027-03-01"), ("bob", "2027-03-03"))
+  var ledger = Ledger {}
+  ledger.note_requests([asks_for_basic("1", "ann")], midnight("2027-03-01"))
+  ledger.note_requests([], midnight("2027-03-02"))
+  ledger.note_requests([asks_for_basic("1", user)], midnight("2027-03-03"))
+  expect ledger.counts_at(asks_for_basic("1", user)) == [midnight(counted)]
+}
+
+test "a row that comes back doesn't hide a request that was met while it was gone" {
+  var ledger = Ledger {}
+  ledger.note_requests([asks_for_basic("1", "ann")], midnight("2027-03-01"))
+  ledger.close([row("2", "ann", "pro")], midnight("2027-06-01"))
+  expect ledger.counts_at(asks_for_basic("1", "ann"))
+    == [midnight("2027-03-01"), midnight("2027-06-01")]
 }

@@ -468,6 +468,7 @@ fn ask_for_basic_and_wait() {
   ask("ann", "basic")
   expect run().contains("Requests that are waiting for a seat")
   wait_days(274)
+  ann_uses("basic")  // Otherwise she'd be warned as a leaver.
   _ = run()
 }
 

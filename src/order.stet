@@ -1,6 +1,6 @@
 // All that one run asks of the vendor, which carries it out whole or not at all. Orders are saved,
 // so they name their tiers. "none" stands for no seat.
-import ./contract { Contract, Money, Rank }
+import ./contract { Contract, Money, Rank, no_seat }
 import ./requests { Request, Row }
 
 // If a reason has a time, the vendor refuses the order if what's taken has been used since then.
@@ -37,6 +37,24 @@ pub spec fn Order.closes_part_of(self, request: Request) -> Bool {
   any row in request.rows {
     any closed in @requests { closed.id == row.id }
   }
+}
+
+pub spec fn Order.reclaims_from(self, user: Str) -> Bool {
+  any change in @changes {
+    change.user == user and change.to == "none" and change.reason is :idle(_)
+  }
+}
+
+// Those who lose their whole seat for not using it.
+pub fn Order.reclaimed_users(self) -> Set<Text> {
+  claim every user: Text { result.has(user) == @reclaims_from(user) }
+
+  var users = Set<Text>()
+  for change in @changes {
+    if change.to == no_seat and change.reason is :idle(_) { users.add(change.user) }
+  }
+
+  users
 }
 
 // An order that has been sent to the vendor, or is about to be.

@@ -67,6 +67,33 @@ type Draft {
   conversions: Map<(Rank, Rank), Int> = Map(),  // how many seats go from one tier to another
 }
 
+// Someone who asked to move down may be idle too. Their request holds until their notice is over.
+fn Draft.add_people(
+  edit self,
+  contract: Contract,
+  account: Account,
+  cuts: [Cut],
+  requests: [Request],
+  now: Moment,
+) {
+  var askers = Set.of(requests.map(request => request.user))
+  for cut in cuts {
+    if cut.is_due(now) { _ = askers.swap_remove(cut.user) }
+    if not askers.has(cut.user) { @add_cut(contract, cut, now) }
+  }
+
+  for request in requests {
+    if not askers.has(request.user) { continue }
+    @add_move(contract, Move {
+      user: request.user,
+      from: account.tier_of(request.user),
+      need: request.tier,
+      reason: reason_for(request),
+      needed_by: request.needed_by,
+    })
+  }
+}
+
 fn Draft.add_cut(edit self, contract: Contract, cut: Cut, now: Moment) {
   if cut.is_due(now) and cut.warning is some(warning) {
     reason: Reason = :idle(warning.unused_since)
@@ -290,16 +317,7 @@ pub fn make_plan(
   claim audit.renews_no_dearer_seat(contract, cuts, requests, result.order, now)
 
   var draft = Draft { pool: Pool(account) }
-  for cut in cuts { draft.add_cut(contract, cut, now) }
-  for request in requests {
-    draft.add_move(contract, Move {
-      user: request.user,
-      from: account.tier_of(request.user),
-      need: request.tier,
-      reason: reason_for(request),
-      needed_by: request.needed_by,
-    })
-  }
+  draft.add_people(contract, account, cuts, requests, now)
 
   // From the top down, so that a seat that an upgrade leaves is free before one like it is bought,
   // and so that a dear seat doesn't go to someone who could do with a cheap one.
@@ -314,13 +332,15 @@ pub fn make_plan(
   if is_open { draft = trimmed }
 
   changed = Set.of(draft.changes.map(change => change.user))
+  idlers = Set.of(cuts.map(cut => cut.user))
   var closed = List<Row>(), waiting = List<Request>()
   for request in requests {
-    // If only the minimum is in the way, the request could stay open for good, and its user would
-    // never be found idle. They have what they asked for and more, so it's closed. The tier has to
-    // be at its minimum already, since the conversions that are still to come may be called off.
+    // If only the minimum is in the way, the request could stay open for good. Its user has what
+    // they asked for and more, so it's closed, unless that would cancel their notice by counting as
+    // a use. The tier has to be at its minimum already, since later conversions may be called off.
     held = account.tier_of(request.user)
     is_held_back = trimmed.staying.has(request.user)
+      and not idlers.has(request.user)
       and held is some(tier)
       and not draft.can_shrink(contract, tier)
     is_met = changed.has(request.user) or request.tier == held or is_held_back

@@ -267,6 +267,21 @@ test "a request for a lower tier isn't closed because someone else may move down
   expect office.plan().waiting_users() == ["ann", "bob"]
 }
 
+test "a request to move down is met during its user's notice, and closed unmet after it" {
+  (days_left, move) = each((1, "ann: top to basic"), (0, "ann: top to none"))
+  var office = in_window([0, 0, 1])
+  office.warned("ann", top, none, days_left)
+  office.asks("ann", basic)
+  expect office.plan().moves() == [move] and office.plan().order.requests.size == 1
+}
+
+test "the minimum doesn't close the request of someone who is under notice" {
+  var office = before_window([0, 1, 0])
+  office.warned("ann", pro, none, days_left: 1)
+  office.asks("ann", basic)
+  expect office.plan().waiting_users() == ["ann"]
+}
+
 // ## Any office
 
 type Tier = Int where 0 <= it <= 2
@@ -276,6 +291,7 @@ type Person =
   | holder(Tier)
   | idler(from: Tier, to: Tier?, days_left: Few)
   | asker(from: Tier?, to: Tier?, days_to_spare: Few?)
+  | leaver(from: Tier, to: Tier, days_left: Few)  // idle, after asking to move down
 
 fn any_office(people: [Person], free: [Few; 3], minimums: [Few; 3], is_open: Bool) -> Scene {
   var office = if is_open { in_window([]) } else { before_window([]) }
@@ -293,6 +309,10 @@ fn any_office(people: [Person], free: [Few; 3], minimums: [Few; 3], is_open: Boo
       :holder(tier) => office.holds(user, tier)
       :idler(from, to, days) =>
         office.warned(user, from, if covers(to, from) { none } else { to }, days)
+      :leaver(from, to, days) => {
+        office.warned(user, from, none, days)
+        if to < from { office.asks(user, to) }
+      }
       :asker(from, to, days) => {
         if from is some(tier) { office.holds(user, tier) }
         office.asks(user, to, days)
@@ -337,7 +357,9 @@ fn expect_sound_plan(office: Scene) {
   for request in office.requests {
     is_closed = plan.order.requests.has(request.rows[0])
     expect is_closed != plan.waiting.has(request)
-    if is_closed and request.tier is some(need) {
+    if office.cuts.any(cut => cut.user == request.user and cut.is_due(office.now)) {
+      expect is_closed
+    } else if is_closed and request.tier is some(need) {
       expect tiers.get(request.user) is some(tier) and covers(tier, need)
     }
   }

@@ -1,6 +1,7 @@
 // These tests run the real main on a simulated machine. Each begins on 2027-03-01 at 09:00 UTC.
 import json
 import tasks
+import time
 import server/scenarios {
   Behavior, CommandResult, PeerResponse, Peers, checkpoint, read_file, remove_file, run_command,
   wait, set_peer, set_peer_behavior, write_file,
@@ -791,6 +792,40 @@ test "a request that an earlier release left waiting counts from the next run" {
     expect Peers.inbox("ann").is_empty()
     _ = run_on(91)
     expect Peers.inbox("ann").size == 1
+  })
+}
+
+// ## Waiting in place of buying
+
+test "a request waits for an unused seat before it takes a light user's, if it has the time" {
+  is_urgent = each(false, true)
+  with_office(() => {
+    set_plain_terms()
+    Peers.set_counts(0, 2, 0)
+    for user in ["ann", "bob"] { Peers.give(user, "pro") }
+    Peers.record_use("ann", "basic", day(-1))
+    Peers.record_use("bob", "pro", day(-80))
+    _ = run_on(0)
+    ask("cy", "pro", if is_urgent { "{time.date(day(20))}" } else { "" })
+    _ = run_on(15)
+    if is_urgent {
+      expect Peers.tier_of("cy") == "pro" and Peers.tier_of("ann") == "basic" and Peers.bought == 1
+      return
+    }
+
+    expect Peers.tier_of("cy") == "none"
+    _ = run_on(30)
+    expect Peers.tier_of("cy") == "pro" and Peers.tier_of("ann") == "pro"
+    expect Peers.counts.values() == [0, 2, 0]
+  })
+}
+
+test "it waits for a leaver's seat too, and doesn't buy them the one that they asked for" {
+  with_office(() => {
+    warn_ann_while_she_waits()
+    ask("cy", "pro")
+    for today in [100, 106] { _ = run_on(today) }
+    expect Peers.seats.keys() == ["cy"] and Peers.counts.values() == [0, 1, 0]
   })
 }
 

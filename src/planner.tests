@@ -324,6 +324,31 @@ fn any_office(people: [Person], free: [Few; 3], minimums: [Few; 3], is_open: Boo
   office
 }
 
+// Judges who waits by the seats that are still under notice once the order is done.
+fn expect_sound_waits(office: Scene, plan: Plan) {
+  changed = Set.of(plan.order.changes.map(change => change.user))
+  coming = office.cuts.filter(cut => not cut.is_due(office.now) and not changed.has(cut.user))
+  wanting = office.requests.filter(request => {
+    request.tier is some(need) and not covers(office.account.tier_of(request.user), need)
+  })
+
+  waiting = wanting.filter(request => not changed.has(request.user))
+
+  for rank in 0..3 {
+    // There's a seat to come for each of them.
+    expect waiting.count(request => covers(request.tier, rank))
+      <= coming.count(cut => cut.from >= rank)
+
+    // If an unused seat is coming that nobody waits for, nothing that it would do for is bought,
+    // unless someone is in a hurry or needs a higher tier.
+    is_unclaimed = coming.count(cut => cut.to is none and cut.from >= rank) > waiting.size
+    if is_unclaimed
+        and wanting.all(one => one.needed_by is none and not covers(one.tier, rank + 1)) {
+      expect plan.order.purchases.is_empty()
+    }
+  }
+}
+
 // Making the plan also runs the audit, which panics at a bad one.
 fn expect_sound_plan(office: Scene) {
   is_open = office.contract.is_window_open(office.now)
@@ -331,6 +356,7 @@ fn expect_sound_plan(office: Scene) {
   changes = Map.of(plan.order.changes, change => (change.user, change))
   expect changes.size == plan.order.changes.size
   expect plan.order.changes.all(change => change.from != change.to)
+  expect_sound_waits(office, plan)
 
   for cut in office.cuts {
     if cut.is_due(office.now) and cut.to is none { expect changes.get(cut.user)?.to == "none" }
@@ -442,6 +468,35 @@ test "so does every small office in which dearer seats are free in the window" {
   for free in stocks {
     for minimums in floors {
       expect_sound_plan(any_office(people, free, minimums, is_open: true))
+    }
+  }
+}
+
+test "so does every small office in which a request may wait or take someone's seat" {
+  askers: List<Person> = [
+    :asker(none, basic, none),
+    :asker(none, pro, none),
+    :asker(none, pro, 0),
+    :asker(basic, pro, none),
+    :asker(pro, top, none),
+    :holder(basic),
+  ]
+  holders: List<Person> = [
+    :idler(pro, none, 2),
+    :idler(top, none, 2),
+    :idler(pro, basic, 0),
+    :idler(top, pro, 0),
+    :idler(pro, basic, 1),
+    :leaver(pro, basic, 1),
+    :leaver(top, basic, 3),
+  ]
+  (first, second, is_open) = (each(askers), each(askers), each(false, true))
+  stocks: List<[Few; 3]> = [[0, 0, 0], [1, 0, 0], [0, 1, 0]]
+  for one in holders {
+    for other in holders {
+      for free in stocks {
+        expect_sound_plan(any_office([first, second, one, other], free, [0, 0, 0], is_open))
+      }
     }
   }
 }

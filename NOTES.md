@@ -40,6 +40,8 @@ SPEC.md is a brief, so these were decided without the owner.
 - If a user has several open requests, the last in the file wins. A closed one can stay in the file, but its id can't be used for another.
 - Users' names are compared in lower case, without surrounding spaces, and with accents composed (NFC). That's also how they're reported, addressed in a warning, and named for a first seat.
 - Requests for higher tiers are met first, and within a tier the earliest `needed_by`.
+- If no suitable seat is free, a request first waits for one that's under notice to be reclaimed. Failing that, it takes the seat of someone who may be moved down, or else waits for one that's under notice of a move down, or else is bought one. It doesn't wait if a move down in the same order leaves a suitable seat free.
+- If someone under notice has asked to move down, a request waits for their seat only if neither a free seat nor the window lets them move.
 - A request waits for a seat only if that notice ends before its `needed_by` day, and only one waits for each seat. None waits for a user whose address the message server refused, though `plan` can't know of those.
 - If a request takes the seat of someone who may be moved down, they get a cheaper seat at once, even if it has to be bought.
 - Otherwise a move down takes the cheapest free seat that's enough, or else waits for the window and converts the seat. Nobody who is moving down is moved up.

@@ -37,7 +37,7 @@ fn Move.ranks(self) -> (Rank, Rank) {
 }
 
 // A seat that will be left when its holder's notice ends, unless they come back.
-data Expected { from: Rank, to: Rank?, ends: Moment }
+data Expected { holder: Text, from: Rank, to: Rank?, ends: Moment }
 
 // A seat whose notice ends on the day itself might not be reclaimed until the next day's run.
 fn Move.can_wait_for(self, seat: Expected) -> Bool {
@@ -61,6 +61,8 @@ type Draft {
   wanted: List<Move> = [],  // the people who need a seat that they don't have yet
   downgrades: List<Move> = [],  // the people who may be moved down, and haven't been yet
   expected: List<Expected> = [],  // the seats under notice that nobody is waiting for yet
+  waiting: Map<Rank, Deque<Move>> = Map(),  // those who wait for such a seat, by the tier they need
+  spoken_for: Set<Text> = Set(),  // the holders whose seats someone has taken, or is waiting for
   staying: Set<Text> = Set(),  // the people whom the minimum leaves on a higher tier than they need
   changes: List<Change> = [],
   oversized: List<Oversized> = [],
@@ -79,7 +81,7 @@ fn Draft.add_people(
   var askers = Set.of(requests.map(request => request.user))
   for cut in cuts {
     if cut.is_due(now) { _ = askers.swap_remove(cut.user) }
-    if not askers.has(cut.user) { @add_cut(contract, cut, now) }
+    @add_cut(contract, cut, now)
   }
 
   for request in requests {
@@ -101,7 +103,7 @@ fn Draft.add_cut(edit self, contract: Contract, cut: Cut, now: Moment) {
   } else {
     // A warning that hasn't gone out yet is expected to soon.
     ends = cut.warning?.ends else (now + contract.notice())
-    @expected.push(Expected { from: cut.from, to: cut.to, ends })
+    @expected.push(Expected { holder: cut.user, from: cut.from, to: cut.to, ends })
   }
 }
 
@@ -135,9 +137,43 @@ fn Draft.record(edit self, contract: Contract, move: Move, to: Rank?) {
   })
 }
 
+// Makes all the moves that don't need the window, and decides who waits.
+fn Draft.with_seats_found(self, contract: Contract, is_open: Bool) -> Draft {
+  var draft = copy self
+  draft.fill_all(contract)
+  draft.move_down(contract)
+
+  // Someone under notice may have asked to move down. If they can, nobody should be waiting for
+  // their seat, so the plan is made again without those notices, until it bears that out.
+  holders = Set.of(@expected.map(seat => seat.holder))
+  var moving = holders.intersection(draft.moved_users(contract, is_open))
+  if moving.is_empty() { return draft }
+  loop {
+    draft = copy self
+    draft.expected.retain(seat => not moving.has(seat.holder))
+    draft.fill_all(contract)
+    draft.move_down_unless_awaited(contract)
+    moved = draft.moved_users(contract, is_open)
+    if moved.has_all(moving) { return draft }
+    moving = moving.intersection(moved)
+  }
+}
+
+// Everyone whose seat will have changed, once any conversions are made.
+fn Draft.moved_users(take self, contract: Contract, is_open: Bool) -> Set<Text> {
+  if is_open { @convert(contract, is_open) }
+  Set.of(@changes.map(change => change.user))
+}
+
+// From the top down, so that a seat that an upgrade leaves is free before one like it is bought,
+// and so that a dear seat doesn't go to someone who could do with a cheap one.
+fn Draft.fill_all(edit self, contract: Contract) {
+  for tier in reverse 0..contract.tiers.size { @fill(contract, tier) }
+}
+
 // Finds seats for those who need this tier, the most urgent first. Each takes a free seat, or else
-// that of someone who may be moved down, or else waits for one that's under notice. Only if none
-// of those will do is a seat bought.
+// waits for one that's to be reclaimed, or else takes that of someone who may be moved down, or
+// else waits for one like that. Only if none of those will do is a seat bought.
 fn Draft.fill(edit self, contract: Contract, tier: Rank) {
   // These are popped, so the best come last: who needs the least, and whose notice ends soonest.
   var yielding = extract(edit @downgrades, move => makes_room(move.from, move.need, tier))
@@ -146,25 +182,60 @@ fn Draft.fill(edit self, contract: Contract, tier: Rank) {
   var expected = extract(edit @expected, seat => makes_room(seat.from, seat.to, tier))
   expected.sort_by(seat => seat.ends)
   expected.reverse()
+  var unused = extract(edit expected, seat => seat.to is none)
 
   var queue = extract(edit @wanted, move => move.need == tier)
   queue.sort_by(move => (not move.is_displaced, move.needed_by?.day_number() else Int.max_value()))
   for move in queue {
     if @pool.lowest_free(tier) is none {
-      if yielding.pop() is some(holder) {
-        @pool.vacate(holder.ranks().0)
-        @wanted.push(Move { ..holder, is_displaced: true })
-      } else if expected.last() is some(seat) and move.can_wait_for(seat) {
-        _ = expected.pop()
-        continue
-      }
+      if @wait_for(edit unused, move, tier) { continue }
+      if not @displace(edit yielding) and @wait_for(edit expected, move, tier) { continue }
     }
 
     @carry_out(contract, move)
   }
 
   @downgrades.append(yielding)
-  @expected.append(expected)
+  @expected.append(unused + expected)
+}
+
+// Has this person wait for the last of these seats that isn't spoken for, if they have the time.
+fn Draft.wait_for(edit self, edit seats: List<Expected>, move: Move, need: Rank) -> Bool {
+  while seats.last() is some(seat) and @spoken_for.has(seat.holder) { _ = seats.pop() }
+  seat = seats.last() else return false
+  if not move.can_wait_for(seat) { return false }
+  @spoken_for.add(seat.holder)
+  @waiting.get_or_insert(need, Deque()).push_back(move)
+  true
+}
+
+// Frees the seat of the last of these holders that isn't spoken for, who then needs a cheaper one.
+fn Draft.displace(edit self, edit holders: List<Move>) -> Bool {
+  while holders.pop() is some(holder) {
+    if @spoken_for.has(holder.user) {
+      @downgrades.push(holder)
+      continue
+    }
+
+    @spoken_for.add(holder.user)
+    @pool.vacate(holder.ranks().0)
+    @wanted.push(Move { ..holder, is_displaced: true })
+    return true
+  }
+
+  false
+}
+
+// Gives any seats that have come free to those who are waiting, and returns whether it gave any.
+fn Draft.end_waits(edit self, contract: Contract) -> Bool {
+  changes_before = @changes.size
+  for tier in reverse @waiting.keys().sorted() {
+    while @pool.lowest_free(tier) is not none and @waiting[tier].pop_front() is some(move) {
+      @carry_out(contract, move)
+    }
+  }
+
+  @changes.size > changes_before
 }
 
 // Leaving a tier saves nothing if the contract's minimum would keep the seat paid for.
@@ -172,16 +243,41 @@ fn Draft.can_shrink(self, contract: Contract, tier: Rank) -> Bool {
   @pool.tiers[tier].held > contract.tiers[tier].minimum
 }
 
+fn Draft.can_move_down(self, contract: Contract, from: Rank, need: Rank) -> Bool {
+  @can_shrink(contract, from) and @pool.lowest_free(need) is some(free) and free < from
+}
+
 // Moves people down into cheaper seats that are free. It starts at the bottom, so that the seats
-// that they leave can be taken from above.
+// that they leave can be taken from above. But someone who is waiting comes first, and may leave a
+// cheaper seat in turn, which takes another round.
 fn Draft.move_down(edit self, contract: Contract) {
+  var queues = Map<(Rank, Rank), Deque<Move>>(), needs_round = true
   for move in replace(edit @downgrades, []).sorted_by(move => move.ranks()) {
-    (from, need) = move.ranks()
-    if @can_shrink(contract, from) and @pool.lowest_free(need) is some(free) and free < from {
-      @carry_out(contract, move)
-    } else {
-      @downgrades.push(move)
+    queues.get_or_insert(move.ranks(), Deque()).push_back(move)
+  }
+
+  while needs_round {
+    needs_round = false
+    for (from, need), edit queue in queues {
+      while @can_move_down(contract, from, need) and queue.pop_front() is some(move) {
+        @carry_out(contract, move)
+        if @end_waits(contract) { needs_round = true }
+      }
     }
+  }
+
+  for _, queue in queues {
+    for move in queue { @downgrades.push(move) }
+  }
+}
+
+// Leaves out those whose seats are waited for. They may still be converted if the waiting ends.
+fn Draft.move_down_unless_awaited(edit self, contract: Contract) {
+  awaited = extract(edit @downgrades, move => @spoken_for.has(move.user))
+  @move_down(contract)
+  for move in awaited {
+    is_wanted = @waiting.any((need, queue) => covers(move.from, need) and not queue.is_empty())
+    if not is_wanted { @downgrades.push(move) }
   }
 }
 
@@ -316,16 +412,12 @@ pub fn make_plan(
   claim audit.buys_only_what_is_needed(contract, account, result.order)
   claim audit.renews_no_dearer_seat(contract, cuts, requests, result.order, now)
 
+  is_open = contract.is_window_open(now)
   var draft = Draft { pool: Pool(account) }
   draft.add_people(contract, account, cuts, requests, now)
-
-  // From the top down, so that a seat that an upgrade leaves is free before one like it is bought,
-  // and so that a dear seat doesn't go to someone who could do with a cheap one.
-  for tier in reverse 0..contract.tiers.size { draft.fill(contract, tier) }
-  draft.move_down(contract)
+  draft = draft.with_seats_found(contract, is_open)
 
   // The reductions are worked out on a copy, which is only adopted if the window is open.
-  is_open = contract.is_window_open(now)
   var trimmed = copy draft
   trimmed.convert(contract, is_open)
   reductions = trimmed.reductions(contract, account)

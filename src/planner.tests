@@ -224,6 +224,52 @@ test "a request takes their seat, so that only a cheaper one is bought" {
   expect office.plan().counts() == [2, 2, 0]
 }
 
+test "a request waits for an unused seat, even if a light user's notice ends sooner" {
+  var office = before_window([0, 2, 0])
+  office.warned("ann", pro, basic, days_left: each(0, 1))
+  office.warned("bob", pro, none, days_left: 9)
+  office.asks("cy", pro, each<Int?>(none, 10))
+  expect office.plan().order.is_empty() and office.plan().waiting_users() == ["cy"]
+}
+
+test "if the unused seat would come too late, it still waits for the light user's" {
+  var office = before_window([0, 2, 0])
+  office.warned("ann", pro, basic, days_left: 1)
+  office.warned("bob", pro, none, days_left: 9)
+  office.asks("cy", pro, 9)
+  expect office.plan().order.is_empty() and office.plan().waiting_users() == ["cy"]
+}
+
+test "it doesn't wait if a light user's move to a free seat leaves it one" {
+  var office = before_window([1, 2, 0])
+  office.warned("ann", pro, basic)
+  office.warned("bob", pro, none, days_left: 9)
+  office.asks("cy", pro)
+  expect office.plan().moves() == ["ann: pro to basic", "cy: none to pro"]
+
+  office.asks("dee", basic)
+  expect office.plan().moves() == ["dee: none to basic"] and office.plan().counts() == [1, 2, 0]
+}
+
+test "a leaver's seat goes to one request only, whether it's taken or waited for" {
+  is_urgent = each(false, true)
+  var office = before_window([0, 0, 1])
+  office.warned("ann", top, none, days_left: 9)
+  office.asks("ann", basic)
+  office.asks("cy", top, if is_urgent { 0 } else { 10 })
+  office.asks("dee", top)
+  expect office.plan().waiting_users().size == if is_urgent { 0 } else { 2 }
+  expect office.plan().counts() == [if is_urgent { 1 } else { 0 }, 0, 2]
+}
+
+test "nobody waits for a leaver whose request can be met, in a free seat or by the window" {
+  var office = each(before_window([1, 0, 1]), in_window([0, 0, 1]))
+  office.warned("ann", top, none, days_left: 9)
+  office.asks("ann", basic)
+  office.asks("cy", top)
+  expect office.plan().moves() == ["cy: none to top", "ann: top to basic"]
+}
+
 test "an upgrade and a downgrade swap seats" {
   var office = with_light_user(before_window([1, 2, 0]))
   office.holds("cat", basic)
@@ -410,6 +456,15 @@ fn expect_sound_plan(office: Scene) {
   for request in office.requests {
     held = office.account.tier_of(request.user) else continue
     if changes.has(request.user) or covers(request.tier, held) { continue }
+
+    // A leaver may also be kept where they are for someone who is waiting for their seat.
+    is_awaited = office.cuts.any(cut => cut.user == request.user) and plan.waiting.any(other => {
+      other.tier is some(need)
+        and need <= held
+        and not covers(office.account.tier_of(other.user), need)
+    })
+
+    if is_awaited and plan.waiting.has(request) { continue }
     if is_open or not plan.waiting.has(request) { expect is_at_minimum[held] }
   }
 
@@ -499,4 +554,29 @@ test "so does every small office in which a request may wait or take someone's s
       }
     }
   }
+}
+
+// Long random searches found these three.
+test "so do some offices in which leavers have asked to move down" {
+  (wants_basic, wants_pro, wants_top): (Person, Person, Person) =
+    (:asker(none, basic, none), :asker(none, pro, none), :asker(none, top, none))
+  (to_basic, to_pro): (Person, Person) = (:leaver(top, basic, 1), :leaver(top, pro, 1))
+  upgrade: Person = :asker(pro, top, none)
+  expect_sound_plan(any_office([to_basic, wants_top, wants_basic], [0, 0, 1], [0, 0, 1], true))
+
+  crowd = [wants_top, to_basic, upgrade, :leaver(top, basic, 3), to_pro]
+  expect_sound_plan(any_office(crowd, [1, 2, 0], [0, 1, 2], true))
+
+  light: Person = :idler(top, pro, 0)
+  throng = [
+    upgrade,
+    light,
+    wants_pro,
+    to_pro,
+    wants_basic,
+    :asker(basic, pro, none),
+    upgrade,
+    to_basic,
+  ]
+  expect_sound_plan(any_office(throng, [1, 0, 0], [2, 0, 1], false))
 }

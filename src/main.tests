@@ -185,6 +185,21 @@ test "an unknown address doesn't hold up other warnings, but a dead server ends 
   })
 }
 
+test "sixteen bad addresses in a row don't stop the other warnings" {
+  status = each(404, 403, 410)
+  with_office(() => {
+    Peers.set_counts(40, 1, 0)
+    for n in 0..40 { Peers.give("u{n.zero_pad(2)}", "basic") }
+    for n in 0..16 { Peers.refuse_mail_to("u{n.zero_pad(2)}", status) }
+    result = run_command("run office")
+    expect Peers.deliveries.size == 24
+    expect result.exit_code == 1 and result.stderr == "seats: 16 warnings couldn't be delivered\n"
+
+    since = checkpoint()
+    expect run_command("run office").exit_code == 1 and since.outgoing_calls("POST").size == 16
+  })
+}
+
 // ## Reclaiming and returning
 
 // Ann has the only top seat, and her notice is over. The window is open.

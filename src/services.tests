@@ -47,7 +47,7 @@ pub shared type Services {
   pub bought: Int = 0,
   pub asked_for: Map<Text, Ask> = Map(),        // each user's latest request
   pub deliveries: Map<Text, Delivery> = Map(),  // by idempotency key
-  pub unknown_addresses: Set<Text> = Set(),
+  pub bad_addresses: Map<Text, Int> = Map(),    // the status that each gets
 }
 
 pub Services is Peers {
@@ -152,7 +152,7 @@ pub fn Services.tier_of(self, user: Str) -> Text { @seats.get(user)?.tier else "
 fn Services.deliver(edit self, request: PeerRequest) -> FakeResponse {
   key = request.header("idempotency-key") else panic("a message has a key")
   (to, subject, body) = (request.text_at("to"), request.text_at("subject"), request.text_at("body"))
-  if @unknown_addresses.has(to) { return FakeResponse { status: 422 } }
+  if @bad_addresses.get(to) is some(status) { return FakeResponse { status } }
   if not @deliveries.has(key) {
     @deliveries[key] = Delivery { to, subject, body, at: request.at }
   }
@@ -164,7 +164,9 @@ pub fn Services.inbox(self, user: Str) -> List<Delivery> {
   @deliveries.values().filter(delivery => delivery.to == user)
 }
 
-pub fn Services.refuse_mail_to(edit self, user: Str) { @unknown_addresses.add(user) }
+pub fn Services.refuse_mail_to(edit self, user: Str, status: Int = 422) {
+  @bad_addresses[user] = status
+}
 
 pub fn Services.set_counts(edit self, basic: Int, pro: Int, top: Int) {
   @counts = Map.of_pairs([("basic", basic), ("pro", pro), ("top", top)])

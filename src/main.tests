@@ -459,6 +459,24 @@ test "nobody waits for a user who can't be reached, but an outage doesn't cause 
   })
 }
 
+test "whatever the status, only an outage stops the warnings, and only a refusal ends a wait" {
+  set_time_limit(120s)
+  status = each(400..505)
+  with_office(() => {
+    Peers.set_counts(1, 16, 0)
+    for n in 0..16 {
+      Peers.give("user{n}", "pro")
+      Peers.refuse_mail_to("user{n}", status)
+    }
+
+    Peers.give("ann", "basic")
+    ask("bob", "pro")
+    expect run_command("run office").exit_code == 1
+    expect Peers.inbox("ann").is_empty() == (status >= 500 or [401, 408, 429].has(status))
+    expect Peers.bought == if [400, 422].has(status) { 1 } else { 0 }
+  })
+}
+
 // ## Requests from people who were warned
 
 const called_off = "Requests that are called off, because the seat was used after a warning"

@@ -29,6 +29,7 @@ SPEC.md is a brief, so these were decided without the owner.
 ## Other rules
 - A seat isn't idle until its holder has had it for `idle_days`.
 - A notice starts when the message server accepts the warning, and keeps its length if the contract changes. Someone who can't be warned keeps their seat until the office files a `none` request for them.
+- A warning that isn't accepted is reported, and tried again on the next run. A 4xx other than 401, 408 or 429 never stops the others. If a batch of 16 all fail in any other way, the server is taken to be down, and the rest wait for the next run.
 - Someone who was warned of a move down and then stops using the seat altogether gets a new warning and a new notice.
 - Idle seats are reclaimed all year, so that they can be reused, even when they can't be returned.
 - A request is the user's consent, so one for a lower tier or for `none` needs no warning, though rule 1 still applies. Nobody is warned while they have an open request, unless it's to move down.
@@ -42,7 +43,7 @@ SPEC.md is a brief, so these were decided without the owner.
 - Requests for higher tiers are met first, and within a tier the earliest `needed_by`.
 - If no suitable seat is free, a request first waits for one that's under notice to be reclaimed. Failing that, it takes the seat of someone who may be moved down, or else waits for one that's under notice of a move down, or else is bought one. It doesn't wait if a move down in the same order leaves a suitable seat free.
 - If someone under notice has asked to move down, a request waits for their seat only if neither a free seat nor the window lets them move.
-- A request waits for a seat only if that notice ends before its `needed_by` day, and only one waits for each seat. None waits for a user whose address the message server refused, though `plan` can't know of those.
+- A request waits for a seat only if that notice ends before its `needed_by` day, and only one waits for each seat. None waits for a user whose address the message server refused with 400 or 422, though `plan` can't know of those.
 - If a request takes the seat of someone who may be moved down, they get a cheaper seat at once, even if it has to be bought.
 - Otherwise a move down takes the cheapest free seat that's enough, or else waits for the window and converts the seat. Nobody who is moving down is moved up.
 - A free seat of a higher tier is suitable, and the cheapest is taken. Outside the window it's taken as it is. In the window it's converted to the tier that's needed, unless its own tier's count ends at or below the minimum. If the minimum allows only some conversions, the tier's holders who are moving down come first, and then whoever needs least.

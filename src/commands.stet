@@ -318,7 +318,7 @@ fn Session.trim(edit self, messages: Messenger) -> List<Undelivered> {
     undelivered = @warn(messages, edit facts)
 
     // Nobody should wait for the seat of someone who can't be warned.
-    unreachable = Set.of(undelivered.filter(one => one.is_refused).map(one => one.user))
+    unreachable = Set.of(undelivered.filter(one => one.cause == :unreachable).map(one => one.user))
     cuts = facts.cuts.filter(cut => not unreachable.has(cut.user))
     now = Clock.now()  // The window may have closed while the warnings were sent.
     plan = planner.make_plan(@contract, facts.account, cuts, facts.requests, now)

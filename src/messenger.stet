@@ -20,9 +20,21 @@ pub fn configured() -> Messenger {
   Messenger { api: web.Client { ..api, retry: web.Retry { max_attempts: 3 } } }
 }
 
-// A warning that wasn't accepted. `is_refused` means that the server objected to this message, as
-// it does to an unknown address, so that trying again is unlikely to help.
-pub data Undelivered { user: Text, is_refused: Bool, problem: Text }
+// Why a warning wasn't accepted.
+pub type Cause =
+  | unreachable  // the server says that this user can't be reached
+  | rejected     // it objects to the call, which may be for the address or for a mistyped URL
+  | outage       // other warnings would fail too
+
+// The status is 0 if there was no reply.
+table cause_of(status: Int) -> Cause {
+  400 or 422        => :unreachable
+  401 or 408 or 429 => :outage
+  400..=499         => :rejected
+  else              => :outage
+}
+
+pub data Undelivered { user: Text, cause: Cause, problem: Text }
 
 data Message is Json { to: Text, subject: Text, body: Text }
 
@@ -72,8 +84,8 @@ fn Messenger.send(self, contract: Contract, cut: Cut, now: Moment) -> Outcome {
   key = codec.hex(sha256.sha256("{body} {cut.last_needed}"))
   call = web.Request { method: "POST", headers: [("idempotency-key", key)], body: :json(body) }
   _ = @api.request("/messages", call) catch e {
-    is_refused = e.code == "400" or e.code == "422"
-    return :undelivered(Undelivered { user: cut.user, is_refused, problem: e.operator_message() })
+    cause = cause_of(e.code.to_int() else 0)
+    return :undelivered(Undelivered { user: cut.user, cause, problem: e.operator_message() })
   }
 
   :accepted(idle.new_warning(contract, cut, now, accepted: Clock.now()))
@@ -110,19 +122,18 @@ pub fn Messenger.warn(
   }
 
   for batch in unwarned.chunks(calls_at_once) {
-    // Once a whole batch has failed, the rest are left for the next run, and not to time out too.
+    // Once a whole batch meets an outage, the rest are left for the next run, not to time out too.
     outcomes = if is_down {
       batch.map(at => Outcome.undelivered(Undelivered {
         user: cuts[at].user,
-        is_refused: false,
+        cause: :outage,
         problem: "not tried",
       }))
     } else {
       tasks.map(batch, at => @send(contract, cuts[at], now))
     }
 
-    is_down =
-      outcomes.all(outcome => outcome is :undelivered(Undelivered { is_refused: false, .. }))
+    is_down = outcomes.all(outcome => outcome is :undelivered(Undelivered { cause: :outage, .. }))
     prove every index, outcome in outcomes {
       if outcome is :accepted(warning) { was_accepted((old cuts)[batch[index]].user, warning) }
     }

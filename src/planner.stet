@@ -160,9 +160,10 @@ fn Draft.with_seats_found(self, contract: Contract, is_open: Bool) -> Draft {
 }
 
 // Everyone whose seat will have changed, once any conversions are made.
-fn Draft.moved_users(take self, contract: Contract, is_open: Bool) -> Set<Text> {
-  if is_open { @convert(contract, is_open) }
-  Set.of(@changes.map(change => change.user))
+fn Draft.moved_users(self, contract: Contract, is_open: Bool) -> Set<Text> {
+  var trimmed = copy self
+  if is_open { trimmed.convert(contract, is_open) }
+  Set.of(trimmed.changes.map(change => change.user))
 }
 
 // From the top down, so that a seat that an upgrade leaves is free before one like it is bought,

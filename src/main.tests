@@ -432,6 +432,18 @@ test "a mistake in the requests stops the run before anything is sent" {
   })
 }
 
+test "a refused order says why, and its request stays open" {
+  status = each(422, 409)
+  with_office(() => {
+    ask("bbo", "basic")
+    Peers.refuse_orders(status, `{"error": "unknown user bbo"}`)
+    result = run_command("run office")
+    expect result.exit_code == 3
+    expect result.stderr.contains("{status}") and result.stderr.contains("unknown user bbo")
+    expect run_command("plan office").stdout.contains("bbo   none  basic  requested")
+  })
+}
+
 test "a request waits out an idle user's notice, and gets a new seat only if they come back" {
   comes_back = each(false, true)
   with_office(() => {

@@ -45,6 +45,7 @@ pub shared type Services {
   pub seats: Map<Text, FakeSeat> = Map(),
   pub orders: Set<Text> = Set(),  // the ids of those that were carried out
   pub bought: Int = 0,
+  pub refusal: FakeResponse? = none,            // what every order gets, if it's set
   pub asked_for: Map<Text, Ask> = Map(),        // each user's latest request
   pub deliveries: Map<Text, Delivery> = Map(),  // by idempotency key
   pub bad_addresses: Map<Text, Int> = Map(),    // the status that each gets
@@ -75,6 +76,7 @@ pub Services is Peers {
 }
 
 fn Services.take_order(edit self, id: Str, request: PeerRequest) -> FakeResponse {
+  if @refusal is some(refusal) { return refusal }
   order = json.try_decode<FakeOrder>(request.body) else panic("an order is well formed")
   was_used = order.seats.any(change => {
     change.unless_used_after is some(after)
@@ -166,6 +168,10 @@ pub fn Services.inbox(self, user: Str) -> List<Delivery> {
 
 pub fn Services.refuse_mail_to(edit self, user: Str, status: Int = 422) {
   @bad_addresses[user] = status
+}
+
+pub fn Services.refuse_orders(edit self, status: Int, body: Str) {
+  @refusal = FakeResponse { status, body }
 }
 
 pub fn Services.set_counts(edit self, basic: Int, pro: Int, top: Int) {

@@ -444,6 +444,41 @@ test "a refused order says why, and its request stays open" {
   })
 }
 
+// Part of a reply, and how an error should show it.
+table Piece  | sent: Str       | shown: Str {
+  letter     | "x"             | "x"
+  wide       | "\u{1f600}"     | "\u{1f600}"
+  line_break | "\n"            | `\n`
+  escape     | "\u{1b}"        | `\x1b`
+  token      | "vendor-token " | "[hidden] "
+}
+
+type Repeats = Int where 1 <= it <= 250
+
+test "whatever a refusal says, its first 200 characters are shown on one line, without the token" (
+  parts: List<(Piece, Repeats)>,
+) {
+  var reply = "", shown = ""
+  for (piece, repeats) in parts {
+    for _ in 0..repeats {
+      room = 200 - reply.char_count()
+      if room > 0 {
+        shown.add(if room < piece.sent.char_count() { "[hidden]" } else { piece.shown })
+      }
+
+      reply.add(piece.sent)
+    }
+  }
+
+  with_office(() => {
+    ask("bbo", "basic")
+    Peers.refuse_orders(422, reply)
+    saying = if reply.is_empty() { "" } else { ", saying: {shown}" }
+    expect run_command("run office").stderr
+      == "seats: the order wasn't confirmed: the peer refused it: 422{saying}\n"
+  })
+}
+
 test "a request waits out an idle user's notice, and gets a new seat only if they come back" {
   comes_back = each(false, true)
   with_office(() => {

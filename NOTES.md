@@ -50,4 +50,5 @@ SPEC.md is a brief, so these were decided without the owner.
 - A conversion is a reduction and not a purchase, so it's made even if a dearer seat is free and held by the minimum.
 - Nobody is moved down from a tier that's at its minimum, unless a request needs the seat. A request for such a move is closed with no change, unless a conversion that's waiting for the window would make room for it, or its user is under notice.
 - A count that's already below the minimum isn't topped up.
+- The error for an order that the vendor didn't take gives the first 200 characters of its reply, on one line, with control characters escaped. Our token, or any 8 bytes in a row of it, is shown as `[hidden]`.
 - Amounts are for a whole year at the contract's prices, and aren't prorated. Dates are in UTC.

@@ -5,3 +5,4 @@ limits src/main.stet
   may connect to $VENDOR_URL with VENDOR_TOKEN, $MESSAGES_URL with MESSAGES_TOKEN
   may edit args
   only src/office may use files
+  only src/vendor may use error.any_unlogged_text, web.Auth.any_secrets

@@ -157,8 +157,10 @@ fn Session.settle(edit self, placed: Placed, was_carried_out: Bool) {
   if was_carried_out and not placed.order.is_empty() { print(report.confirmed_order(placed)) }
 }
 
-// Returns false if the order is out of date, so that a new plan is needed.
-fn Session.place(edit self, account: Account, order: Order) -> Bool {
+// An order that's out of date needs a new plan.
+type Placement = done | outdated(problem: Text)
+
+fn Session.place(edit self, account: Account, order: Order) -> Placement {
   proved require @ledger.doubts_only(order.version)
 
   // An order is settled only if the vendor carried it out, refused it outright, or carried out
@@ -173,7 +175,7 @@ fn Session.place(edit self, account: Account, order: Order) -> Bool {
   }
 
   // Once the order is done, the saved ledger has closed its requests.
-  claim if succeeds and result {
+  claim if succeeds and result is :done {
     last Office.save(_, saved) returned _ and saved.has_closed(order.requests)
   }
 
@@ -187,7 +189,7 @@ fn Session.place(edit self, account: Account, order: Order) -> Bool {
   if order.is_empty() and @ledger.unconfirmed.is_empty() {
     @ledger.close(order.requests, Clock.now())
     @office.save(@ledger)
-    return true
+    return :done
   }
 
   // It's saved first, so that whatever happens next, a later run can ask what became of it.
@@ -201,14 +203,14 @@ fn Session.place(edit self, account: Account, order: Order) -> Bool {
       @office.save(@ledger)
     }
 
-    if refusal.is_outdated { return false }
+    if refusal.is_outdated { return :outdated(refusal.problem) }
     fail Failure { kind: :vendor_failed, message: "the order wasn't confirmed: {refusal.problem}" }
   }
 
   // Any others were made for the version that this order has just ended, so they never will be.
   for other in copy @ledger.unconfirmed { @settle(other, was_carried_out: other.id == placed.id) }
   @office.save(@ledger)
-  true
+  :done
 }
 
 // However the vendor failed, the user has to know if an order may have gone through.
@@ -310,6 +312,7 @@ fn Session.trim(edit self, messages: Messenger) -> List<Undelivered> {
   claim never uses Ledger.new
   claim never uses Office.ledger
 
+  var last_problem = ""
   for _ in 0..max_plans {
     invariant has_genuine_warnings(@ledger, old @ledger) and @ledger.reopens_nothing(old @ledger)
     invariant if @ledger.may_serve(product) { (old @ledger).may_serve(product) }
@@ -322,15 +325,18 @@ fn Session.trim(edit self, messages: Messenger) -> List<Undelivered> {
     cuts = facts.cuts.filter(cut => not unreachable.has(cut.user))
     now = Clock.now()  // The window may have closed while the warnings were sent.
     plan = planner.make_plan(@contract, facts.account, cuts, facts.requests, now)
-    if @place(facts.account, plan.order) {
-      print(report.outlook(@contract, facts.cuts, plan, now))
-      return undelivered
+    match @place(facts.account, plan.order) {
+      :outdated(problem) => last_problem = problem
+      :done => {
+        print(report.outlook(@contract, facts.cuts, plan, now))
+        return undelivered
+      }
     }
   }
 
   fail Failure {
     kind: :vendor_failed,
-    message: "the vendor said {max_plans} times that the order was out of date",
+    message: "the vendor said {max_plans} times that the order was out of date: {last_problem}",
   }
 }
 

@@ -448,7 +448,7 @@ test "a refused order says why, and its request stays open" {
 table Piece  | sent: Str       | shown: Str {
   letter     | "x"             | "x"
   wide       | "\u{1f600}"     | "\u{1f600}"
-  line_break | "\n"            | `\n`
+  line_break | "\n"            | `\x0a`
   escape     | "\u{1b}"        | `\x1b`
   token      | "vendor-token " | "[hidden] "
 }

@@ -1,9 +1,11 @@
 // The vendor's HTTP service.
+import error
 import json { Json }
 import system
 import web
 import ./account { Account, Seat, Use, user_named }
 import ./contract { Contract, Count, Rank }
+import ./excerpt
 import ./failure { Failure }
 import ./order { Change, Order, Placed }
 
@@ -150,6 +152,15 @@ fn order_path(contract: Contract, placed: Placed) -> Url {
 // `is_in_doubt` means that one of the attempts may have been carried out, or may yet be.
 pub data NotConfirmed { is_outdated: Bool, is_in_doubt: Bool, problem: Text }
 
+// The status, and the start of the reply if there was one. The token is read only to leave it out.
+fn Vendor.explain(self, e: error.Error) -> Text {
+  reply = error.any_unlogged_text(e).utf8_lossy()
+  if reply.is_empty() { return e.operator_message() }
+  auth = @api.auth else panic("the vendor's client has a token")
+  [(_, bearer)] = auth.any_secrets().headers else panic("a bearer token is one header")
+  "{e.operator_message()}, saying: {excerpt.without_token(reply, bearer.trim_prefix("Bearer "))}"
+}
+
 // The client may send this several times. Only one can take effect, since that ends the version.
 pub fn Vendor.submit(self, contract: Contract, account: Account, placed: Placed) {
   // The JSON that's sent says just what the order does, with all that the vendor needs for a 409.
@@ -174,7 +185,7 @@ pub fn Vendor.submit(self, contract: Contract, account: Account, placed: Placed)
     fail NotConfirmed {
       is_outdated: e.code == "409",
       is_in_doubt: not e.had_no_effect(),
-      problem: e.operator_message(),
+      problem: @explain(e),
     }
   }
 }

@@ -1,20 +1,8 @@
 # Notes
 
 ## Open questions
-SPEC.md is a brief, so these were decided without the owner.
-1. **What does the vendor's service look like?** No API was given, so this program has its own, which README.md describes, as it does the message server's. The rules below rest on two things that the real service has to do: carry out an order whole or not at all, and refuse it if the subscription has changed, or a seat has been used, since it was read.
-2. **Where do usage records come from?** From the vendor, with the seats. An exported file is always a little old, and would miss someone who came back just before their seat was taken.
-3. **Does using only a lower tier's features keep a higher seat?** No. The holder is warned, and may then be moved down to the highest tier that they do use. Using anything that they would lose cancels the warning.
-4. **Is a free seat of a higher tier "suitable"?** Yes, even when returning it and buying a cheaper one would cost less.
-5. **Is the minimum for each tier, or for the whole contract?** For each tier.
-6. **What happens after a renewal?** The contract is taken to renew every `term_months` on the same terms, until the office edits it.
-7. **Can someone who was warned, and then used their seat, ever lose it?** Read to the letter, rule 1 would keep it for them for good, even after they leave. So a use is taken to outweigh all that came before it, warnings and requests alike. They lose what they used only through a warning or a request that's known to be later than their last use of it.
-8. **Should a request wait for a seat under notice, if taking a light user's seat means buying them a cheaper one?** It takes the light user's seat at once, so nobody waits. Waiting could save that purchase.
-9. **In the window, should a move down go to whichever seat costs the bank least?** It takes any free seat that's cheaper and enough, even if returning that seat and converting their own would save more. And a seat is converted even if a dearer one is free and held by the minimum. If a conversion counts as buying, that breaks rule 3.
-10. **Should a request that's waiting for the window stop its user from being found idle?** It does. So if they leave meanwhile, their seat is converted and renewed, unless the office files a `none` request. Warning them too would let it be returned.
-11. **Who checks the names in requests.csv?** Nobody. A misspelled name is a new person, and is bought a seat. If the vendor refuses that name, the whole order fails each day, returns and all, and the error doesn't say whose fault it is. A staff list would catch both.
-12. **Does the message server refuse a bad address only with 400 or 422?** It's taken to. If a batch of 16 warnings all fail in another way, it's taken to be down, and the rest wait for the next run. So 16 addresses in a row that always get, say, a 404 hold up everyone after them. Trying them all would make a run very slow in an outage.
-13. **Does the vendor refuse a reduction that arrives just after the window?** It's taken to, since the window is judged in UTC when the order is planned. Otherwise the window needs a margin.
+1. **Should a request stop waiting for someone whose address always gets, say, a 404?** It doesn't, and their notice never starts. So one with no `needed_by` waits until the address works, or the office files a `none` request for the holder. Each run reports the warning and exits with 1.
+2. **Should a leaver's move down be met if their notice would end before the renewal?** It is, as soon as the window opens. That gives them a new seat, which isn't idle for another `idle_days`, and so is renewed.
 
 ## Rules that must always hold
 1. Nobody loses a seat, or a tier, that they used after being warned.
@@ -26,7 +14,13 @@ SPEC.md is a brief, so these were decided without the owner.
 7. In the window, an order puts someone on a tier above their need only where the minimum keeps that seat paid for.
 8. A request that was waiting when its user's seat was reclaimed never gets them a seat again, even after a lost reply.
 
+These rest on the vendor doing what README.md says that it has to.
+
 ## Other rules
+- Usage records come from the vendor, with the seats.
+- The minimum is for each tier. The contract renews every `term_months` on the same terms, until the office edits it.
+- Using only a lower tier's features doesn't keep a higher seat. The holder is warned, and may then be moved down to the highest tier that they do use. Using anything that they would lose cancels the warning.
+- A use outweighs all that came before it, warnings and requests alike. So under rule 1, someone loses what they used only through a warning or a request that's known to be later than their last use of it.
 - A seat isn't idle until its holder has had it for `idle_days`.
 - A notice starts when the message server accepts the warning, and keeps its length if the contract changes. Someone who can't be warned keeps their seat until the office files a `none` request for them.
 - A warning that isn't accepted is reported, and tried again on the next run. A 4xx other than 401, 408 or 429 never stops the others. If a batch of 16 all fail in any other way, the server is taken to be down, and the rest wait for the next run.

@@ -458,15 +458,15 @@ type Repeats = Int where 1 <= it <= 250
 test "whatever a refusal says, its first 200 characters are shown on one line, without the token" (
   parts: List<(Piece, Repeats)>,
 ) {
-  var reply = "", shown = ""
+  var reply = "", shown = "", room = 200
   for (piece, repeats) in parts {
     for _ in 0..repeats {
-      room = 200 - reply.char_count()
       if room > 0 {
         shown.add(if room < piece.sent.char_count() { "[hidden]" } else { piece.shown })
       }
 
       reply.add(piece.sent)
+      room -= piece.sent.char_count()
     }
   }
 

@@ -11,15 +11,28 @@ import ./order { Order, Placed }
 import ./planner
 import ./report
 import ./requests { Request }
+import ./staff { Staff }
 import ./vendor { Vendor }
 
 // How many plans a run makes before it gives up on a subscription that keeps changing.
 const max_plans = 4
 
-type Session { office: Office, contract: Contract, vendor: Vendor, pub readonly ledger: Ledger }
+type Session {
+  office: Office,
+  contract: Contract,
+  staff: Staff,
+  vendor: Vendor,
+  pub readonly ledger: Ledger,
+}
 
 fn Session.new(office: Office, take contract: Contract) -> Session {
-  Session { office, contract, vendor: vendor.configured(), ledger: office.ledger() }
+  Session {
+    office,
+    contract,
+    staff: office.staff(),
+    vendor: vendor.configured(),
+    ledger: office.ledger(),
+  }
 }
 
 fn print(text: Str) {
@@ -236,6 +249,7 @@ pub fn preview(office: Office) {
   plan = planner.make_plan(contract, account, cuts, requests, now)
   if not plan.order.is_empty() { print(report.planned_order(plan.order)) }
   print(report.outlook(contract, cuts, plan, now))
+  print(report.staff_findings(contract, session.staff, account))
   print(report.unconfirmed_orders(session.ledger.unconfirmed))
 }
 
@@ -329,6 +343,7 @@ fn Session.trim(edit self, messages: Messenger) -> List<Undelivered> {
       :outdated(problem) => last_problem = problem
       :done => {
         print(report.outlook(@contract, facts.cuts, plan, now))
+        print(report.staff_findings(@contract, @staff, facts.account))
         return undelivered
       }
     }

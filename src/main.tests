@@ -714,7 +714,7 @@ test "a warning that an earlier release saved protects its user too" {
 
 // ## Dearer seats than people need
 
-// The renewal is on day 200, so the window opens on day 180.
+// The renewal is on day 200, so the window opens on day 170.
 fn day(number: Int) -> Moment { samples.midnight("2028-04-20") + 24h * (number - 200) + 9h }
 
 fn wait_until(number: Int) { wait(day(number) - Clock.now()) }
@@ -906,6 +906,72 @@ test "it waits for a leaver's seat too, and doesn't buy them the one that they a
     ask("cy", "pro")
     for today in [100, 106] { _ = run_on(today) }
     expect Peers.seats.keys() == ["cy"] and Peers.counts.values() == [0, 1, 0]
+  })
+}
+
+// ## The staff list
+
+fn date_of(number: Int) -> Text { "{time.date(day(number))}" }
+
+fn wait_until_noon(number: Int) { wait(day(number) + 3h - Clock.now()) }
+
+// Returns the reports of a plan and then of a run, which both have to succeed.
+fn reports_on(number: Int) -> List<Text> {
+  wait_until_noon(number)
+  planned = run_command("plan office")
+  expect planned == CommandResult { stdout: planned.stdout }
+  [planned.stdout, run()]
+}
+
+// Each row is `user,last_day,keep_until`.
+fn list_staff(rows: [Text]) {
+  write_file("office/staff.csv", "user,last_day,keep_until\n{rows.join("\n")}\n")
+}
+
+// Fay last used her basic seat on day -1, and Gus his on day -100.
+fn give_fay_and_gus_seats() {
+  set_plain_terms()
+  Peers.set_counts(2, 0, 0)
+  for (user, last_use) in [("fay", -1), ("gus", -100)] {
+    Peers.give(user, "basic")
+    Peers.record_use(user, "basic", day(last_use))
+  }
+}
+
+test "a holder who's missing from the list is reported, and isn't a leaver" {
+  with_office(() => {
+    give_fay_and_gus_seats()
+    list_staff([])
+    for report in reports_on(0) {
+      expect report.contains(
+        "Holders not on the staff list\n  user  has\n  fay   basic\n  gus   basic\n"
+      )
+    }
+
+    expect Peers.orders.is_empty() and Peers.inbox("gus").size == 1 and Peers.deliveries.size == 1
+
+    if each(false, true) { list_staff(["Fay,,", "gus,,"]) } else { remove_file("office/staff.csv") }
+    expect not reports_on(1).any(report => report.contains("personnel"))
+  })
+}
+
+test "a mistake in the list stops a plan or a run before anything is sent, but not the history" {
+  header = "user,last_day,keep_until\n"
+  (list, problem) = each<(Text, Text)>(
+    ("{header}Fay,,\nfay,,\n", "line 3: fay is listed twice"),
+    ("{header}fay,2027-02-30,\n", "line 2: last_day has to be a date or blank, and not 2027-02-30"),
+    ("{header}fay,,yes\n", "line 2: keep_until has to be a date, always or blank, and not yes"),
+    ("user,keep_until\n", "line 1: there's no last_day column"),
+  )
+  with_office(() => {
+    give_fay_and_gus_seats()
+    write_file("office/staff.csv", list)
+    wait_until_noon(0)
+    for command in ["plan", "run"] {
+      expect run_command("{command} office") == bad_input("staff.csv: {problem}")
+    }
+
+    expect Peers.deliveries.is_empty() and run_command("history office").exit_code == 0
   })
 }
 

@@ -5,6 +5,7 @@ import ./contract { Contract }
 import ./failure { Failure }
 import ./ledger { Ledger }
 import ./requests { Request }
+import ./staff { Staff }
 
 pub data Office { folder: Path }
 
@@ -30,6 +31,16 @@ pub fn Office.open_requests(self, contract: Contract, ledger: Ledger) -> Map<Tex
   requests.still_open(contract, requests.read_rows(text), ledger.closed) catch e {
     fail bad_file("requests.csv", e.problem)
   }
+}
+
+// This reads bytes, so that an export in another encoding can be refused with its line.
+pub fn Office.staff(self) -> Staff {
+  contents = io.read("{@folder}/staff.csv") catch e {
+    if e.reason is :missing { return Staff {} }
+    fail Failure { kind: :bad_input, message: "{e}" }
+  }
+
+  staff.read_list(contents) catch e { fail bad_file("staff.csv", "line {e.line}: {e.problem}") }
 }
 
 // Waits for any other run to finish, and keeps them out until the result is dropped.

@@ -1,12 +1,14 @@
 // The words and tables that the commands print.
 import time
 import unicode { Align }
+import ./account { Account }
 import ./contract { Contract, Money, Window }
 import ./idle { Cut }
 import ./messenger { Undelivered }
 import ./order { Order, Placed, Purchase, Reason, Reduction }
 import ./planner { Plan }
 import ./requests { Request }
+import ./staff { Staff }
 
 pub fn heading(contract: Contract, now: Moment) -> Text {
   window = contract.window(now)
@@ -135,6 +137,21 @@ pub fn outlook(contract: Contract, cuts: [Cut], plan: Plan, now: Moment) -> Text
     + waiting_requests(contract, plan)
     + idle_seats(contract, cuts.filter(cut => not changed.has(cut.user)), now)
     + reduction_table("Reductions that must wait for the window on {opens}", plan.deferred)
+}
+
+fn unlisted_holders(contract: Contract, staff: Staff, account: Account) -> Text {
+  var rows = List<List<Text>>()
+  for user, seat in account.seats {
+    if staff.omits(user) { rows.push([user, contract.name_of(seat.tier)]) }
+  }
+
+  section("Holders not on the staff list", ["user", "has"], 2, rows)
+}
+
+// Where the staff list disagrees with the seats, as they were before the order.
+pub fn staff_findings(contract: Contract, staff: Staff, account: Account) -> Text {
+  findings = unlisted_holders(contract, staff, account)
+  if findings.is_empty() { "" } else { "\n== To check with personnel ==\n{findings}" }
 }
 
 pub fn undelivered(failures: [Undelivered]) -> Text {

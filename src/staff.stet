@@ -1,0 +1,90 @@
+// Personnel's list of staff, as it's exported to staff.csv.
+import csv
+import time
+import ./account { user_named }
+
+pub type Keep = until(time.Date) | always
+
+pub data Person { last_day: time.Date? = none, keep: Keep? = none }
+
+// `Staff {}` is for a folder with no list, which isn't the same as a list with nobody on it.
+pub data Staff { has_list: Bool = false, people: Map<Text, Person> = Map() }
+
+pub fn Staff.omits(self, user: Str) -> Bool { @has_list and not @people.has(user) }
+
+// ## Reading the list
+
+pub data BadList { line: Int, problem: Text }
+
+// Moves on to the next row that has anything in it. A spreadsheet saves a blank one as commas.
+fn next_row(edit reader: csv.Reader) -> Bool {
+  while reader.next() catch e { fail BadList { line: e.line, problem: "{e.kind.message()}" } } {
+    if not reader.row.all(cell => cell.is_blank()) { return true }
+  }
+
+  false
+}
+
+// Only the columns that are read need names of their own, since the others are ignored.
+fn find_column(header: csv.Reader, name: Str) -> Size {
+  if header.row.count(cell => cell.trim() == name) > 1 {
+    fail BadList { line: header.line, problem: "there's more than one {name} column" }
+  }
+
+  header.row.find_where(cell => cell.trim() == name)
+    else fail BadList { line: header.line, problem: "there's no {name} column" }
+}
+
+fn read_last_day(cell: Str, line: Int) -> time.Date? {
+  if cell.is_empty() { return none }
+  day = time.Date.parse(cell)
+    else fail BadList { line, problem: "last_day has to be a date or blank, and not {cell}" }
+  day
+}
+
+fn read_keep(cell: Str, line: Int) -> Keep? {
+  if cell.is_empty() { return none }
+  if cell == "always" { return :always }
+  day = time.Date.parse(cell) else fail BadList {
+    line,
+    problem: "keep_until has to be a date, always or blank, and not {cell}",
+  }
+
+  :until(day)
+}
+
+pub fn read_list(contents: [u8]) -> Staff {
+  claim if succeeds { result.has_list }
+
+  text = contents.utf8() else {
+    lines_before = contents.split('\n').list().find_where(line => line.utf8() is none)
+      else panic("no character has a line break in it")
+    fail BadList { line: lines_before + 1, problem: "it isn't UTF-8" }
+  }
+
+  var reader = csv.reader(text, ',')
+  if not next_row(edit reader) { fail BadList { line: 1, problem: "there's no header" } }
+  width = reader.row.size
+  user_column = find_column(reader, "user")
+  last_day_column = find_column(reader, "last_day")
+  keep_column = find_column(reader, "keep_until")
+
+  var people = Map<Text, Person>()
+  while next_row(edit reader) {
+    line = reader.line
+    cells = reader.row
+    if cells.size != width {
+      fail BadList { line, problem: "the header has {width} cells, but this row has {cells.size}" }
+    }
+
+    user = user_named(cells[user_column])
+    if user.is_empty() { fail BadList { line, problem: "user can't be blank" } }
+    if people.has(user) { fail BadList { line, problem: "{user} is listed twice" } }
+    people[user] = Person {
+      last_day: read_last_day(cells[last_day_column].trim(), line),
+      keep: read_keep(cells[keep_column].trim(), line),
+    }
+  }
+
+  Staff { has_list: true, people }
+}

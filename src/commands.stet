@@ -101,7 +101,13 @@ fn Session.read_requests(edit self, account: Account) -> List<Request> {
 }
 
 // What a plan is made from, as it was at `found_at`.
-data Facts { account: Account, requests: List<Request>, cuts: List<Cut>, found_at: Moment }
+data Facts {
+  account: Account,
+  requests: List<Request>,
+  on_hold: List<Request>,  // the requests for unknown names, which stay open but aren't planned for
+  cuts: List<Cut>,
+  found_at: Moment,
+}
 
 fn Session.gather(edit self) -> Facts {
   claim if succeeds {
@@ -145,7 +151,9 @@ fn Session.gather(edit self) -> Facts {
 
   @ledger.dedicate_to(@contract.product)
   var account = @catch_up()
-  requests = @read_requests(account)
+  var requests = @read_requests(account)
+  on_hold = requests.filter(request => @staff.is_unknown(account, request.user))
+  requests.retain(request => not @staff.is_unknown(account, request.user))
   found_at = Clock.now()
 
   // Whoever has an open request is dealt with by that, and not as idle.
@@ -162,7 +170,7 @@ fn Session.gather(edit self) -> Facts {
     if cut.to is none { cuts.push(cut) }
   }
 
-  Facts { account, requests, cuts, found_at }
+  Facts { account, requests, on_hold, cuts, found_at }
 }
 
 fn Session.settle(edit self, placed: Placed, was_carried_out: Bool) {
@@ -245,11 +253,11 @@ pub fn preview(office: Office) {
   contract = session.contract
   print(report.heading(contract, Clock.now()))
 
-  Facts { account, requests, cuts, found_at: now } = session.gather()
+  Facts { account, requests, on_hold, cuts, found_at: now } = session.gather()
   plan = planner.make_plan(contract, account, cuts, requests, now)
   if not plan.order.is_empty() { print(report.planned_order(plan.order)) }
   print(report.outlook(contract, cuts, plan, now))
-  print(report.staff_findings(contract, session.staff, account))
+  print(report.staff_findings(contract, session.staff, account, on_hold))
   print(report.unconfirmed_orders(session.ledger.unconfirmed))
 }
 
@@ -343,7 +351,7 @@ fn Session.trim(edit self, messages: Messenger) -> List<Undelivered> {
       :outdated(problem) => last_problem = problem
       :done => {
         print(report.outlook(@contract, facts.cuts, plan, now))
-        print(report.staff_findings(@contract, @staff, facts.account))
+        print(report.staff_findings(@contract, @staff, facts.account, facts.on_hold))
         return undelivered
       }
     }

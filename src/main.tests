@@ -975,6 +975,75 @@ test "a mistake in the list stops a plan or a run before anything is sent, but n
   })
 }
 
+// ## Unknown names
+
+const on_hold = "Requests on hold\n  id  unknown user  wants\n"
+
+fn correct_request(typed: Str, user: Str, tier: Str) {
+  filed = read_file("office/requests.csv") else panic("someone has asked")
+  write_file("office/requests.csv", filed.replace(typed, user))
+  Peers.note_request(user, tier, Clock.now())
+}
+
+test "a request for an unknown name is on hold until its row or the list is corrected" {
+  user = each("bob", "bbo")
+  with_office(() => {
+    set_plain_terms()
+    Peers.set_counts(0, 0, 0)
+    list_staff(["bob,,", "cy,,"])
+    for name in ["bbo", "cy"] { ask(name, "basic") }
+    for report in reports_on(0) {
+      expect report.contains("{on_hold}  1   bbo           basic\n")
+    }
+
+    expect Peers.seats.keys() == ["cy"] and Peers.counts.values() == [1, 0, 0]
+
+    list_staff(["{user},,", "cy,,"])
+    correct_request("bbo", user, "basic")
+    expect not reports_on(1).any(report => report.contains(on_hold))
+    expect Peers.tier_of(user) == "basic" and Peers.counts.values() == [2, 0, 0]
+  })
+}
+
+test "a request that's on hold takes no seat and waits for none, and all its rows are shown" {
+  with_office(() => {
+    give_ann_the_only_seat()
+    list_staff(["ann,,", "cy,,"])
+    for (user, tier) in [("bbo", "top"), ("bbo", "pro"), ("cy", "pro")] { ask(user, tier) }
+    for today in [0, 15] {
+      expect run_on(today).contains("{on_hold}  1   bbo           top\n  2   bbo           pro\n")
+    }
+
+    expect Peers.seats.keys() == ["cy"] and Peers.counts.values() == [0, 1, 0]
+  })
+}
+
+test "a holder who's missing from the list can still ask for more" {
+  with_office(() => {
+    give_ann_the_only_seat()
+    list_staff([])
+    ask("ann", "top")
+    expect not run_on(0).contains(on_hold) and Peers.tier_of("ann") == "top"
+  })
+}
+
+test "a misspelled request to give up a seat is on hold, and a use meanwhile calls it off" {
+  comes_back = each(false, true)
+  with_office(() => {
+    give_ann_the_only_seat()
+    list_staff(["ann,,"])
+    _ = run_on(0)
+    ask("nan", "none")
+    expect run_on(1).contains(on_hold)
+    if comes_back { ann_uses("pro") }
+    _ = run_on(2)
+
+    correct_request("nan", "ann", "none")
+    expect run_on(3).contains(called_off) == comes_back
+    expect Peers.tier_of("ann") == if comes_back { "pro" } else { "none" }
+  })
+}
+
 // ## History
 
 test "the history lists every order, with totals and what's still in doubt" {

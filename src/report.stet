@@ -148,9 +148,20 @@ fn unlisted_holders(contract: Contract, staff: Staff, account: Account) -> Text 
   section("Holders not on the staff list", ["user", "has"], 2, rows)
 }
 
-// Where the staff list disagrees with the seats, as they were before the order.
-pub fn staff_findings(contract: Contract, staff: Staff, account: Account) -> Text {
-  findings = unlisted_holders(contract, staff, account)
+fn requests_on_hold(requests: [Request]) -> Text {
+  rows: List<List<Text>> =
+    requests.flat_map(request => request.rows).map(row => [row.id, row.user, row.tier])
+  section("Requests on hold", ["id", "unknown user", "wants"], 3, rows)
+}
+
+// Where the staff list disagrees with the requests, or the seats as they were before the order.
+pub fn staff_findings(
+  contract: Contract,
+  staff: Staff,
+  account: Account,
+  on_hold: [Request],
+) -> Text {
+  findings = requests_on_hold(on_hold) + unlisted_holders(contract, staff, account)
   if findings.is_empty() { "" } else { "\n== To check with personnel ==\n{findings}" }
 }
 

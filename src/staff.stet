@@ -1,7 +1,7 @@
 // Personnel's list of staff, as it's exported to staff.csv.
 import csv
 import time
-import ./account { user_named }
+import ./account { Account, user_named }
 
 pub type Keep = until(time.Date) | always
 
@@ -11,6 +11,10 @@ pub data Person { last_day: time.Date? = none, keep: Keep? = none }
 pub data Staff { has_list: Bool = false, people: Map<Text, Person> = Map() }
 
 pub fn Staff.omits(self, user: Str) -> Bool { @has_list and not @people.has(user) }
+
+pub fn Staff.is_unknown(self, account: Account, user: Str) -> Bool {
+  @omits(user) and not account.seats.has(user)
+}
 
 // ## Reading the list
 

@@ -1,10 +1,12 @@
 // A second look at each order, against the rules that matter most. It works from the order's own
 // words, and shares no code with the planner, so that one mistake can't get past both.
+import time
 import ./account { Account, Seat }
 import ./contract { Contract }
 import ./idle { Cut, Warning }
 import ./order { Change, Order }
 import ./requests { Request }
+import ./staff { Staff }
 
 // A tier's rank, or -1 for no seat.
 fn level(contract: Contract, tier: Str) -> Int { contract.rank_of(tier) else -1 }
@@ -59,6 +61,24 @@ pub fn is_fair_to_users(
     account.seats.get(change.user) is some(seat)
       and warnings.get(change.user) is some(some(warning))
       and honors_warning(contract, seat, warning, change, now)
+  })
+}
+
+// With a list, nobody gains a seat or a higher tier after their last day, or if they're neither on
+// it nor a holder.
+pub fn gives_only_to_staff(
+  contract: Contract,
+  account: Account,
+  staff: Staff,
+  order: Order,
+  now: Moment,
+) -> Bool {
+  not staff.has_list or order.changes.all(change => {
+    held = account.seats.get(change.user)?.tier else -1
+    if level(contract, change.to) <= held { return true }
+    person = staff.people.get(change.user) else return held >= 0
+    last_day = person.last_day else return true
+    time.date(now) <= last_day
   })
 }
 

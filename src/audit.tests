@@ -1,7 +1,8 @@
 import ./account { Use }
 import ./contract { Count }
 import ./order { Purchase, Reason, Reduction, TierCount }
-import ./samples { basic, midnight, pro, sample_contract, top }
+import ./samples { basic, date, midnight, pro, sample_contract, top }
+import ./staff { Person }
 
 fn empty_order() -> Order {
   Order { version: 1, counts: [], changes: [], reductions: [] }
@@ -138,4 +139,34 @@ test "in the window, a tier above someone's need passes only if it ends within i
   now = midnight(today)
   expect renews_no_dearer_seat(sample_contract(), [cut], [], order, now) == is_allowed
   expect renews_no_dearer_seat(sample_contract(), [], [request], order, now) == is_allowed
+}
+
+fn listing_ann(person: Person) -> Staff {
+  Staff { has_list: true, people: Map.of_pairs([("ann", person)]) }
+}
+
+// Ann is put on pro as March 2 begins.
+fn may_have_pro(staff: Staff, held: Size?) -> Bool {
+  var account = Account { version: 1, counts: [1, 1, 1], seats: Map() }
+  if held is some(tier) {
+    account.seats["ann"] = Seat { holder: "ann", tier, since: Moment.epoch(), uses: [] }
+  }
+
+  from = sample_contract().name_of(held)
+  order = Order {
+    ..empty_order(),
+    changes: [Change { user: "ann", from, to: "pro", reason: :requested }],
+  }
+
+  gives_only_to_staff(sample_contract(), account, staff, order, midnight("2027-03-02"))
+}
+
+test "a gain passes only if it's for neither a leaver nor an unknown name" {
+  leaver = listing_ann(Person { last_day: date("2027-03-01") })
+  expect may_have_pro(Staff {}, none) and may_have_pro(listing_ann(Person {}), none)
+  expect may_have_pro(listing_ann(Person { last_day: date("2027-03-02") }), none)
+  expect may_have_pro(Staff { has_list: true }, basic) and may_have_pro(leaver, top)
+
+  expect not may_have_pro(Staff { has_list: true }, none)
+  expect not may_have_pro(leaver, none) and not may_have_pro(leaver, basic)
 }

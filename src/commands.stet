@@ -1,4 +1,5 @@
 // What each command does, in order.
+import time
 import uuid
 import ./account { Account }
 import ./contract { Contract }
@@ -76,8 +77,8 @@ fn Session.catch_up(edit self) -> Account {
   account
 }
 
-// Returns the open requests, after calling off any that a use has overtaken.
-fn Session.read_requests(edit self, account: Account) -> List<Request> {
+// Returns the open requests, after calling off leavers', and any that a use has overtaken.
+fn Session.read_requests(edit self, account: Account, read_at: Moment) -> List<Request> {
   claim if succeeds {
     every request in result { request.is_open(old @ledger.closed) }
   }
@@ -88,10 +89,14 @@ fn Session.read_requests(edit self, account: Account) -> List<Request> {
     }
   }
 
-  read_at = Clock.now()
   var requests = @office.open_requests(@contract, @ledger).values()
   @ledger.note_requests(requests, read_at)
   @ledger.add_conditions(account, edit requests, read_at)
+
+  too_late = requests.filter(request => request.comes_too_late(@staff, read_at))
+  for request in too_late { @ledger.call_off(request, read_at) }
+  print(report.leavers_requests(@staff, too_late))
+  requests.retain(request => not request.comes_too_late(@staff, read_at))
 
   overtaken = requests.filter(request => request.is_overtaken(account))
   for request in overtaken { @ledger.call_off(request, read_at) }
@@ -151,10 +156,10 @@ fn Session.gather(edit self) -> Facts {
 
   @ledger.dedicate_to(@contract.product)
   var account = @catch_up()
-  var requests = @read_requests(account)
+  found_at = Clock.now()
+  var requests = @read_requests(account, found_at)
   on_hold = requests.filter(request => @staff.is_unknown(account, request.user))
   requests.retain(request => not @staff.is_unknown(account, request.user))
-  found_at = Clock.now()
 
   // Whoever has an open request is dealt with by that, and not as idle.
   askers = Set.of(requests.map(request => request.user))
@@ -254,7 +259,7 @@ pub fn preview(office: Office) {
   print(report.heading(contract, Clock.now()))
 
   Facts { account, requests, on_hold, cuts, found_at: now } = session.gather()
-  plan = planner.make_plan(contract, account, cuts, requests, now)
+  plan = planner.make_plan(contract, account, session.staff, cuts, requests, now)
   if not plan.order.is_empty() { print(report.planned_order(plan.order)) }
   print(report.outlook(contract, cuts, plan, now))
   print(report.staff_findings(contract, session.staff, account, on_hold))
@@ -319,7 +324,7 @@ fn Session.trim(edit self, messages: Messenger) -> List<Undelivered> {
   }
 
   // Each plan is made from the latest facts, and its order takes its names from them.
-  claim before planner.make_plan(_, account, _, open, _) {
+  claim before planner.make_plan(_, account, _, _, open, _) {
     last Session.gather returned latest
       and identical(latest.account, account)
       and latest.requests == open
@@ -346,7 +351,11 @@ fn Session.trim(edit self, messages: Messenger) -> List<Undelivered> {
     unreachable = Set.of(undelivered.filter(one => one.cause == :unreachable).map(one => one.user))
     cuts = facts.cuts.filter(cut => not unreachable.has(cut.user))
     now = Clock.now()  // The window may have closed while the warnings were sent.
-    plan = planner.make_plan(@contract, facts.account, cuts, facts.requests, now)
+
+    // Someone's last day may have ended too, and then their requests have to be closed.
+    if @staff.has_list and time.date(now) != time.date(facts.found_at) { continue }
+
+    plan = planner.make_plan(@contract, facts.account, @staff, cuts, facts.requests, now)
     match @place(facts.account, plan.order) {
       :outdated(problem) => last_problem = problem
       :done => {

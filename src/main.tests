@@ -926,6 +926,7 @@ fn reports_on(number: Int) -> List<Text> {
 // Each row is `user,last_day,keep_until`.
 fn list_staff(rows: [Text]) {
   write_file("office/staff.csv", "user,last_day,keep_until\n{rows.join("\n")}\n")
+  Peers.note_staff(rows)
 }
 
 // Fay last used her basic seat on day -1, and Gus his on day -100.
@@ -1041,6 +1042,61 @@ test "a misspelled request to give up a seat is on hold, and a use meanwhile cal
     correct_request("nan", "ann", "none")
     expect run_on(3).contains(called_off) == comes_back
     expect Peers.tier_of("ann") == if comes_back { "pro" } else { "none" }
+  })
+}
+
+// ## Requests from people who have left
+
+const closed_for_leaving = "Requests that are closed, because the user has left\n"
+
+test "a leaver's request is closed for good, and only a new one gets them a seat" {
+  with_office(() => {
+    set_plain_terms()
+    Peers.set_counts(0, 0, 0)
+    list_staff(["dan,{date_of(-1)},"])
+    ask("dan", "pro")
+    since = checkpoint()
+    for report in reports_on(0) {
+      expect report.contains(
+        "{closed_for_leaving}  id  user  wants  last day\n  1   dan   pro    {date_of(-1)}"
+      )
+    }
+
+    list_staff(["dan,,"])
+    expect not reports_on(1).any(report => report.contains("dan"))
+    expect since.outgoing_calls("PUT").is_empty()
+
+    ask("dan", "pro")
+    _ = reports_on(2)
+    expect Peers.tier_of("dan") == "pro" and Peers.counts.values() == [0, 1, 0]
+  })
+}
+
+test "a request is met on its user's last day, unless that ends while the warnings are being sent" {
+  is_slow = each(false, true)
+  with_office(() => {
+    give_fay_and_gus_seats()
+    list_staff(["dan,{date_of(0)},"])
+    ask("dan", "pro")
+    wait(day(0) + 15h - 4s - Clock.now())
+    if is_slow { set_peer("messages", :slow(8s)) }
+    expect run().contains(closed_for_leaving) == is_slow
+    expect Peers.bought == (if is_slow { 0 } else { 1 }) and Peers.inbox("gus").size == 1
+  })
+}
+
+test "a purchase that's still on its way is called off if its user turns out to have left" {
+  with_office(() => {
+    ask("dan", "top")
+    wait_until(0)
+    set_ordering(:late(20s))
+    expect run_command("run office").exit_code == 5
+
+    set_peer("vendor", :ok)
+    list_staff(["dan,{date_of(-1)},"])
+    expect run().contains(closed_for_leaving)
+    wait(1m)
+    expect Peers.bought == 0
   })
 }
 

@@ -7,6 +7,7 @@ import ./idle { Cut }
 import ./order { Change, Order, Purchase, Reason, Reduction, TierCount }
 import ./pool { Pool }
 import ./requests { Request, Row }
+import ./staff { Staff }
 
 pub data Plan {
   order: Order,
@@ -375,6 +376,7 @@ fn Draft.reductions(self, contract: Contract, account: Account) -> List<Reductio
 pub fn make_plan(
   contract: Contract,
   account: Account,
+  staff: Staff,
   cuts: [Cut],
   requests: [Request],
   now: Moment,
@@ -408,8 +410,9 @@ pub fn make_plan(
     }
   }
 
-  // These three hold because they're checked below.
+  // These four hold because they're checked below.
   claim audit.is_fair_to_users(contract, account, cuts, requests, result.order, now)
+  claim audit.gives_only_to_staff(contract, account, staff, result.order, now)
   claim audit.buys_only_what_is_needed(contract, account, result.order)
   claim audit.renews_no_dearer_seat(contract, cuts, requests, result.order, now)
 
@@ -451,6 +454,10 @@ pub fn make_plan(
 
   if not audit.is_fair_to_users(contract, account, cuts, requests, proposed, now) {
     panic("the plan would take a seat unfairly")
+  }
+
+  if not audit.gives_only_to_staff(contract, account, staff, proposed, now) {
+    panic("the plan would give a seat to someone who isn't on the staff")
   }
 
   if not audit.buys_only_what_is_needed(contract, account, proposed) {

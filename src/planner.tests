@@ -9,6 +9,7 @@ type Scene {
   now: Moment,
   account: Account,
   contract: Contract = sample_contract(),
+  staff: Staff = Staff {},
   cuts: List<Cut> = [],
   requests: List<Request> = [],
 }
@@ -40,7 +41,9 @@ fn Scene.asks(edit self, user: Str, tier: Rank?, days_to_spare: Int? = none) {
   @requests.push(Request { user, tier, needed_by, rows: [row] })
 }
 
-fn Scene.plan(self) -> Plan { make_plan(@contract, @account, @cuts, @requests, @now) }
+fn Scene.plan(self) -> Plan {
+  make_plan(@contract, @account, @staff, @cuts, @requests, @now)
+}
 
 fn Plan.counts(self) -> List<Int> { @order.counts.map(count => count.seats) }
 

@@ -118,6 +118,18 @@ pub fn called_off_requests(contract: Contract, requests: [Request]) -> Text {
   section(title, ["id", "user", "wants"], 3, rows)
 }
 
+fn last_day(staff: Staff, leaver: Str) -> Text {
+  "{staff.last_day(leaver) else panic("a leaver has a last day")}"
+}
+
+pub fn leavers_requests(staff: Staff, requests: [Request]) -> Text {
+  rows: List<List<Text>> = requests
+    .flat_map(request => request.rows)
+    .map(row => [row.id, row.user, row.tier, last_day(staff, row.user)])
+  title = "Requests that are closed, because the user has left"
+  section(title, ["id", "user", "wants", "last day"], 4, rows)
+}
+
 fn seat_counts(contract: Contract, plan: Plan) -> Text {
   var rows = List<List<Text>>()
   for rank, tier in contract.tiers {

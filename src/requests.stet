@@ -3,6 +3,7 @@ import csv
 import time
 import ./account { Account, user_named }
 import ./contract { Contract, Rank, covers, no_seat }
+import ./staff { Staff }
 
 type Cell = Text where not it.is_blank(), "can't be blank"
 
@@ -48,6 +49,11 @@ pub fn Request.is_overtaken(self, account: Account) -> Bool {
   @unless_used_after is some(after)
     and account.seats.get(@user) is some(seat)
     and seat.uses.any(use => use.at > after and not covers(@tier, use.tier))
+}
+
+// Someone who has left can ask only to give up their seat.
+pub fn Request.comes_too_late(self, staff: Staff, now: Moment) -> Bool {
+  @tier is not none and staff.has_left(@user, now)
 }
 
 pub data BadRequest { problem: Text }

@@ -49,6 +49,7 @@ pub shared type Services {
   pub asked_for: Map<Text, Ask> = Map(),        // each user's latest request
   pub deliveries: Map<Text, Delivery> = Map(),  // by idempotency key
   pub bad_addresses: Map<Text, Int> = Map(),    // the status that each gets
+  pub last_days: Map<Text, time.Date> = Map(),  // as the staff list has them
 }
 
 pub Services is Peers {
@@ -110,6 +111,7 @@ fn Services.take_order(edit self, id: Str, request: PeerRequest) -> FakeResponse
 }
 
 fn Services.change_seat(edit self, change: SeatChange, now: Moment) {
+  if @has_left(change.user, now) { expect level(change.tier) <= level(@tier_of(change.user)) }
   previous = @seats.swap_remove(change.user)
   if @asked_for.get(change.user) is some(ask) and level(change.tier) >= level(ask.tier) {
     // If they were ever warned about this seat, their request has to be their last word.
@@ -145,6 +147,19 @@ fn Services.change_seat(edit self, change: SeatChange, now: Moment) {
 
 pub fn Services.note_request(edit self, user: Str, tier: Str, at: Moment) {
   @asked_for[user] = Ask { tier, at }
+}
+
+// Each row is `user,last_day,keep_until`.
+pub fn Services.note_staff(edit self, rows: [Text]) {
+  @last_days = Map()
+  for row in rows {
+    [user, last_day, _] = row.split(',').list() else panic("a row has three cells")
+    if time.Date.parse(last_day) is some(day) { @last_days[user] = day }
+  }
+}
+
+fn Services.has_left(self, user: Str, at: Moment) -> Bool {
+  @last_days.get(user) is some(day) and day < time.date(at)
 }
 
 pub fn Services.held(self, tier: Str) -> Int { @seats.count((_, seat) => seat.tier == tier) }

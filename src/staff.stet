@@ -16,6 +16,19 @@ pub fn Staff.is_unknown(self, account: Account, user: Str) -> Bool {
   @omits(user) and not account.seats.has(user)
 }
 
+// The last moment of a day in UTC. A Moment counts microseconds.
+pub fn end_of(day: time.Date) -> Moment {
+  claim result.micros() == (time.epoch_day(day) + 1) * 86_400_000_000 - 1
+
+  day.start_of_day() + 24h - 1us
+}
+
+pub fn Staff.last_day(self, user: Str) -> time.Date? { @people.get(user)?.last_day }
+
+pub fn Staff.has_left(self, user: Str, now: Moment) -> Bool {
+  @last_day(user) is some(day) and end_of(day) < now
+}
+
 // ## Reading the list
 
 pub data BadList { line: Int, problem: Text }

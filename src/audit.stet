@@ -6,7 +6,7 @@ import ./contract { Contract }
 import ./idle { Cut, Warning }
 import ./order { Change, Order }
 import ./requests { Request }
-import ./staff { Staff }
+import ./staff { Person, Staff }
 
 // A tier's rank, or -1 for no seat.
 fn level(contract: Contract, tier: Str) -> Int { contract.rank_of(tier) else -1 }
@@ -40,11 +40,20 @@ fn honors_request(contract: Contract, account: Account, request: Request, change
     and change.reason == :requested_after_warning(after)
 }
 
-// Everyone whose seat changes either has a request that still holds, or was duly warned. A warning
-// overrules a request only to take the whole seat.
+// The list gives this last day, it's over, and they haven't used the seat or been given it since.
+fn honors_last_day(seat: Seat, person: Person, day: time.Date, now: Moment) -> Bool {
+  person.last_day == day
+    and day < time.date(now)
+    and time.date(seat.since) <= day
+    and seat.uses.all(use => time.date(use.at) <= day)
+}
+
+// Everyone whose seat changes has left, or has a request that still holds, or was duly warned. A
+// warning overrules a request only to take the whole seat.
 pub fn is_fair_to_users(
   contract: Contract,
   account: Account,
+  staff: Staff,
   cuts: [Cut],
   requests: [Request],
   order: Order,
@@ -53,6 +62,13 @@ pub fn is_fair_to_users(
   warnings = Map.of(cuts, cut => (cut.user, cut.warning))
   asked_for = Map.of(requests, request => (request.user, request))
   order.changes.all(change => {
+    if change.reason is :left(day) {
+      return level(contract, change.to) < 0
+        and account.seats.get(change.user) is some(seat)
+        and staff.people.get(change.user) is some(person)
+        and honors_last_day(seat, person, day, now)
+    }
+
     is_reclaimed = change.reason is :idle(_) and level(contract, change.to) < 0
     if not is_reclaimed and asked_for.get(change.user) is some(request) {
       return honors_request(contract, account, request, change)

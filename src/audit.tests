@@ -2,7 +2,6 @@ import ./account { Use }
 import ./contract { Count }
 import ./order { Purchase, Reason, Reduction, TierCount }
 import ./samples { basic, date, midnight, pro, sample_contract, top }
-import ./staff { Person }
 
 fn empty_order() -> Order {
   Order { version: 1, counts: [], changes: [], reductions: [] }
@@ -12,6 +11,7 @@ fn empty_order() -> Order {
 data Demotion {
   since: Moment = Moment.epoch(),
   uses: List<Use> = [],
+  staff: Staff = Staff {},
   is_warned: Bool = true,
   requests: List<Request> = [],
   to: Text = "basic",
@@ -42,7 +42,7 @@ fn Demotion.passes(self) -> Bool {
     changes: [Change { user: "ann", from: "pro", to: @to, reason: @reason }],
   }
 
-  is_fair_to_users(sample_contract(), account, [cut], @requests, order, midnight(@today))
+  is_fair_to_users(sample_contract(), account, @staff, [cut], @requests, order, midnight(@today))
 }
 
 test "a loss passes only if it was asked for, or the warning is honored" {
@@ -169,4 +169,25 @@ test "a gain passes only if it's for neither a leaver nor an unknown name" {
 
   expect not may_have_pro(Staff { has_list: true }, none)
   expect not may_have_pro(leaver, none) and not may_have_pro(leaver, basic)
+}
+
+test "leaving takes a seat only after the listed day, from someone who hasn't been active since" {
+  (day, next_day) = (date("2027-03-14"), midnight("2027-03-15"))
+  staff = listing_ann(Person { last_day: day })
+  fair = Demotion { staff, is_warned: false, to: "none", reason: :left(day) }
+  expect Demotion {
+    ..fair,
+    since: next_day - 1us,
+    uses: [Use { tier: pro, at: next_day - 1us }],
+  }.passes()
+
+  expect not Demotion { ..fair, uses: [Use { tier: basic, at: next_day }] }.passes()
+  expect not Demotion { ..fair, since: next_day }.passes()
+  expect not Demotion { ..fair, today: "2027-03-14" }.passes()
+  expect not Demotion { ..fair, to: "basic" }.passes()
+  expect not Demotion { ..fair, reason: :left(date("2027-03-13")) }.passes()
+  expect not Demotion {
+    ..fair,
+    staff: each(Staff { has_list: true }, listing_ann(Person {})),
+  }.passes()
 }

@@ -161,13 +161,18 @@ fn Session.gather(edit self) -> Facts {
   on_hold = requests.filter(request => @staff.is_unknown(account, request.user))
   requests.retain(request => not @staff.is_unknown(account, request.user))
 
-  // Whoever has an open request is dealt with by that, and not as idle.
-  askers = Set.of(requests.map(request => request.user))
-  @ledger.add_requests_as_uses(@contract, askers, edit account)
-  prove every request in requests { askers.has(request.user) }
+  // Whoever has an open request, or loses their seat by leaving, is dealt with by that, and not as
+  // idle. Their earlier requests don't count as uses, so none makes a leaver look active.
+  var exempt = Set.of(requests.map(request => request.user))
+  for departure in @staff.departures(account) {
+    if departure.is_due(found_at) { exempt.add(departure.user) }
+  }
+
+  @ledger.add_requests_as_uses(@contract, exempt, edit account)
+  prove every request in requests { exempt.has(request.user) }
   prove every request in requests { request.meets_condition(account) }
   var cuts = idle.find_cuts(@contract, account, @ledger.warnings, found_at)
-  cuts.retain(cut => not askers.has(cut.user))
+  cuts.retain(cut => not exempt.has(cut.user))
 
   // But a move down can wait for months, so its user can still lose a seat that's not used at all.
   movers = @ledger.moving_down(@contract, account, requests)
@@ -262,7 +267,7 @@ pub fn preview(office: Office) {
   plan = planner.make_plan(contract, account, session.staff, cuts, requests, now)
   if not plan.order.is_empty() { print(report.planned_order(plan.order)) }
   print(report.outlook(contract, cuts, plan, now))
-  print(report.staff_findings(contract, session.staff, account, on_hold))
+  print(report.staff_findings(contract, session.staff, account, on_hold, now))
   print(report.unconfirmed_orders(session.ledger.unconfirmed))
 }
 
@@ -360,7 +365,7 @@ fn Session.trim(edit self, messages: Messenger) -> List<Undelivered> {
       :outdated(problem) => last_problem = problem
       :done => {
         print(report.outlook(@contract, facts.cuts, plan, now))
-        print(report.staff_findings(@contract, @staff, facts.account, facts.on_hold))
+        print(report.staff_findings(@contract, @staff, facts.account, facts.on_hold, now))
         return undelivered
       }
     }

@@ -245,7 +245,7 @@ pub fn Ledger.settle(edit self, placed: Placed, was_carried_out: Bool) {
   if not placed.order.is_empty() { @history.push(placed) }
 }
 
-// Closes, as not met, every row of those who lost an idle seat, even one that's out of the file.
+// Closes, as not met, every row of those whose seats were reclaimed, even one out of the file.
 fn Ledger.close_reclaimed(edit self, placed: Placed) {
   claim every id, row in @open_rows {
     if placed.order.reclaims_from(row.user) { @closed.get(id)?.was_met == false }
@@ -308,11 +308,11 @@ spec fn Ledger.has_met(self, contract: Contract, user: Str, use: Use) -> Bool {
 }
 
 // Asking for a tier counts as using it, so someone who is warned can keep their seat by asking.
-// That leaves out `askers`, whose open requests overrule their earlier ones.
+// That leaves out the `exempt`, such as those whose open requests overrule their earlier ones.
 pub fn Ledger.add_requests_as_uses(
   self,
   contract: Contract,
-  askers: Set<Text>,
+  exempt: Set<Text>,
   edit account: Account,
 ) {
   // No use that the vendor reported is lost, and only a request that was met adds one.
@@ -325,10 +325,10 @@ pub fn Ledger.add_requests_as_uses(
   }
 
   claim every user, _ in account.seats { (old account).seats.has(user) }
-  claim every user in askers { account.seats.get(user) == (old account).seats.get(user) }
+  claim every user in exempt { account.seats.get(user) == (old account).seats.get(user) }
 
   for _, request in @closed {
-    if not request.was_met or askers.has(request.user) { continue }
+    if not request.was_met or exempt.has(request.user) { continue }
     tier = contract.rank_of(request.tier) else continue
     if edit account.seats.get(request.user) is some(seat) {
       seat.uses.push(Use { tier, at: request.at })

@@ -1100,6 +1100,131 @@ test "a purchase that's still on its way is called off if its user turns out to 
   })
 }
 
+// ## The seats of people who have left
+
+fn midnight_on(number: Int) -> Moment { day(number) - 9h }
+
+fn ann_left_on(number: Int) -> Text { "ann   pro   none  left on {date_of(number)}\n" }
+
+fn ann_is_active() -> Text {
+  "Active after leaving\n  user  has  last day\n  ann   pro  {date_of(10)}\n"
+}
+
+// Her last day is day 10, and she uses her seat at 23:00.
+fn see_ann_off(keep_until: Str = "") {
+  list_staff(["ann,{date_of(10)},{keep_until}"])
+  Peers.record_use("ann", "pro", day(10))
+  _ = reports_on(10)
+  expect Peers.tier_of("ann") == "pro"
+  Peers.record_use("ann", "pro", midnight_on(11) - 1h)
+}
+
+test "a seat is reclaimed once the last day is over, with no warning, and returned like any other" {
+  (minimum, was_warned, keep_until) =
+    each((0, false, ""), (1, false, ""), (0, true, ""), (0, false, "always"))
+  with_office(() => {
+    give_ann_the_only_seat()
+    set_plain_terms(pro_minimum: minimum)
+    if was_warned { _ = reports_on(0) }
+    see_ann_off(keep_until)
+    for report in reports_on(11) {
+      expect report.contains(ann_left_on(10))
+      expect report.contains("pro    none      1         480.00") == (minimum == 0)
+    }
+
+    expect Peers.seats.is_empty() and Peers.counts.values() == [0, 1, 0]
+    expect Peers.deliveries.size == if was_warned { 1 } else { 0 }
+    expect run_command("history office").stdout.contains(ann_left_on(10))
+
+    _ = reports_on(170)
+    expect Peers.counts.values() == [0, minimum, 0]
+  })
+}
+
+test "someone who is active after leaving keeps their seat, until their last day is corrected" {
+  is_order_on_its_way = each(false, true)
+  with_office(() => {
+    give_ann_the_only_seat()
+    see_ann_off()
+    if is_order_on_its_way {
+      wait_until_noon(11)
+      set_ordering(:slow(10s))
+      (report, _) = tasks.all(() => run(), () => ann_uses("pro"))
+      expect report.count(ann_is_active()) == 1
+    } else {
+      Peers.record_use("ann", "pro", midnight_on(11) + 30m)
+      expect reports_on(11).all(report => report.contains(ann_is_active()))
+    }
+
+    expect reports_on(12).all(report => report.contains(ann_is_active()))
+      and Peers.orders.is_empty()
+    list_staff(["ann,{date_of(11)},"])
+    expect reports_on(13).all(report => report.contains(ann_left_on(11))) and Peers.seats.is_empty()
+  })
+}
+
+test "a last day ends at midnight, for a use of any tier" {
+  (early, tier) = (each(0us, 1us), each("basic", "pro"))
+  with_office(() => {
+    give_ann_the_only_seat()
+    see_ann_off()
+    Peers.record_use("ann", tier, midnight_on(11) - early)
+    _ = reports_on(11)
+    expect Peers.seats.is_empty() == (early == 1us)
+  })
+}
+
+test "someone who was given their seat after leaving can't ask for more, and loses it when idle" {
+  with_office(() => {
+    set_plain_terms()
+    ask("ann", "pro")
+    _ = run_on(11)
+    list_staff(["ann,{date_of(10)},"])
+    ask("ann", each("basic", "pro", "top"))
+    expect run_on(12).contains(closed_for_leaving)
+    expect run_on(102).contains(ann_is_active()) and Peers.inbox("ann").size == 1
+    expect run_on(117).contains("ann   pro   none  unused since") and Peers.bought == 0
+  })
+}
+
+test "a leaver's request to give up their seat works, whether or not they're active" {
+  is_active = each(false, true)
+  with_office(() => {
+    give_ann_the_only_seat()
+    see_ann_off()
+    if is_active { Peers.record_use("ann", "pro", day(11)) }
+    ask("ann", "none")
+    report = run_on(12)
+    expect report.contains(if is_active { "ann   pro   none  requested" } else { ann_left_on(10) })
+    expect not report.contains("Requests") and not run_on(13).contains("ann")
+  })
+}
+
+test "a request that was met after someone's last day doesn't make them active" {
+  with_office(() => {
+    give_ann_the_only_seat()
+    ask("ann", "pro")
+    expect run_on(11).contains("Requests that needed no change")
+    list_staff(["ann,{date_of(10)},"])
+    expect run_on(12).contains(ann_left_on(10))
+  })
+}
+
+test "whatever goes wrong as a leaver's seat is taken, their waiting request never brings it back" {
+  mishap = each(Mishap.all)
+  with_office(() => {
+    give_ann_the_only_seat()
+    ask("ann", "basic")
+    see_ann_off()
+    wait_until(11)
+    run_despite(mishap)
+    _ = run_on(12)
+
+    list_staff(["ann,,"])
+    expect not run_on(170).contains("ann") and Peers.counts.values() == [0, 0, 0]
+  })
+}
+
 // ## History
 
 test "the history lists every order, with totals and what's still in doubt" {

@@ -1,13 +1,15 @@
 // All that one run asks of the vendor, which carries it out whole or not at all. Orders are saved,
 // so they name their tiers. "none" stands for no seat.
+import time
 import ./contract { Contract, Money, Rank, no_seat }
 import ./requests { Request, Row }
 
-// If a reason has a time, the vendor refuses the order if what's taken has been used since then.
+// If a reason has a time or a day, the vendor refuses the order if what's taken was used after it.
 pub type Reason =
   | requested
   | requested_after_warning(unused_since: Moment)
   | idle(unused_since: Moment)
+  | left(last_day: time.Date)
 
 pub data Change { user: Text, from: Text, to: Text, reason: Reason }
 
@@ -41,17 +43,17 @@ pub spec fn Order.closes_part_of(self, request: Request) -> Bool {
 
 pub spec fn Order.reclaims_from(self, user: Str) -> Bool {
   any change in @changes {
-    change.user == user and change.to == "none" and change.reason is :idle(_)
+    change.user == user and change.to == "none" and change.reason is :idle(_) | :left(_)
   }
 }
 
-// Those who lose their whole seat for not using it.
+// Those who lose their whole seat for not using it, or for leaving.
 pub fn Order.reclaimed_users(self) -> Set<Text> {
   claim every user: Text { result.has(user) == @reclaims_from(user) }
 
   var users = Set<Text>()
   for change in @changes {
-    if change.to == no_seat and change.reason is :idle(_) { users.add(change.user) }
+    if change.to == no_seat and change.reason is :idle(_) | :left(_) { users.add(change.user) }
   }
 
   users

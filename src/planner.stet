@@ -7,7 +7,7 @@ import ./idle { Cut }
 import ./order { Change, Order, Purchase, Reason, Reduction, TierCount }
 import ./pool { Pool }
 import ./requests { Request, Row }
-import ./staff { Staff }
+import ./staff { Departure, Staff }
 
 pub data Plan {
   order: Order,
@@ -75,11 +75,17 @@ fn Draft.add_people(
   edit self,
   contract: Contract,
   account: Account,
+  staff: Staff,
   cuts: [Cut],
   requests: [Request],
   now: Moment,
 ) {
   var askers = Set.of(requests.map(request => request.user))
+  for departure in staff.departures(account) {
+    if departure.is_due(now) { _ = askers.swap_remove(departure.user) }
+    @add_departure(contract, departure, now)
+  }
+
   for cut in cuts {
     if cut.is_due(now) { _ = askers.swap_remove(cut.user) }
     @add_cut(contract, cut, now)
@@ -94,6 +100,13 @@ fn Draft.add_people(
       reason: reason_for(request),
       needed_by: request.needed_by,
     })
+  }
+}
+
+fn Draft.add_departure(edit self, contract: Contract, departure: Departure, now: Moment) {
+  Departure { user, from, last_day } = departure
+  if departure.is_due(now) {
+    @add_move(contract, Move { user, from, need: none, reason: :left(last_day) })
   }
 }
 
@@ -411,14 +424,14 @@ pub fn make_plan(
   }
 
   // These four hold because they're checked below.
-  claim audit.is_fair_to_users(contract, account, cuts, requests, result.order, now)
+  claim audit.is_fair_to_users(contract, account, staff, cuts, requests, result.order, now)
   claim audit.gives_only_to_staff(contract, account, staff, result.order, now)
   claim audit.buys_only_what_is_needed(contract, account, result.order)
   claim audit.renews_no_dearer_seat(contract, cuts, requests, result.order, now)
 
   is_open = contract.is_window_open(now)
   var draft = Draft { pool: Pool(account) }
-  draft.add_people(contract, account, cuts, requests, now)
+  draft.add_people(contract, account, staff, cuts, requests, now)
   draft = draft.with_seats_found(contract, is_open)
 
   // The reductions are worked out on a copy, which is only adopted if the window is open.
@@ -452,7 +465,7 @@ pub fn make_plan(
     requests: closed,
   }
 
-  if not audit.is_fair_to_users(contract, account, cuts, requests, proposed, now) {
+  if not audit.is_fair_to_users(contract, account, staff, cuts, requests, proposed, now) {
     panic("the plan would take a seat unfairly")
   }
 

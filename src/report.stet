@@ -8,7 +8,7 @@ import ./messenger { Undelivered }
 import ./order { Order, Placed, Purchase, Reason, Reduction }
 import ./planner { Plan }
 import ./requests { Request }
-import ./staff { Staff }
+import ./staff { Staff, is_active_after }
 
 pub fn heading(contract: Contract, now: Moment) -> Text {
   window = contract.window(now)
@@ -33,6 +33,7 @@ fn describe(reason: Reason) -> Text {
   match reason {
     :requested | :requested_after_warning(_) => "requested"
     :idle(since) => "unused since at least {time.date(since)}"
+    :left(day) => "left on {day}"
   }
 }
 
@@ -160,6 +161,18 @@ fn unlisted_holders(contract: Contract, staff: Staff, account: Account) -> Text 
   section("Holders not on the staff list", ["user", "has"], 2, rows)
 }
 
+fn active_leavers(contract: Contract, staff: Staff, account: Account, now: Moment) -> Text {
+  var rows = List<List<Text>>()
+  for user, seat in account.seats {
+    day = staff.last_day(user) else continue
+    if staff.has_left(user, now) and is_active_after(seat, day) {
+      rows.push([user, contract.name_of(seat.tier), "{day}"])
+    }
+  }
+
+  section("Active after leaving", ["user", "has", "last day"], 3, rows)
+}
+
 fn requests_on_hold(requests: [Request]) -> Text {
   rows: List<List<Text>> =
     requests.flat_map(request => request.rows).map(row => [row.id, row.user, row.tier])
@@ -172,8 +185,11 @@ pub fn staff_findings(
   staff: Staff,
   account: Account,
   on_hold: [Request],
+  now: Moment,
 ) -> Text {
-  findings = requests_on_hold(on_hold) + unlisted_holders(contract, staff, account)
+  findings = active_leavers(contract, staff, account, now)
+    + requests_on_hold(on_hold)
+    + unlisted_holders(contract, staff, account)
   if findings.is_empty() { "" } else { "\n== To check with personnel ==\n{findings}" }
 }
 

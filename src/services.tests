@@ -113,7 +113,9 @@ fn Services.take_order(edit self, id: Str, request: PeerRequest) -> FakeResponse
 fn Services.change_seat(edit self, change: SeatChange, now: Moment) {
   if @has_left(change.user, now) { expect level(change.tier) <= level(@tier_of(change.user)) }
   previous = @seats.swap_remove(change.user)
-  if @asked_for.get(change.user) is some(ask) and level(change.tier) >= level(ask.tier) {
+  if change.tier == "none" and previous is some(seat) and @is_gone(seat, now) {
+    _ = @asked_for.swap_remove(change.user)
+  } else if @asked_for.get(change.user) is some(ask) and level(change.tier) >= level(ask.tier) {
     // If they were ever warned about this seat, their request has to be their last word.
     if previous is some(seat) and seat.was_used_above(change.tier, ask.at) {
       expect not @inbox(change.user).any(warning => {
@@ -162,6 +164,13 @@ fn Services.has_left(self, user: Str, at: Moment) -> Bool {
   @last_days.get(user) is some(day) and day < time.date(at)
 }
 
+// The holder has left, and has neither used the seat nor been given it since.
+pub fn Services.is_gone(self, seat: FakeSeat, now: Moment) -> Bool {
+  @has_left(seat.user, now)
+    and not @has_left(seat.user, seat.since)
+    and not seat.last_used.any((_, at) => @has_left(seat.user, at))
+}
+
 pub fn Services.held(self, tier: Str) -> Int { @seats.count((_, seat) => seat.tier == tier) }
 
 pub fn Services.tier_of(self, user: Str) -> Text { @seats.get(user)?.tier else "none" }
@@ -169,6 +178,7 @@ pub fn Services.tier_of(self, user: Str) -> Text { @seats.get(user)?.tier else "
 fn Services.deliver(edit self, request: PeerRequest) -> FakeResponse {
   key = request.header("idempotency-key") else panic("a message has a key")
   (to, subject, body) = (request.text_at("to"), request.text_at("subject"), request.text_at("body"))
+  expect not (@seats.get(to) is some(seat) and @is_gone(seat, request.at))
   if @bad_addresses.get(to) is some(status) { return FakeResponse { status } }
   if not @deliveries.has(key) {
     @deliveries[key] = Delivery { to, subject, body, at: request.at }

@@ -1,7 +1,8 @@
 // Personnel's list of staff, as it's exported to staff.csv.
 import csv
 import time
-import ./account { Account, user_named }
+import ./account { Account, Seat, user_named }
+import ./contract { Rank }
 
 pub type Keep = until(time.Date) | always
 
@@ -27,6 +28,24 @@ pub fn Staff.last_day(self, user: Str) -> time.Date? { @people.get(user)?.last_d
 
 pub fn Staff.has_left(self, user: Str, now: Moment) -> Bool {
   @last_day(user) is some(day) and end_of(day) < now
+}
+
+pub fn is_active_after(seat: Seat, day: time.Date) -> Bool {
+  seat.since > end_of(day) or seat.uses.any(use => use.at > end_of(day))
+}
+
+// A seat that's taken back once its holder's last day is over.
+pub data Departure { user: Text, from: Rank, last_day: time.Date }
+
+pub fn Departure.is_due(self, now: Moment) -> Bool { end_of(@last_day) < now }
+
+// The holders who have a last day, past or to come, and haven't been active after it.
+pub fn Staff.departures(self, account: Account) -> List<Departure> {
+  account.seats.filter_map((user, seat) => {
+    last_day = try @last_day(user)
+    if is_active_after(seat, last_day) { return none }
+    Departure { user, from: seat.tier, last_day }
+  })
 }
 
 // ## Reading the list

@@ -2,12 +2,14 @@
 import error
 import json { Json }
 import system
+import time
 import web
 import ./account { Account, Seat, Use, user_named }
 import ./contract { Contract, Count, Rank }
 import ./excerpt
 import ./failure { Failure }
 import ./order { Change, Order, Placed }
+import ./staff
 
 pub type Vendor { api: web.Client }
 
@@ -108,6 +110,7 @@ fn seat_request(account: Account, change: Change) -> SeatRequest {
   unless_used_after: Moment? = match change.reason {
     :requested => none
     :requested_after_warning(since) | :idle(since) => since
+    :left(last_day) => staff.end_of(last_day)
   }
 
   user = account.seats.get(change.user)?.holder else change.user
@@ -124,12 +127,14 @@ fn order_request(account: Account, order: Order) -> OrderRequest {
   }
 }
 
-// A holder is named just as the vendor listed them.
+// A holder is named just as the vendor listed them. A leaver's time is 1 µs before the next day.
 spec fn SeatRequest.asks_for(self, account: Account, change: Change) -> Bool {
   name = if account.seats.get(change.user) is some(seat) { seat.holder } else { change.user }
   @user == name and @tier == change.to and match change.reason {
     :requested => @unless_used_after is none
     :requested_after_warning(since) | :idle(since) => @unless_used_after == since
+    :left(last_day) => @unless_used_after is some(after)
+      and after.micros() + 1 == (time.epoch_day(last_day) + 1) * 86_400_000_000
   }
 }
 

@@ -1,5 +1,5 @@
 import ./order { TierCount }
-import ./samples { midnight }
+import ./samples { date, midnight }
 
 // The claims follow the fields whatever they're called, so this pins the names that are sent.
 test "an order is written as README.md says" {
@@ -16,6 +16,7 @@ test "an order is written as README.md says" {
         reason: :requested_after_warning(since + 1us),
       },
       Change { user: "cat", from: "none", to: "basic", reason: :requested },
+      Change { user: "dan", from: "pro", to: "none", reason: :left(date("2026-10-10")) },
     ],
     reductions: [],
   }
@@ -25,5 +26,6 @@ test "an order is written as README.md says" {
     == `{"version":7,"counts":{"basic":2,"pro":0},"seats":[`
       + `{"user":"ann","tier":"none","unless_used_after":"2026-10-10T00:00:00.000Z"},`
       + `{"user":"bob","tier":"basic","unless_used_after":"2026-10-10T00:00:00.000001Z"},`
-      + `{"user":"cat","tier":"basic"}]}`
+      + `{"user":"cat","tier":"basic"},`
+      + `{"user":"dan","tier":"none","unless_used_after":"2026-10-10T23:59:59.999999Z"}]}`
 }

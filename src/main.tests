@@ -1225,6 +1225,63 @@ test "whatever goes wrong as a leaver's seat is taken, their waiting request nev
   })
 }
 
+// ## Waiting for a last day
+
+// Ann uses her seat through her last day. The run on day 0 finds Cy's request for one like it.
+fn ask_for_anns_seat(last_day: Int, needed_by: Int?) {
+  give_ann_the_only_seat()
+  list_staff(["ann,{date_of(last_day)},", "cy,,"])
+  Peers.record_use("ann", "pro", day(0))
+  ask("cy", "pro", needed_by.map(date_of) else "")
+  _ = reports_on(0)
+}
+
+test "a request waits for the seat of someone who is about to leave" {
+  (needed_by, mishap) = (each<Int?>(15, none), each<Mishap>(:nothing, :reply_is_lost))
+  with_office(() => {
+    ask_for_anns_seat(14, needed_by)
+    Peers.record_use("ann", "pro", day(14))
+    _ = reports_on(14)
+    expect Peers.orders.is_empty()
+
+    wait_until_noon(15)
+    run_despite(mishap)
+    _ = run()
+    expect Peers.seats.keys() == ["cy"] and Peers.counts.values() == [0, 1, 0]
+  })
+}
+
+test "it's bought one if that would come too late, or the last day is too far off" {
+  (last_day, needed_by) = each<(Int, Int?)>((14, 14), (15, none))
+  with_office(() => {
+    ask_for_anns_seat(last_day, needed_by)
+    expect Peers.tier_of("cy") == "pro" and Peers.counts.values() == [0, 2, 0]
+  })
+}
+
+test "it stops waiting if they stay active" {
+  with_office(() => {
+    ask_for_anns_seat(14, none)
+    Peers.record_use("ann", "pro", day(15))
+    _ = reports_on(15)
+    expect Peers.seats.keys() == ["ann", "cy"] and Peers.counts.values() == [0, 2, 0]
+  })
+}
+
+test "a last day frees the seat of someone who can't be warned, and a request waits for it" {
+  status = each(404, 422)
+  with_office(() => {
+    give_ann_the_only_seat()
+    Peers.refuse_mail_to("ann", status)
+    list_staff(["ann,{date_of(5)},", "cy,,"])
+    ask("cy", "pro")
+    wait_until(0)
+    expect run_command("run office").exit_code == 1
+    _ = run_on(6)
+    expect Peers.seats.keys() == ["cy"] and Peers.bought == 0
+  })
+}
+
 // ## History
 
 test "the history lists every order, with totals and what's still in doubt" {

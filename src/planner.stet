@@ -7,7 +7,7 @@ import ./idle { Cut }
 import ./order { Change, Order, Purchase, Reason, Reduction, TierCount }
 import ./pool { Pool }
 import ./requests { Request, Row }
-import ./staff { Departure, Staff }
+import ./staff { Departure, Staff, end_of }
 
 pub data Plan {
   order: Order,
@@ -37,7 +37,8 @@ fn Move.ranks(self) -> (Rank, Rank) {
   (from, need)
 }
 
-// A seat that will be left when its holder's notice ends, unless they come back.
+// A seat that will be left when its holder's notice ends, unless they come back. A last day that's
+// near counts as a notice, so one seat may be expected twice.
 data Expected { holder: Text, from: Rank, to: Rank?, ends: Moment }
 
 // A seat whose notice ends on the day itself might not be reclaimed until the next day's run.
@@ -107,6 +108,8 @@ fn Draft.add_departure(edit self, contract: Contract, departure: Departure, now:
   Departure { user, from, last_day } = departure
   if departure.is_due(now) {
     @add_move(contract, Move { user, from, need: none, reason: :left(last_day) })
+  } else if time.days_between(time.date(now), last_day) <= contract.notice_days {
+    @expected.push(Expected { holder: user, from, to: none, ends: end_of(last_day) })
   }
 }
 
@@ -138,7 +141,11 @@ fn Draft.carry_out(edit self, contract: Contract, move: Move) {
     to = tier
   }
 
-  if move.from is some(from) and not move.is_displaced { @pool.vacate(from) }
+  if move.from is some(from) and not move.is_displaced {
+    @pool.vacate(from)
+    @spoken_for.add(move.user)  // It's free now, so it won't come free again on their last day.
+  }
+
   @record(contract, move, to)
 }
 
@@ -157,7 +164,14 @@ fn Draft.with_seats_found(self, contract: Contract, is_open: Bool) -> Draft {
   draft.fill_all(contract)
   draft.move_down(contract)
 
-  // Someone under notice may have asked to move down. If they can, nobody should be waiting for
+  // Someone who is about to leave may be due to move down. That mustn't convert an awaited seat.
+  idlers = extract(
+    edit draft.downgrades,
+    move => move.reason is :idle(_) and draft.spoken_for.has(move.user),
+  )
+  draft.restore_unless_wanted(idlers)
+
+  // Someone under notice may have asked to move. If they can, nobody should be waiting for
   // their seat, so the plan is made again without those notices, until it bears that out.
   holders = Set.of(@expected.map(seat => seat.holder))
   var moving = holders.intersection(draft.moved_users(contract, is_open))
@@ -290,6 +304,11 @@ fn Draft.move_down(edit self, contract: Contract) {
 fn Draft.move_down_unless_awaited(edit self, contract: Contract) {
   awaited = extract(edit @downgrades, move => @spoken_for.has(move.user))
   @move_down(contract)
+  @restore_unless_wanted(awaited)
+}
+
+// Lets these people move down after all, if nobody who is still waiting could use their seats.
+fn Draft.restore_unless_wanted(edit self, awaited: [Move]) {
   for move in awaited {
     is_wanted = @waiting.any((need, queue) => covers(move.from, need) and not queue.is_empty())
     if not is_wanted { @downgrades.push(move) }

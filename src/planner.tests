@@ -41,6 +41,10 @@ fn Scene.asks(edit self, user: Str, tier: Rank?, days_to_spare: Int? = none) {
   @requests.push(Request { user, tier, needed_by, rows: [row] })
 }
 
+fn Scene.leaves(edit self, user: Str, days_left: Int) {
+  @staff.people[user] = staff.Person { last_day: time.date(@now + 24h * days_left) }
+}
+
 fn Scene.plan(self) -> Plan {
   make_plan(@contract, @account, @staff, @cuts, @requests, @now)
 }
@@ -331,6 +335,55 @@ test "the minimum doesn't close the request of someone who is under notice" {
   expect office.plan().waiting_users() == ["ann"]
 }
 
+// ## People who are about to leave
+
+test "a request waits for a last day that's within the notice, and before the day that it's needed" {
+  (days_left, days_to_spare, waits) = each<(Int, Int?, Bool)>(
+    (0, none, true),
+    (0, 1, true),
+    (0, 0, false),
+    (14, 15, true),
+    (14, 14, false),
+    (15, none, false),
+  )
+  var office = before_window([0, 1, 0])
+  office.holds("ann", pro)
+  office.leaves("ann", days_left)
+  office.asks("cy", each(basic, pro), days_to_spare)
+  expect office.plan().order.is_empty() == waits
+}
+
+test "only one request waits for a seat that's under notice too, and until the sooner end" {
+  (notice_left, days_left, to) = each<(Int, Int, Rank?)>((2, 9, none), (9, 2, none), (9, 2, basic))
+  var office = before_window([0, 1, 0])
+  office.warned("ann", pro, to, notice_left)
+  office.leaves("ann", days_left)
+  office.asks("cy", pro, 3)
+  office.asks("dee", pro)
+  expect office.plan().waiting_users() == ["cy"] and office.plan().counts() == [0, 2, 0]
+}
+
+test "nobody waits for the seat of someone who gives it up, or moves up, before they leave" {
+  wanted = each<Rank?>(none, top)
+  var office = before_window([0, 1, 1])
+  office.holds("ann", pro)
+  office.leaves("ann", 5)
+  office.asks("ann", wanted)
+  for user in ["cy", "dee", "eve"] { office.asks(user, pro) }
+  expect office.plan().waiting.is_empty()
+}
+
+test "a light user who is about to leave isn't moved down at a cost while a request waits" {
+  var office = each(before_window([0, 0, 1]), in_window([0, 0, 1]))
+  office.warned("ann", top, basic)
+  office.leaves("ann", 5)
+  office.asks("cy", top)
+  expect office.plan().order.is_empty() and office.plan().waiting_users() == ["cy"]
+
+  office.account.counts[basic] = 1
+  expect office.plan().moves().sorted() == ["ann: top to basic", "cy: none to top"]
+}
+
 // ## Any office
 
 type Tier = Int where 0 <= it <= 2
@@ -373,10 +426,47 @@ fn any_office(people: [Person], free: [Few; 3], minimums: [Few; 3], is_open: Boo
   office
 }
 
+// Gives people last days by position, where 0 is yesterday. A run finds no cut for someone who has
+// left, and closes their request unless it's for none.
+fn with_last_days(take office: Scene, last_days: [Few?]) -> Scene {
+  for at, last_day in last_days {
+    days = last_day else continue
+    user = "user{at}"
+    office.leaves(user, days - 1)
+    if days > 0 { continue }
+    office.cuts.retain(cut => cut.user != user)
+    office.requests.retain(request => request.user != user or request.tier is none)
+  }
+
+  office
+}
+
+// The seats that are to come free, by holder, and whether each is to be given up altogether.
+fn Scene.coming_seats(self) -> Map<Text, (Rank, Bool)> {
+  var coming = Map<Text, (Rank, Bool)>()
+  for cut in @cuts {
+    if not cut.is_due(@now) { coming[cut.user] = (cut.from, cut.to is none) }
+  }
+
+  for user, _ in @staff.people {
+    if @account.tier_of(user) is some(tier) { coming[user] = (tier, true) }
+  }
+
+  coming
+}
+
+// Someone may be kept where they are for a request that's waiting for their seat.
+fn Scene.is_awaited(self, plan: Plan, user: Str) -> Bool {
+  (held, _) = @coming_seats().get(user) else return false
+  plan.waiting.any(other => {
+    other.tier is some(need) and need <= held and not covers(@account.tier_of(other.user), need)
+  })
+}
+
 // Judges who waits by the seats that are still under notice once the order is done.
 fn expect_sound_waits(office: Scene, plan: Plan) {
   changed = Set.of(plan.order.changes.map(change => change.user))
-  coming = office.cuts.filter(cut => not cut.is_due(office.now) and not changed.has(cut.user))
+  coming = office.coming_seats().filter((user, _) => not changed.has(user)).values()
   wanting = office.requests.filter(request => {
     request.tier is some(need) and not covers(office.account.tier_of(request.user), need)
   })
@@ -386,11 +476,11 @@ fn expect_sound_waits(office: Scene, plan: Plan) {
   for rank in 0..3 {
     // There's a seat to come for each of them.
     expect waiting.count(request => covers(request.tier, rank))
-      <= coming.count(cut => cut.from >= rank)
+      <= coming.count(((tier, _)) => tier >= rank)
 
     // If an unused seat is coming that nobody waits for, nothing that it would do for is bought,
     // unless someone is in a hurry or needs a higher tier.
-    is_unclaimed = coming.count(cut => cut.to is none and cut.from >= rank) > waiting.size
+    is_unclaimed = coming.count(((tier, is_unused)) => is_unused and tier >= rank) > waiting.size
     if is_unclaimed
         and wanting.all(one => one.needed_by is none and not covers(one.tier, rank + 1)) {
       expect plan.order.purchases.is_empty()
@@ -409,6 +499,11 @@ fn expect_sound_plan(office: Scene) {
 
   for cut in office.cuts {
     if cut.is_due(office.now) and cut.to is none { expect changes.get(cut.user)?.to == "none" }
+  }
+
+  for user, _ in office.account.seats {
+    has_left = office.staff.last_day(user) is some(day) and day < time.date(office.now)
+    expect has_left == (changes.get(user)?.reason is some(:left(_)))
   }
 
   // The claim that no free seat is kept relies on the plan's own count of those that are held.
@@ -452,22 +547,14 @@ fn expect_sound_plan(office: Scene) {
   is_at_minimum = List.filled_by(3, rank => plan.held[rank] <= office.contract.tiers[rank].minimum)
   for cut in office.cuts {
     if is_open and cut.is_due(office.now) and not changes.has(cut.user) {
-      expect is_at_minimum[cut.from]
+      expect is_at_minimum[cut.from] or office.is_awaited(plan, cut.user)
     }
   }
 
   for request in office.requests {
     held = office.account.tier_of(request.user) else continue
     if changes.has(request.user) or covers(request.tier, held) { continue }
-
-    // A leaver may also be kept where they are for someone who is waiting for their seat.
-    is_awaited = office.cuts.any(cut => cut.user == request.user) and plan.waiting.any(other => {
-      other.tier is some(need)
-        and need <= held
-        and not covers(office.account.tier_of(other.user), need)
-    })
-
-    if is_awaited and plan.waiting.has(request) { continue }
+    if office.is_awaited(plan, request.user) and plan.waiting.has(request) { continue }
     if is_open or not plan.waiting.has(request) { expect is_at_minimum[held] }
   }
 
@@ -491,6 +578,41 @@ test "any office gets a plan that passes the audit, and leaves nothing undone" (
   is_open: Bool,
 ) {
   expect_sound_plan(any_office(people, free, minimums, is_open))
+}
+
+test "so does any office in which people have left, or are about to" (
+  people: List<(Person, Few?)>,
+  free: [Few; 3],
+  minimums: [Few; 3],
+  is_open: Bool,
+) {
+  office = any_office(people.map(pair => pair.0), free, minimums, is_open)
+  expect_sound_plan(with_last_days(office, people.map(pair => pair.1)))
+}
+
+test "so does every small office in which a request may wait for a last day" {
+  holders: List<Person> = [
+    :holder(pro),
+    :idler(pro, none, 2),
+    :idler(pro, basic, 0),
+    :idler(top, pro, 1),
+    :asker(basic, pro, none),
+    :asker(pro, top, 0),
+    :asker(top, basic, none),
+    :leaver(top, pro, 1),
+  ]
+  (first, second, is_open) = (each(0..3), each(0..3), each(false, true))
+  askers: List<Person> = [:asker(none, first, none), :asker(none, second, none)]
+  stocks: List<[Few; 3]> = [[0, 0, 0], [1, 0, 0], [0, 1, 0]]
+  schedules: List<[Few?; 2]> = [[2, none], [2, 0], [2, 3]]
+  for one in holders {
+    for other in holders {
+      for free in stocks {
+        office = any_office([one, other] + askers, free, [0, 0, 0], is_open)
+        for last_days in schedules { expect_sound_plan(with_last_days(office, last_days)) }
+      }
+    }
+  }
 }
 
 // Generated offices seldom have several people moving down through a tier that's near its minimum.

@@ -29,6 +29,11 @@ fn honors_warning(
     and unused_since < warning.sent
 }
 
+fn is_kept(person: Person, now: Moment) -> Bool {
+  if person.last_day is some(day) and day < time.date(now) { return false }
+  person.keep == :always or (person.keep is some(:until(day)) and time.date(now) <= day)
+}
+
 // They get at least what they asked for. If they were warned, they haven't used what they'd lose
 // since they asked, and the vendor is told to refuse the order if they do.
 fn honors_request(contract: Contract, account: Account, request: Request, change: Change) -> Bool {
@@ -48,8 +53,8 @@ fn honors_last_day(seat: Seat, person: Person, day: time.Date, now: Moment) -> B
     and seat.uses.all(use => time.date(use.at) <= day)
 }
 
-// Everyone whose seat changes has left, or has a request that still holds, or was duly warned. A
-// warning overrules a request only to take the whole seat.
+// Everyone whose seat changes has left, or has a request that still holds, or was duly warned and
+// isn't kept. A warning overrules a request only to take the whole seat.
 pub fn is_fair_to_users(
   contract: Contract,
   account: Account,
@@ -77,6 +82,7 @@ pub fn is_fair_to_users(
     account.seats.get(change.user) is some(seat)
       and warnings.get(change.user) is some(some(warning))
       and honors_warning(contract, seat, warning, change, now)
+      and not (staff.people.get(change.user) is some(person) and is_kept(person, now))
   })
 }
 

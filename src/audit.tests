@@ -191,3 +191,15 @@ test "leaving takes a seat only after the listed day, from someone who hasn't be
     staff: each(Staff { has_list: true }, listing_ann(Person {})),
   }.passes()
 }
+
+test "a warning takes nothing from someone who is kept, unless they've left" {
+  (today, yesterday) = (date("2027-03-15"), date("2027-03-14"))
+  (person, passes) = each(
+    (Person { keep: :always }, false),
+    (Person { keep: :until(today) }, false),
+    (Person { keep: :always, last_day: today }, false),
+    (Person { keep: :until(yesterday) }, true),
+    (Person { keep: :always, last_day: yesterday }, true),
+  )
+  expect Demotion { staff: listing_ann(person) }.passes() == passes
+}

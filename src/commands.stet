@@ -171,12 +171,12 @@ fn Session.gather(edit self) -> Facts {
   @ledger.add_requests_as_uses(@contract, exempt, edit account)
   prove every request in requests { exempt.has(request.user) }
   prove every request in requests { request.meets_condition(account) }
-  var cuts = idle.find_cuts(@contract, account, @ledger.warnings, found_at)
+  var cuts = idle.find_cuts(@contract, account, @staff, @ledger.warnings, found_at)
   cuts.retain(cut => not exempt.has(cut.user))
 
   // But a move down can wait for months, so its user can still lose a seat that's not used at all.
   movers = @ledger.moving_down(@contract, account, requests)
-  for cut in idle.find_cuts(@contract, movers, @ledger.warnings, found_at) {
+  for cut in idle.find_cuts(@contract, movers, @staff, @ledger.warnings, found_at) {
     if cut.to is none { cuts.push(cut) }
   }
 

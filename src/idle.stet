@@ -1,6 +1,7 @@
 // Decides who has more of a seat than they use, and whether a warning to them still stands.
-import ./account { Account, Seat }
+import ./account { Account, Seat, Use }
 import ./contract { Contract, Rank, covers }
+import ./staff { Staff }
 
 // A warning that the message server has accepted. It's saved, so it names its tier, whose rank
 // changes if the contract gains one.
@@ -87,15 +88,20 @@ fn review_seat(contract: Contract, user: Str, seat: Seat, given: Warning?, now: 
   Cut { user, from: seat.tier, to, last_needed: last, warning: if stands { given } else { none } }
 }
 
+// Being kept counts as using the whole seat, but only here, so that it calls off no request.
 pub fn find_cuts(
   contract: Contract,
   account: Account,
+  staff: Staff,
   warnings: Map<Text, Warning>,
   now: Moment,
 ) -> List<Cut> {
   claim every cut in result { cut.warning is none or cut.warning == warnings.get(cut.user) }
 
-  account.seats.filter_map(
-    (user, seat) => review_seat(contract, user, seat, warnings.get(user), now)
-  )
+  account.seats.filter_map((user, seat) => {
+    warning = warnings.get(user)
+    at = staff.kept_until(user, now) else return review_seat(contract, user, seat, warning, now)
+    kept = Seat { ..seat, uses: seat.uses + [Use { tier: seat.tier, at }] }
+    review_seat(contract, user, kept, warning, now)
+  })
 }

@@ -1282,6 +1282,81 @@ test "a last day frees the seat of someone who can't be warned, and a request wa
   })
 }
 
+// ## Kept seats
+
+// Eve last used her pro seat on day -100, and is warned on day 0. Then the list keeps her.
+fn keep_eve(keep_until: Str) {
+  set_plain_terms()
+  Peers.set_counts(0, 1, 0)
+  Peers.give("eve", "pro")
+  Peers.record_use("eve", "pro", day(-100))
+  list_staff(["eve,,", "cy,,"])
+  _ = reports_on(0)
+  expect Peers.inbox("eve").size == 1
+  list_staff(["eve,,{keep_until}", "cy,,"])
+}
+
+test "a kept seat's warning is canceled, and its idle days start again afterward" {
+  with_office(() => {
+    keep_eve(date_of(60))
+    for today in [5, 15, 61, 150] {
+      expect not reports_on(today).any(report => report.contains("eve"))
+    }
+
+    expect Peers.tier_of("eve") == "pro" and Peers.inbox("eve").size == 1
+    for today in [151, 164] { _ = reports_on(today) }
+    expect Peers.tier_of("eve") == "pro" and Peers.inbox("eve").size == 2
+    _ = reports_on(166)
+    expect Peers.tier_of("eve") == "none"
+  })
+}
+
+test "no request waits for a kept seat, or takes it from a light user" {
+  (keep_until, is_light) = (each<Text>(date_of(60), "always", "9999-12-31"), each(false, true))
+  with_office(() => {
+    keep_eve(keep_until)
+    if is_light { Peers.record_use("eve", "basic", day(4)) }
+    ask("cy", "pro")
+    _ = reports_on(5)
+    expect Peers.tier_of("cy") == "pro" and Peers.counts.values() == [0, 2, 0]
+  })
+}
+
+test "being kept neither blocks nor calls off someone's own request" {
+  wanted = each("none", "basic", "top")
+  with_office(() => {
+    keep_eve(date_of(60))
+    _ = reports_on(5)
+    Peers.set_counts(1, 1, 0)
+    ask("eve", wanted)
+    _ = reports_on(15)
+    expect Peers.tier_of("eve") == wanted
+  })
+}
+
+test "someone who is kept isn't warned while they wait to move down" {
+  with_office(() => {
+    keep_eve("always")
+    ask("eve", "basic")
+    for today in [5, 100, 120] { expect run_on(today).contains("waiting for a seat") }
+    _ = run_on(170)
+    expect Peers.tier_of("eve") == "basic" and Peers.inbox("eve").size == 1
+  })
+}
+
+test "a last day outranks being kept, both for waiting and for someone who is active after it" {
+  with_office(() => {
+    keep_eve("always")
+    list_staff(["eve,{date_of(10)},always", "cy,,"])
+    ask("cy", "pro")
+    expect run_on(5).contains("waiting for a seat") and Peers.bought == 0
+
+    Peers.record_use("eve", "pro", day(11))
+    for today in [12, 102, 117] { _ = run_on(today) }
+    expect Peers.tier_of("eve") == "none" and Peers.inbox("eve").size == 2
+  })
+}
+
 // ## History
 
 test "the history lists every order, with totals and what's still in doubt" {

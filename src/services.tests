@@ -50,6 +50,7 @@ pub shared type Services {
   pub deliveries: Map<Text, Delivery> = Map(),  // by idempotency key
   pub bad_addresses: Map<Text, Int> = Map(),    // the status that each gets
   pub last_days: Map<Text, time.Date> = Map(),  // as the staff list has them
+  pub keeps: Map<Text, time.Date> = Map(),      // likewise, with a far date for always
 }
 
 pub Services is Peers {
@@ -124,7 +125,7 @@ fn Services.change_seat(edit self, change: SeatChange, now: Moment) {
     }
   } else {
     seat = previous else panic("nobody is given a seat without asking")
-    expect level(change.tier) < level(seat.tier)
+    expect level(change.tier) < level(seat.tier) and not @is_excused(change.user, now)
 
     // They were told at least 14 days ago that they'd lose this much, and haven't needed it since.
     expect @inbox(change.user).any(warning => {
@@ -154,14 +155,25 @@ pub fn Services.note_request(edit self, user: Str, tier: Str, at: Moment) {
 // Each row is `user,last_day,keep_until`.
 pub fn Services.note_staff(edit self, rows: [Text]) {
   @last_days = Map()
+  @keeps = Map()
   for row in rows {
-    [user, last_day, _] = row.split(',').list() else panic("a row has three cells")
+    [user, last_day, keep_until] = row.split(',').list() else panic("a row has three cells")
     if time.Date.parse(last_day) is some(day) { @last_days[user] = day }
+    if time.Date.parse(keep_until.replace("always", "9999-12-31")) is some(day) {
+      @keeps[user] = day
+    }
   }
 }
 
 fn Services.has_left(self, user: Str, at: Moment) -> Bool {
   @last_days.get(user) is some(day) and day < time.date(at)
+}
+
+// They're kept, or their 90 idle days since then aren't over.
+fn Services.is_excused(self, user: Str, now: Moment) -> Bool {
+  not @has_left(user, now)
+    and @keeps.get(user) is some(day)
+    and time.days_between(day, time.date(now)) <= 90
 }
 
 // The holder has left, and has neither used the seat nor been given it since.
@@ -179,6 +191,7 @@ fn Services.deliver(edit self, request: PeerRequest) -> FakeResponse {
   key = request.header("idempotency-key") else panic("a message has a key")
   (to, subject, body) = (request.text_at("to"), request.text_at("subject"), request.text_at("body"))
   expect not (@seats.get(to) is some(seat) and @is_gone(seat, request.at))
+  expect not @is_excused(to, request.at)
   if @bad_addresses.get(to) is some(status) { return FakeResponse { status } }
   if not @deliveries.has(key) {
     @deliveries[key] = Delivery { to, subject, body, at: request.at }

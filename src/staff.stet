@@ -30,6 +30,15 @@ pub fn Staff.has_left(self, user: Str, now: Moment) -> Bool {
   @last_day(user) is some(day) and end_of(day) < now
 }
 
+// The end of the time for which this user is kept, or was. Leaving outranks it.
+pub fn Staff.kept_until(self, user: Str, now: Moment) -> Moment? {
+  if @has_left(user, now) { return none }
+  match try @people.get(user)?.keep {
+    :until(day) => end_of(day)
+    :always => now
+  }
+}
+
 pub fn is_active_after(seat: Seat, day: time.Date) -> Bool {
   seat.since > end_of(day) or seat.uses.any(use => use.at > end_of(day))
 }

@@ -180,6 +180,13 @@ fn Session.gather(edit self) -> Facts {
     if cut.to is none { cuts.push(cut) }
   }
 
+  @ledger.note_kept(@staff, found_at)
+  for edit cut in cuts {
+    if @ledger.last_kept.get(cut.user) is some(kept) {
+      cut.last_needed = max(cut.last_needed, kept)
+    }
+  }
+
   Facts { account, requests, on_hold, cuts, found_at }
 }
 

@@ -6,6 +6,7 @@ import ./failure { Failure }
 import ./idle { Cut, Warning }
 import ./order { Placed }
 import ./requests { Closed, Request, Row }
+import ./staff { Staff }
 
 // What's known of a row that hasn't been closed.
 data OpenRow {
@@ -24,6 +25,9 @@ pub type Ledger {
 
   // The holders who may ever have had a warning, even one that's unconfirmed or no longer stands.
   pub readonly warned: Set<Text> = Set(),
+
+  // For those of them whom the staff list has kept, the latest time for which a run saw that.
+  pub readonly last_kept: Map<Text, Moment> = Map(),
 
   // A request has no date, so all that's known is that it came after the last run not to find it.
   requests_read: Moment = Moment.epoch(),
@@ -100,6 +104,17 @@ pub fn Ledger.note_warned(edit self, account: Account, cuts: [Cut]) {
   @warned.extend(@warnings.keys())  // An earlier release saved only these.
   @warned.retain(user => account.seats.has(user))
   @warned.extend(cuts.map(cut => cut.user))
+}
+
+// Being kept cancels a warning, so it ends an idle spell even if the list later says nothing of it.
+// Otherwise the message server would take the next warning for a repeat, and not deliver it.
+pub fn Ledger.note_kept(edit self, staff: Staff, now: Moment) {
+  @last_kept.retain((user, _) => @warned.has(user))
+  for user in @warned.keys() + @warnings.keys() {
+    end = staff.kept_until(user, now) else continue
+    kept = min(end, now)
+    @last_kept[user] = max(kept, @last_kept.get(user) else kept)
+  }
 }
 
 // Remembers the rows of these requests, which were open at `read_at`.

@@ -1311,6 +1311,26 @@ test "a kept seat's warning is canceled, and its idle days start again afterward
   })
 }
 
+test "if a seat is no longer kept, its holder gets one new message and a whole notice" {
+  (keep_until, rows) = (each<Text>(date_of(60), "always"), each<List<Text>>(["eve,,"], []))
+  with_office(() => {
+    keep_eve(keep_until)
+    _ = run_on(5)
+    list_staff(rows)
+
+    // The message arrives, but this run doesn't hear so.
+    wait_until(20)
+    set_peer("messages", :slow(20s))
+    expect run_command("run office").exit_code == 1
+    set_peer("messages", :ok)
+
+    for today in [21, 34] { _ = run_on(today) }
+    expect Peers.tier_of("eve") == "pro" and Peers.inbox("eve").size == 2
+    _ = run_on(36)
+    expect Peers.tier_of("eve") == "none"
+  })
+}
+
 test "no request waits for a kept seat, or takes it from a light user" {
   (keep_until, is_light) = (each<Text>(date_of(60), "always", "9999-12-31"), each(false, true))
   with_office(() => {

@@ -1631,6 +1631,58 @@ test "whatever people do, the rules hold and every purchase is recorded" (events
   })
 }
 
+type Offset = Int where -2 <= it <= 20  // days from today
+type Keeping = until(Offset) | always
+
+type StaffEvent =
+  | happens(Event)
+  | is_listed(User, last_day: Offset?, keeping: Keeping?)
+  | is_omitted(User)
+
+type StaffEvents = List<StaffEvent> where it.size <= 24
+
+fn date_in(days: Offset) -> Text { "{time.date(Clock.now() + 24h * days)}" }
+
+fn staff_row(user: User, last_day: Offset?, keeping: Keeping?) -> Text {
+  keep_until: Text = match keeping {
+    some(:until(days)) => date_in(days)
+    some(:always) => "always"
+    none => ""
+  }
+
+  "{user.name},{last_day.map(date_in) else ""},{keep_until}"
+}
+
+test "whatever the staff list says meanwhile, the rules hold and no leaver's seat outlasts a run" (
+  events: StaffEvents,
+) {
+  set_time_limit(120s)
+  with_office(() => {
+    Peers.set_counts(3, 2, 1)
+    for (user, tier) in [("ann", "top"), ("bob", "pro"), ("cat", "pro")] { Peers.give(user, tier) }
+    var rows = Map.of(User.all, user => (user, staff_row(user, none, none)))
+    list_staff(rows.values())
+    _ = run()
+
+    for event in events + [:happens(:runs(:day))] {
+      match event {
+        :is_listed(user, last_day, keeping) => rows[user] = staff_row(user, last_day, keeping)
+        :is_omitted(user) => _ = rows.swap_remove(user)
+        :happens(usual) => {
+          began = Clock.now()
+          list_staff(rows.values())
+          play(usual)
+          if usual is :runs(_) {
+            expect not Peers.seats.values().any(seat => Peers.is_gone(seat, began))
+          }
+        }
+      }
+    }
+
+    expect recorded_purchases() == Peers.bought
+  })
+}
+
 // Generated histories seldom have a warning, a request and a use for the same person, in that
 // order.
 test "whatever three things someone does after a warning, the rules hold" {

@@ -49,6 +49,7 @@ pub shared type Services {
   pub asked_for: Map<Text, Ask> = Map(),        // each user's latest request
   pub deliveries: Map<Text, Delivery> = Map(),  // by idempotency key
   pub bad_addresses: Map<Text, Int> = Map(),    // the status that each gets
+  pub listed: Set<Text>? = none,                // everyone on the staff list, if there is one
   pub last_days: Map<Text, time.Date> = Map(),  // as the staff list has them
   pub keeps: Map<Text, time.Date> = Map(),      // likewise, with a far date for always
 }
@@ -112,7 +113,11 @@ fn Services.take_order(edit self, id: Str, request: PeerRequest) -> FakeResponse
 }
 
 fn Services.change_seat(edit self, change: SeatChange, now: Moment) {
-  if @has_left(change.user, now) { expect level(change.tier) <= level(@tier_of(change.user)) }
+  if level(change.tier) > level(@tier_of(change.user)) {
+    expect not @has_left(change.user, now)
+    if @listed is some(users) { expect users.has(change.user) or @seats.has(change.user) }
+  }
+
   previous = @seats.swap_remove(change.user)
   if change.tier == "none" and previous is some(seat) and @is_gone(seat, now) {
     _ = @asked_for.swap_remove(change.user)
@@ -154,6 +159,7 @@ pub fn Services.note_request(edit self, user: Str, tier: Str, at: Moment) {
 
 // Each row is `user,last_day,keep_until`.
 pub fn Services.note_staff(edit self, rows: [Text]) {
+  @listed = Set<Text>.of(rows.map(row => row.cut(',').0.lower_ascii()))
   @last_days = Map()
   @keeps = Map()
   for row in rows {

@@ -659,6 +659,21 @@ test "if a use and a request come between the same two runs, it takes a second r
   })
 }
 
+test "someone whose request was called off can still lose their seat after a new warning" {
+  with_office(() => {
+    make_ann_due()
+    ask("ann", "none")
+    ann_uses("top")
+    expect run().contains(called_off)
+    for days in [91, 15] {
+      wait_days(days)
+      _ = run()
+    }
+
+    expect Peers.tier_of("ann") == "none" and Peers.inbox("ann").size == 2
+  })
+}
+
 test "a request that's known to be later than the use is met" {
   with_office(() => {
     make_ann_light_user()

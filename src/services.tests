@@ -112,6 +112,18 @@ fn Services.take_order(edit self, id: Str, request: PeerRequest) -> FakeResponse
   FakeResponse { status: 201 }
 }
 
+// If they were ever warned about this seat, their request has to be their last word.
+fn Services.was_asked_for(self, change: SeatChange, previous: FakeSeat?) -> Bool {
+  ask = @asked_for.get(change.user) else return false
+  is_overtaken = previous is some(seat)
+    and seat.was_used_above(change.tier, ask.at)
+    and @inbox(change.user).any(warning => {
+      warning.at > seat.since and seat.was_used_above(change.tier, warning.at)
+    })
+
+  level(change.tier) >= level(ask.tier) and not is_overtaken
+}
+
 fn Services.change_seat(edit self, change: SeatChange, now: Moment) {
   if level(change.tier) > level(@tier_of(change.user)) {
     expect not @has_left(change.user, now)
@@ -121,14 +133,7 @@ fn Services.change_seat(edit self, change: SeatChange, now: Moment) {
   previous = @seats.swap_remove(change.user)
   if change.tier == "none" and previous is some(seat) and @is_gone(seat, now) {
     _ = @asked_for.swap_remove(change.user)
-  } else if @asked_for.get(change.user) is some(ask) and level(change.tier) >= level(ask.tier) {
-    // If they were ever warned about this seat, their request has to be their last word.
-    if previous is some(seat) and seat.was_used_above(change.tier, ask.at) {
-      expect not @inbox(change.user).any(warning => {
-        warning.at > seat.since and seat.was_used_above(change.tier, warning.at)
-      })
-    }
-  } else {
+  } else if not @was_asked_for(change, previous) {
     seat = previous else panic("nobody is given a seat without asking")
     expect level(change.tier) < level(seat.tier) and not @is_excused(change.user, now)
 

@@ -89,6 +89,10 @@ fn Session.read_requests(edit self, account: Account, read_at: Moment) -> List<R
     }
   }
 
+  claim if succeeds {
+    every request in result { not request.comes_too_late(@staff, read_at) }
+  }
+
   var requests = @office.open_requests(@contract, @ledger).values()
   @ledger.note_requests(requests, read_at)
   @ledger.add_conditions(account, edit requests, read_at)
@@ -151,6 +155,20 @@ fn Session.gather(edit self) -> Facts {
   claim if succeeds {
     every request in result.requests {
       (old @ledger).protects(request, result.account) and request.meets_condition(result.account)
+    }
+  }
+
+  // No request is planned for an unknown name, or for a leaver unless it's to give up their seat.
+  claim if succeeds {
+    every request in result.requests {
+      not (old @staff).is_unknown(result.account, request.user)
+        and (request.tier is none or not (old @staff).has_left(request.user, result.found_at))
+    }
+  }
+
+  claim if succeeds {
+    every cut in result.cuts {
+      not (old @staff).excuses(cut.user, result.found_at, @contract.idle_days)
     }
   }
 
@@ -322,6 +340,12 @@ fn Session.trim(edit self, messages: Messenger) -> List<Undelivered> {
   // A warning is saved, or handed to the planner and its audit, only if it's genuine.
   claim before Office.save(_, saved) { has_genuine_warnings(saved, old @ledger) }
   claim before planner.make_plan(cuts: cuts) { have_genuine_warnings(cuts, old @ledger) }
+
+  // Nobody is warned who was kept when the seats were last looked at, or within the idle days.
+  claim before Messenger.send(cut: cut) {
+    last Session.gather returned latest
+      and not (old @staff).excuses(cut.user, latest.found_at, old @contract.idle_days)
+  }
 
   // A ledger serves one product for good. Every message and order comes after a save, so none is
   // sent on the strength of another product's.

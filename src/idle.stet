@@ -88,7 +88,28 @@ fn review_seat(contract: Contract, user: Str, seat: Seat, given: Warning?, now: 
   Cut { user, from: seat.tier, to, last_needed: last, warning: if stands { given } else { none } }
 }
 
-// Being kept counts as using the whole seat, but only here, so that it calls off no request.
+// The end of being kept counts as a use of the whole seat, but only here, so it calls off no
+// request.
+fn review_holder(
+  contract: Contract,
+  staff: Staff,
+  user: Str,
+  seat: Seat,
+  given: Warning?,
+  now: Moment,
+) -> Cut? {
+  claim if result is some(cut) {
+    cut.user == user and not staff.excuses(user, now, contract.idle_days)
+  }
+
+  at = staff.kept_until(user, now) else return review_seat(contract, user, seat, given, now)
+  if now <= at { return none }
+
+  var kept = copy seat
+  kept.uses.push(Use { tier: seat.tier, at })
+  review_seat(contract, user, kept, given, now)
+}
+
 pub fn find_cuts(
   contract: Contract,
   account: Account,
@@ -98,10 +119,10 @@ pub fn find_cuts(
 ) -> List<Cut> {
   claim every cut in result { cut.warning is none or cut.warning == warnings.get(cut.user) }
 
-  account.seats.filter_map((user, seat) => {
-    warning = warnings.get(user)
-    at = staff.kept_until(user, now) else return review_seat(contract, user, seat, warning, now)
-    kept = Seat { ..seat, uses: seat.uses + [Use { tier: seat.tier, at }] }
-    review_seat(contract, user, kept, warning, now)
-  })
+  // Nobody is found idle while they're kept, or for the contract's idle days after that.
+  claim every cut in result { not staff.excuses(cut.user, now, contract.idle_days) }
+
+  account.seats.filter_map(
+    (user, seat) => review_holder(contract, staff, user, seat, warnings.get(user), now)
+  )
 }

@@ -27,6 +27,10 @@ pub fn Office.contract(self) -> Contract {
 }
 
 pub fn Office.open_requests(self, contract: Contract, ledger: Ledger) -> Map<Text, Request> {
+  claim if succeeds {
+    every _, request in result { request.is_open(ledger.closed) }
+  }
+
   text = @read("requests.csv") else return Map()
   requests.still_open(contract, requests.read_rows(text), ledger.closed) catch e {
     fail bad_file("requests.csv", e.problem)

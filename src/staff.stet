@@ -17,6 +17,10 @@ pub fn Staff.is_unknown(self, account: Account, user: Str) -> Bool {
   @omits(user) and not account.seats.has(user)
 }
 
+pub spec fn is_later_day(at: Moment, day: time.Date) -> Bool {
+  at.micros() >= (time.epoch_day(day) + 1) * 86_400_000_000
+}
+
 // The last moment of a day in UTC. A Moment counts microseconds.
 pub fn end_of(day: time.Date) -> Moment {
   claim result.micros() == (time.epoch_day(day) + 1) * 86_400_000_000 - 1
@@ -27,7 +31,20 @@ pub fn end_of(day: time.Date) -> Moment {
 pub fn Staff.last_day(self, user: Str) -> time.Date? { @people.get(user)?.last_day }
 
 pub fn Staff.has_left(self, user: Str, now: Moment) -> Bool {
+  claim result == (@people.get(user)?.last_day is some(day) and is_later_day(now, day))
+
   @last_day(user) is some(day) and end_of(day) < now
+}
+
+// They haven't left, and they're kept always, or were at some time in the last `days` days.
+pub spec fn Staff.excuses(self, user: Str, now: Moment, days: Int) -> Bool {
+  @people.get(user) is some(person)
+    and not (person.last_day is some(last) and is_later_day(now, last))
+    and match person.keep {
+      some(:always) => true
+      some(:until(day)) => now.micros() < (time.epoch_day(day) + 1 + days) * 86_400_000_000 - 1
+      none => false
+    }
 }
 
 // The end of the time for which this user is kept, or was. Leaving outranks it.
@@ -46,10 +63,30 @@ pub fn is_active_after(seat: Seat, day: time.Date) -> Bool {
 // A seat that's taken back once its holder's last day is over.
 pub data Departure { user: Text, from: Rank, last_day: time.Date }
 
-pub fn Departure.is_due(self, now: Moment) -> Bool { end_of(@last_day) < now }
+pub fn Departure.is_due(self, now: Moment) -> Bool {
+  claim result == is_later_day(now, @last_day)
+
+  end_of(@last_day) < now
+}
+
+spec fn is_unused_after(seat: Seat, day: time.Date) -> Bool {
+  not is_later_day(seat.since, day) and every use in seat.uses { not is_later_day(use.at, day) }
+}
 
 // The holders who have a last day, past or to come, and haven't been active after it.
 pub fn Staff.departures(self, account: Account) -> List<Departure> {
+  claim every departure in result {
+    @people.get(departure.user)?.last_day == departure.last_day
+      and account.seats.get(departure.user) is some(seat)
+      and is_unused_after(seat, departure.last_day)
+  }
+
+  claim every user, seat in account.seats {
+    if @people.get(user)?.last_day is some(last_day) and is_unused_after(seat, last_day) {
+      result.has(Departure { user, from: seat.tier, last_day })
+    }
+  }
+
   account.seats.filter_map((user, seat) => {
     last_day = try @last_day(user)
     if is_active_after(seat, last_day) { return none }

@@ -97,5 +97,8 @@ if __name__ == "__main__":
         seat("ann@bank.example", "pro", pro=200),
         seat("bob@bank.example", "pro", basic=1, pro=150),
         seat("cat@bank.example", "basic", basic=3),
+        {**seat("gus@bank.example", "basic"), "since": "2025-02-01T09:00:00Z"},
+        seat("hal@bank.example", "basic", basic=120),
+        seat("emergency@bank.example", "basic"),
     ])
     time.sleep(600)

@@ -80,3 +80,30 @@ saving = 300 * (tenth - tenth // 4) + 200 * (tenth // 4)
 totals = f"purchases cost {300 * tenth:,}.00 a year, and reductions save {saving:,}.00."
 assert totals in seats("history")
 assert len(servers.orders) == 2 and len(servers.messages) == 2 * tenth
+
+# Then personnel supplies a list of twice as many people. A tenth of the staff have left, as many are
+# about to, and as many are kept. New requests take those seats or wait for them, or are on hold.
+yesterday, next_week = today - timedelta(days=1), today + timedelta(days=7)
+dates = {user: "," for user in servers.seats if user != "pro0"}
+for n in range(tenth):
+    servers.seats[f"basic{n}"] = seat(f"basic{n}", "basic", basic=2)
+    servers.seats[f"basic{2 * tenth + n}"] = seat(f"basic{2 * tenth + n}", "basic", basic=100)
+    dates[f"basic{n}"] = f"{yesterday},"
+    dates[f"basic{tenth + n}"] = f"{next_week},"
+    dates[f"basic{2 * tenth + n}"] = ",always"
+dates.update({f"new{n}": "," for n in range(20 * tenth - len(dates))})
+(office / "staff.csv").write_text(
+    "user,last_day,keep_until\n" + "".join(f"{user},{cells}\n" for user, cells in dates.items())
+)
+with (office / "requests.csv").open("a") as requests:
+    requests.writelines(f"n{n},new{n},basic,\n" for n in range(2 * tenth))
+    requests.writelines(f"s{n},stranger{n},pro,\n" for n in range(tenth))
+    requests.writelines(f"b{n},basic{n},pro,\n" for n in range(tenth))
+
+counts = servers.counts
+for command in ["plan", "run"]:
+    report = seats(command)
+    assert report.count(f"left on {yesterday}") == tenth and report.count("stranger") == tenth
+    assert "pro0 " in report.partition("Holders not on the staff list")[2]
+assert sum(user.startswith("new") for user in servers.seats) == tenth
+assert servers.counts == counts and len(servers.messages) == 2 * tenth

@@ -198,6 +198,7 @@ fn Session.gather(edit self) -> Facts {
     if cut.to is none { cuts.push(cut) }
   }
 
+  // A warning that follows a time of being kept is for a new idle spell.
   @ledger.note_kept(@staff, found_at)
   for edit cut in cuts {
     if @ledger.last_kept.get(cut.user) is some(kept) {

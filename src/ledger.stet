@@ -26,7 +26,7 @@ pub type Ledger {
   // The holders who may ever have had a warning, even one that's unconfirmed or no longer stands.
   pub readonly warned: Set<Text> = Set(),
 
-  // For those of them whom the staff list has kept, the latest time for which a run saw that.
+  // The latest time at which each of those is known to have been kept by the staff list.
   pub readonly last_kept: Map<Text, Moment> = Map(),
 
   // A request has no date, so all that's known is that it came after the last run not to find it.

@@ -1,13 +1,12 @@
 # Notes
 
 ## Open questions
-1. **Is someone who is active after leaving still kept by their `keep_until`?** They aren't. `last_day` outranks it, so they can be warned, and lose the seat after their notice. Clearing `last_day` keeps them again.
-2. **Should a `keep_until` be remembered once it's gone from the list?** It isn't, since the list is read afresh. If it's cleared, or the row is missing, an idle holder gets a new warning and a whole notice at once. So leave the date there for `idle_days` after it has passed.
-3. **Should a request wait for someone who is about to leave, if their address is refused with 400 or 422?** It does, though it wouldn't wait for their notice. Leaving needs no warning, so the seat will come, and a purchase can't be undone.
+1. **Should an end date take a seat that its holder used after being warned?** It doesn't, if that use is later than their request. The ticket makes no such exception, but SPEC.md and rule 1 forbid taking that seat, and the ticket doesn't lift them, as the staff list's did for a last day. So such a seat is reported, and stays until it's idle or given up. If the end of that day should outweigh a use, rule 1 has to say so.
+2. **If a user's last open row is past its `until`, should an earlier one be met in its place?** It isn't. The last row replaced the others, and a purchase can't be undone, so they're all closed and reported.
 
 ## Rules that must always hold
 1. Nobody loses a seat, or a tier, that they used after being warned, unless a later warning, request or last day outweighs that use.
-2. Nobody loses one without asking, unless they were warned and their whole notice has passed, or rule 9 allows it.
+2. Nobody loses one without asking, unless they were warned and their whole notice has passed, or rule 9 or 12 allows it.
 3. Nothing is bought while a suitable seat is free.
 4. A lost reply, a crash or a second run never doubles a purchase.
 5. Seat counts never fall below the contract's minimum.
@@ -17,6 +16,8 @@
 9. The staff list takes a seat only from someone whose last day is over, and who hasn't used it, or been given it, since.
 10. With a list, nobody whose last day is over, or who is neither on it nor a holder, gains a seat or a higher tier.
 11. Nobody is warned, or loses anything for being idle, while they're kept.
+12. An end date takes a seat only once that day is over, and only if it came from the holder's latest request that was met, even after a lost reply.
+13. A request whose `until` is over gets nobody a seat.
 
 These rest on the vendor doing what README.md says that it has to.
 
@@ -41,7 +42,7 @@ These rest on the vendor doing what README.md says that it has to.
 - Requests for higher tiers are met first, and within a tier the earliest `needed_by`.
 - If no suitable seat is free, a request first waits for one that's under notice to be reclaimed. Failing that, it takes the seat of someone who may be moved down, or else waits for one that's under notice of a move down, or else is bought one. It doesn't wait if a move down in the same order leaves a suitable seat free.
 - If someone under notice has asked to move down, a request waits for their seat only if neither a free seat nor the window lets them move.
-- A request waits for a seat only if that notice ends before its `needed_by` day, and only one waits for each seat. None waits for a user whose address the message server refused with 400 or 422, though `plan` can't know of those.
+- A request waits for a seat only if that notice ends before its `needed_by` day, and only one waits for each seat. None waits for a user whose address the message server refused with 400 or 422, though `plan` can't know of those. It does if that user is about to leave, since leaving needs no warning.
 - A request does wait for someone whose warning fails in any other way, such as a 404, though their notice never starts. Each run reports that warning and exits with 1. The remedy is a `last_day` on the staff list.
 - If a request takes the seat of someone who may be moved down, they get a cheaper seat at once, even if it has to be bought.
 - Otherwise a move down takes the cheapest free seat that's enough, or else waits for the window and converts the seat. Nobody who is moving down is moved up.
@@ -59,6 +60,18 @@ These rest on the vendor doing what README.md says that it has to.
 - A leaver's last row decides whether their request is for `none`. If it is, and leaving takes the seat anyway, the reason is given as `left on DATE`.
 - Someone who is about to leave is still warned if they're idle, and their requests are still met. A request waits for their seat until the sooner of their last day and the end of any notice to reclaim it.
 - If they're also due to move down for being idle, their seat isn't converted while a request waits for it.
+- Someone who is active after leaving isn't kept by their `keep_until`, so they can be warned, and lose the seat after their notice. Clearing `last_day` keeps them again.
+- A `keep_until` isn't remembered. If it's cleared, or the row is missing, an idle holder gets a new warning and a whole notice at once.
 - A warning that comes after one that was canceled by a `keep_until` is a new message, with a whole notice.
 - A request for `none` is put on hold like any other. A row that's on hold keeps the time at which it was first found, so a use since then can call it off once it's corrected.
 - "Active after leaving" and "Holders not on the staff list" show the holders as the run found them, even one whose seat it then takes.
+
+### End dates
+- A request is met, and so sets or clears the date, even if it needs no change, or only the minimum keeps its user on a higher tier. A seat that had no end date before still goes back whole.
+- The date stays when the seat is moved down for being idle, or changed by hand. It's forgotten as soon as an order that takes the seat is confirmed, so one that's given by hand before the next run has none.
+- Only a row that's in the file holds off an end date. Taking the seat is a reclaim under rule 8, so it closes the others.
+- A mistake in `until` stops a run even if its row is closed.
+- A row whose `until` is over is closed even if it's on hold or was replaced. If it's the user's last, the rows that it replaced are closed and reported too.
+- If midnight passes while a run sends warnings, and a request or a seat has an end date, it looks at the seats and requests again before it orders.
+- No use saves the seat of someone who was never warned, even one after the end date.
+- Rule 1 outranks an end date, and counts warnings and uses as it does for a request for `none`. A new warning by the end date outweighs the uses before it. One after that day gets its whole notice.

@@ -1392,6 +1392,26 @@ test "a last day outranks being kept, both for waiting and for someone who is ac
   })
 }
 
+// ## Requests with an end date
+
+const header_with_until = "id,user,tier,needed_by,until\n"
+
+test "a mistake in until stops a plan or a run before anything is sent" {
+  cells = each<Text>("pro,,2027-02-30", "pro,,always", "none,,{date_of(30)}")
+  with_office(() => {
+    give_fay_and_gus_seats()
+    write_file("office/requests.csv", "{header_with_until}1,cy,pro,,\n2,fay,{cells}\n")
+    wait_until_noon(0)
+    for command in ["plan", "run"] {
+      result = run_command("{command} office")
+      expect result.exit_code == 2
+      expect result.stderr.starts_with("seats: requests.csv: ") and result.stderr.contains("until")
+    }
+
+    expect Peers.deliveries.is_empty() and Peers.orders.is_empty()
+  })
+}
+
 // ## History
 
 test "the history lists every order, with totals and what's still in doubt" {

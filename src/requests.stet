@@ -7,7 +7,13 @@ import ./staff { Staff }
 
 type Cell = Text where not it.is_blank(), "can't be blank"
 
-pub data Row { id: Cell, user: Cell, tier: Cell, needed_by: time.Date? }
+pub data Row {
+  id: Cell,
+  user: Cell,
+  tier: Cell,
+  needed_by: time.Date?,
+  until: time.Date? = none,  // the last day on which the seat is needed
+}
 
 pub Row is csv.Csv
 
@@ -59,9 +65,8 @@ pub fn Request.comes_too_late(self, staff: Staff, now: Moment) -> Bool {
 pub data BadRequest { problem: Text }
 
 pub fn read_rows(text: Str) -> List<Row> {
-  var rows = csv.decode<Row>(text, ',', csv.RecordOptions { trim_cells: true }) catch e {
-    fail BadRequest { problem: "{e}" }
-  }
+  options = csv.RecordOptions { allow_missing: ["until"], trim_cells: true }
+  var rows = csv.decode<Row>(text, ',', options) catch e { fail BadRequest { problem: "{e}" } }
 
   var ids = Set<Text>()
   for edit row in rows {
@@ -70,6 +75,9 @@ pub fn read_rows(text: Str) -> List<Row> {
     }
 
     ids.add(row.id)
+    if row.tier == no_seat and row.until is not none {
+      fail BadRequest { problem: "request {row.id} is for none, so its until has to be blank" }
+    }
 
     // allow(slow-guard): it only looks over one name.
     row.user = user_named(row.user)

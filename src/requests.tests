@@ -45,3 +45,9 @@ test "a mistake is refused, with its reason" {
 
   panic("the mistake was accepted")
 }
+
+test "until is a date or blank, and its column may be missing" {
+  rows = read_rows("id,user,tier,until,needed_by\n1,ann,pro, 2027-03-09 ,\n2,bob,none, ,\n")
+  expect rows.map(row => row.until) == [date("2027-03-09"), none]
+  expect read_rows("id,user,tier,needed_by\n1,ann,pro,2027-03-09\n") is [Row { until: none, .. }]
+}

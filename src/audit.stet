@@ -104,6 +104,20 @@ pub fn gives_only_to_staff(
   })
 }
 
+// Nobody is put on any tier by a request whose `until` is over.
+pub fn meets_no_lapsed_request(
+  contract: Contract,
+  requests: [Request],
+  order: Order,
+  now: Moment,
+) -> Bool {
+  untils = Map.of(requests, request => (request.user, request.rows.last()?.until))
+  order.changes.all(change => {
+    some(some(day)) = untils.get(change.user) else return true
+    level(contract, change.to) < 0 or time.date(now) <= day
+  })
+}
+
 // Everyone has a seat, and wherever seats are bought, none of that tier or above is left free or
 // returned. A tier may grow without a purchase only by seats that are converted from above.
 pub fn buys_only_what_is_needed(contract: Contract, account: Account, order: Order) -> Bool {

@@ -1,6 +1,7 @@
 import ./account { Use }
 import ./contract { Count }
 import ./order { Purchase, Reason, Reduction, TierCount }
+import ./requests { Row }
 import ./samples { basic, date, midnight, pro, sample_contract, top }
 
 fn empty_order() -> Order {
@@ -202,4 +203,19 @@ test "a warning takes nothing from someone who is kept, unless they've left" {
     (Person { keep: :always, last_day: yesterday }, true),
   )
   expect Demotion { staff: listing_ann(person) }.passes() == passes
+}
+
+test "a request gets someone a seat only through its until" {
+  (until, to, passes) = each<(time.Date?, Text, Bool)>(
+    (none, "pro", true),
+    (date("2027-03-02"), "pro", true),
+    (date("2027-03-01"), "pro", false),
+    (date("2027-03-01"), "none", true),
+  )
+  row = Row { id: "1", user: "ann", tier: "pro", needed_by: none, until }
+  request = Request { user: "ann", tier: pro, needed_by: none, rows: [row] }
+  change = Change { user: "ann", from: "basic", to, reason: :requested }
+  order = Order { ..empty_order(), changes: [change] }
+  expect meets_no_lapsed_request(sample_contract(), [request], order, midnight("2027-03-02"))
+    == passes
 }

@@ -77,7 +77,8 @@ fn Session.catch_up(edit self) -> Account {
   account
 }
 
-// Returns the open requests, after calling off leavers', and any that a use has overtaken.
+// Returns the open requests, after calling off leavers', lapsed ones, and any that a use has
+// overtaken.
 fn Session.read_requests(edit self, account: Account, read_at: Moment) -> List<Request> {
   claim if succeeds {
     every request in result { request.is_open(old @ledger.closed) }
@@ -98,12 +99,18 @@ fn Session.read_requests(edit self, account: Account, read_at: Moment) -> List<R
   @ledger.add_conditions(account, edit requests, read_at)
 
   too_late = requests.filter(request => request.comes_too_late(@staff, read_at))
-  for request in too_late { @ledger.call_off(request, read_at) }
+  for request in too_late { @ledger.call_off(request.rows, read_at) }
   print(report.leavers_requests(@staff, too_late))
   requests.retain(request => not request.comes_too_late(@staff, read_at))
 
+  lapsed = requests.flat_map(request => request.lapsed_rows(read_at))
+  @ledger.call_off(lapsed, read_at)
+  print(report.lapsed_requests(lapsed))
+  requests.retain(request => not request.has_lapsed(read_at))
+  for edit request in requests { request.rows.retain(row => not row.has_lapsed(read_at)) }
+
   overtaken = requests.filter(request => request.is_overtaken(account))
-  for request in overtaken { @ledger.call_off(request, read_at) }
+  for request in overtaken { @ledger.call_off(request.rows, read_at) }
   print(report.called_off_requests(@contract, overtaken))
   requests.retain(request => not request.is_overtaken(account))
   requests
@@ -116,6 +123,10 @@ data Facts {
   on_hold: List<Request>,  // the requests for unknown names, which stay open but aren't planned for
   cuts: List<Cut>,
   found_at: Moment,
+}
+
+fn Facts.has_end_dates(self) -> Bool {
+  @requests.any(request => request.rows.any(row => row.until is not none))
 }
 
 fn Session.gather(edit self) -> Facts {
@@ -389,8 +400,9 @@ fn Session.trim(edit self, messages: Messenger) -> List<Undelivered> {
     cuts = facts.cuts.filter(cut => not unreachable.has(cut.user))
     now = Clock.now()  // The window may have closed while the warnings were sent.
 
-    // Someone's last day may have ended too, and then their requests have to be closed.
-    if @staff.has_list and time.date(now) != time.date(facts.found_at) { continue }
+    // A last day or an end date may have passed too, and then requests have to be closed.
+    is_new_day = time.date(now) != time.date(facts.found_at)
+    if is_new_day and (@staff.has_list or facts.has_end_dates()) { continue }
 
     plan = planner.make_plan(@contract, facts.account, @staff, cuts, facts.requests, now)
     match @place(facts.account, plan.order) {

@@ -209,10 +209,10 @@ pub spec fn Ledger.has_closed(self, rows: [Row]) -> Bool {
   every row in rows { @closed.has(row.id) }
 }
 
-pub fn Ledger.call_off(edit self, request: Request, at: Moment) {
-  claim @has_closed(request.rows)
+pub fn Ledger.call_off(edit self, rows: [Row], at: Moment) {
+  claim @has_closed(rows)
 
-  for row in request.rows {
+  for row in rows {
     @closed[row.id] = Closed { user: row.user, tier: row.tier, at, was_met: false }
   }
 }

@@ -19,7 +19,7 @@ test "a request that an earlier release closed still counts as met" {
 test "no part of a request that's called off was met" {
   var ledger = Ledger {}
   rows = [row("1", "ann", "pro"), row("2", "ann", "basic")]
-  ledger.call_off(Request { user: "ann", tier: basic, needed_by: none, rows }, Moment.epoch())
+  ledger.call_off(rows, Moment.epoch())
   expect ledger.closed.map((_, closed) => closed.was_met) == [false, false]
 }
 

@@ -1412,6 +1412,93 @@ test "a mistake in until stops a plan or a run before anything is sent" {
   })
 }
 
+fn file_request(user: Str, tier: Str, until: time.Date?) {
+  earlier = read_file("office/requests.csv") else header_with_until
+  cell = until.map(date => "{date}") else ""
+  write_file("office/requests.csv", "{earlier}{earlier.lines().size},{user},{tier},,{cell}\n")
+  Peers.note_request(user, tier, Clock.now(), until)
+}
+
+fn ask_until(user: Str, tier: Str, until: Int?) {
+  file_request(user, tier, until.map(number => time.date(day(number))))
+}
+
+fn start_with_no_seats() {
+  set_plain_terms()
+  Peers.set_counts(0, 0, 0)
+}
+
+const closed_as_lapsed =
+  "Requests that are closed, because the seat is no longer needed\n  id  user  wants  until\n"
+
+test "a request whose until is over is closed for good, even if its name is unknown" {
+  with_office(() => {
+    start_with_no_seats()
+    if each(false, true) { list_staff([]) }
+    ask_until("dan", "pro", -1)
+    since = checkpoint()
+    for report in reports_on(0) {
+      expect report.contains("{closed_as_lapsed}  1   dan   pro    {date_of(-1)}\n")
+      expect report.count("dan") == 1
+    }
+
+    write_file("office/requests.csv", "{header_with_until}1,dan,pro,,\n")
+    expect not reports_on(1).any(report => report.contains("dan"))
+    expect since.outgoing_calls("PUT").is_empty()
+  })
+}
+
+test "a lapsed row closes the rows that it replaced, but not one that replaces it" {
+  is_last = each(false, true)
+  with_office(() => {
+    start_with_no_seats()
+    ask_until("dan", "pro", if is_last { 30 } else { -1 })
+    ask_until("dan", "basic", if is_last { -1 } else { 30 })
+    report = run_on(0)
+    expect report.contains("{closed_as_lapsed}  1   dan   pro")
+    expect report.contains("  2   dan   basic") == is_last
+    expect Peers.tier_of("dan") == if is_last { "none" } else { "basic" }
+    expect not run_on(1).contains("Requests")
+  })
+}
+
+test "a request is met on the day of its until, unless that ends while the warnings are being sent" {
+  is_slow = each(false, true)
+  with_office(() => {
+    give_fay_and_gus_seats()
+    ask_until("dan", "pro", 0)
+    wait(midnight_on(1) - 4s - Clock.now())
+    if is_slow { set_peer("messages", :slow(8s)) }
+    expect run().contains(closed_as_lapsed) == is_slow
+    expect Peers.bought == (if is_slow { 0 } else { 1 }) and Peers.inbox("gus").size == 1
+  })
+}
+
+test "a request that lapses while it waits doesn't get the seat" {
+  with_office(() => {
+    give_ann_the_only_seat()
+    ask_until("dan", "pro", 14)
+    expect run_on(0).contains("waiting for a seat")
+    expect run_on(15).contains(closed_as_lapsed) and Peers.seats.is_empty()
+  })
+}
+
+test "a purchase that's still on its way is called off if its request lapses" {
+  with_office(() => {
+    start_with_no_seats()
+    ask_until("dan", "pro", 0)
+    wait(midnight_on(1) - 10s - Clock.now())
+    set_ordering(:late(30s))
+    expect run_command("run office").exit_code == 5
+
+    wait(10s)
+    set_peer("vendor", :ok)
+    expect run().contains(closed_as_lapsed)
+    wait(1m)
+    expect Peers.bought == 0
+  })
+}
+
 // ## History
 
 test "the history lists every order, with totals and what's still in doubt" {

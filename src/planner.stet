@@ -442,9 +442,10 @@ pub fn make_plan(
     }
   }
 
-  // These four hold because they're checked below.
+  // These five hold because they're checked below.
   claim audit.is_fair_to_users(contract, account, staff, cuts, requests, result.order, now)
   claim audit.gives_only_to_staff(contract, account, staff, result.order, now)
+  claim audit.meets_no_lapsed_request(contract, requests, result.order, now)
   claim audit.buys_only_what_is_needed(contract, account, result.order)
   claim audit.renews_no_dearer_seat(contract, cuts, requests, result.order, now)
 
@@ -490,6 +491,10 @@ pub fn make_plan(
 
   if not audit.gives_only_to_staff(contract, account, staff, proposed, now) {
     panic("the plan would give a seat to someone who isn't on the staff")
+  }
+
+  if not audit.meets_no_lapsed_request(contract, requests, proposed, now) {
+    panic("the plan would give a seat that's no longer needed")
   }
 
   if not audit.buys_only_what_is_needed(contract, account, proposed) {

@@ -7,7 +7,7 @@ import ./idle { Cut }
 import ./messenger { Undelivered }
 import ./order { Order, Placed, Purchase, Reason, Reduction }
 import ./planner { Plan }
-import ./requests { Request }
+import ./requests { Request, Row }
 import ./staff { Staff, is_active_after }
 
 pub fn heading(contract: Contract, now: Moment) -> Text {
@@ -129,6 +129,13 @@ pub fn leavers_requests(staff: Staff, requests: [Request]) -> Text {
     .map(row => [row.id, row.user, row.tier, last_day(staff, row.user)])
   title = "Requests that are closed, because the user has left"
   section(title, ["id", "user", "wants", "last day"], 4, rows)
+}
+
+pub fn lapsed_requests(lapsed: [Row]) -> Text {
+  rows: List<List<Text>> =
+    lapsed.map(row => [row.id, row.user, row.tier, row.until.map(day => "{day}") else ""])
+  title = "Requests that are closed, because the seat is no longer needed"
+  section(title, ["id", "user", "wants", "until"], 4, rows)
 }
 
 fn seat_counts(contract: Contract, plan: Plan) -> Text {

@@ -3,7 +3,7 @@ import csv
 import time
 import ./account { Account, user_named }
 import ./contract { Contract, Rank, covers, no_seat }
-import ./staff { Staff }
+import ./staff { Staff, end_of }
 
 type Cell = Text where not it.is_blank(), "can't be blank"
 
@@ -16,6 +16,8 @@ pub data Row {
 }
 
 pub Row is csv.Csv
+
+pub fn Row.has_lapsed(self, now: Moment) -> Bool { @until is some(day) and end_of(day) < now }
 
 // A row that has been dealt with. It can stay in the file, and is never acted on again.
 pub data Closed {
@@ -60,6 +62,15 @@ pub fn Request.is_overtaken(self, account: Account) -> Bool {
 // Someone who has left can ask only to give up their seat.
 pub fn Request.comes_too_late(self, staff: Staff, now: Moment) -> Bool {
   @tier is not none and staff.has_left(@user, now)
+}
+
+pub fn Request.has_lapsed(self, now: Moment) -> Bool {
+  @rows.last() is some(row) and row.has_lapsed(now)
+}
+
+// The last row replaced the others, so they all lapse with it.
+pub fn Request.lapsed_rows(self, now: Moment) -> List<Row> {
+  @rows.filter(row => row.has_lapsed(now) or @has_lapsed(now))
 }
 
 pub data BadRequest { problem: Text }

@@ -16,7 +16,9 @@ fn Delivery.level_left(self) -> Int {
   level(@subject.words().last() else panic("a message has a subject"))
 }
 
-pub data Ask { tier: Text, at: Moment }
+pub data Ask { tier: Text, at: Moment, until: time.Date? }
+
+fn Ask.is_over(self, now: Moment) -> Bool { @until is some(day) and day < time.date(now) }
 
 data SeatChange { user: Text, tier: Text, unless_used_after: Moment? }
 
@@ -127,6 +129,7 @@ fn Services.was_asked_for(self, change: SeatChange, previous: FakeSeat?) -> Bool
 fn Services.change_seat(edit self, change: SeatChange, now: Moment) {
   if level(change.tier) > level(@tier_of(change.user)) {
     expect not @has_left(change.user, now)
+    expect not (@asked_for.get(change.user) is some(ask) and ask.is_over(now))
     if @listed is some(users) { expect users.has(change.user) or @seats.has(change.user) }
   }
 
@@ -158,8 +161,14 @@ fn Services.change_seat(edit self, change: SeatChange, now: Moment) {
   }
 }
 
-pub fn Services.note_request(edit self, user: Str, tier: Str, at: Moment) {
-  @asked_for[user] = Ask { tier, at }
+pub fn Services.note_request(
+  edit self,
+  user: Str,
+  tier: Str,
+  at: Moment,
+  until: time.Date? = none,
+) {
+  @asked_for[user] = Ask { tier, at, until }
 }
 
 // Each row is `user,last_day,keep_until`.

@@ -186,6 +186,7 @@ fn Session.gather(edit self) -> Facts {
   @ledger.dedicate_to(@contract.product)
   var account = @catch_up()
   found_at = Clock.now()
+  @ledger.review_end_dates(account)
   var requests = @read_requests(account, found_at)
   on_hold = requests.filter(request => @staff.is_unknown(account, request.user))
   requests.retain(request => not @staff.is_unknown(account, request.user))
@@ -256,6 +257,7 @@ fn Session.place(edit self, account: Account, order: Order) -> Placement {
   // An empty order is still sent if another is unconfirmed, to stop that one from arriving late.
   if order.is_empty() and @ledger.unconfirmed.is_empty() {
     @ledger.close(order.requests, Clock.now())
+    @ledger.update_end_dates(order)
     @office.save(@ledger)
     return :done
   }
@@ -304,6 +306,8 @@ pub fn preview(office: Office) {
   plan = planner.make_plan(contract, account, session.staff, cuts, requests, now)
   if not plan.order.is_empty() { print(report.planned_order(plan.order)) }
   print(report.outlook(contract, cuts, plan, now))
+  session.ledger.update_end_dates(plan.order)
+  print(report.end_dates(session.ledger.end_dates))
   print(report.staff_findings(contract, session.staff, account, on_hold, now))
   print(report.unconfirmed_orders(session.ledger.unconfirmed))
 }
@@ -409,6 +413,7 @@ fn Session.trim(edit self, messages: Messenger) -> List<Undelivered> {
       :outdated(problem) => last_problem = problem
       :done => {
         print(report.outlook(@contract, facts.cuts, plan, now))
+        print(report.end_dates(@ledger.end_dates))
         print(report.staff_findings(@contract, @staff, facts.account, facts.on_hold, now))
         return undelivered
       }

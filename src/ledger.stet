@@ -1,10 +1,11 @@
 // What the program remembers from one run to the next.
 import json { Json }
+import time
 import ./account { Account, Seat, Use }
-import ./contract { Contract, covers }
+import ./contract { Contract, covers, no_seat }
 import ./failure { Failure }
 import ./idle { Cut, Warning }
-import ./order { Placed }
+import ./order { Order, Placed }
 import ./requests { Closed, Request, Row }
 import ./staff { Staff }
 
@@ -28,6 +29,9 @@ pub type Ledger {
 
   // The latest time at which each of those is known to have been kept by the staff list.
   pub readonly last_kept: Map<Text, Moment> = Map(),
+
+  // The `until` of each holder's latest request that was met, if it had one.
+  pub readonly end_dates: Map<Text, time.Date> = Map(),
 
   // A request has no date, so all that's known is that it came after the last run not to find it.
   requests_read: Moment = Moment.epoch(),
@@ -257,6 +261,7 @@ pub fn Ledger.settle(edit self, placed: Placed, was_carried_out: Bool) {
   if not was_carried_out { return }
   @close(placed.order.requests, placed.at)
   @close_reclaimed(placed)
+  @update_end_dates(placed.order)
   if not placed.order.is_empty() { @history.push(placed) }
 }
 
@@ -311,6 +316,25 @@ pub fn Ledger.close(edit self, rows: [Row], at: Moment) {
     was_met = last[row.user] == index
     @closed[row.id] = Closed { user: row.user, tier: row.tier, at, was_met }
   }
+}
+
+// Leaves the end dates as they are after this order. A user's last row is the one that's met.
+pub fn Ledger.update_end_dates(edit self, order: Order) {
+  for row in order.requests {
+    match row.until {
+      some(day) => @end_dates[row.user] = day
+      none => _ = @end_dates.swap_remove(row.user)
+    }
+  }
+
+  for change in order.changes {
+    if change.to == no_seat { _ = @end_dates.swap_remove(change.user) }
+  }
+}
+
+// Forgets the end dates of those who have no seat.
+pub fn Ledger.review_end_dates(edit self, account: Account) {
+  @end_dates.retain((user, _) => account.seats.has(user))
 }
 
 spec fn Ledger.has_met(self, contract: Contract, user: Str, use: Use) -> Bool {

@@ -1499,6 +1499,89 @@ test "a purchase that's still on its way is called off if its request lapses" {
   })
 }
 
+// ## Seats with an end date
+
+const with_end_date = "Seats with an end date\n"
+
+// The report's list of end dates, as "user date".
+fn end_dates_in(report: Str) -> List<Text> {
+  (_, some(rest)) = report.cut_text(with_end_date) else return []
+  rest.cut_text("\n\n").0.lines()[1..].map(line => line.words().list().join(" "))
+}
+
+fn anns_end_date(until: Int?) -> List<Text> {
+  if until is some(number) { ["ann {date_of(number)}"] } else { [] }
+}
+
+// A plan and a run on this day both list just this end date of Ann's, or none at all.
+fn expect_end_date(today: Int, until: Int?) {
+  for report in reports_on(today) { expect end_dates_in(report) == anns_end_date(until) }
+}
+
+// The run on day 0 buys Ann a pro seat.
+fn buy_ann_a_seat(until: Int) {
+  start_with_no_seats()
+  ask_until("ann", "pro", until)
+  expect_end_date(0, until)
+  expect Peers.tier_of("ann") == "pro" and Peers.bought == 1
+}
+
+test "end dates are listed soonest first, once their requests are met" {
+  with_office(() => {
+    give_ann_the_only_seat()
+    for (user, until) in [("dan", 60), ("cy", 60), ("eve", 30)] { ask_until(user, "top", until) }
+    ask_until("fay", "top", none)
+    ask_until("gus", "pro", 30)  // He waits for Ann's seat.
+    for report in reports_on(0) {
+      expect end_dates_in(report) == ["eve {date_of(30)}", "cy {date_of(60)}", "dan {date_of(60)}"]
+    }
+  })
+}
+
+test "each later request that's met replaces the end date, and a blank clears it" {
+  (tier, until) = (each("basic", "pro", "top"), each<Int?>(20, 60, none))
+  with_office(() => {
+    buy_ann_a_seat(until: 30)
+    set_plain_terms(pro_minimum: 1)  // So a request for basic needs no change.
+    ask_until("ann", "pro", 90)
+    ask_until("ann", tier, until)
+    for today in [10, 11] { expect_end_date(today, until) }
+  })
+}
+
+test "a request that waits or lapses leaves the end date as it was" {
+  (tier, until) = each<(Text, Int?)>(("basic", 60), ("basic", none), ("pro", 9))
+  with_office(() => {
+    buy_ann_a_seat(until: 30)
+    ask_until("ann", tier, until)
+    for today in [10, 11] { expect_end_date(today, 30) }
+  })
+}
+
+test "an end date is forgotten once a run finds its holder with no seat" {
+  with_office(() => {
+    buy_ann_a_seat(until: 30)
+    Peers.remove_by_hand("ann")
+    expect_end_date(11, none)
+    Peers.give("ann", "pro")
+    Peers.record_use("ann", "pro", day(20))
+    expect_end_date(31, none)
+    expect Peers.tier_of("ann") == "pro"
+  })
+}
+
+test "an idle seat is reclaimed before its end date, and one that's moved down keeps the date" {
+  is_light = each(false, true)
+  with_office(() => {
+    buy_ann_a_seat(until: 150)
+    Peers.set_counts(1, 1, 0)
+    if is_light { Peers.record_use("ann", "basic", day(90)) }
+    expect_end_date(91, 150)
+    expect_end_date(106, if is_light { 150 } else { none })
+    expect Peers.tier_of("ann") == if is_light { "basic" } else { "none" }
+  })
+}
+
 // ## History
 
 test "the history lists every order, with totals and what's still in doubt" {

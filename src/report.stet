@@ -159,6 +159,12 @@ pub fn outlook(contract: Contract, cuts: [Cut], plan: Plan, now: Moment) -> Text
     + reduction_table("Reductions that must wait for the window on {opens}", plan.deferred)
 }
 
+pub fn end_dates(by_user: Map<Text, time.Date>) -> Text {
+  soonest_first = by_user.map((user, day) => (day, user)).sorted()
+  rows: List<List<Text>> = soonest_first.map(((day, user)) => [user, "{day}"])
+  section("Seats with an end date", ["user", "until"], 2, rows)
+}
+
 fn unlisted_holders(contract: Contract, staff: Staff, account: Account) -> Text {
   var rows = List<List<Text>>()
   for user, seat in account.seats {

@@ -254,6 +254,12 @@ pub fn Services.hand_over(edit self, from: Str, to: Str) {
   @version += 1
 }
 
+pub fn Services.remove_by_hand(edit self, user: Str) {
+  _ = @seats.swap_remove(user)
+  _ = @asked_for.swap_remove(user)
+  @version += 1
+}
+
 pub fn Services.record_use(edit self, user: Str, tier: Str, at: Moment) {
   edit seat = @seats.get(user) else panic("only a holder can use a seat")
   seat.last_used[tier] = at

@@ -3,6 +3,7 @@
 import time
 import ./account { Account, Seat }
 import ./contract { Contract }
+import ./ending { Ending }
 import ./idle { Cut, Warning }
 import ./order { Change, Order }
 import ./requests { Request }
@@ -53,18 +54,26 @@ fn honors_last_day(seat: Seat, person: Person, day: time.Date, now: Moment) -> B
     and seat.uses.all(use => time.date(use.at) <= day)
 }
 
-// Everyone whose seat changes has left, or has a request that still holds, or was duly warned and
-// isn't kept. A warning overrules a request only to take the whole seat.
+// The reason gives this end date, and it's over.
+fn honors_end_date(ending: Ending, change: Change, now: Moment) -> Bool {
+  change.reason == :asked_until(ending.day) and ending.day < time.date(now)
+}
+
+// Everyone whose seat changes has left, or has a request that still holds, or has none and is past
+// their end date, or was duly warned and isn't kept. A warning overrules a request only to take the
+// whole seat.
 pub fn is_fair_to_users(
   contract: Contract,
   account: Account,
   staff: Staff,
   cuts: [Cut],
+  endings: [Ending],
   requests: [Request],
   order: Order,
   now: Moment,
 ) -> Bool {
   warnings = Map.of(cuts, cut => (cut.user, cut.warning))
+  ended = Map.of(endings, ending => (ending.user, ending))
   asked_for = Map.of(requests, request => (request.user, request))
   order.changes.all(change => {
     if change.reason is :left(day) {
@@ -72,6 +81,13 @@ pub fn is_fair_to_users(
         and account.seats.get(change.user) is some(seat)
         and staff.people.get(change.user) is some(person)
         and honors_last_day(seat, person, day, now)
+    }
+
+    if change.reason is :asked_until(_) {
+      return level(contract, change.to) < 0
+        and not asked_for.has(change.user)
+        and ended.get(change.user) is some(ending)
+        and honors_end_date(ending, change, now)
     }
 
     is_reclaimed = change.reason is :idle(_) and level(contract, change.to) < 0

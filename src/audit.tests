@@ -14,6 +14,7 @@ data Demotion {
   uses: List<Use> = [],
   staff: Staff = Staff {},
   is_warned: Bool = true,
+  endings: List<Ending> = [],
   requests: List<Request> = [],
   to: Text = "basic",
   reason: Reason = :idle(Moment.epoch()),
@@ -43,7 +44,16 @@ fn Demotion.passes(self) -> Bool {
     changes: [Change { user: "ann", from: "pro", to: @to, reason: @reason }],
   }
 
-  is_fair_to_users(sample_contract(), account, @staff, [cut], @requests, order, midnight(@today))
+  is_fair_to_users(
+    sample_contract(),
+    account,
+    @staff,
+    [cut],
+    @endings,
+    @requests,
+    order,
+    midnight(@today),
+  )
 }
 
 test "a loss passes only if it was asked for, or the warning is honored" {
@@ -218,4 +228,22 @@ test "a request gets someone a seat only through its until" {
   order = Order { ..empty_order(), changes: [change] }
   expect meets_no_lapsed_request(sample_contract(), [request], order, midnight("2027-03-02"))
     == passes
+}
+
+test "an end date takes only the whole seat, once it's over, from someone with no open request" {
+  day = date("2027-03-14")
+  endings: List<Ending> = [Ending { user: "ann", from: pro, day }]
+  fair = Demotion { endings, is_warned: false, to: "none", reason: :asked_until(day) }
+  expect Demotion {
+    ..fair,
+    staff: listing_ann(Person { keep: :always }),
+    uses: [Use { tier: pro, at: midnight("2027-03-15") }],
+  }.passes()
+
+  request = Request { user: "ann", tier: basic, needed_by: none, rows: [] }
+  expect not Demotion { ..fair, requests: [request] }.passes()
+  expect not Demotion { ..fair, today: "2027-03-14" }.passes()
+  expect not Demotion { ..fair, to: "basic" }.passes()
+  expect not Demotion { ..fair, endings: [] }.passes()
+  expect not Demotion { ..fair, reason: :asked_until(date("2027-03-13")) }.passes()
 }

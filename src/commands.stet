@@ -3,6 +3,7 @@ import time
 import uuid
 import ./account { Account }
 import ./contract { Contract }
+import ./ending { Ending }
 import ./failure { Failure }
 import ./idle { Cut, Warning }
 import ./ledger { Ledger }
@@ -122,11 +123,15 @@ data Facts {
   requests: List<Request>,
   on_hold: List<Request>,  // the requests for unknown names, which stay open but aren't planned for
   cuts: List<Cut>,
+  endings: List<Ending>,
   found_at: Moment,
 }
 
-fn Facts.has_end_dates(self) -> Bool {
-  @requests.any(request => request.rows.any(row => row.until is not none))
+// Whether the end of a day could close a request, or take a seat with no warning.
+fn Session.has_deadlines(self, requests: [Request]) -> Bool {
+  @staff.has_list
+    or not @ledger.end_dates.is_empty()
+    or requests.any(request => request.rows.any(row => row.until is not none))
 }
 
 fn Session.gather(edit self) -> Facts {
@@ -198,6 +203,10 @@ fn Session.gather(edit self) -> Facts {
     if departure.is_due(found_at) { exempt.add(departure.user) }
   }
 
+  // An end date comes after both of those, and its holder isn't found idle either.
+  endings = @ledger.endings(account, found_at).filter(ending => not exempt.has(ending.user))
+  exempt.extend(endings.map(ending => ending.user))
+
   @ledger.add_requests_as_uses(@contract, exempt, edit account)
   prove every request in requests { exempt.has(request.user) }
   prove every request in requests { request.meets_condition(account) }
@@ -218,7 +227,7 @@ fn Session.gather(edit self) -> Facts {
     }
   }
 
-  Facts { account, requests, on_hold, cuts, found_at }
+  Facts { account, requests, on_hold, cuts, endings, found_at }
 }
 
 fn Session.settle(edit self, placed: Placed, was_carried_out: Bool) {
@@ -302,8 +311,8 @@ pub fn preview(office: Office) {
   contract = session.contract
   print(report.heading(contract, Clock.now()))
 
-  Facts { account, requests, on_hold, cuts, found_at: now } = session.gather()
-  plan = planner.make_plan(contract, account, session.staff, cuts, requests, now)
+  Facts { account, requests, on_hold, cuts, endings, found_at: now } = session.gather()
+  plan = planner.make_plan(contract, account, session.staff, cuts, endings, requests, now)
   if not plan.order.is_empty() { print(report.planned_order(plan.order)) }
   print(report.outlook(contract, cuts, plan, now))
   session.ledger.update_end_dates(plan.order)
@@ -376,9 +385,10 @@ fn Session.trim(edit self, messages: Messenger) -> List<Undelivered> {
   }
 
   // Each plan is made from the latest facts, and its order takes its names from them.
-  claim before planner.make_plan(_, account, _, _, open, _) {
+  claim before planner.make_plan(_, account, _, _, endings, open, _) {
     last Session.gather returned latest
       and identical(latest.account, account)
+      and latest.endings == endings
       and latest.requests == open
   }
 
@@ -405,10 +415,10 @@ fn Session.trim(edit self, messages: Messenger) -> List<Undelivered> {
     now = Clock.now()  // The window may have closed while the warnings were sent.
 
     // A last day or an end date may have passed too, and then requests have to be closed.
-    is_new_day = time.date(now) != time.date(facts.found_at)
-    if is_new_day and (@staff.has_list or facts.has_end_dates()) { continue }
+    if time.date(now) != time.date(facts.found_at) and @has_deadlines(facts.requests) { continue }
 
-    plan = planner.make_plan(@contract, facts.account, @staff, cuts, facts.requests, now)
+    plan =
+      planner.make_plan(@contract, facts.account, @staff, cuts, facts.endings, facts.requests, now)
     match @place(facts.account, plan.order) {
       :outdated(problem) => last_problem = problem
       :done => {

@@ -3,11 +3,12 @@ import json { Json }
 import time
 import ./account { Account, Seat, Use }
 import ./contract { Contract, covers, no_seat }
+import ./ending { Ending }
 import ./failure { Failure }
 import ./idle { Cut, Warning }
 import ./order { Order, Placed }
 import ./requests { Closed, Request, Row }
-import ./staff { Staff }
+import ./staff { Staff, end_of }
 
 // What's known of a row that hasn't been closed.
 data OpenRow {
@@ -335,6 +336,13 @@ pub fn Ledger.update_end_dates(edit self, order: Order) {
 // Forgets the end dates of those who have no seat.
 pub fn Ledger.review_end_dates(edit self, account: Account) {
   @end_dates.retain((user, _) => account.seats.has(user))
+}
+
+pub fn Ledger.endings(self, account: Account, now: Moment) -> List<Ending> {
+  @end_dates.filter_map((user, day) => {
+    if now <= end_of(day) or @warned.has(user) or @warnings.has(user) { return none }
+    Ending { user, from: try account.tier_of(user), day }
+  })
 }
 
 spec fn Ledger.has_met(self, contract: Contract, user: Str, use: Use) -> Bool {

@@ -1582,6 +1582,167 @@ test "an idle seat is reclaimed before its end date, and one that's moved down k
   })
 }
 
+// ## Seats that go back at their end date
+
+fn ann_asked_until(number: Int) -> Text { "ann   pro   none  asked until {date_of(number)}\n" }
+
+fn expect_seat_goes(today: Int, until: Int) {
+  for report in reports_on(today) {
+    expect report.contains(ann_asked_until(until)) and report.count("ann") == 1
+  }
+
+  expect Peers.tier_of("ann") == "none"
+}
+
+// Tells the fake vendor that Ann's later request is withdrawn, so her first is her last word again.
+fn note_withdrawal() { Peers.note_request("ann", "pro", day(0), time.date(day(30))) }
+
+test "a seat goes back once its end date is over, with no message, and is returned like any other" {
+  (minimum, is_kept) = each((0, false), (1, false), (0, true))
+  with_office(() => {
+    if is_kept { list_staff(["ann,,always"]) }
+    buy_ann_a_seat(until: 30)
+    set_plain_terms(pro_minimum: minimum)
+    expect_end_date(30, 30)
+    Peers.record_use("ann", "pro", midnight_on(31) - 1h)
+    for report in reports_on(31) {
+      expect report.contains(ann_asked_until(30)) and not report.contains(with_end_date)
+      expect report.contains("pro    none      1         480.00") == (minimum == 0)
+    }
+
+    expect Peers.seats.is_empty() and Peers.counts.values() == [0, 1, 0]
+    expect run_command("history office").stdout.contains(ann_asked_until(30))
+
+    _ = reports_on(170)
+    expect Peers.counts.values() == [0, minimum, 0] and Peers.deliveries.is_empty()
+  })
+}
+
+test "a seat that's asked for until today goes back tomorrow, even if it's still in use" {
+  with_office(() => {
+    buy_ann_a_seat(until: 0)
+    Peers.record_use("ann", "pro", day(1))
+    expect_seat_goes(1, until: 0)
+
+    // The date went with that seat.
+    Peers.give("ann", "pro")
+    expect_end_date(2, none)
+    expect Peers.tier_of("ann") == "pro"
+  })
+}
+
+test "an end date is the one that was met, even if the reply is lost and the row then changes" {
+  mishap = each<Mishap>(:nothing, :reply_is_lost)
+  rows = each<Text>("", "1,ann,pro,,{date_of(60)}\n", "1,ann,pro,,{date_of(0)}\n", "1,ann,pro,,\n")
+  with_office(() => {
+    start_with_no_seats()
+    ask_until("ann", "pro", 30)
+    wait_until_noon(0)
+    run_despite(mishap)
+    write_file("office/requests.csv", header_with_until + rows)
+    for today in [1, 30] { expect_end_date(today, 30) }
+    expect_seat_goes(31, until: 30)
+  })
+}
+
+test "a later request that's in doubt replaces the end date only if its order was carried out" {
+  mishap = each<Mishap>(:reply_is_lost, :order_is_lost)
+  with_office(() => {
+    buy_ann_a_seat(until: 30)
+    ask_until("ann", each("pro", "top"), 60)
+    ask_until("cy", "top", none)
+    wait_until_noon(29)
+    run_despite(mishap)
+    remove_file("office/requests.csv")
+    note_withdrawal()
+    if mishap == :reply_is_lost { expect_end_date(31, 60) } else { expect_seat_goes(31, until: 30) }
+  })
+}
+
+test "a last day is the reason if both apply, but not for someone who is active after it" {
+  is_active = each(false, true)
+  with_office(() => {
+    buy_ann_a_seat(until: 30)
+    list_staff(["ann,{date_of(30)},"])
+    if is_active { Peers.record_use("ann", "pro", day(31)) }
+    change = if is_active { ann_asked_until(30) } else { ann_left_on(30) }
+    for report in reports_on(31) { expect report.contains(change) }
+    expect Peers.seats.is_empty()
+  })
+}
+
+test "a request that's found after the end date keeps the seat, and nothing is bought" {
+  until = each<Int?>(60, none)
+  with_office(() => {
+    buy_ann_a_seat(until: 30)
+    ask_until("ann", "pro", until)
+    for today in [31, 60] { expect_end_date(today, until) }
+    expect Peers.orders.size == 1
+
+    expect_end_date(61, none)
+    expect Peers.tier_of("ann") == if until is none { "pro" } else { "none" }
+  })
+}
+
+test "a waiting request holds off the end date, until it lapses or leaves the file" {
+  is_deleted = each(false, true)
+  with_office(() => {
+    buy_ann_a_seat(until: 30)
+    ask_until("ann", "basic", if is_deleted { none } else { 40 })
+    for today in [31, 40] { expect_end_date(today, 30) }
+    expect Peers.tier_of("ann") == "pro"
+
+    wait_until_noon(41)
+    if is_deleted { note_withdrawal() }
+    run_despite(if is_deleted { :file_is_missing } else { :nothing })
+    expect not run_on(42).contains("ann") and Peers.seats.is_empty()
+    expect run_command("history office").stdout.contains(ann_asked_until(30))
+  })
+}
+
+test "whatever goes wrong as the seat goes back, a request that's filed afterward is met" {
+  with_office(() => {
+    buy_ann_a_seat(until: 30)
+    wait_until_noon(31)
+    run_despite(each(Mishap.all))
+    ask_until("ann", "pro", 60)
+    expect_end_date(32, 60)
+    expect Peers.tier_of("ann") == "pro" and Peers.bought == 1
+  })
+}
+
+test "a request takes a seat whose end date is over, but doesn't wait for one" {
+  (today, pro_seats) = each((31, 1), (30, 2))
+  with_office(() => {
+    buy_ann_a_seat(until: 30)
+    ask_until("cy", "pro", none)
+    expect_end_date(today, if today == 30 { 30 } else { none })
+    expect Peers.tier_of("cy") == "pro" and Peers.counts.values() == [0, pro_seats, 0]
+  })
+}
+
+test "nobody is warned about an idle seat that's going back anyway" {
+  with_office(() => {
+    buy_ann_a_seat(until: 90)
+    expect_seat_goes(91, until: 90)
+    expect Peers.deliveries.is_empty()
+  })
+}
+
+test "a seat is reused if its end date passes while the warnings are being sent" {
+  is_slow = each(false, true)
+  with_office(() => {
+    buy_ann_a_seat(until: 30)
+    Peers.set_counts(1, 1, 0)
+    Peers.give("gus", "basic")
+    ask_until("cy", "pro", none)
+    wait(midnight_on(31) - 4s - Clock.now())
+    if is_slow { set_peer("messages", :slow(8s)) }
+    expect run().contains(ann_asked_until(30)) == is_slow
+    expect Peers.counts["pro"] == if is_slow { 1 } else { 2 }
+  })
+}
+
 // ## History
 
 test "the history lists every order, with totals and what's still in doubt" {

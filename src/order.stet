@@ -4,12 +4,15 @@ import time
 import ./contract { Contract, Money, Rank, no_seat }
 import ./requests { Request, Row }
 
-// If a reason has a time or a day, the vendor refuses the order if what's taken was used after it.
+// The vendor refuses the order if what's taken was used after an `unused_since` or a `last_day`.
 pub type Reason =
   | requested
   | requested_after_warning(unused_since: Moment)
   | idle(unused_since: Moment)
   | left(last_day: time.Date)
+  | asked_until(day: time.Date)
+
+fn Reason.is_reclaim(self) -> Bool { self is :idle(_) | :left(_) | :asked_until(_) }
 
 pub data Change { user: Text, from: Text, to: Text, reason: Reason }
 
@@ -43,17 +46,19 @@ pub spec fn Order.closes_part_of(self, request: Request) -> Bool {
 
 pub spec fn Order.reclaims_from(self, user: Str) -> Bool {
   any change in @changes {
-    change.user == user and change.to == "none" and change.reason is :idle(_) | :left(_)
+    change.user == user
+      and change.to == "none"
+      and change.reason is :idle(_) | :left(_) | :asked_until(_)
   }
 }
 
-// Those who lose their whole seat for not using it, or for leaving.
+// Those who lose their whole seat for not using it, for leaving, or at its end date.
 pub fn Order.reclaimed_users(self) -> Set<Text> {
   claim every user: Text { result.has(user) == @reclaims_from(user) }
 
   var users = Set<Text>()
   for change in @changes {
-    if change.to == no_seat and change.reason is :idle(_) | :left(_) { users.add(change.user) }
+    if change.to == no_seat and change.reason.is_reclaim() { users.add(change.user) }
   }
 
   users

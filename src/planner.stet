@@ -3,6 +3,7 @@ import time
 import ./account { Account }
 import ./audit
 import ./contract { Contract, Rank, covers }
+import ./ending { Ending }
 import ./idle { Cut }
 import ./order { Change, Order, Purchase, Reason, Reduction, TierCount }
 import ./pool { Pool }
@@ -78,6 +79,7 @@ fn Draft.add_people(
   account: Account,
   staff: Staff,
   cuts: [Cut],
+  endings: [Ending],
   requests: [Request],
   now: Moment,
 ) {
@@ -85,6 +87,11 @@ fn Draft.add_people(
   for departure in staff.departures(account) {
     if departure.is_due(now) { _ = askers.swap_remove(departure.user) }
     @add_departure(contract, departure, now)
+  }
+
+  for ending in endings {
+    Ending { user, from, day } = ending
+    @add_move(contract, Move { user, from, need: none, reason: :asked_until(day) })
   }
 
   for cut in cuts {
@@ -410,6 +417,7 @@ pub fn make_plan(
   account: Account,
   staff: Staff,
   cuts: [Cut],
+  endings: [Ending],
   requests: [Request],
   now: Moment,
 ) -> Plan {
@@ -443,7 +451,7 @@ pub fn make_plan(
   }
 
   // These five hold because they're checked below.
-  claim audit.is_fair_to_users(contract, account, staff, cuts, requests, result.order, now)
+  claim audit.is_fair_to_users(contract, account, staff, cuts, endings, requests, result.order, now)
   claim audit.gives_only_to_staff(contract, account, staff, result.order, now)
   claim audit.meets_no_lapsed_request(contract, requests, result.order, now)
   claim audit.buys_only_what_is_needed(contract, account, result.order)
@@ -451,7 +459,7 @@ pub fn make_plan(
 
   is_open = contract.is_window_open(now)
   var draft = Draft { pool: Pool(account) }
-  draft.add_people(contract, account, staff, cuts, requests, now)
+  draft.add_people(contract, account, staff, cuts, endings, requests, now)
   draft = draft.with_seats_found(contract, is_open)
 
   // The reductions are worked out on a copy, which is only adopted if the window is open.
@@ -485,7 +493,7 @@ pub fn make_plan(
     requests: closed,
   }
 
-  if not audit.is_fair_to_users(contract, account, staff, cuts, requests, proposed, now) {
+  if not audit.is_fair_to_users(contract, account, staff, cuts, endings, requests, proposed, now) {
     panic("the plan would take a seat unfairly")
   }
 

@@ -11,6 +11,7 @@ type Scene {
   contract: Contract = sample_contract(),
   staff: Staff = Staff {},
   cuts: List<Cut> = [],
+  endings: List<Ending> = [],
   requests: List<Request> = [],
 }
 
@@ -46,7 +47,7 @@ fn Scene.leaves(edit self, user: Str, days_left: Int) {
 }
 
 fn Scene.plan(self) -> Plan {
-  make_plan(@contract, @account, @staff, @cuts, @requests, @now)
+  make_plan(@contract, @account, @staff, @cuts, @endings, @requests, @now)
 }
 
 fn Plan.counts(self) -> List<Int> { @order.counts.map(count => count.seats) }
@@ -394,6 +395,7 @@ type Person =
   | idler(from: Tier, to: Tier?, days_left: Few)
   | asker(from: Tier?, to: Tier?, days_to_spare: Few?)
   | leaver(from: Tier, to: Tier, days_left: Few)  // idle, after asking to move down
+  | finisher(Tier)                                // past their end date
 
 fn any_office(people: [Person], free: [Few; 3], minimums: [Few; 3], is_open: Bool) -> Scene {
   var office = if is_open { in_window([]) } else { before_window([]) }
@@ -409,6 +411,10 @@ fn any_office(people: [Person], free: [Few; 3], minimums: [Few; 3], is_open: Boo
     user = "user{at}"
     match person {
       :holder(tier) => office.holds(user, tier)
+      :finisher(from) => {
+        office.holds(user, from)
+        office.endings.push(Ending { user, from, day: time.date(office.now - 24h) })
+      }
       :idler(from, to, days) =>
         office.warned(user, from, if covers(to, from) { none } else { to }, days)
       :leaver(from, to, days) => {
@@ -426,8 +432,8 @@ fn any_office(people: [Person], free: [Few; 3], minimums: [Few; 3], is_open: Boo
   office
 }
 
-// Gives people last days by position, where 0 is yesterday. A run finds no cut for someone who has
-// left, and closes their request unless it's for none.
+// Gives people last days by position, where 0 is yesterday. A run finds no cut or ending for
+// someone who has left, and closes their request unless it's for none.
 fn with_last_days(take office: Scene, last_days: [Few?]) -> Scene {
   for at, last_day in last_days {
     days = last_day else continue
@@ -435,6 +441,7 @@ fn with_last_days(take office: Scene, last_days: [Few?]) -> Scene {
     office.leaves(user, days - 1)
     if days > 0 { continue }
     office.cuts.retain(cut => cut.user != user)
+    office.endings.retain(ending => ending.user != user)
     office.requests.retain(request => request.user != user or request.tier is none)
   }
 
@@ -500,6 +507,8 @@ fn expect_sound_plan(office: Scene) {
   for cut in office.cuts {
     if cut.is_due(office.now) and cut.to is none { expect changes.get(cut.user)?.to == "none" }
   }
+
+  for ending in office.endings { expect changes.get(ending.user)?.to == "none" }
 
   for user, _ in office.account.seats {
     has_left = office.staff.last_day(user) is some(day) and day < time.date(office.now)

@@ -34,6 +34,7 @@ fn describe(reason: Reason) -> Text {
     :requested | :requested_after_warning(_) => "requested"
     :idle(since) => "unused since at least {time.date(since)}"
     :left(day) => "left on {day}"
+    :asked_until(day) => "asked until {day}"
   }
 }
 

@@ -114,8 +114,9 @@ fn Services.take_order(edit self, id: Str, request: PeerRequest) -> FakeResponse
   FakeResponse { status: 201 }
 }
 
-// If they were ever warned about this seat, their request has to be their last word.
-fn Services.was_asked_for(self, change: SeatChange, previous: FakeSeat?) -> Bool {
+// If they were ever warned about this seat, their request has to be their last word. Once its
+// `until` is over, it's for no seat.
+fn Services.was_asked_for(self, change: SeatChange, previous: FakeSeat?, now: Moment) -> Bool {
   ask = @asked_for.get(change.user) else return false
   is_overtaken = previous is some(seat)
     and seat.was_used_above(change.tier, ask.at)
@@ -123,7 +124,8 @@ fn Services.was_asked_for(self, change: SeatChange, previous: FakeSeat?) -> Bool
       warning.at > seat.since and seat.was_used_above(change.tier, warning.at)
     })
 
-  level(change.tier) >= level(ask.tier) and not is_overtaken
+  if is_overtaken { return false }
+  if ask.is_over(now) { change.tier == "none" } else { level(change.tier) >= level(ask.tier) }
 }
 
 fn Services.change_seat(edit self, change: SeatChange, now: Moment) {
@@ -136,7 +138,7 @@ fn Services.change_seat(edit self, change: SeatChange, now: Moment) {
   previous = @seats.swap_remove(change.user)
   if change.tier == "none" and previous is some(seat) and @is_gone(seat, now) {
     _ = @asked_for.swap_remove(change.user)
-  } else if not @was_asked_for(change, previous) {
+  } else if not @was_asked_for(change, previous, now) {
     seat = previous else panic("nobody is given a seat without asking")
     expect level(change.tier) < level(seat.tier) and not @is_excused(change.user, now)
 

@@ -54,9 +54,12 @@ fn honors_last_day(seat: Seat, person: Person, day: time.Date, now: Moment) -> B
     and seat.uses.all(use => time.date(use.at) <= day)
 }
 
-// The reason gives this end date, and it's over.
-fn honors_end_date(ending: Ending, change: Change, now: Moment) -> Bool {
-  change.reason == :asked_until(ending.day) and ending.day < time.date(now)
+// The reason gives this end date, and it's over. If they were warned, they have no use that still
+// counts, and the vendor is told to refuse the order if one comes.
+fn honors_end_date(seat: Seat, ending: Ending, change: Change, now: Moment) -> Bool {
+  change.reason == :asked_until(ending.day, ending.unless_used_after)
+    and ending.day < time.date(now)
+    and not (ending.unless_used_after is some(after) and seat.uses.any(use => use.at > after))
 }
 
 // Everyone whose seat changes has left, or has a request that still holds, or has none and is past
@@ -83,11 +86,12 @@ pub fn is_fair_to_users(
         and honors_last_day(seat, person, day, now)
     }
 
-    if change.reason is :asked_until(_) {
+    if change.reason is :asked_until(_, _) {
       return level(contract, change.to) < 0
         and not asked_for.has(change.user)
         and ended.get(change.user) is some(ending)
-        and honors_end_date(ending, change, now)
+        and account.seats.get(change.user) is some(seat)
+        and honors_end_date(seat, ending, change, now)
     }
 
     is_reclaimed = change.reason is :idle(_) and level(contract, change.to) < 0

@@ -233,7 +233,7 @@ test "a request gets someone a seat only through its until" {
 test "an end date takes only the whole seat, once it's over, from someone with no open request" {
   day = date("2027-03-14")
   endings: List<Ending> = [Ending { user: "ann", from: pro, day }]
-  fair = Demotion { endings, is_warned: false, to: "none", reason: :asked_until(day) }
+  fair = Demotion { endings, is_warned: false, to: "none", reason: :asked_until(day, none) }
   expect Demotion {
     ..fair,
     staff: listing_ann(Person { keep: :always }),
@@ -245,5 +245,15 @@ test "an end date takes only the whole seat, once it's over, from someone with n
   expect not Demotion { ..fair, today: "2027-03-14" }.passes()
   expect not Demotion { ..fair, to: "basic" }.passes()
   expect not Demotion { ..fair, endings: [] }.passes()
-  expect not Demotion { ..fair, reason: :asked_until(date("2027-03-13")) }.passes()
+  expect not Demotion { ..fair, reason: :asked_until(date("2027-03-13"), none) }.passes()
+}
+
+test "the end date of someone who was warned passes only if they haven't used the seat since" {
+  (day, warned) = (date("2027-03-14"), midnight("2027-03-01"))
+  ending = Ending { user: "ann", from: pro, day, unless_used_after: warned }
+  fair = Demotion { endings: [ending], to: "none", reason: :asked_until(day, warned) }
+  expect Demotion { ..fair, uses: [Use { tier: pro, at: warned }] }.passes()
+
+  expect not Demotion { ..fair, uses: [Use { tier: basic, at: warned + 1us }] }.passes()
+  expect not Demotion { ..fair, reason: :asked_until(day, none) }.passes()
 }

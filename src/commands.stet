@@ -124,6 +124,7 @@ data Facts {
   on_hold: List<Request>,  // the requests for unknown names, which stay open but aren't planned for
   cuts: List<Cut>,
   endings: List<Ending>,
+  overtaken: List<Ending>,  // those that take no seat, because it was used after a warning
   found_at: Moment,
 }
 
@@ -191,7 +192,7 @@ fn Session.gather(edit self) -> Facts {
   @ledger.dedicate_to(@contract.product)
   var account = @catch_up()
   found_at = Clock.now()
-  @ledger.review_end_dates(account)
+  @ledger.review_end_dates(account, found_at)
   var requests = @read_requests(account, found_at)
   on_hold = requests.filter(request => @staff.is_unknown(account, request.user))
   requests.retain(request => not @staff.is_unknown(account, request.user))
@@ -204,7 +205,9 @@ fn Session.gather(edit self) -> Facts {
   }
 
   // An end date comes after both of those, and its holder isn't found idle either.
-  endings = @ledger.endings(account, found_at).filter(ending => not exempt.has(ending.user))
+  var endings = @ledger.endings(account, found_at).filter(ending => not exempt.has(ending.user))
+  overtaken = endings.filter(ending => ending.is_overtaken(account))
+  endings.retain(ending => not ending.is_overtaken(account))
   exempt.extend(endings.map(ending => ending.user))
 
   @ledger.add_requests_as_uses(@contract, exempt, edit account)
@@ -227,7 +230,7 @@ fn Session.gather(edit self) -> Facts {
     }
   }
 
-  Facts { account, requests, on_hold, cuts, endings, found_at }
+  Facts { account, requests, on_hold, cuts, endings, overtaken, found_at }
 }
 
 fn Session.settle(edit self, placed: Placed, was_carried_out: Bool) {
@@ -311,12 +314,12 @@ pub fn preview(office: Office) {
   contract = session.contract
   print(report.heading(contract, Clock.now()))
 
-  Facts { account, requests, on_hold, cuts, endings, found_at: now } = session.gather()
+  Facts { account, requests, on_hold, cuts, endings, overtaken, found_at: now } = session.gather()
   plan = planner.make_plan(contract, account, session.staff, cuts, endings, requests, now)
   if not plan.order.is_empty() { print(report.planned_order(plan.order)) }
   print(report.outlook(contract, cuts, plan, now))
   session.ledger.update_end_dates(plan.order)
-  print(report.end_dates(session.ledger.end_dates))
+  print(report.end_dates(session.ledger.end_dates, overtaken))
   print(report.staff_findings(contract, session.staff, account, on_hold, now))
   print(report.unconfirmed_orders(session.ledger.unconfirmed))
 }
@@ -423,7 +426,7 @@ fn Session.trim(edit self, messages: Messenger) -> List<Undelivered> {
       :outdated(problem) => last_problem = problem
       :done => {
         print(report.outlook(@contract, facts.cuts, plan, now))
-        print(report.end_dates(@ledger.end_dates))
+        print(report.end_dates(@ledger.end_dates, facts.overtaken))
         print(report.staff_findings(@contract, @staff, facts.account, facts.on_hold, now))
         return undelivered
       }

@@ -1,9 +1,8 @@
 // What the program remembers from one run to the next.
 import json { Json }
-import time
 import ./account { Account, Seat, Use }
 import ./contract { Contract, covers, no_seat }
-import ./ending { Ending }
+import ./ending { EndDate, Ending }
 import ./failure { Failure }
 import ./idle { Cut, Warning }
 import ./order { Order, Placed }
@@ -32,7 +31,7 @@ pub type Ledger {
   pub readonly last_kept: Map<Text, Moment> = Map(),
 
   // The `until` of each holder's latest request that was met, if it had one.
-  pub readonly end_dates: Map<Text, time.Date> = Map(),
+  pub readonly end_dates: Map<Text, EndDate> = Map(),
 
   // A request has no date, so all that's known is that it came after the last run not to find it.
   requests_read: Moment = Moment.epoch(),
@@ -319,12 +318,24 @@ pub fn Ledger.close(edit self, rows: [Row], at: Moment) {
   }
 }
 
+// A time before this row was filed, or before its user's first warning if that's later. Neither is
+// known if the row was called off while an order that met it was still on its way.
+fn Ledger.uses_count_after(self, row: Row) -> Moment {
+  filed = @filed_after.get(row.id) else Moment.epoch()
+  if @open_rows.get(row.id) is some(known) and known.user == row.user {
+    return max(filed, known.unwarned_at else filed)
+  }
+
+  filed
+}
+
 // Leaves the end dates as they are after this order. A user's last row is the one that's met.
 pub fn Ledger.update_end_dates(edit self, order: Order) {
   for row in order.requests {
-    match row.until {
-      some(day) => @end_dates[row.user] = day
-      none => _ = @end_dates.swap_remove(row.user)
+    if row.until is some(day) {
+      @end_dates[row.user] = EndDate { day, uses_count_after: @uses_count_after(row) }
+    } else {
+      _ = @end_dates.swap_remove(row.user)
     }
   }
 
@@ -333,15 +344,27 @@ pub fn Ledger.update_end_dates(edit self, order: Order) {
   }
 }
 
-// Forgets the end dates of those who have no seat.
-pub fn Ledger.review_end_dates(edit self, account: Account) {
+// Forgets the end dates of those who have no seat, and notes which uses can't save the others'.
+pub fn Ledger.review_end_dates(edit self, account: Account, now: Moment) {
   @end_dates.retain((user, _) => account.seats.has(user))
+  for user, edit end in @end_dates {
+    if @warnings.get(user) is some(warning) {
+      // A warning after the end date mustn't revive it, which would cut its own notice short.
+      if warning.sent <= end_of(end.day) {
+        end.uses_count_after = max(end.uses_count_after, warning.unused_since)
+      }
+    } else if not @warned.has(user) {
+      end.uses_count_after = now
+    }
+  }
 }
 
 pub fn Ledger.endings(self, account: Account, now: Moment) -> List<Ending> {
-  @end_dates.filter_map((user, day) => {
-    if now <= end_of(day) or @warned.has(user) or @warnings.has(user) { return none }
-    Ending { user, from: try account.tier_of(user), day }
+  @end_dates.filter_map((user, end) => {
+    if now <= end_of(end.day) { return none }
+    var ending = Ending { user, from: try account.tier_of(user), day: end.day }
+    if @warned.has(user) or @warnings.has(user) { ending.unless_used_after = end.uses_count_after }
+    ending
   })
 }
 

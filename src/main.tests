@@ -1743,6 +1743,102 @@ test "a seat is reused if its end date passes while the warnings are being sent"
   })
 }
 
+// ## End dates of people who were warned
+
+const stays_past_end = "Seats that stay past their end date, because they were used after a warning"
+
+// Ann uses her seat on day 0 only, and is warned on day 91.
+fn warn_ann_before_the_end(until: Int) {
+  buy_ann_a_seat(until)
+  ann_uses("pro")
+  expect_end_date(91, until)
+  expect Peers.inbox("ann").size == 1
+}
+
+fn expect_seat_stays(today: Int, until: Int) {
+  for report in reports_on(today) {
+    expect report.contains("{stays_past_end}\n  user  until\n  ann   {date_of(until)}\n")
+    expect end_dates_in(report) == anns_end_date(until)
+  }
+
+  expect Peers.tier_of("ann") == "pro"
+}
+
+test "an end date doesn't wait for a notice, even one that being kept has canceled" {
+  with_office(() => {
+    warn_ann_before_the_end(until: 95)
+    if each(false, true) { list_staff(["ann,,always"]) }
+    expect_end_date(95, 95)
+    expect_seat_goes(96, until: 95)
+  })
+}
+
+test "a seat that was used after a warning stays, until it's given up or a new notice is over" {
+  with_office(() => {
+    warn_ann_before_the_end(until: 95)
+    ann_uses("pro")
+    expect_end_date(95, 95)
+    expect_seat_stays(96, until: 95)
+    if each(false, true) {
+      ask_until("ann", "none", none)
+    } else {
+      for today in [182, 195] { expect_seat_stays(today, until: 95) }
+    }
+
+    expect not run_on(197).contains("end date") and Peers.seats.is_empty()
+  })
+}
+
+test "it stays even if that use comes while the order is on its way" {
+  tier = each("basic", "pro")
+  with_office(() => {
+    warn_ann_before_the_end(until: 95)
+    wait_until(96)
+    set_ordering(:slow(10s))
+    (report, _) = tasks.all(() => run(), () => ann_uses(tier))
+    expect report.contains(stays_past_end) and Peers.tier_of("ann") == "pro"
+  })
+}
+
+test "it stays even if the warning arrived, but was never confirmed" {
+  with_office(() => {
+    buy_ann_a_seat(until: 95)
+    wait_until(91)
+    set_peer("messages", :slow(20s))
+    expect run_command("run office").exit_code == 1
+    wait(1m)
+    ann_uses("pro")
+    expect_seat_stays(96, until: 95)
+  })
+}
+
+test "a request with an until outweighs the uses since a warning, but not those that follow it" {
+  uses_again = each(false, true)
+  with_office(() => {
+    warn_ann_before_the_end(until: 95)
+    ann_uses("pro")
+    _ = run_on(92)
+    ask_until("ann", "pro", 100)
+    expect_end_date(93, 100)
+    if not uses_again { return expect_seat_goes(101, until: 100) }
+    ann_uses("pro")
+    expect_seat_stays(101, until: 100)
+  })
+}
+
+test "so does a new warning that comes by the end date" {
+  uses_again = each(false, true)
+  with_office(() => {
+    warn_ann_before_the_end(until: 182)
+    ann_uses("pro")
+    expect_end_date(182, 182)
+    expect Peers.inbox("ann").size == 2
+    if not uses_again { return expect_seat_goes(183, until: 182) }
+    ann_uses("pro")
+    expect_seat_stays(183, until: 182)
+  })
+}
+
 // ## History
 
 test "the history lists every order, with totals and what's still in doubt" {

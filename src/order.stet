@@ -10,9 +10,9 @@ pub type Reason =
   | requested_after_warning(unused_since: Moment)
   | idle(unused_since: Moment)
   | left(last_day: time.Date)
-  | asked_until(day: time.Date)
+  | asked_until(day: time.Date, unused_since: Moment?)
 
-fn Reason.is_reclaim(self) -> Bool { self is :idle(_) | :left(_) | :asked_until(_) }
+fn Reason.is_reclaim(self) -> Bool { self is :idle(_) | :left(_) | :asked_until(_, _) }
 
 pub data Change { user: Text, from: Text, to: Text, reason: Reason }
 
@@ -48,7 +48,7 @@ pub spec fn Order.reclaims_from(self, user: Str) -> Bool {
   any change in @changes {
     change.user == user
       and change.to == "none"
-      and change.reason is :idle(_) | :left(_) | :asked_until(_)
+      and change.reason is :idle(_) | :left(_) | :asked_until(_, _)
   }
 }
 

@@ -90,8 +90,8 @@ fn Draft.add_people(
   }
 
   for ending in endings {
-    Ending { user, from, day } = ending
-    @add_move(contract, Move { user, from, need: none, reason: :asked_until(day) })
+    reason: Reason = :asked_until(ending.day, ending.unless_used_after)
+    @add_move(contract, Move { user: ending.user, from: ending.from, need: none, reason })
   }
 
   for cut in cuts {

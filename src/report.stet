@@ -3,6 +3,7 @@ import time
 import unicode { Align }
 import ./account { Account }
 import ./contract { Contract, Money, Window }
+import ./ending { EndDate, Ending }
 import ./idle { Cut }
 import ./messenger { Undelivered }
 import ./order { Order, Placed, Purchase, Reason, Reduction }
@@ -34,7 +35,7 @@ fn describe(reason: Reason) -> Text {
     :requested | :requested_after_warning(_) => "requested"
     :idle(since) => "unused since at least {time.date(since)}"
     :left(day) => "left on {day}"
-    :asked_until(day) => "asked until {day}"
+    :asked_until(day, _) => "asked until {day}"
   }
 }
 
@@ -160,10 +161,17 @@ pub fn outlook(contract: Contract, cuts: [Cut], plan: Plan, now: Moment) -> Text
     + reduction_table("Reductions that must wait for the window on {opens}", plan.deferred)
 }
 
-pub fn end_dates(by_user: Map<Text, time.Date>) -> Text {
-  soonest_first = by_user.map((user, day) => (day, user)).sorted()
+fn end_date_table(title: Str, by_user: Map<Text, EndDate>) -> Text {
+  soonest_first = by_user.map((user, end) => (end.day, user)).sorted()
   rows: List<List<Text>> = soonest_first.map(((day, user)) => [user, "{day}"])
-  section("Seats with an end date", ["user", "until"], 2, rows)
+  section(title, ["user", "until"], 2, rows)
+}
+
+pub fn end_dates(by_user: Map<Text, EndDate>, overtaken: [Ending]) -> Text {
+  staying = Set.of(overtaken.map(ending => ending.user))
+  title = "Seats that stay past their end date, because they were used after a warning"
+  end_date_table("Seats with an end date", by_user)
+    + end_date_table(title, by_user.filter((user, _) => staying.has(user)))
 }
 
 fn unlisted_holders(contract: Contract, staff: Staff, account: Account) -> Text {

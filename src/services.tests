@@ -124,8 +124,15 @@ fn Services.was_asked_for(self, change: SeatChange, previous: FakeSeat?, now: Mo
       warning.at > seat.since and seat.was_used_above(change.tier, warning.at)
     })
 
-  if is_overtaken { return false }
-  if ask.is_over(now) { change.tier == "none" } else { level(change.tier) >= level(ask.tier) }
+  if not ask.is_over(now) {
+    return level(change.tier) >= level(ask.tier) and not is_overtaken
+  }
+
+  was_warned_again = previous is some(seat) and @inbox(change.user).any(warning => {
+    not ask.is_over(warning.at) and not seat.was_used_above("none", warning.at)
+  })
+
+  change.tier == "none" and (not is_overtaken or was_warned_again)
 }
 
 fn Services.change_seat(edit self, change: SeatChange, now: Moment) {

@@ -108,9 +108,10 @@ data OrderRequest is Json { version: Int, counts: Map<Text, Int>, seats: List<Se
 
 fn seat_request(account: Account, change: Change) -> SeatRequest {
   unless_used_after: Moment? = match change.reason {
-    :requested | :asked_until(_) => none
+    :requested => none
     :requested_after_warning(since) | :idle(since) => since
     :left(last_day) => staff.end_of(last_day)
+    :asked_until(_, since) => since
   }
 
   user = account.seats.get(change.user)?.holder else change.user
@@ -131,10 +132,11 @@ fn order_request(account: Account, order: Order) -> OrderRequest {
 spec fn SeatRequest.asks_for(self, account: Account, change: Change) -> Bool {
   name = if account.seats.get(change.user) is some(seat) { seat.holder } else { change.user }
   @user == name and @tier == change.to and match change.reason {
-    :requested | :asked_until(_) => @unless_used_after is none
+    :requested => @unless_used_after is none
     :requested_after_warning(since) | :idle(since) => @unless_used_after == since
     :left(last_day) => @unless_used_after is some(after)
       and after.micros() + 1 == (time.epoch_day(last_day) + 1) * 86_400_000_000
+    :asked_until(_, since) => @unless_used_after == since
   }
 }
 

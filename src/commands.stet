@@ -206,8 +206,8 @@ fn Session.gather(edit self) -> Facts {
 
   // An end date comes after both of those, and its holder isn't found idle either.
   var endings = @ledger.endings(account, found_at).filter(ending => not exempt.has(ending.user))
-  overtaken = endings.filter(ending => ending.is_overtaken(account))
-  endings.retain(ending => not ending.is_overtaken(account))
+  overtaken = endings.filter(ending => ending.is_overtaken())
+  endings.retain(ending => not ending.is_overtaken())
   exempt.extend(endings.map(ending => ending.user))
 
   @ledger.add_requests_as_uses(@contract, exempt, edit account)

@@ -1,6 +1,5 @@
 // Seats that go back because their holders asked for them only until a certain day.
 import time
-import ./account { Account }
 import ./contract { Rank }
 
 pub data EndDate {
@@ -9,6 +8,9 @@ pub data EndDate {
   // Any use up to this time came before the holder's first warning, or is outweighed by their
   // request or a later warning.
   uses_count_after: Moment,
+
+  // The latest use that a run has seen, since the vendor may clear them when the tier changes.
+  last_use: Moment? = none,
 }
 
 // A seat whose end date is over.
@@ -17,11 +19,10 @@ pub data Ending {
   from: Rank,
   day: time.Date,
   unless_used_after: Moment? = none,  // set if they may have been warned
+  last_use: Moment? = none,
 }
 
 // A seat is never reclaimed from someone who used it after being warned, even at its end date.
-pub fn Ending.is_overtaken(self, account: Account) -> Bool {
-  @unless_used_after is some(after)
-    and account.seats.get(@user) is some(seat)
-    and seat.uses.any(use => use.at > after)
+pub fn Ending.is_overtaken(self) -> Bool {
+  @unless_used_after is some(after) and @last_use is some(used) and used > after
 }

@@ -344,10 +344,11 @@ pub fn Ledger.update_end_dates(edit self, order: Order) {
   }
 }
 
-// Forgets the end dates of those who have no seat, and notes which uses can't save the others'.
+// Forgets the end dates of those who have no seat, and notes which uses could save the others'.
 pub fn Ledger.review_end_dates(edit self, account: Account, now: Moment) {
   @end_dates.retain((user, _) => account.seats.has(user))
   for user, edit end in @end_dates {
+    for use in account.seats[user].uses { end.last_use = max(use.at, end.last_use else use.at) }
     if @warnings.get(user) is some(warning) {
       // A warning after the end date mustn't revive it, which would cut its own notice short.
       if warning.sent <= end_of(end.day) {
@@ -362,7 +363,13 @@ pub fn Ledger.review_end_dates(edit self, account: Account, now: Moment) {
 pub fn Ledger.endings(self, account: Account, now: Moment) -> List<Ending> {
   @end_dates.filter_map((user, end) => {
     if now <= end_of(end.day) { return none }
-    var ending = Ending { user, from: try account.tier_of(user), day: end.day }
+    var ending = Ending {
+      user,
+      from: try account.tier_of(user),
+      day: end.day,
+      last_use: end.last_use,
+    }
+
     if @warned.has(user) or @warnings.has(user) { ending.unless_used_after = end.uses_count_after }
     ending
   })

@@ -16,6 +16,16 @@ test "a request that an earlier release closed still counts as met" {
   expect json.decode_saved<Ledger>(saved).closed["1"].was_met
 }
 
+test "an order that an earlier release left in doubt sets no end date" {
+  var ledger = json.decode_saved<Ledger>(`
+    {"unconfirmed": [{"id": "a", "at": "2027-01-01T00:00:00Z", "order": {
+      "version": 1, "counts": [], "changes": [], "reductions": [],
+      "requests": [{"id": "1", "user": "ann", "tier": "pro", "needed_by": "2027-02-01"}]}}]}
+    `)
+  ledger.settle(ledger.unconfirmed[0], was_carried_out: true)
+  expect ledger.closed["1"].was_met and ledger.end_dates.is_empty()
+}
+
 test "no part of a request that's called off was met" {
   var ledger = Ledger {}
   rows = [row("1", "ann", "pro"), row("2", "ann", "basic")]

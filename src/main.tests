@@ -7,6 +7,7 @@ import server/scenarios {
   wait, set_peer, set_peer_behavior, write_file,
 }
 import ./ledger { Ledger }
+import ./requests { Row }
 import ./samples { contract_json }
 import ./services { Services, level }
 
@@ -211,8 +212,9 @@ fn make_ann_due() {
 }
 
 // Sets how the vendor responds to orders, and leaves it able to show the subscription.
-fn set_ordering(response: PeerResponse) {
-  set_peer_behavior("vendor", Behavior { path: "/subscriptions/Sketchpad/orders", response })
+fn set_ordering(response: PeerResponse, optional: Bool = false) {
+  behavior = Behavior { path: "/subscriptions/Sketchpad/orders", response }
+  set_peer_behavior("vendor", behavior, optional)
 }
 
 fn orders_reported(report: Str) -> Int { report.count("== Ordered on") }
@@ -1812,6 +1814,20 @@ test "it stays even if the warning arrived, but was never confirmed" {
   })
 }
 
+test "it stays even if a move down then clears that use at the vendor" {
+  with_office(() => {
+    warn_ann_before_the_end(until: 95)
+    Peers.set_counts(1, 1, 0)
+    for today in [96, 111] {
+      ann_uses("basic")
+      _ = run_on(today)
+    }
+
+    expect Peers.seats["ann"].last_used.is_empty()
+    expect run_on(112).contains(stays_past_end) and Peers.tier_of("ann") == "basic"
+  })
+}
+
 test "a request with an until outweighs the uses since a warning, but not those that follow it" {
   uses_again = each(false, true)
   with_office(() => {
@@ -1890,10 +1906,12 @@ test "the history lists every order, with totals and what's still in doubt" {
 // ## Failures
 // The fake vendor checks the rules at every order, so these tests only add what holds in the end.
 
+fn saved_ledger() -> Ledger {
+  json.decode_saved<Ledger>(read_file("office/ledger.json") else panic("a run saves the ledger"))
+}
+
 fn recorded_purchases() -> Int {
-  saved = read_file("office/ledger.json") else panic("a run saves the ledger")
-  json.decode_saved<Ledger>(saved).history
-    .sum(placed => placed.order.purchases.sum(line => line.seats))
+  saved_ledger().history.sum(placed => placed.order.purchases.sum(line => line.seats))
 }
 
 // Ann's seat is due to be reclaimed, two people want one like it, and Dan has yet to be warned.
@@ -2173,19 +2191,21 @@ test "whatever three things someone does after a warning, the rules hold" {
 
 type Mishap = nothing | file_is_missing | reply_is_lost | order_is_lost
 
-fn run_despite(mishap: Mishap) {
+fn run_despite(mishap: Mishap, may_order_nothing: Bool = false) {
   filed = read_file("office/requests.csv") else panic("someone has asked")
   match mishap {
     :nothing => {}
     :file_is_missing => remove_file("office/requests.csv")
-    :reply_is_lost => set_ordering(:late(5s))
-    :order_is_lost => set_ordering(:status(500))
+    :reply_is_lost => set_ordering(:late(5s), optional: may_order_nothing)
+    :order_is_lost => set_ordering(:status(500), optional: may_order_nothing)
   }
 
   since = checkpoint()
   exit_code = run_command("run office").exit_code
   is_lost = mishap is :reply_is_lost | :order_is_lost
-  expect exit_code == if is_lost and since.outgoing_calls("PUT").size > 0 { 5 } else { 0 }
+  was_order_at_stake = since.outgoing_calls("PUT").size > 0
+    or since.outgoing_calls("GET").any(call => call.contains("/orders/"))
+  expect exit_code == if is_lost and was_order_at_stake { 5 } else { 0 }
   wait(1m)
   set_peer("vendor", :ok)
   write_file("office/requests.csv", filed)
@@ -2216,5 +2236,108 @@ test "whatever a leaver asked for, their seat goes after one notice, and never c
     }
 
     expect Peers.counts.values() == [0, 0, 0]
+  })
+}
+
+// ## Any history of end dates
+
+type Stay = Int where -1 <= it <= 120  // days from today
+
+type ProjectEvent =
+  | uses(User, TierName)
+  | asks(User, TierName, until: Stay?)
+  | gives_up(User)
+  | runs(Pause, is_reply_lost: Bool)
+
+type ProjectEvents = List<ProjectEvent> where it.size <= 24
+
+fn rows_of(user: Str) -> List<Row> {
+  filed = read_file("office/requests.csv") else panic("the file has at least a header")
+  requests.read_rows(filed).filter(row => row.user == user)
+}
+
+// The until of this user's latest request that was met by this time.
+fn latest_until(saved: Ledger, user: Str, at: Moment) -> time.Date? {
+  rows_of(user)
+    .last_where(
+      row => saved.closed.get(row.id) is some(done) and done.was_met and done.at <= at
+    )?.until
+}
+
+// A run lists just the dates that were met, and only a warning or a request lets a seat outlast
+// one.
+fn run_and_check_end_dates() {
+  report = run()
+  (saved, now) = (saved_ledger(), Clock.now())
+  var expected = List<Text>()
+  for user in Peers.seats.keys().sorted() {
+    until = latest_until(saved, user, now) else continue
+    expected.push("{user} {until}")
+    is_waiting = rows_of(user).any(row => not saved.closed.has(row.id))
+    expect time.date(now) <= until or is_waiting or Peers.came_back.has(user)
+  }
+
+  expect end_dates_in(report).sorted() == expected
+}
+
+fn play_project(events: [ProjectEvent]) {
+  write_file("office/requests.csv", header_with_until)
+  for event in events + [:runs(:quarter, false), :runs(:day, false)] {
+    wait(1s)
+    match event {
+      :uses(user, tier) => play(:uses(user, tier))
+      :asks(user, tier, until) =>
+        file_request(user.name, tier.name, until.map(days => time.date(Clock.now() + 24h * days)))
+      :gives_up(user) => file_request(user.name, "none", none)
+      :runs(pause, is_reply_lost) => {
+        if is_reply_lost {
+          run_despite(:reply_is_lost, may_order_nothing: true)
+        } else {
+          run_and_check_end_dates()
+        }
+
+        wait_days(pause.days)
+      }
+    }
+  }
+
+  saved = saved_ledger()
+  for placed in saved.history {
+    for change in placed.order.changes {
+      :asked_until(until, _) = change.reason else continue
+      expect until < time.date(placed.at) and latest_until(saved, change.user, placed.at) == until
+    }
+  }
+
+  expect recorded_purchases() == Peers.bought
+}
+
+test "whatever people ask for, a seat goes back at the end of their latest request that was met" (
+  events: ProjectEvents,
+) {
+  set_time_limit(120s)
+  with_office(() => {
+    Peers.set_counts(3, 2, 1)
+    for (user, tier) in [("ann", "top"), ("bob", "pro")] { Peers.give(user, tier) }
+    play_project(events)
+  })
+}
+
+// Generated histories seldom do several things to one person's end date.
+test "so it does whatever three things someone does with a seat that they have for a week" {
+  set_time_limit(120s)
+  choices: List<ProjectEvent> = [
+    :uses(:ann, :basic),
+    :asks(:ann, :basic, 10),
+    :asks(:ann, :top, none),
+    :runs(:week, true),
+    :runs(:week, false),
+  ]
+  (events, was_warned) = ([each(choices), each(choices), each(choices)], each(false, true))
+  with_office(() => {
+    give_ann_the_only_seat()
+    if was_warned { _ = run() }
+    start: List<ProjectEvent> = [:asks(:ann, :pro, 6), :runs(:day, false)]
+    play_project(start + events)
   })
 }

@@ -54,6 +54,7 @@ pub shared type Services {
   pub listed: Set<Text>? = none,                // everyone on the staff list, if there is one
   pub last_days: Map<Text, time.Date> = Map(),  // as the staff list has them
   pub keeps: Map<Text, time.Date> = Map(),      // likewise, with a far date for always
+  pub came_back: Set<Text> = Set(),             // everyone who has used a seat after a warning
 }
 
 pub Services is Peers {
@@ -272,6 +273,7 @@ pub fn Services.remove_by_hand(edit self, user: Str) {
 pub fn Services.record_use(edit self, user: Str, tier: Str, at: Moment) {
   edit seat = @seats.get(user) else panic("only a holder can use a seat")
   seat.last_used[tier] = at
+  if @inbox(user).any(warning => warning.at < at) { @came_back.add(user) }
 }
 
 // Runs a story on a machine that has the sample contract in office/.

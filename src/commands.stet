@@ -95,6 +95,12 @@ fn Session.read_requests(edit self, account: Account, read_at: Moment) -> List<R
     every request in result { not request.comes_too_late(@staff, read_at) }
   }
 
+  claim if succeeds {
+    every request in result {
+      every row in request.rows { not row.has_lapsed(read_at) }
+    }
+  }
+
   var requests = @office.open_requests(@contract, @ledger).values()
   @ledger.note_requests(requests, read_at)
   @ledger.add_conditions(account, edit requests, read_at)
@@ -107,8 +113,7 @@ fn Session.read_requests(edit self, account: Account, read_at: Moment) -> List<R
   lapsed = requests.flat_map(request => request.lapsed_rows(read_at))
   @ledger.call_off(lapsed, read_at)
   print(report.lapsed_requests(lapsed))
-  requests.retain(request => not request.has_lapsed(read_at))
-  for edit request in requests { request.rows.retain(row => not row.has_lapsed(read_at)) }
+  requests = requests.filter_map(request => request.without_lapsed_rows(read_at))
 
   overtaken = requests.filter(request => request.is_overtaken(account))
   for request in overtaken { @ledger.call_off(request.rows, read_at) }
@@ -187,6 +192,18 @@ fn Session.gather(edit self) -> Facts {
     every cut in result.cuts {
       not (old @staff).excuses(cut.user, result.found_at, @contract.idle_days)
     }
+  }
+
+  // No row is planned for once its `until` is over.
+  claim if succeeds {
+    every request in result.requests {
+      every row in request.rows { not row.has_lapsed(result.found_at) }
+    }
+  }
+
+  // The end dates are those that stand once the orders in doubt are settled, as far as they can be.
+  claim if succeeds {
+    every ending in result.endings { @ledger.calls_for(ending, result.found_at) }
   }
 
   @ledger.dedicate_to(@contract.product)

@@ -1,5 +1,6 @@
 // What the program remembers from one run to the next.
 import json { Json }
+import time
 import ./account { Account, Seat, Use }
 import ./contract { Contract, covers, no_seat }
 import ./ending { EndDate, Ending }
@@ -7,7 +8,7 @@ import ./failure { Failure }
 import ./idle { Cut, Warning }
 import ./order { Order, Placed }
 import ./requests { Closed, Request, Row }
-import ./staff { Staff, end_of }
+import ./staff { Staff, end_of, is_later_day }
 
 // What's known of a row that hasn't been closed.
 data OpenRow {
@@ -54,6 +55,11 @@ pub type Ledger {
   // Nor is it forgotten, so it can be closed even while it's out of the file.
   claim every method {
     every id, _ in old @open_rows { @closed.has(id) or @open_rows.has(id) }
+  }
+
+  // So editing or deleting a row can't change an end date.
+  claim every method except [settle, update_end_dates, review_end_dates] {
+    identical(@end_dates, old @end_dates)
   }
 
 pub Ledger is Json { is_saved = true }
@@ -250,6 +256,13 @@ pub fn Ledger.settle(edit self, placed: Placed, was_carried_out: Bool) {
     }
   }
 
+  // An order whose reply was lost sets the same end dates as any other, if it was carried out.
+  claim if was_carried_out {
+    @has_end_dates_after(placed.order, old self)
+  } else {
+    identical(@end_dates, old @end_dates)
+  }
+
   claim @history
     == if was_carried_out and not placed.order.is_empty() {
       old @history + [placed]
@@ -329,9 +342,33 @@ fn Ledger.uses_count_after(self, row: Row) -> Moment {
   filed
 }
 
+pub spec fn Ledger.end_date(self, user: Str) -> time.Date? { @end_dates.get(user)?.day }
+
+spec fn latest_until(rows: [Row], user: Str, earlier: time.Date?) -> time.Date? {
+  last = rows.last() else return earlier
+  if last.user == user { last.until } else { latest_until(rows[..rows.size - 1], user, earlier) }
+}
+
+// Whoever loses their seat has no date. Anyone else has their last row's, or keeps what they had.
+spec fn Ledger.has_end_dates_after(self, order: Order, earlier: Ledger) -> Bool {
+  every user: Text {
+    if order.takes_seat_of(user) {
+      @end_date(user) is none
+    } else {
+      @end_date(user) == latest_until(order.requests, user, earlier.end_date(user))
+    }
+  }
+}
+
 // Leaves the end dates as they are after this order. A user's last row is the one that's met.
 pub fn Ledger.update_end_dates(edit self, order: Order) {
-  for row in order.requests {
+  claim @has_end_dates_after(order, old self)
+
+  for at, row in order.requests {
+    invariant every user: Text {
+      @end_date(user) == latest_until(order.requests[..at], user, (old self).end_date(user))
+    }
+
     if row.until is some(day) {
       @end_dates[row.user] = EndDate { day, uses_count_after: @uses_count_after(row) }
     } else {
@@ -346,6 +383,10 @@ pub fn Ledger.update_end_dates(edit self, order: Order) {
 
 // Forgets the end dates of those who have no seat, and notes which uses could save the others'.
 pub fn Ledger.review_end_dates(edit self, account: Account, now: Moment) {
+  claim every user: Text {
+    @end_date(user) == if account.seats.has(user) { (old self).end_date(user) } else { none }
+  }
+
   @end_dates.retain((user, _) => account.seats.has(user))
   for user, edit end in @end_dates {
     for use in account.seats[user].uses { end.last_use = max(use.at, end.last_use else use.at) }
@@ -360,7 +401,16 @@ pub fn Ledger.review_end_dates(edit self, account: Account, now: Moment) {
   }
 }
 
+// It's for the holder's end date, which is over, and has a condition if they may have been warned.
+pub spec fn Ledger.calls_for(self, ending: Ending, now: Moment) -> Bool {
+  @end_date(ending.user) == ending.day
+    and is_later_day(now, ending.day)
+    and @may_have_warned(ending.user) == (ending.unless_used_after is not none)
+}
+
 pub fn Ledger.endings(self, account: Account, now: Moment) -> List<Ending> {
+  claim every ending in result { @calls_for(ending, now) }
+
   @end_dates.filter_map((user, end) => {
     if now <= end_of(end.day) { return none }
     var ending = Ending {

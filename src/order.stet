@@ -44,6 +44,10 @@ pub spec fn Order.closes_part_of(self, request: Request) -> Bool {
   }
 }
 
+pub spec fn Order.takes_seat_of(self, user: Str) -> Bool {
+  any change in @changes { change.user == user and change.to == "none" }
+}
+
 pub spec fn Order.reclaims_from(self, user: Str) -> Bool {
   any change in @changes {
     change.user == user

@@ -3,7 +3,7 @@ import csv
 import time
 import ./account { Account, user_named }
 import ./contract { Contract, Rank, covers, no_seat }
-import ./staff { Staff, end_of }
+import ./staff { Staff, end_of, is_later_day }
 
 type Cell = Text where not it.is_blank(), "can't be blank"
 
@@ -17,7 +17,11 @@ pub data Row {
 
 pub Row is csv.Csv
 
-pub fn Row.has_lapsed(self, now: Moment) -> Bool { @until is some(day) and end_of(day) < now }
+pub fn Row.has_lapsed(self, now: Moment) -> Bool {
+  claim result == (@until is some(day) and is_later_day(now, day))
+
+  @until is some(day) and end_of(day) < now
+}
 
 // A row that has been dealt with. It can stay in the file, and is never acted on again.
 pub data Closed {
@@ -64,13 +68,24 @@ pub fn Request.comes_too_late(self, staff: Staff, now: Moment) -> Bool {
   @tier is not none and staff.has_left(@user, now)
 }
 
-pub fn Request.has_lapsed(self, now: Moment) -> Bool {
+fn Request.has_lapsed(self, now: Moment) -> Bool {
   @rows.last() is some(row) and row.has_lapsed(now)
 }
 
 // The last row replaced the others, so they all lapse with it.
 pub fn Request.lapsed_rows(self, now: Moment) -> List<Row> {
   @rows.filter(row => row.has_lapsed(now) or @has_lapsed(now))
+}
+
+pub fn Request.without_lapsed_rows(self, now: Moment) -> Request? {
+  claim if result is some(rest) {
+    Request { ..rest, rows: @rows } == self
+      and rest.rows.last() == @rows.last()
+      and every row in rest.rows { @rows.has(row) and not row.has_lapsed(now) }
+  }
+
+  if @has_lapsed(now) { return none }
+  Request { ..self, rows: @rows.filter(row => not row.has_lapsed(now)) }
 }
 
 pub data BadRequest { problem: Text }

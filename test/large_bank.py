@@ -107,3 +107,25 @@ for command in ["plan", "run"]:
     assert "pro0 " in report.partition("Holders not on the staff list")[2]
 assert sum(user.startswith("new") for user in servers.seats) == tenth
 assert servers.counts == counts and len(servers.messages) == 2 * tenth
+
+# Then the pro holders ask to keep their seats until next week, and as many requests come too late.
+(office / "staff.csv").unlink()
+(office / "requests.csv").write_text(
+    "id,user,tier,needed_by,until\n"
+    + "".join(f"e{n},pro{n},pro,,{next_week}\n" for n in range(3 * tenth))
+    + "".join(f"l{n},late{n},pro,,{yesterday}\n" for n in range(3 * tenth))
+)
+for n in range(tenth):
+    servers.seats[f"basic{2 * tenth + n}"] = seat(f"basic{2 * tenth + n}", "basic", basic=1)
+for command in ["plan", "run"]:
+    closed, _, listed = seats(command).partition("Seats with an end date")
+    assert closed.count(f"{yesterday}\n") == listed.count(f"{next_week}\n") == 3 * tenth
+
+# Once those dates are moved into the past, the seats go back and are returned.
+ledger = json.loads((office / "ledger.json").read_text())
+for end in ledger["end_dates"].values():
+    end["day"] = str(yesterday)
+(office / "ledger.json").write_text(json.dumps(ledger))
+for command in ["plan", "run", "history"]:
+    assert seats(command).count(f"asked until {yesterday}") == 3 * tenth
+assert servers.counts["pro"] == tenth and len(servers.messages) == 2 * tenth

@@ -74,4 +74,4 @@ These rest on the vendor doing what README.md says that it has to.
 - A row whose `until` is over is closed even if it's on hold or was replaced. If it's the user's last, the rows that it replaced are closed and reported too.
 - If midnight passes while a run sends warnings, and a request or a seat has an end date, it looks at the seats and requests again before it orders.
 - No use saves the seat of someone who was never warned, even one after the end date.
-- Rule 1 outranks an end date, and counts warnings and uses as it does for a request for `none`. A new warning by the end date outweighs the uses before its idle days. If a seat stays past that date, any later warning gets its whole notice.
+- Rule 1 outranks an end date, and counts warnings and uses as it does for a request for `none`. A new warning by the end date outweighs the uses before its idle days. If a seat stays past that date, any later warning gets its whole notice. A use that a run has seen still counts if the vendor stops showing it.

@@ -40,3 +40,28 @@ The rest:
 13. **A request with no `needed_by` waits without end** for a holder whose warning always gets 404.
 14. **Someone idle who is waiting to move down** is moved during their notice, and still has the new seat at the renewal.
 15. **Deleting ledger.json forgets every end date,** so those seats stay.
+
+## 2027-01-08, of 42bb3db
+A second look at the same code, mostly away from end dates, with the same method and contract. I tried a gateway's errors and redirects after an order was carried out, a message server that hangs or limits its rate, odd contracts, product names, URLs, folder paths and vendor timestamps, a full disk for the report, and a ledger of 570,000 requests (3 s a run). I also ran about 1,500 generated histories with each run repeated at once, checking the amounts, `needed_by`, each order's conditions, and that the reductions said to wait are those that the window then plans. They gave no panic or wrong amount, and two had an order like the one below.
+
+### Bugs
+**3. A waiting move down takes a tier that was used after a warning, if the first warning comes in the run that meets the request.**
+- Input: The counts are 0, 1. Ann has pro, was never warned, and last uses it on day 79. The run on day 80 finds her request for basic, which waits for the window. Day 170's run starts a little later in the day than day 80's did, and sends her "Your Sketchpad pro seat may be reclaimed". She uses pro after that message, and before the run's order reaches the vendor.
+- Right: She keeps pro, and the request is called off. That's rule 1, and NOTES.md says "If their first warning comes while the request is waiting, only a use after that calls it off". It's what happens if the warning comes one run earlier.
+- Seen: The order has no `unless_used_after` for her. She's moved to basic, the pro seat is converted, and the run exits with 0.
+- It's rare: she has only the time that the run spends on other warnings, or that the order is delayed. I also saw it outside the window, with a basic seat that came free on the day of her warning, and an order that got 504 and arrived later. README.md's proved "If someone that it lists asks for less, the request gets a condition" doesn't cover someone whom the same run adds to that list.
+
+### For the owner to decide
+I saw each of these, and the numbers go on from the last review's.
+
+16. **A request that's needed months from now is bought at once, and can be reclaimed before it's needed.** Ann asks on day 0 for pro by day 150. She's warned on day 91, loses it on day 106, and has no seat on day 150, since her row is closed.
+17. **A dearer seat that's handed out just before the window renews as it is.** On day 169 a request for basic gets a free pro seat, and 480 renews. On day 170 it would have been 120. Likewise, with a middle tier at 300, someone who asks to go from pro to basic on day 169 is put in a free middle seat, and it renews, though waiting a day would have cost nothing.
+18. **A notice that ends on the window's last day can miss it, and isn't marked "too late for this renewal".** Ann is warned on day 185. Day 199's run starts five seconds earlier in the day than that one, so her seat renews for a year.
+19. **Sixteen addresses that always get 500 can stop all other warnings for good.** They're tried first in every run. The 17th idle holder was still unwarned on day 199, and the seat wasn't returned. Each run exits with 1.
+20. **A trial run counts as real.** I ran a folder against stand-in servers, and 15 days later against others, as if they were the real ones. An idle holder lost her seat with no message from those, a request that only the trial had met was skipped, and `history` showed the trial's purchase.
+21. **Old requests are met again, without a word, if their ids are respelled or an older ledger is restored.** A spreadsheet that saves `001` as `1` is enough. A seat that had been reclaimed and returned was bought again.
+22. **A warning that a request canceled isn't sent again.** Ann is warned, and then asks to move down, which cancels it. When the row is deleted, her new warning has the old `Idempotency-Key`, so nothing is delivered. The report shows a new notice, and she loses the seat after it.
+23. **A move down that the minimum closes is forgotten.** With a pro minimum of 1, Ann's request for basic is listed under "Requests that needed no change". The next day Bob is bought pro for 480, where her seat and a basic one for 120 would have done. That heading also lists rows that were replaced, such as a `none` whose user keeps the seat.
+24. **One bad row in requests.csv stops the returns too.** A tier of `Pro` on the window's last day gives exit 2, and five free pro seats aren't returned.
+25. **A run that's waiting for another uses the contract as it was before the wait.** I raised pro's minimum from 0 to 5 meanwhile, and it returned all five seats.
+26. **An invisible character makes a second person.** With no staff list, a request for `ann` with a zero-width space after it buys her a second pro seat, and the report's name looks right.

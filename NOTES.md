@@ -1,8 +1,7 @@
 # Notes
 
 ## Open questions
-1. **Should an end date take a seat that its holder used after being warned?** It doesn't, if that use is later than their request. The ticket makes no such exception, but SPEC.md and rule 1 forbid taking that seat, and the ticket doesn't lift them, as the staff list's did for a last day. So such a seat is reported, and stays until it's idle or given up. If the end of that day should outweigh a use, rule 1 has to say so.
-2. **If a user's last open row is past its `until`, should an earlier one be met in its place?** It isn't. The last row replaced the others, and a purchase can't be undone, so they're all closed and reported.
+None.
 
 ## Rules that must always hold
 1. Nobody loses a seat, or a tier, that they used after being warned, unless a later warning, request or last day outweighs that use.
@@ -71,7 +70,8 @@ These rest on the vendor doing what README.md says that it has to.
 - The date stays when the seat is moved down for being idle, or changed by hand. It's forgotten as soon as an order that takes the seat is confirmed, so one that's given by hand before the next run has none.
 - Only a row that's in the file holds off an end date. Taking the seat is a reclaim under rule 8, so it closes the others.
 - A mistake in `until` stops a run even if its row is closed.
-- A row whose `until` is over is closed even if it's on hold or was replaced. If it's the user's last, the rows that it replaced are closed and reported too.
+- A row whose `until` is over is closed even if it's on hold or was replaced. If it's the user's last, no earlier row is met in its place: the rows that it replaced are closed and reported too.
 - If midnight passes while a run sends warnings, and a request or a seat has an end date, it looks at the seats and requests again before it orders.
 - No use saves the seat of someone who was never warned, even one after the end date.
-- Rule 1 outranks an end date, and counts warnings and uses as it does for a request for `none`. A new warning by the end date outweighs the uses before its idle days. If a seat stays past that date, any later warning gets its whole notice. A use that a run has seen still counts if the vendor stops showing it.
+- Rule 1 outranks an end date, whose day outweighs no use. A seat that was used after both a warning and its request is reported, and stays until it's idle or given up.
+- For that, warnings and uses count as they do for a request for `none`. A new warning by the end date outweighs the uses before its idle days. If a seat stays past that date, any later warning gets its whole notice. A use that a run has seen still counts if the vendor stops showing it.

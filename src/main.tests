@@ -1828,6 +1828,30 @@ test "it stays even if a move down then clears that use at the vendor" {
   })
 }
 
+test "it stays even if that use came while the request was waiting to move down" {
+  set_time_limit(120s)
+  is_warned = each(true, false)
+  with_office(() => {
+    give_ann_the_only_seat()
+    Peers.record_use("ann", if is_warned { "basic" } else { "pro" }, day(-1))
+    _ = run_on(0)
+    ask_until("ann", "basic", 180)
+    for today in 1..=170 {
+      wait_until_noon(today)
+      if 2 <= today <= 165 { ann_uses("basic") }
+      _ = run()
+    }
+
+    expect Peers.tier_of("ann") == "basic" and Peers.inbox("ann").is_empty() != is_warned
+    for report in reports_on(181) {
+      expect report.contains("{stays_past_end}\n  user  until\n  ann ") == is_warned
+    }
+
+    expect Peers.tier_of("ann") == if is_warned { "basic" } else { "none" }
+    expect Peers.counts.values() == [if is_warned { 1 } else { 0 }, 0, 0]
+  })
+}
+
 test "a request with an until outweighs the uses since a warning, but not those that follow it" {
   uses_again = each(false, true)
   with_office(() => {

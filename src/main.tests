@@ -1879,6 +1879,52 @@ test "so does a new warning that comes by the end date" {
   })
 }
 
+// ## Uses that the vendor stops showing
+
+type Threat = idleness | last_day | end_date | giving_up | move_down | move_down_with_end_date
+type Clearing = nothing | uses_are_dropped | tier_is_changed
+
+fn threaten_anns_seat(threat: Threat) {
+  write_file("office/requests.csv", header_with_until)
+  match threat {
+    :idleness => {}
+    :last_day => list_staff(["ann,{date_of(0)},"])
+    :end_date => ask_until("ann", "pro", 30)
+    :giving_up => ask_until("ann", "none", none)
+    :move_down => ask_until("ann", "basic", none)
+    :move_down_with_end_date => ask_until("ann", "basic", 30)
+  }
+}
+
+test "whatever came before a use after a warning, and whatever the vendor then shows, it counts" {
+  set_time_limit(120s)
+  (threat, used, clearing) = (each(Threat.all), each("basic", "pro"), each(Clearing.all))
+  with_office(() => {
+    give_ann_the_only_seat()
+    Peers.set_counts(1, 1, 1)
+    _ = run_on(0)
+    threaten_anns_seat(threat)
+    run_despite(:order_is_lost, may_order_nothing: true)
+
+    // The run that sees her use can't call off her request, since it doesn't find that.
+    wait_until(1)
+    ann_uses(used)
+    run_despite(:file_is_missing)
+    match clearing {
+      :nothing => {}
+      :uses_are_dropped => Peers.clear_uses("ann")
+      :tier_is_changed => Peers.change_by_hand("ann", "top", Clock.now())
+    }
+
+    for today in [2, 17, 31, 90] { _ = run_on(today) }
+    expect level(Peers.tier_of("ann")) >= level(used)
+
+    // It doesn't keep the seat for good.
+    for today in [108, 123] { _ = run_on(today) }
+    expect Peers.seats.is_empty()
+  })
+}
+
 // ## History
 
 test "the history lists every order, with totals and what's still in doubt" {

@@ -55,6 +55,10 @@ pub shared type Services {
   pub last_days: Map<Text, time.Date> = Map(),  // as the staff list has them
   pub keeps: Map<Text, time.Date> = Map(),      // likewise, with a far date for always
   pub came_back: Set<Text> = Set(),             // everyone who has used a seat after a warning
+  pub held_from: Map<Text, Moment> = Map(),     // when an order gave each user a seat of any tier
+
+  // Each holder's latest use of each tier that was ever shown, even if it has been cleared since.
+  pub shown: Map<Text, Map<Text, Moment>> = Map(),
 }
 
 pub Services is Peers {
@@ -65,13 +69,7 @@ pub Services is Peers {
 
     // Easel stands for a second product, whose seats and usage happen to be the same.
     match request.route {
-      ["GET", "subscriptions", "Sketchpad" | "Easel"] => FakeResponse {
-        body: json.encode(Subscription {
-          version: @version,
-          counts: @counts,
-          seats: @seats.values(),
-        }),
-      }
+      ["GET", "subscriptions", "Sketchpad" | "Easel"] => @show()
       ["PUT", "subscriptions", "Sketchpad" | "Easel", "orders", id] => @take_order(id, request)
       ["GET", "subscriptions", "Sketchpad" | "Easel", "orders", id]
         if @orders.has(id) => FakeResponse {}
@@ -79,6 +77,15 @@ pub Services is Peers {
       else => FakeResponse { status: 404 }
     }
   }
+}
+
+fn Services.show(edit self) -> FakeResponse {
+  for user, seat in @seats {
+    for tier, at in seat.last_used { @shown.get_or_insert(user, Map())[tier] = at }
+  }
+
+  subscription = Subscription { version: @version, counts: @counts, seats: @seats.values() }
+  FakeResponse { body: json.encode(subscription) }
 }
 
 fn Services.take_order(edit self, id: Str, request: PeerRequest) -> FakeResponse {
@@ -136,7 +143,25 @@ fn Services.was_asked_for(self, change: SeatChange, previous: FakeSeat?, now: Mo
   change.tier == "none" and (not is_overtaken or was_warned_again)
 }
 
+// Whether they would lose what they used after a warning, with no later warning, request or last
+// day.
+fn Services.ignores_a_use(self, change: SeatChange, now: Moment) -> Bool {
+  user = change.user
+  uses = @shown.get(user) else return false
+  warnings = @inbox(user).filter(warning => warning.at > (@held_from.get(user) else Moment.epoch()))
+  uses.any((tier, at) => {
+    is_outweighed = warnings.any(warning => warning.at >= at + 24h * 90)
+      or (@asked_for.get(user) is some(ask) and ask.at >= at)
+      or (@has_left(user, now) and not @has_left(user, at))
+    level(change.tier) < level(tier)
+      and warnings.any(warning => warning.at < at)
+      and not is_outweighed
+  })
+}
+
 fn Services.change_seat(edit self, change: SeatChange, now: Moment) {
+  if not @seats.has(change.user) { @held_from[change.user] = now }
+  expect not @ignores_a_use(change, now)
   if level(change.tier) > level(@tier_of(change.user)) {
     expect not @has_left(change.user, now)
     expect not (@asked_for.get(change.user) is some(ask) and ask.is_over(now))
@@ -263,6 +288,13 @@ pub fn Services.hand_over(edit self, from: Str, to: Str) {
   @seats[to] = FakeSeat { ..seat, user: to }
   @version += 1
 }
+
+pub fn Services.change_by_hand(edit self, user: Str, tier: Str, at: Moment) {
+  @seats[user] = FakeSeat { user, tier, since: at, last_used: Map() }
+  @version += 1
+}
+
+pub fn Services.clear_uses(edit self, user: Str) { @seats[user].last_used.clear() }
 
 pub fn Services.remove_by_hand(edit self, user: Str) {
   _ = @seats.swap_remove(user)

@@ -4,7 +4,7 @@
 None.
 
 ## Rules that must always hold
-1. Nobody loses a seat, or a tier, that they used after being warned, unless a later warning, request or last day outweighs that use.
+1. Nobody loses a seat, or a tier, that they used after being warned, unless a later warning, request or last day outweighs that use. That's so even if the vendor stops showing a use that a run has seen.
 2. Nobody loses one without asking, unless they were warned and their whole notice has passed, or rule 9 or 12 allows it.
 3. Nothing is bought while a suitable seat is free.
 4. A lost reply, a crash or a second run never doubles a purchase.
@@ -25,6 +25,7 @@ These rest on the vendor doing what README.md says that it has to.
 - The minimum is for each tier. The contract renews every `term_months` on the same terms, until the office edits it.
 - Using only a lower tier's features doesn't keep a higher seat. The holder is warned, and may then be moved down to the highest tier that they do use. Using anything that they would lose cancels the warning.
 - A use outweighs all that came before it, warnings and requests alike. So under rule 1, someone loses what they used only through a warning, a request or the end of a last day that's known to be later than their last use of it.
+- Once someone may have been warned, the uses that a run sees are remembered for as long as they hold a seat. One that's dated in the future is remembered as of that run. A use that the vendor clears before any run has seen it can't count.
 - A seat isn't idle until its holder has had it for `idle_days`.
 - A notice starts when the message server accepts the warning, and keeps its length if the contract changes. Someone who can't be warned keeps their seat until their last day is over, or the office files a `none` request for them.
 - A warning that isn't accepted is reported, and tried again on the next run. A 4xx other than 401, 408 or 429 never stops the others. If a batch of 16 all fail in any other way, the server is taken to be down, and the rest wait for the next run.
@@ -55,7 +56,7 @@ These rest on the vendor doing what README.md says that it has to.
 ### The staff list
 - A run reads the list once. If midnight passes while it sends warnings, it looks at the seats and requests again before it orders.
 - A row of empty cells is skipped. A row with no name, or with more or fewer cells than the header, is a mistake.
-- Only what the vendor shows makes someone active after leaving. A request that was met doesn't count as a use for that.
+- Only what the vendor shows, or a use that's remembered from it, makes someone active after leaving. A request that was met doesn't count as a use for that.
 - A leaver's last row decides whether their request is for `none`. If it is, and leaving takes the seat anyway, the reason is given as `left on DATE`.
 - Someone who is about to leave is still warned if they're idle, and their requests are still met. A request waits for their seat until the sooner of their last day and the end of any notice to reclaim it.
 - If they're also due to move down for being idle, their seat isn't converted while a request waits for it.
@@ -74,4 +75,4 @@ These rest on the vendor doing what README.md says that it has to.
 - If midnight passes while a run sends warnings, and a request or a seat has an end date, it looks at the seats and requests again before it orders.
 - No use saves the seat of someone who was never warned, even one after the end date.
 - Rule 1 outranks an end date, whose day outweighs no use. A seat that was used after both a warning and its request is reported, and stays until it's idle or given up.
-- For that, warnings and uses count as they do for a request for `none`. A new warning by the end date outweighs the uses before its idle days. If a seat stays past that date, any later warning gets its whole notice. A use that a run has seen still counts if the vendor stops showing it.
+- For that, warnings and uses count as they do for a request for `none`. A new warning by the end date outweighs the uses before its idle days. If a seat stays past that date, any later warning gets its whole notice.

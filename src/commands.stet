@@ -209,6 +209,8 @@ fn Session.gather(edit self) -> Facts {
   @ledger.dedicate_to(@contract.product)
   var account = @catch_up()
   found_at = Clock.now()
+  @ledger.note_uses(@contract, account, found_at)
+  @ledger.restore_uses(@contract, edit account)
   @ledger.review_end_dates(account, found_at)
   var requests = @read_requests(account, found_at)
   on_hold = requests.filter(request => @staff.is_unknown(account, request.user))

@@ -9,7 +9,7 @@ pub data EndDate {
   // request or a later warning.
   uses_count_after: Moment,
 
-  // The latest use that a run has seen, since the vendor may clear them when the tier changes.
+  // The latest use that a run has seen. An earlier release remembered only this one.
   last_use: Moment? = none,
 }
 

@@ -31,6 +31,9 @@ pub type Ledger {
   // The latest time at which each of those is known to have been kept by the staff list.
   pub readonly last_kept: Map<Text, Moment> = Map(),
 
+  // The latest use that a run has seen of each tier, by its name, for each of those too.
+  pub readonly seen_uses: Map<Text, Map<Text, Moment>> = Map(),
+
   // The `until` of each holder's latest request that was met, if it had one.
   pub readonly end_dates: Map<Text, EndDate> = Map(),
 
@@ -124,6 +127,31 @@ pub fn Ledger.note_kept(edit self, staff: Staff, now: Moment) {
     end = staff.kept_until(user, now) else continue
     kept = min(end, now)
     @last_kept[user] = max(kept, @last_kept.get(user) else kept)
+  }
+}
+
+// Remembers the uses of those who may have been warned, for as long as they hold a seat.
+pub fn Ledger.note_uses(edit self, contract: Contract, account: Account, now: Moment) {
+  @seen_uses.retain((user, _) => account.seats.has(user))
+  for user, seat in account.seats {
+    if not @warned.has(user) and not @warnings.has(user) { continue }
+    for use in seat.uses {
+      at = min(use.at, now)  // Otherwise one mistaken date could keep the seat for good.
+      edit seen = @seen_uses.get_or_insert(user, Map())
+      edit latest = seen.get_or_insert(contract.name_of(use.tier), at)
+      latest = max(latest, at)
+    }
+  }
+}
+
+// Adds those uses to the account, since the vendor may have stopped showing them. If the contract
+// no longer names a tier, its use was at least one of the lowest.
+pub fn Ledger.restore_uses(self, contract: Contract, edit account: Account) {
+  for user, edit seat in account.seats {
+    seen = @seen_uses.get(user) else continue
+    for name, at in seen {
+      seat.uses.push(Use { tier: contract.rank_of(name) else 0, at })
+    }
   }
 }
 

@@ -1925,6 +1925,18 @@ test "whatever came before a use after a warning, and whatever the vendor then s
   })
 }
 
+test "a use that was dated in the future counts only until the vendor stops showing it" {
+  with_office(() => {
+    give_ann_the_only_seat()
+    _ = run_on(0)
+    Peers.record_use("ann", "pro", day(5000))
+    _ = run_on(1)
+    Peers.record_use("ann", "pro", day(1) - 1h)
+    for today in [92, 107] { _ = run_on(today) }
+    expect Peers.seats.is_empty()
+  })
+}
+
 // ## History
 
 test "the history lists every order, with totals and what's still in doubt" {

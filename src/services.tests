@@ -236,6 +236,9 @@ pub fn Services.is_gone(self, seat: FakeSeat, now: Moment) -> Bool {
   @has_left(seat.user, now)
     and not @has_left(seat.user, seat.since)
     and not seat.last_used.any((_, at) => @has_left(seat.user, at))
+    and not (@came_back.has(seat.user)
+      and @shown.get(seat.user) is some(uses)
+      and uses.any((_, at) => @has_left(seat.user, at)))
 }
 
 pub fn Services.held(self, tier: Str) -> Int { @seats.count((_, seat) => seat.tier == tier) }

@@ -855,6 +855,27 @@ test "if they come back to the tier that they'd lose, the request is called off"
   })
 }
 
+test "so it is if the run that meets it sends their first warning, however late its order arrives" {
+  (comes_back, is_late) = each((true, false), (true, true), (false, false))
+  with_office(() => {
+    give_ann_the_only_seat()
+    Peers.record_use("ann", "pro", day(79))
+    ask("ann", "basic")
+    _ = run_on(80)
+    wait(day(170) + 1m - Clock.now())
+    set_ordering(if is_late { :late(20s) } else { :slow(10s) })
+    (result, _) =
+      tasks.all(() => run_command("run office"), () => if comes_back { ann_uses("pro") })
+    expect result.exit_code == (if is_late { 5 } else { 0 }) and Peers.inbox("ann").size == 1
+
+    wait(1m)
+    set_peer("vendor", :ok)
+    expect (result.stdout + run()).contains(called_off) == comes_back
+    expect Peers.tier_of("ann") == if comes_back { "pro" } else { "basic" }
+    expect Peers.counts.values() == if comes_back { [0, 1, 0] } else { [1, 0, 0] }
+  })
+}
+
 test "a request to move down cancels a warning, but only once" {
   with_office(() => {
     give_ann_the_only_seat()

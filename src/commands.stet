@@ -394,6 +394,17 @@ fn Session.trim(edit self, messages: Messenger) -> List<Undelivered> {
       and not (old @staff).excuses(cut.user, latest.found_at, old @contract.idle_days)
   }
 
+  // A request for less has a condition if its user may have been warned, even by this very run.
+  claim before planner.make_plan(account: account, requests: open) {
+    last Office.save(_, saved) returned _
+      and every request in open { saved.protects(request, account) }
+  }
+
+  // Nor can an earlier order, that's still to arrive, ignore a use after a warning that's sent now.
+  claim before Messenger.send(cut: cut) {
+    last Office.save(_, saved) returned _ and not saved.may_ignore_uses_of(cut.user)
+  }
+
   // A ledger serves one product for good. Every message and order comes after a save, so none is
   // sent on the strength of another product's.
   spec product = old @contract.product

@@ -260,6 +260,15 @@ pub spec fn Ledger.doubts_only(self, version: Int) -> Bool {
   every placed in @unconfirmed { placed.order.version == version }
 }
 
+// An order that's in doubt would change their seat, and the vendor wouldn't refuse it for any use.
+pub spec fn Ledger.may_ignore_uses_of(self, user: Str) -> Bool {
+  any placed in @unconfirmed {
+    any change in placed.order.changes {
+      change.user == user and change.reason is :requested | :asked_until(_, none)
+    }
+  }
+}
+
 pub fn Ledger.add_unconfirmed(edit self, placed: Placed) {
   claim @unconfirmed == old @unconfirmed + [placed]
 

@@ -876,6 +876,49 @@ test "so it is if the run that meets it sends their first warning, however late 
   })
 }
 
+// Returns whether Ann came back to pro during the run, as she does once she has a warning.
+fn run_while_ann_reads_her_mail(ordering: PeerResponse) -> Bool {
+  set_ordering(ordering, optional: true)
+  (result, came_back) = tasks.all(
+    () => run_command("run office"),
+    () => {
+      wait(1s)
+      comes_back = Peers.tier_of("ann") == "pro" and not Peers.inbox("ann").is_empty()
+      if comes_back { ann_uses("pro") }
+      comes_back
+    },
+  )
+  expect result.exit_code == if ordering is :slow(_) { 0 } else { 5 }
+  came_back
+}
+
+test "whichever run sends a first warning, no order that's still to arrive ignores a use after it" {
+  (gives_up, is_idle_at_first, is_withdrawn) =
+    (each(false, true), each(false, true), each(false, true))
+  second_ordering = each<PeerResponse>(:slow(10s), :late(1m), :late(10m), :status(500))
+  with_office(() => {
+    give_ann_the_only_seat()
+    Peers.record_use("ann", "pro", day(79))
+    ask("ann", "basic")
+    _ = run_on(80)
+    wait(day(170) + (if is_idle_at_first { 1m } else { -1m }) - Clock.now())
+    if gives_up { ask("ann", "none") }
+    came_back_at_first = run_while_ann_reads_her_mail(:late(5m))
+
+    wait(2m)
+    if is_withdrawn { remove_file("office/requests.csv") }
+    came_back = run_while_ann_reads_her_mail(second_ordering) or came_back_at_first
+
+    wait(1h)
+    set_peer("vendor", :ok)
+    for _ in 0..2 { _ = run() }
+    if came_back { expect Peers.tier_of("ann") == "pro" }
+
+    // A warning may be put off, but isn't dropped.
+    expect Peers.tier_of("ann") != "pro" or Peers.inbox("ann").size == 1
+  })
+}
+
 test "a request to move down cancels a warning, but only once" {
   with_office(() => {
     give_ann_the_only_seat()

@@ -4,7 +4,7 @@
 None.
 
 ## Rules that must always hold
-1. Nobody loses a seat, or a tier, that they used after being warned, unless a later warning, request or last day outweighs that use. That's so even if the vendor stops showing a use that a run has seen.
+1. Nobody loses a seat, or a tier, that they used after being warned, unless a later warning, request or last day outweighs that use. That's so whichever run sent the warning, and even if the vendor stops showing a use that a run has seen.
 2. Nobody loses one without asking, unless they were warned and their whole notice has passed, or rule 9 or 12 allows it.
 3. Nothing is bought while a suitable seat is free.
 4. A lost reply, a crash or a second run never doubles a purchase.
@@ -34,7 +34,8 @@ These rest on the vendor doing what README.md says that it has to.
 - A request is the user's consent, so one for a lower tier or for `none` needs no warning, though rule 1 still applies. Nobody is warned while they have an open request, unless it's to move down.
 - A request to move down that's waiting counts as one use of the tier that it asks for, at the run that first finds it, or at the next run if an earlier release left it waiting. Once its user has used nothing for `idle_days`, they're warned and reclaimed like anyone else. They get no warning of a move down, and the request is met during the notice if it can be. That's so even if the notice would end before the renewal, and the new seat isn't idle for another `idle_days`. The remedy is a `last_day` on the staff list.
 - Reclaiming a seat closes every row of its user's that a run has found, even one that's no longer in the file.
-- If someone who was warned asks for less, and then uses what they would lose, the request is called off: it's reported and closed, and a new one needs a new id. That goes for any warning that may have reached them while they've held a seat, however old, and even if it was canceled, or the message server didn't accept it. If their first warning comes while the request is waiting, only a use after that calls it off.
+- If someone who was warned asks for less, and then uses what they would lose, the request is called off: it's reported and closed, and a new one needs a new id. That goes for any warning that may have reached them while they've held a seat, however old, and even if it was canceled, or the message server didn't accept it. If their first warning comes while the request is waiting, only a use after that calls it off, even if the same run meets the request.
+- Nobody is warned while an order that's in doubt would change their seat with no condition. They're listed as not warned yet, and are warned by the first run to find that order settled.
 - Requests have no dates. So if a use and a request come between the same two runs, the use is taken to be the later. A row keeps the time at which it was first found, by its id, even if it's edited, or leaves the file and comes back. If its id passes to another user, it counts as their use from the run that finds that.
 - A request that has been met counts as a use of its tier. So asking for the tier that you have cancels a warning. One that was replaced or called off doesn't count.
 - If a user has several open requests, the last in the file wins. A closed one can stay in the file, but its id can't be used for another.

@@ -269,6 +269,19 @@ pub spec fn Ledger.may_ignore_uses_of(self, user: Str) -> Bool {
   }
 }
 
+pub fn Ledger.users_at_stake(self) -> Set<Text> {
+  claim every user: Text { result.has(user) == @may_ignore_uses_of(user) }
+
+  var users = Set<Text>()
+  for placed in @unconfirmed {
+    for change in placed.order.changes {
+      if change.reason.is_unconditional() { users.add(change.user) }
+    }
+  }
+
+  users
+}
+
 pub fn Ledger.add_unconfirmed(edit self, placed: Placed) {
   claim @unconfirmed == old @unconfirmed + [placed]
 

@@ -14,6 +14,8 @@ pub type Reason =
 
 fn Reason.is_reclaim(self) -> Bool { self is :idle(_) | :left(_) | :asked_until(_, _) }
 
+pub fn Reason.is_unconditional(self) -> Bool { self is :requested | :asked_until(_, none) }
+
 pub data Change { user: Text, from: Text, to: Text, reason: Reason }
 
 pub data TierCount { tier: Text, seats: Int }

@@ -1478,10 +1478,10 @@ test "a mistake in until stops a plan or a run before anything is sent" {
   })
 }
 
-fn file_request(user: Str, tier: Str, until: time.Date?) {
+fn file_request(user: Str, tier: Str, until: time.Date?, needed_by: Str = "") {
   earlier = read_file("office/requests.csv") else header_with_until
-  cell = until.map(date => "{date}") else ""
-  write_file("office/requests.csv", "{earlier}{earlier.lines().size},{user},{tier},,{cell}\n")
+  dates = "{needed_by},{until.map(date => "{date}") else ""}"
+  write_file("office/requests.csv", "{earlier}{earlier.lines().size},{user},{tier},{dates}\n")
   Peers.note_request(user, tier, Clock.now(), until)
 }
 
@@ -1569,11 +1569,13 @@ test "a purchase that's still on its way is called off if its request lapses" {
 
 const with_end_date = "Seats with an end date\n"
 
-// The report's list of end dates, as "user date".
-fn end_dates_in(report: Str) -> List<Text> {
-  (_, some(rest)) = report.cut_text(with_end_date) else return []
+// One of the report's lists of dates, as "user date".
+fn dates_in(report: Str, title: Str) -> List<Text> {
+  (_, some(rest)) = report.cut_text(title) else return []
   rest.cut_text("\n\n").0.lines()[1..].map(line => line.words().list().join(" "))
 }
+
+fn end_dates_in(report: Str) -> List<Text> { dates_in(report, with_end_date) }
 
 fn anns_end_date(until: Int?) -> List<Text> {
   if until is some(number) { ["ann {date_of(number)}"] } else { [] }
@@ -1998,6 +2000,85 @@ test "a use that was dated in the future counts only until the vendor stops show
     Peers.record_use("ann", "pro", day(1) - 1h)
     for today in [92, 107] { _ = run_on(today) }
     expect Peers.seats.is_empty()
+  })
+}
+
+// ## Seats that aren't needed yet
+
+const not_needed_yet = "Seats not needed yet\n"
+
+// A plan and a run on this day both list Ann's seat as not needed until day 150, or else nothing.
+fn expect_needed_later(today: Int, is_listed: Bool) {
+  expected: List<Text> = if is_listed { ["ann {date_of(150)}"] } else { [] }
+  for report in reports_on(today) { expect dates_in(report, not_needed_yet) == expected }
+}
+
+fn order_ahead_for_ann(tier: Str = "pro", until: Int? = none) {
+  file_request("ann", tier, until.map(number => time.date(day(number))), date_of(150))
+}
+
+test "a seat's idle days start when its needed_by is over, even if the reply and the row are lost" {
+  set_time_limit(120s)
+  is_reply_lost = each(false, true)
+  with_office(() => {
+    start_with_no_seats()
+    order_ahead_for_ann()
+    if is_reply_lost {
+      wait_until_noon(0)
+      run_despite(:reply_is_lost)
+      remove_file("office/requests.csv")
+    } else {
+      expect_needed_later(0, true)
+    }
+
+    for today in 1..=254 {
+      expect_needed_later(today, today < 150)
+      expect Peers.tier_of("ann") == "pro" and Peers.inbox("ann").is_empty() == (today <= 240)
+    }
+
+    for today in [255, 256] { expect_needed_later(today, false) }
+    expect Peers.seats.is_empty() and Peers.bought == 1
+  })
+}
+
+test "a later request that's met with a blank needed_by clears that day" {
+  with_office(() => {
+    start_with_no_seats()
+    order_ahead_for_ann()
+    expect_needed_later(0, true)
+    ask_until("ann", "pro", none)
+    for today in [10, 101] { expect_needed_later(today, false) }
+    expect Peers.inbox("ann").size == 1
+  })
+}
+
+test "a last day or an end date still takes the seat, and the day is forgotten with it" {
+  is_leaving = each(true, false)
+  with_office(() => {
+    start_with_no_seats()
+    if is_leaving { list_staff(["ann,{date_of(20)},"]) }
+    order_ahead_for_ann(until: if is_leaving { none } else { 20 })
+    for today in [0, 20] { expect_needed_later(today, true) }
+    expect_needed_later(21, false)
+    expect Peers.seats.is_empty()
+  })
+}
+
+test "a dearer seat is still moved down to the tier that was asked for, or given up on request" {
+  gives_up = each(false, true)
+  with_office(() => {
+    set_plain_terms()
+    Peers.set_counts(0, 1, 0)
+    order_ahead_for_ann("basic")
+    for today in [0, 91] { expect_needed_later(today, true) }
+    expect subjects("ann") == ["Your Sketchpad pro seat may be moved down to basic"]
+    if gives_up {
+      ask_until("ann", "none", none)
+      expect not run_on(100).contains(called_off) and Peers.seats.is_empty()
+    } else {
+      _ = run_on(170)
+      expect Peers.tier_of("ann") == "basic" and Peers.counts.values() == [1, 0, 0]
+    }
   })
 }
 

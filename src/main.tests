@@ -2473,6 +2473,7 @@ type Stay = Int where -1 <= it <= 120  // days from today
 type ProjectEvent =
   | uses(User, TierName)
   | asks(User, TierName, until: Stay?)
+  | asks_ahead(User, TierName, needed_by: Stay)
   | gives_up(User)
   | runs(Pause, is_reply_lost: Bool)
 
@@ -2483,12 +2484,14 @@ fn rows_of(user: Str) -> List<Row> {
   requests.read_rows(filed).filter(row => row.user == user)
 }
 
-// The until of this user's latest request that was met by this time.
-fn latest_until(saved: Ledger, user: Str, at: Moment) -> time.Date? {
+// This user's latest request that was met by this time.
+fn latest_met(saved: Ledger, user: Str, at: Moment) -> Row? {
   rows_of(user)
-    .last_where(
-      row => saved.closed.get(row.id) is some(done) and done.was_met and done.at <= at
-    )?.until
+    .last_where(row => saved.closed.get(row.id) is some(done) and done.was_met and done.at <= at)
+}
+
+fn latest_until(saved: Ledger, user: Str, at: Moment) -> time.Date? {
+  latest_met(saved, user, at)?.until
 }
 
 // A run lists just the dates that were met, and only a warning or a request lets a seat outlast
@@ -2496,8 +2499,12 @@ fn latest_until(saved: Ledger, user: Str, at: Moment) -> time.Date? {
 fn run_and_check_end_dates() {
   report = run()
   (saved, now) = (saved_ledger(), Clock.now())
-  var expected = List<Text>()
+  var expected = List<Text>(), needed_later = List<Text>()
   for user in Peers.seats.keys().sorted() {
+    if latest_met(saved, user, now)?.needed_by is some(needed_by) and time.date(now) < needed_by {
+      needed_later.push("{user} {needed_by}")
+    }
+
     until = latest_until(saved, user, now) else continue
     expected.push("{user} {until}")
     is_waiting = rows_of(user).any(row => not saved.closed.has(row.id))
@@ -2505,6 +2512,7 @@ fn run_and_check_end_dates() {
   }
 
   expect end_dates_in(report).sorted() == expected
+  expect dates_in(report, not_needed_yet).sorted() == needed_later
 }
 
 fn play_project(events: [ProjectEvent]) {
@@ -2515,6 +2523,8 @@ fn play_project(events: [ProjectEvent]) {
       :uses(user, tier) => play(:uses(user, tier))
       :asks(user, tier, until) =>
         file_request(user.name, tier.name, until.map(days => time.date(Clock.now() + 24h * days)))
+      :asks_ahead(user, tier, days) =>
+        file_request(user.name, tier.name, none, "{time.date(Clock.now() + 24h * days)}")
       :gives_up(user) => file_request(user.name, "none", none)
       :runs(pause, is_reply_lost) => {
         if is_reply_lost {
@@ -2531,6 +2541,14 @@ fn play_project(events: [ProjectEvent]) {
   saved = saved_ledger()
   for placed in saved.history {
     for change in placed.order.changes {
+      // Nobody is too idle for what they asked for until 90 days and a notice after they need it.
+      if change.reason is :idle(_)
+          and latest_met(saved, change.user, placed.at) is some(row)
+          and row.needed_by is some(needed_by)
+          and level(change.to) < level(row.tier) {
+        expect time.days_between(needed_by, time.date(placed.at)) > 90 + 14
+      }
+
       :asked_until(until, _) = change.reason else continue
       expect until < time.date(placed.at) and latest_until(saved, change.user, placed.at) == until
     }
@@ -2566,5 +2584,25 @@ test "so it does whatever three things someone does with a seat that they have f
     if was_warned { _ = run() }
     start: List<ProjectEvent> = [:asks(:ann, :pro, 6), :runs(:day, false)]
     play_project(start + events)
+  })
+}
+
+test "whatever someone asks for ahead, and does next, they aren't idle in it before they need it" {
+  set_time_limit(120s)
+  choices: List<ProjectEvent> = [
+    :uses(:ann, :basic),
+    :asks(:ann, :basic, none),
+    :asks_ahead(:ann, :top, 20),
+    :runs(:fortnight, false),
+  ]
+  (tier, is_reply_lost) = (each(TierName.all), each(false, true))
+  (was_warned, events) = (each(false, true), [each(choices), each(choices)])
+  with_office(() => {
+    give_ann_the_only_seat()
+    if was_warned { _ = run() }
+    start: List<ProjectEvent> = [:asks_ahead(:ann, tier, 120), :runs(:day, is_reply_lost)]
+    idle_spell: List<ProjectEvent> = [:runs(:quarter, false), :runs(:quarter, is_reply_lost)]
+    play_project(start + events + idle_spell + idle_spell)
+    expect Peers.seats.is_empty()
   })
 }

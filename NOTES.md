@@ -17,6 +17,7 @@ None.
 11. Nobody is warned, or loses anything for being idle, while they're kept.
 12. An end date takes a seat only once that day is over, and only if it came from the holder's latest request that was met, even after a lost reply.
 13. A request whose `until` is over gets nobody a seat.
+14. Nobody loses, for being idle, the tier that their latest met request asked for until `idle_days` and a whole notice have passed since its `needed_by` day, even after a lost reply.
 
 These rest on the vendor doing what README.md says that it has to.
 
@@ -66,6 +67,10 @@ These rest on the vendor doing what README.md says that it has to.
 - A warning that comes after one that was canceled by a `keep_until` is a new message, with a whole notice.
 - A request for `none` is put on hold like any other. A row that's on hold keeps the time at which it was first found, so a use since then can call it off once it's corrected.
 - "Active after leaving" and "Holders not on the staff list" show the holders as the run found them, even one whose seat it then takes.
+
+### Seats that aren't needed yet
+- A request sets or clears the day whenever it would an end date, so even if it needs no change. One that's still waiting doesn't, and one for `none` has no day.
+- The day stays when the seat is moved down for being idle, or changed by hand. If the contract no longer names the tier that was asked for, the day covers the whole seat.
 
 ### End dates
 - A request is met, and so sets or clears the date, even if it needs no change, or only the minimum keeps its user on a higher tier. A seat that had no end date before still goes back whole.

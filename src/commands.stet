@@ -213,6 +213,7 @@ fn Session.gather(edit self) -> Facts {
   @ledger.note_uses(@contract, account, found_at)
   @ledger.restore_uses(@contract, edit account)
   @ledger.review_end_dates(account, found_at)
+  @ledger.review_needs(account)
   var requests = @read_requests(account, found_at)
   on_hold = requests.filter(request => @staff.is_unknown(account, request.user))
   requests.retain(request => not @staff.is_unknown(account, request.user))
@@ -233,12 +234,12 @@ fn Session.gather(edit self) -> Facts {
   @ledger.add_requests_as_uses(@contract, exempt, edit account)
   prove every request in requests { exempt.has(request.user) }
   prove every request in requests { request.meets_condition(account) }
-  var cuts = idle.find_cuts(@contract, account, @staff, @ledger.warnings, found_at)
+  var cuts = idle.find_cuts(@contract, account, @staff, @ledger.needs, @ledger.warnings, found_at)
   cuts.retain(cut => not exempt.has(cut.user))
 
   // But a move down can wait for months, so its user can still lose a seat that's not used at all.
   movers = @ledger.moving_down(@contract, account, requests)
-  for cut in idle.find_cuts(@contract, movers, @staff, @ledger.warnings, found_at) {
+  for cut in idle.find_cuts(@contract, movers, @staff, @ledger.needs, @ledger.warnings, found_at) {
     if cut.to is none { cuts.push(cut) }
   }
 
@@ -303,6 +304,7 @@ fn Session.place(edit self, account: Account, order: Order) -> Placement {
   if order.is_empty() and @ledger.unconfirmed.is_empty() {
     @ledger.close(order.requests, Clock.now())
     @ledger.update_end_dates(order)
+    @ledger.update_needs(order)
     @office.save(@ledger)
     return :done
   }
@@ -354,7 +356,9 @@ pub fn preview(office: Office) {
   if not plan.order.is_empty() { print(report.planned_order(plan.order)) }
   print(report.outlook(contract, cuts, plan, now))
   session.ledger.update_end_dates(plan.order)
+  session.ledger.update_needs(plan.order)
   print(report.end_dates(session.ledger.end_dates, overtaken))
+  print(report.not_needed_yet(session.ledger.needs, now))
   print(report.staff_findings(contract, session.staff, account, on_hold, now))
   print(report.unconfirmed_orders(session.ledger.unconfirmed))
 }
@@ -474,6 +478,7 @@ fn Session.trim(edit self, messages: Messenger) -> List<Undelivered> {
       :done => {
         print(report.outlook(@contract, all_cuts, plan, now))
         print(report.end_dates(@ledger.end_dates, facts.overtaken))
+        print(report.not_needed_yet(@ledger.needs, now))
         print(report.staff_findings(@contract, @staff, facts.account, facts.on_hold, now))
         return undelivered
       }

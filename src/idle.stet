@@ -1,7 +1,8 @@
 // Decides who has more of a seat than they use, and whether a warning to them still stands.
+import time
 import ./account { Account, Seat, Use }
 import ./contract { Contract, Rank, covers }
-import ./staff { Staff }
+import ./staff { Staff, end_of }
 
 // A warning that the message server has accepted. It's saved, so it names its tier, whose rank
 // changes if the contract gains one.
@@ -11,6 +12,9 @@ pub data Warning {
   sent: Moment,
   ends: Moment,  // when their notice is over
 } where unused_since < sent < ends
+
+// The tier that a holder asked for, and the day by which they need it. It's saved too.
+pub data Need { tier: Text, day: time.Date }
 
 // A seat that should be taken back, or moved down if there's a `to`.
 pub data Cut { user: Text, from: Rank, to: Rank?, last_needed: Moment, warning: Warning? }
@@ -88,13 +92,14 @@ fn review_seat(contract: Contract, user: Str, seat: Seat, given: Warning?, now: 
   Cut { user, from: seat.tier, to, last_needed: last, warning: if stands { given } else { none } }
 }
 
-// The end of being kept counts as a use of the whole seat, but only here, so it calls off no
-// request.
+// The end of being kept counts as a use of the whole seat, and the end of a need's day as one of
+// its tier. That's only here, so they call off no request, and hold off no last day or end date.
 fn review_holder(
   contract: Contract,
   staff: Staff,
   user: Str,
   seat: Seat,
+  need: Need?,
   given: Warning?,
   now: Moment,
 ) -> Cut? {
@@ -102,18 +107,28 @@ fn review_holder(
     cut.user == user and not staff.excuses(user, now, contract.idle_days)
   }
 
-  at = staff.kept_until(user, now) else return review_seat(contract, user, seat, given, now)
-  if now <= at { return none }
+  kept_until = staff.kept_until(user, now)
+  if kept_until is none and need is none { return review_seat(contract, user, seat, given, now) }
 
-  var kept = copy seat
-  kept.uses.push(Use { tier: seat.tier, at })
-  review_seat(contract, user, kept, given, now)
+  var credited = copy seat
+  if kept_until is some(at) {
+    if now <= at { return none }
+    credited.uses.push(Use { tier: seat.tier, at })
+  }
+
+  // If the contract no longer names that tier, any of the seat may be what they asked for.
+  if need is some(Need { tier, day }) {
+    credited.uses.push(Use { tier: contract.rank_of(tier) else seat.tier, at: end_of(day) })
+  }
+
+  review_seat(contract, user, credited, given, now)
 }
 
 pub fn find_cuts(
   contract: Contract,
   account: Account,
   staff: Staff,
+  needs: Map<Text, Need>,
   warnings: Map<Text, Warning>,
   now: Moment,
 ) -> List<Cut> {
@@ -123,6 +138,14 @@ pub fn find_cuts(
   claim every cut in result { not staff.excuses(cut.user, now, contract.idle_days) }
 
   account.seats.filter_map(
-    (user, seat) => review_holder(contract, staff, user, seat, warnings.get(user), now)
+    (user, seat) => review_holder(
+      contract,
+      staff,
+      user,
+      seat,
+      needs.get(user),
+      warnings.get(user),
+      now,
+    )
   )
 }

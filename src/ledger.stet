@@ -5,7 +5,7 @@ import ./account { Account, Seat, Use }
 import ./contract { Contract, covers, no_seat }
 import ./ending { EndDate, Ending }
 import ./failure { Failure }
-import ./idle { Cut, Warning }
+import ./idle { Cut, Need, Warning }
 import ./order { Order, Placed }
 import ./requests { Closed, Request, Row }
 import ./staff { Staff, end_of, is_later_day }
@@ -37,6 +37,9 @@ pub type Ledger {
   // The `until` of each holder's latest request that was met, if it had one.
   pub readonly end_dates: Map<Text, EndDate> = Map(),
 
+  // Likewise its `needed_by`, with the tier that it asked for.
+  pub readonly needs: Map<Text, Need> = Map(),
+
   // A request has no date, so all that's known is that it came after the last run not to find it.
   requests_read: Moment = Moment.epoch(),
   filed_after: Map<Text, Moment> = Map(),  // by id, for the open rows, even if they leave the file
@@ -60,10 +63,12 @@ pub type Ledger {
     every id, _ in old @open_rows { @closed.has(id) or @open_rows.has(id) }
   }
 
-  // So editing or deleting a row can't change an end date.
+  // So editing or deleting a row can't change an end date, or the day that a seat is needed by.
   claim every method except [settle, update_end_dates, review_end_dates] {
     identical(@end_dates, old @end_dates)
   }
+
+  claim every method except [settle, update_needs, review_needs] { identical(@needs, old @needs) }
 
 pub Ledger is Json { is_saved = true }
 
@@ -325,6 +330,7 @@ pub fn Ledger.settle(edit self, placed: Placed, was_carried_out: Bool) {
   @close(placed.order.requests, placed.at)
   @close_reclaimed(placed)
   @update_end_dates(placed.order)
+  @update_needs(placed.order)
   if not placed.order.is_empty() { @history.push(placed) }
 }
 
@@ -473,6 +479,26 @@ pub fn Ledger.endings(self, account: Account, now: Moment) -> List<Ending> {
     if @warned.has(user) or @warnings.has(user) { ending.unless_used_after = end.uses_count_after }
     ending
   })
+}
+
+// Leaves the needs as they are after this order. A user's last row is the one that's met.
+pub fn Ledger.update_needs(edit self, order: Order) {
+  for row in order.requests {
+    if row.needed_by is some(day) and row.tier != no_seat {
+      @needs[row.user] = Need { tier: row.tier, day }
+    } else {
+      _ = @needs.swap_remove(row.user)
+    }
+  }
+
+  for change in order.changes {
+    if change.to == no_seat { _ = @needs.swap_remove(change.user) }
+  }
+}
+
+// Forgets the needs of those who have no seat.
+pub fn Ledger.review_needs(edit self, account: Account) {
+  @needs.retain((user, _) => account.seats.has(user))
 }
 
 spec fn Ledger.has_met(self, contract: Contract, user: Str, use: Use) -> Bool {

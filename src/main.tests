@@ -2082,6 +2082,54 @@ test "a dearer seat is still moved down to the tier that was asked for, or given
   })
 }
 
+test "the day outlasts a move down for being idle, but not a seat that's removed by hand" {
+  with_office(() => {
+    set_plain_terms()
+    Peers.set_counts(0, 1, 0)
+    order_ahead_for_ann("basic")
+    for today in [0, 91] { _ = run_on(today) }
+    Peers.set_counts(1, 1, 0)
+    for today in [106, 149] { expect_needed_later(today, true) }
+    expect Peers.tier_of("ann") == "basic"
+
+    if each(false, true) {
+      _ = run_on(240)
+      expect Peers.inbox("ann").size == 1
+    } else {
+      Peers.remove_by_hand("ann")
+      expect not run().contains("ann")
+      Peers.give("ann", "basic")
+      expect run().contains("ann   basic  none   notice until")
+    }
+  })
+}
+
+test "a request still waits for a leaver's seat that isn't needed yet" {
+  with_office(() => {
+    start_with_no_seats()
+    list_staff(["ann,{date_of(10)},", "cy,,"])
+    order_ahead_for_ann()
+    _ = run_on(0)
+    ask_until("cy", "pro", none)
+    for today in [1, 11] { expect not run_on(today).contains("Active after leaving") }
+    expect Peers.seats.keys() == ["cy"] and Peers.bought == 1
+  })
+}
+
+test "seats that aren't needed yet are listed soonest first, and a request for none has no day" {
+  with_office(() => {
+    start_with_no_seats()
+    for (user, tier, needed_by) in [("bob", "pro", "9999-12-31"), ("cy", "none", "2030-01-01")] {
+      ask(user, tier, needed_by)
+    }
+
+    ask("dan", "pro", "2030-01-01")
+    for report in reports_on(0) + reports_on(400) {
+      expect dates_in(report, not_needed_yet) == ["dan 2030-01-01", "bob 9999-12-31"]
+    }
+  })
+}
+
 // ## History
 
 test "the history lists every order, with totals and what's still in doubt" {

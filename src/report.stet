@@ -4,7 +4,7 @@ import unicode { Align }
 import ./account { Account }
 import ./contract { Contract, Money, Window }
 import ./ending { EndDate, Ending }
-import ./idle { Cut }
+import ./idle { Cut, Need }
 import ./messenger { Undelivered }
 import ./order { Order, Placed, Purchase, Reason, Reduction }
 import ./planner { Plan }
@@ -172,6 +172,13 @@ pub fn end_dates(by_user: Map<Text, EndDate>, overtaken: [Ending]) -> Text {
   title = "Seats that stay past their end date, because they were used after a warning"
   end_date_table("Seats with an end date", by_user)
     + end_date_table(title, by_user.filter((user, _) => staying.has(user)))
+}
+
+pub fn not_needed_yet(needs: Map<Text, Need>, now: Moment) -> Text {
+  today = time.date(now)
+  later = needs.filter((_, need) => need.day > today).map((user, need) => (need.day, user))
+  rows: List<List<Text>> = later.sorted().map(((day, user)) => [user, "{day}"])
+  section("Seats not needed yet", ["user", "needed by"], 2, rows)
 }
 
 fn unlisted_holders(contract: Contract, staff: Staff, account: Account) -> Text {

@@ -71,6 +71,7 @@ These rest on the vendor doing what README.md says that it has to.
 ### Seats that aren't needed yet
 - A request sets or clears the day whenever it would an end date, so even if it needs no change. One that's still waiting doesn't, and one for `none` has no day.
 - The day stays when the seat is moved down for being idle, or changed by hand. If the contract no longer names the tier that was asked for, the day covers the whole seat.
+- A ledger from an earlier release gains the days that its history of orders has. It has none for a request that was met with no order.
 
 ### End dates
 - A request is met, and so sets or clears the date, even if it needs no change, or only the minimum keeps its user on a higher tier. A seat that had no end date before still goes back whole.

@@ -39,6 +39,7 @@ pub type Ledger {
 
   // Likewise its `needed_by`, with the tier that it asked for.
   pub readonly needs: Map<Text, Need> = Map(),
+  has_needs: Bool = false,  // false if it's new, or an earlier release saved it
 
   // A request has no date, so all that's known is that it came after the last run not to find it.
   requests_read: Moment = Moment.epoch(),
@@ -68,7 +69,9 @@ pub type Ledger {
     identical(@end_dates, old @end_dates)
   }
 
-  claim every method except [settle, update_needs, review_needs] { identical(@needs, old @needs) }
+  claim every method except [settle, update_needs, review_needs, recover_needs] {
+    identical(@needs, old @needs)
+  }
 
 pub Ledger is Json { is_saved = true }
 
@@ -493,6 +496,24 @@ pub fn Ledger.update_needs(edit self, order: Order) {
 
   for change in order.changes {
     if change.to == no_seat { _ = @needs.swap_remove(change.user) }
+  }
+}
+
+// An earlier release kept no needs, but its history has the rows that its orders met.
+pub fn Ledger.recover_needs(edit self) {
+  if @has_needs { return }
+  @has_needs = true
+  var ordered_at = Map<Text, Moment>()
+  for placed in copy @history {
+    @update_needs(placed.order)
+    for row in placed.order.requests { ordered_at[row.user] = placed.at }
+  }
+
+  // A later request may have been met with no order, and then its `needed_by` wasn't recorded.
+  for _, row in @closed {
+    if row.was_met and ordered_at.get(row.user) is some(at) and at < row.at {
+      _ = @needs.swap_remove(row.user)
+    }
   }
 }
 

@@ -2130,6 +2130,35 @@ test "seats that aren't needed yet are listed soonest first, and a request for n
   })
 }
 
+// An earlier release bought Ann pro on day 0 for day 150, and warned her on day 91.
+const ledger_without_needs = `
+  {"closed": {"1": {"user": "ann", "tier": "pro", "at": "2027-10-03T09:00:00Z"}},
+   "warnings": {"ann": {"to": "none", "unused_since": "2027-10-04T09:00:00Z",
+     "sent": "2028-01-02T09:00:00Z", "ends": "2028-01-16T09:00:00Z"}},
+   "history": [{"id": "a", "at": "2027-10-03T09:00:00Z", "order": {
+     "version": 1, "counts": [], "reductions": [],
+     "changes": [{"user": "ann", "from": "none", "to": "pro", "reason": "requested"}],
+     "requests": [{"id": "1", "user": "ann", "tier": "pro", "needed_by": "2028-03-01"}]}}]}
+  `
+
+test "an earlier release's ledger gains the day that its history has" {
+  with_office(() => {
+    give_ann_the_only_seat()
+    write_file("office/ledger.json", ledger_without_needs)
+    for today in [106, 107] { expect_needed_later(today, true) }
+    expect Peers.tier_of("ann") == "pro" and Peers.deliveries.is_empty()
+  })
+}
+
+test "it doesn't if a later request was met with no order" {
+  later = `"2": {"user": "ann", "tier": "pro", "at": "2027-10-04T08:00:00Z"}, "1":`
+  with_office(() => {
+    give_ann_the_only_seat()
+    write_file("office/ledger.json", ledger_without_needs.replace(`"1":`, later))
+    expect_needed_later(92, false)
+  })
+}
+
 // ## History
 
 test "the history lists every order, with totals and what's still in doubt" {

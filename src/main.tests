@@ -1497,6 +1497,45 @@ fn start_with_no_seats() {
 const closed_as_lapsed =
   "Requests that are closed, because the seat is no longer needed\n  id  user  wants  until\n"
 
+test "a header with another column in place of until stops a plan or a run, until it's corrected" {
+  column = each("Until", "untill", "notes")
+  with_office(() => {
+    give_fay_and_gus_seats()
+    ask_until("ann", "pro", 30)
+    filed = read_file("office/requests.csv") else panic("Ann has asked")
+    write_file("office/requests.csv", filed.replace("until", column))
+    wait_until_noon(0)
+    for command in ["plan", "run"] {
+      result = run_command("{command} office")
+      expect result.exit_code == 2
+        and result.stderr
+          == "seats: requests.csv: "
+            + "unknown column \"{column}\". Rename it, or add an until column.\n"
+    }
+
+    expect Peers.deliveries.is_empty() and Peers.orders.is_empty()
+    expect read_file("office/ledger.json") is none
+
+    write_file("office/requests.csv", filed)
+    expect_end_date(0, 30)
+  })
+}
+
+test "a header needs no until, and may have an unnamed column, or any others beside until" {
+  (columns, cells, until) = each<(Text, Text, Int?)>(
+    ("", "", none),
+    (",", ",", none),
+    (",until,notes", ",{date_of(30)},x", 30),
+  )
+  with_office(() => {
+    start_with_no_seats()
+    write_file("office/requests.csv", "id,user,tier,needed_by{columns}\n1,ann,pro,{cells}\n")
+    Peers.note_request("ann", "pro", Clock.now())
+    expect_end_date(0, until)
+    expect Peers.tier_of("ann") == "pro"
+  })
+}
+
 test "a request whose until is over is closed for good, even if its name is unknown" {
   with_office(() => {
     start_with_no_seats()

@@ -51,3 +51,34 @@ test "until is a date or blank, and its column may be missing" {
   expect rows.map(row => row.until) == [date("2027-03-09"), none]
   expect read_rows("id,user,tier,needed_by\n1,ann,pro,2027-03-09\n") is [Row { until: none, .. }]
 }
+
+type Heading = until | padded_until | blank | other(Text)
+type Headings = List<Heading> where it.size <= 4
+
+test "whatever a column of dates is called, either they're read or it's refused by name" (
+  before: Headings,
+  after: Headings,
+) {
+  names: List<Text> = (before + after).map(heading => match heading {
+    :until => "until"
+    :padded_until => " until\t"
+    :blank => ""
+    :other(name) => "Until{name}"
+  })
+
+  header = names[..before.size] + ["id", "user", "tier", "needed_by"] + names[before.size..]
+  cells: List<Text> =
+    before.map(_ => "2027-03-09") + ["1", "ann", "pro", ""] + after.map(_ => "2027-03-09")
+  var file = csv.Writer.for_programs(',')
+  for row in [header, cells] { file.write_row(row) }
+
+  named = names.map(name => name.trim_chars(ascii_set(" \t"))).filter(name => not name.is_empty())
+  has_repeats = named.any(name => named.count(other => other == name) > 1)
+  rows = read_rows(file.take_text()) catch e {
+    expect has_repeats or (not named.has("until") and not named.is_empty())
+    expect has_repeats or named.all(name => e.problem.contains(name))
+    return
+  }
+
+  expect rows[0].until == if named.is_empty() { none } else { date("2027-03-09") }
+}

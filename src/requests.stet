@@ -90,7 +90,23 @@ pub fn Request.without_lapsed_rows(self, now: Moment) -> Request? {
 
 pub data BadRequest { problem: Text }
 
+const padding = ascii_set(" \t")  // what `trim_cells` removes
+
+// In a file with no until column, any other could be a misspelling of that.
+fn check_header(text: Str) {
+  header = csv.named_reader(text, ',') catch e { fail BadRequest { problem: "{e}" } }
+  names = header.names.map(name => name.trim_chars(padding))
+  if names.has("until") { return }
+
+  known = csv.column_names<Row>()
+  unknown = names.filter(name => not name.is_empty() and not known.has(name))
+  if unknown.is_empty() { return }
+  quoted = unknown.map(name => "\"{name}\"").join(" and ")
+  fail BadRequest { problem: "unknown column {quoted}. Rename it, or add an until column." }
+}
+
 pub fn read_rows(text: Str) -> List<Row> {
+  check_header(text)
   options = csv.RecordOptions { allow_missing: ["until"], trim_cells: true }
   var rows = csv.decode<Row>(text, ',', options) catch e { fail BadRequest { problem: "{e}" } }
 

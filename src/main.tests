@@ -1984,6 +1984,38 @@ test "so does a new warning that comes by the end date" {
   })
 }
 
+// Ann is idle on a basic seat, and is listed after this many others who are.
+fn give_ann_the_last_seat(others: Int) {
+  set_plain_terms()
+  Peers.set_counts(others + 1, 0, 0)
+  for n in 0..others { Peers.give("a{n.zero_pad(2)}", "basic") }
+  Peers.give("ann", "basic")
+}
+
+test "it doesn't stay for a warning that was never tried, but does for one that failed" {
+  set_time_limit(120s)
+  is_tried = each(false, true)
+  with_office(() => {
+    give_ann_the_last_seat(others: if is_tried { 0 } else { 16 })
+    wait_until_noon(0)
+    set_peer("messages", :status(503))
+    expect run_command("run office").stdout.contains("ann   not tried") != is_tried
+    set_peer("messages", :ok)
+    ann_uses("basic")
+    for today in 1..=30 {
+      wait_until_noon(today)
+      if today == 3 { ask_until("ann", "pro", 30) }
+      _ = run()
+      if today >= 3 { ann_uses("pro") }
+    }
+
+    if is_tried { return expect_seat_stays(31, until: 30) }
+    expect_seat_goes(31, until: 30)
+    _ = run_on(170)
+    expect Peers.counts.values() == [0, 0, 0]
+  })
+}
+
 // ## Uses that the vendor stops showing
 
 type Threat = idleness | last_day | end_date | giving_up | move_down | move_down_with_end_date

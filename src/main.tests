@@ -2016,6 +2016,32 @@ test "it doesn't stay for a warning that was never tried, but does for one that 
   })
 }
 
+test "whatever became of two runs' warnings, just those who were ever named outlast an end date" {
+  set_time_limit(120s)
+  statuses: List<Int?> = [503, 404, none]
+  (others, first, second) = (each(15, 16, 33), each(statuses), each(statuses))
+  with_office(() => {
+    give_ann_the_last_seat(others)
+    users = Peers.seats.keys()
+    for today, status in [first, second] {
+      for user in users {
+        if status is some(code) { Peers.refuse_mail_to(user, code) }
+      }
+
+      wait_until(today)
+      is_everyone_warned = first is none or status is none
+      expect run_command("run office").exit_code == if is_everyone_warned { 0 } else { 1 }
+      Peers.accept_all_mail()
+    }
+
+    for user in users { ask_until(user, "basic", 30) }
+    _ = run_on(2)
+    for user in users { Peers.record_use(user, "basic", day(3)) }
+    _ = run_on(31)
+    expect Peers.seats.keys().sorted() == Peers.addressed.keys().sorted()
+  })
+}
+
 // ## Uses that the vendor stops showing
 
 type Threat = idleness | last_day | end_date | giving_up | move_down | move_down_with_end_date

@@ -50,6 +50,7 @@ pub shared type Services {
   pub refusal: FakeResponse? = none,            // what every order gets, if it's set
   pub asked_for: Map<Text, Ask> = Map(),        // each user's latest request
   pub deliveries: Map<Text, Delivery> = Map(),  // by idempotency key
+  pub addressed: Set<Text> = Set(),             // everyone whom a message named, even if it failed
   pub bad_addresses: Map<Text, Int> = Map(),    // the status that each gets
   pub listed: Set<Text>? = none,                // everyone on the staff list, if there is one
   pub last_days: Map<Text, time.Date> = Map(),  // as the staff list has them
@@ -250,6 +251,7 @@ fn Services.deliver(edit self, request: PeerRequest) -> FakeResponse {
   (to, subject, body) = (request.text_at("to"), request.text_at("subject"), request.text_at("body"))
   expect not (@seats.get(to) is some(seat) and @is_gone(seat, request.at))
   expect not @is_excused(to, request.at)
+  @addressed.add(to)
   if @bad_addresses.get(to) is some(status) { return FakeResponse { status } }
   if not @deliveries.has(key) {
     @deliveries[key] = Delivery { to, subject, body, at: request.at }
@@ -265,6 +267,8 @@ pub fn Services.inbox(self, user: Str) -> List<Delivery> {
 pub fn Services.refuse_mail_to(edit self, user: Str, status: Int = 422) {
   @bad_addresses[user] = status
 }
+
+pub fn Services.accept_all_mail(edit self) { @bad_addresses.clear() }
 
 pub fn Services.refuse_orders(edit self, status: Int, body: Str) {
   @refusal = FakeResponse { status, body }

@@ -18,6 +18,7 @@ None.
 12. An end date takes a seat only once that day is over, and only if it came from the holder's latest request that was met, even after a lost reply.
 13. A request whose `until` is over gets nobody a seat.
 14. Nobody loses, for being idle, the tier that their latest met request asked for until `idle_days` and a whole notice have passed since its `needed_by` day, even after a lost reply.
+15. Only a warning that may have reached its holder lets a seat stay past its end date. An open request just puts that off.
 
 These rest on the vendor doing what README.md says that it has to.
 
@@ -30,6 +31,7 @@ These rest on the vendor doing what README.md says that it has to.
 - A seat isn't idle until its holder has had it for `idle_days`.
 - A notice starts when the message server accepts the warning, and keeps its length if the contract changes. Someone who can't be warned keeps their seat until their last day is over, or the office files a `none` request for them.
 - A warning that isn't accepted is reported, and tried again on the next run. A 4xx other than 401, 408 or 429 never stops the others. If a batch of 16 all fail in any other way, the server is taken to be down, and the rest wait for the next run.
+- A warning may have reached someone if it was tried, even if it failed, or if its run was stopped, or couldn't save the ledger, once it had begun on the warnings. One that's reported as `not tried` hasn't. Whoever an earlier release counted as warned stays so.
 - Someone who was warned of a move down and then stops using the seat altogether gets a new warning and a new notice.
 - Idle seats are reclaimed all year, so that they can be reused, even when they can't be returned.
 - A request is the user's consent, so one for a lower tier or for `none` needs no warning, though rule 1 still applies. Nobody is warned while they have an open request, unless it's to move down.

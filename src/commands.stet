@@ -392,15 +392,16 @@ fn Session.warn(edit self, messages: Messenger, edit facts: Facts) -> List<Undel
   claim have_genuine_warnings(facts.cuts, old @ledger)
 
   // This is saved first, since a message may arrive even if this run never hears that it did.
-  @ledger.note_warned(facts.account, facts.cuts)
+  first_timers = @ledger.note_warned(facts.account, facts.cuts)
   @ledger.set_warnings(facts.cuts)
   @office.save(@ledger)
   if facts.cuts.all(cut => cut.warning is not none) { return [] }
 
-  undelivered = messages.warn(@contract, edit facts.cuts, facts.found_at)
+  mailing = messages.warn(@contract, edit facts.cuts, facts.found_at)
+  @ledger.note_unwarned(first_timers.difference(mailing.tried))
   @ledger.set_warnings(facts.cuts)
   @office.save(@ledger)
-  undelivered
+  mailing.undelivered
 }
 
 // Warns those who are idle, places the order, and returns the warnings that weren't delivered.

@@ -115,8 +115,9 @@ pub spec fn Ledger.may_have_warned(self, user: Str) -> Bool {
   @warned.has(user) or @warnings.has(user)
 }
 
-// Remembers that these cuts' users may be warned, for as long as they hold a seat.
-pub fn Ledger.note_warned(edit self, account: Account, cuts: [Cut]) {
+// Remembers that these cuts' users may be warned, for as long as they hold a seat. Returns those
+// who never have been.
+pub fn Ledger.note_warned(edit self, account: Account, cuts: [Cut]) -> Set<Text> {
   claim every cut in cuts { @warned.has(cut.user) }
   claim every user, _ in account.seats {
     if (old self).may_have_warned(user) { @warned.has(user) }
@@ -124,7 +125,14 @@ pub fn Ledger.note_warned(edit self, account: Account, cuts: [Cut]) {
 
   @warned.extend(@warnings.keys())  // An earlier release saved only these.
   @warned.retain(user => account.seats.has(user))
-  @warned.extend(cuts.map(cut => cut.user))
+  first_timers = Set.of(cuts.map(cut => cut.user)).difference(@warned)
+  @warned.add_all(first_timers)
+  first_timers
+}
+
+// Takes that back, for those whose first warning was never sent after all.
+pub fn Ledger.note_unwarned(edit self, users: Set<Text>) {
+  @warned.retain(user => not users.has(user))
 }
 
 // Being kept cancels a warning, so it ends an idle spell even if the list later says nothing of it.

@@ -36,7 +36,10 @@ test "no part of a request that's called off was met" {
 test "someone counts as warned until they have no seat" {
   var ledger = Ledger { warned: Set<Text>.of(["ann", "bob"]) }
   seat = Seat { holder: "bob", tier: basic, since: Moment.epoch(), uses: [] }
-  ledger.note_warned(Account { version: 1, counts: [1], seats: Map.of_pairs([("bob", seat)]) }, [])
+  _ = ledger.note_warned(
+    Account { version: 1, counts: [1], seats: Map.of_pairs([("bob", seat)]) },
+    [],
+  )
   expect ledger.warned.keys() == ["bob"]
 }
 

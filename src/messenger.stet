@@ -102,14 +102,12 @@ spec fn adds_accepted_warnings(was: [Cut], cuts: [Cut]) -> Bool {
   }
 }
 
-// Gives a warning to each cut that has none, and returns those that it couldn't deliver. `now` is
-// when the cuts were found. A notice starts only once the server has accepted the message.
-pub fn Messenger.warn(
-  self,
-  contract: Contract,
-  edit cuts: List<Cut>,
-  now: Moment,
-) -> List<Undelivered> {
+// `tried` has everyone whom a message was sent to, whatever became of it.
+pub data Mailing { tried: Set<Text>, undelivered: List<Undelivered> }
+
+// Gives a warning to each cut that has none, as far as it can. `now` is when the cuts were found. A
+// notice starts only once the server has accepted the message.
+pub fn Messenger.warn(self, contract: Contract, edit cuts: List<Cut>, now: Moment) -> Mailing {
   claim before Messenger.send(cut: sent) {
     any cut in old cuts { cut.user == sent.user }
   }
@@ -117,6 +115,7 @@ pub fn Messenger.warn(
   claim adds_accepted_warnings(old cuts, cuts)
 
   var unwarned = List<Size>(), undelivered = List<Undelivered>(), is_down = false
+  var tried = Set<Text>()
   for at, cut in cuts {
     if cut.warning is none { unwarned.push(at) }
   }
@@ -130,6 +129,7 @@ pub fn Messenger.warn(
         problem: "not tried",
       }))
     } else {
+      for at in batch { tried.add(cuts[at].user) }
       tasks.map(batch, at => @send(contract, cuts[at], now))
     }
 
@@ -148,5 +148,5 @@ pub fn Messenger.warn(
     }
   }
 
-  undelivered
+  Mailing { tried, undelivered }
 }

@@ -128,7 +128,6 @@ data Facts {
   requests: List<Request>,
   on_hold: List<Request>,  // the requests for unknown names, which stay open but aren't planned for
   cuts: List<Cut>,
-  postponed: List<Cut>,  // the other cuts, whose warnings have to wait for an order that's in doubt
   endings: List<Ending>,
   overtaken: List<Ending>,  // those that take no seat, because it was used after a warning
   found_at: Moment,
@@ -252,20 +251,7 @@ fn Session.gather(edit self) -> Facts {
     }
   }
 
-  // An order that has been sent can't be given a condition, so it has to be settled first.
-  at_stake = @ledger.users_at_stake()
-  postponed = cuts.filter(cut => cut.warning is none and at_stake.has(cut.user))
-  cuts.retain(cut => cut.warning is not none or not at_stake.has(cut.user))
-
-  // Whoever is about to get their first warning may come back before their request is met.
-  idlers = Set.of(cuts.map(cut => cut.user))
-  for edit request in requests {
-    if idlers.has(request.user) and request.unless_used_after is none {
-      request.unless_used_after = found_at
-    }
-  }
-
-  Facts { account, requests, on_hold, cuts, postponed, endings, overtaken, found_at }
+  Facts { account, requests, on_hold, cuts, endings, overtaken, found_at }
 }
 
 fn Session.settle(edit self, placed: Placed, was_carried_out: Bool) {
@@ -350,9 +336,7 @@ pub fn preview(office: Office) {
   contract = session.contract
   print(report.heading(contract, Clock.now()))
 
-  facts = session.gather()
-  Facts { account, requests, on_hold, endings, overtaken, found_at: now, .. } = facts
-  cuts = facts.cuts + facts.postponed
+  Facts { account, requests, on_hold, cuts, endings, overtaken, found_at: now } = session.gather()
   plan = planner.make_plan(contract, account, session.staff, cuts, endings, requests, now)
   if not plan.order.is_empty() { print(report.planned_order(plan.order)) }
   print(report.outlook(contract, cuts, plan, now))
@@ -397,10 +381,20 @@ fn Session.warn(edit self, messages: Messenger, edit facts: Facts) -> List<Undel
   @office.save(@ledger)
   if facts.cuts.all(cut => cut.warning is not none) { return [] }
 
-  mailing = messages.warn(@contract, edit facts.cuts, facts.found_at)
+  // An order that has been sent can't be given a condition, so its users' warnings wait for it.
+  postponed = @ledger.users_at_stake()
+  mailing = messages.warn(@contract, edit facts.cuts, postponed, facts.found_at)
   @ledger.note_unwarned(first_timers.difference(mailing.tried))
   @ledger.set_warnings(facts.cuts)
   @office.save(@ledger)
+
+  // Whoever has just had their first warning may come back before this run's order arrives.
+  for edit request in facts.requests {
+    if mailing.tried.has(request.user) and request.unless_used_after is none {
+      request.unless_used_after = facts.found_at
+    }
+  }
+
   mailing.undelivered
 }
 
@@ -444,7 +438,7 @@ fn Session.trim(edit self, messages: Messenger) -> List<Undelivered> {
     last Session.gather returned latest
       and identical(latest.account, account)
       and latest.endings == endings
-      and latest.requests == open
+      and requests.only_gain_conditions(latest.requests, open)
   }
 
   claim before Vendor.submit(account: account) {
@@ -466,8 +460,7 @@ fn Session.trim(edit self, messages: Messenger) -> List<Undelivered> {
 
     // Nobody should wait for the seat of someone who can't be warned.
     unreachable = Set.of(undelivered.filter(one => one.cause == :unreachable).map(one => one.user))
-    all_cuts = facts.cuts + facts.postponed
-    cuts = all_cuts.filter(cut => not unreachable.has(cut.user))
+    cuts = facts.cuts.filter(cut => not unreachable.has(cut.user))
     now = Clock.now()  // The window may have closed while the warnings were sent.
 
     // A last day or an end date may have passed too, and then requests have to be closed.
@@ -478,7 +471,7 @@ fn Session.trim(edit self, messages: Messenger) -> List<Undelivered> {
     match @place(facts.account, plan.order) {
       :outdated(problem) => last_problem = problem
       :done => {
-        print(report.outlook(@contract, all_cuts, plan, now))
+        print(report.outlook(@contract, facts.cuts, plan, now))
         print(report.end_dates(@ledger.end_dates, facts.overtaken))
         print(report.not_needed_yet(@ledger.needs, now))
         print(report.staff_findings(@contract, @staff, facts.account, facts.on_hold, now))

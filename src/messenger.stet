@@ -105,9 +105,15 @@ spec fn adds_accepted_warnings(was: [Cut], cuts: [Cut]) -> Bool {
 // `tried` has everyone whom a message was sent to, whatever became of it.
 pub data Mailing { tried: Set<Text>, undelivered: List<Undelivered> }
 
-// Gives a warning to each cut that has none, as far as it can. `now` is when the cuts were found. A
-// notice starts only once the server has accepted the message.
-pub fn Messenger.warn(self, contract: Contract, edit cuts: List<Cut>, now: Moment) -> Mailing {
+// Gives a warning to each cut that has none, unless its user is `postponed`. `now` is when the cuts
+// were found. A notice starts only once the server has accepted the message.
+pub fn Messenger.warn(
+  self,
+  contract: Contract,
+  edit cuts: List<Cut>,
+  postponed: Set<Text>,
+  now: Moment,
+) -> Mailing {
   claim before Messenger.send(cut: sent) {
     any cut in old cuts { cut.user == sent.user }
   }
@@ -117,7 +123,7 @@ pub fn Messenger.warn(self, contract: Contract, edit cuts: List<Cut>, now: Momen
   var unwarned = List<Size>(), undelivered = List<Undelivered>(), is_down = false
   var tried = Set<Text>()
   for at, cut in cuts {
-    if cut.warning is none { unwarned.push(at) }
+    if cut.warning is none and not postponed.has(cut.user) { unwarned.push(at) }
   }
 
   for batch in unwarned.chunks(calls_at_once) {

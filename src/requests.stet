@@ -54,6 +54,13 @@ pub spec fn Request.meets_condition(self, account: Account) -> Bool {
   }
 }
 
+// They're the same requests, except that one that had no condition may have one.
+pub spec fn only_gain_conditions(was: [Request], requests: [Request]) -> Bool {
+  requests.size == was.size and every at, request in requests {
+    request == was[at] or Request { ..request, unless_used_after: none } == was[at]
+  }
+}
+
 // Whether its user was warned, and may have used what they would lose since they asked.
 pub fn Request.is_overtaken(self, account: Account) -> Bool {
   claim result != @meets_condition(account)

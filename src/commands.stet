@@ -140,6 +140,38 @@ fn Session.has_deadlines(self, requests: [Request]) -> Bool {
     or requests.any(request => request.rows.any(row => row.until is not none))
 }
 
+fn Session.find_cuts(
+  self,
+  account: Account,
+  exempt: Set<Text>,
+  requests: [Request],
+  now: Moment,
+) -> List<Cut> {
+  claim every cut in result {
+    (cut.warning is none or cut.warning == @ledger.warnings.get(cut.user))
+      and not @staff.excuses(cut.user, now, @contract.idle_days)
+      and cut.respects(@contract, @ledger.needs.get(cut.user), now)
+  }
+
+  var cuts = idle.find_cuts(@contract, account, @staff, @ledger.needs, @ledger.warnings, now)
+  cuts.retain(cut => not exempt.has(cut.user))
+
+  // But a move down can wait for months, so its user can still lose a seat that's not used at all.
+  movers = @ledger.moving_down(@contract, account, requests)
+  for cut in idle.find_cuts(@contract, movers, @staff, @ledger.needs, @ledger.warnings, now) {
+    if cut.to is none { cuts.push(cut) }
+  }
+
+  // A warning that follows a time of being kept is for a new idle spell.
+  for edit cut in cuts {
+    if @ledger.last_kept.get(cut.user) is some(kept) {
+      cut.last_needed = max(cut.last_needed, kept)
+    }
+  }
+
+  cuts
+}
+
 fn Session.gather(edit self) -> Facts {
   claim if succeeds {
     (old @ledger).may_serve(@contract.product) and @ledger.product == @contract.product
@@ -194,6 +226,16 @@ fn Session.gather(edit self) -> Facts {
     }
   }
 
+  // Nobody is found idle in a tier before they need it, or within the idle days after that.
+  claim if succeeds {
+    every cut in result.cuts {
+      cut.respects(@contract, @ledger.needs.get(cut.user), result.found_at)
+    }
+  }
+
+  // Every use that the ledger remembers is in the account that's planned from.
+  claim if succeeds { @ledger.has_restored_uses(@contract, result.account) }
+
   // No row is planned for once its `until` is over.
   claim if succeeds {
     every request in result.requests {
@@ -234,23 +276,8 @@ fn Session.gather(edit self) -> Facts {
   @ledger.add_requests_as_uses(@contract, exempt, edit account)
   prove every request in requests { exempt.has(request.user) }
   prove every request in requests { request.meets_condition(account) }
-  var cuts = idle.find_cuts(@contract, account, @staff, @ledger.needs, @ledger.warnings, found_at)
-  cuts.retain(cut => not exempt.has(cut.user))
-
-  // But a move down can wait for months, so its user can still lose a seat that's not used at all.
-  movers = @ledger.moving_down(@contract, account, requests)
-  for cut in idle.find_cuts(@contract, movers, @staff, @ledger.needs, @ledger.warnings, found_at) {
-    if cut.to is none { cuts.push(cut) }
-  }
-
-  // A warning that follows a time of being kept is for a new idle spell.
   @ledger.note_kept(@staff, found_at)
-  for edit cut in cuts {
-    if @ledger.last_kept.get(cut.user) is some(kept) {
-      cut.last_needed = max(cut.last_needed, kept)
-    }
-  }
-
+  cuts = @find_cuts(account, exempt, requests, found_at)
   Facts { account, requests, on_hold, cuts, endings, overtaken, found_at }
 }
 
@@ -375,6 +402,29 @@ fn Session.warn(edit self, messages: Messenger, edit facts: Facts) -> List<Undel
   claim before Office.save(_, saved) { saved.product == old @ledger.product }
   claim have_genuine_warnings(facts.cuts, old @ledger)
 
+  // A holder then counts as warned exactly if they did before, or a message to them was tried.
+  claim if succeeds {
+    every user, _ in facts.account.seats {
+      @ledger.may_have_warned(user)
+        == ((old @ledger).may_have_warned(user) or messenger.was_tried(user))
+    }
+  }
+
+  claim if succeeds {
+    last Office.save(_, saved) returned _ and identical(saved, @ledger)
+  }
+
+  claim requests.only_gain_conditions((old facts).requests, facts.requests)
+  claim if succeeds {
+    every request in facts.requests {
+      if messenger.was_tried(request.user) { request.unless_used_after is not none }
+    }
+  }
+
+  claim before Messenger.send(cut: cut) {
+    last Office.save(_, saved) returned _ and not saved.may_ignore_uses_of(cut.user)
+  }
+
   // This is saved first, since a message may arrive even if this run never hears that it did.
   first_timers = @ledger.note_warned(facts.account, facts.cuts)
   @ledger.set_warnings(facts.cuts)
@@ -384,8 +434,42 @@ fn Session.warn(edit self, messages: Messenger, edit facts: Facts) -> List<Undel
   // An order that has been sent can't be given a condition, so its users' warnings wait for it.
   postponed = @ledger.users_at_stake()
   mailing = messages.warn(@contract, edit facts.cuts, postponed, facts.found_at)
-  @ledger.note_unwarned(first_timers.difference(mailing.tried))
+  untried = first_timers.difference(mailing.tried)
+  prove every user: Text {
+    untried.has(user) == (first_timers.has(user) and not mailing.tried.has(user))
+  }
+
+  prove every user, _ in facts.account.seats {
+    if (old @ledger).may_have_warned(user) {
+      @ledger.warned.has(user) and not first_timers.has(user)
+    }
+  }
+
+  prove every user in mailing.tried { @ledger.warned.has(user) }
+  prove every user in @ledger.warned {
+    (old @ledger).may_have_warned(user) or first_timers.has(user)
+  }
+
+  @ledger.note_unwarned(untried)
+  prove every user, _ in facts.account.seats {
+    if (old @ledger).may_have_warned(user) { @ledger.warned.has(user) }
+  }
+
+  prove every user in mailing.tried { @ledger.warned.has(user) }
+  prove every user in @ledger.warned {
+    (old @ledger).may_have_warned(user) or mailing.tried.has(user)
+  }
+
   @ledger.set_warnings(facts.cuts)
+  prove has_genuine_warnings(@ledger, old @ledger)
+  prove every user, warning in @ledger.warnings {
+    if messenger.was_accepted(user, warning) { messenger.was_tried(user) }
+  }
+
+  prove every user, _ in @ledger.warnings {
+    (old @ledger).warnings.has(user) or messenger.was_tried(user)
+  }
+
   @office.save(@ledger)
 
   // Whoever has just had their first warning may come back before this run's order arrives.

@@ -2,7 +2,7 @@
 import time
 import ./account { Account, Seat, Use }
 import ./contract { Contract, Rank, covers }
-import ./staff { Staff, end_of }
+import ./staff { Staff, end_of, is_later_day }
 
 // A warning that the message server has accepted. It's saved, so it names its tier, whose rank
 // changes if the contract gains one.
@@ -77,6 +77,12 @@ fn review_seat(contract: Contract, user: Str, seat: Seat, given: Warning?, now: 
     }
   }
 
+  claim if result is some(cut) and cut.warning is some(warning) {
+    every use in seat.uses {
+      if is_lost(use.tier, cut.to) { use.at <= warning.unused_since }
+    }
+  }
+
   // A seat with no use for a second longer than that is always found.
   claim if seat.since < now - 24h * contract.idle_days - 1s
       and every use in seat.uses { use.at < now - 24h * contract.idle_days - 1s } {
@@ -90,6 +96,17 @@ fn review_seat(contract: Contract, user: Str, seat: Seat, given: Warning?, now: 
   stands =
     given is some(warning) and warning.to == contract.name_of(to) and last <= warning.unused_since
   Cut { user, from: seat.tier, to, last_needed: last, warning: if stands { given } else { none } }
+}
+
+// If it would take the tier that's needed, that day ended at least `idle_days` ago, and before the
+// time from which its warning found the tier unused.
+pub spec fn Cut.respects(self, contract: Contract, need: Need?, now: Moment) -> Bool {
+  if need is some(Need { tier, day })
+      and contract.rank_of(tier) is some(rank)
+      and is_lost(rank, @to) {
+    is_later_day(now - 24h * contract.idle_days + 1us, day)
+      and if @warning is some(warning) { is_later_day(warning.unused_since + 1us, day) }
+  }
 }
 
 // The end of being kept counts as a use of the whole seat, and the end of a need's day as one of
@@ -106,6 +123,8 @@ fn review_holder(
   claim if result is some(cut) {
     cut.user == user and not staff.excuses(user, now, contract.idle_days)
   }
+
+  claim if result is some(cut) { cut.respects(contract, need, now) }
 
   kept_until = staff.kept_until(user, now)
   if kept_until is none and need is none { return review_seat(contract, user, seat, given, now) }
@@ -136,6 +155,9 @@ pub fn find_cuts(
 
   // Nobody is found idle while they're kept, or for the contract's idle days after that.
   claim every cut in result { not staff.excuses(cut.user, now, contract.idle_days) }
+
+  // Nor in the tier that they asked for, until those days have passed since it was needed.
+  claim every cut in result { cut.respects(contract, needs.get(cut.user), now) }
 
   account.seats.filter_map(
     (user, seat) => review_holder(

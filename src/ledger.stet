@@ -73,6 +73,8 @@ pub type Ledger {
     identical(@needs, old @needs)
   }
 
+  claim every method except [note_uses] { identical(@seen_uses, old @seen_uses) }
+
 pub Ledger is Json { is_saved = true }
 
 pub spec fn Ledger.reopens_nothing(self, earlier: Ledger) -> Bool {
@@ -123,6 +125,13 @@ pub fn Ledger.note_warned(edit self, account: Account, cuts: [Cut]) -> Set<Text>
     if (old self).may_have_warned(user) { @warned.has(user) }
   }
 
+  // Anyone else that it adds is returned, and no holder who may have been warned already is.
+  claim every user in @warned { (old self).may_have_warned(user) or result.has(user) }
+  claim every user in result {
+    any cut in cuts { cut.user == user }
+      and not (account.seats.has(user) and (old self).may_have_warned(user))
+  }
+
   @warned.extend(@warnings.keys())  // An earlier release saved only these.
   @warned.retain(user => account.seats.has(user))
   first_timers = Set.of(cuts.map(cut => cut.user)).difference(@warned)
@@ -132,6 +141,10 @@ pub fn Ledger.note_warned(edit self, account: Account, cuts: [Cut]) -> Set<Text>
 
 // Takes that back, for those whose first warning was never sent after all.
 pub fn Ledger.note_unwarned(edit self, users: Set<Text>) {
+  claim every user: Text {
+    @warned.has(user) == ((old @warned).has(user) and not users.has(user))
+  }
+
   @warned.retain(user => not users.has(user))
 }
 
@@ -146,12 +159,41 @@ pub fn Ledger.note_kept(edit self, staff: Staff, now: Moment) {
   }
 }
 
+// It remembers that they used this tier at this time, or later.
+spec fn Ledger.has_seen(self, user: Str, tier: Str, at: Moment) -> Bool {
+  @seen_uses.get(user) is some(seen) and seen.get(tier) is some(latest) and latest >= at
+}
+
+spec fn Ledger.has_seen_all_of(self, earlier: Ledger) -> Bool {
+  every user, seen in earlier.seen_uses {
+    every tier, at in seen { @has_seen(user, tier, at) }
+  }
+}
+
 // Remembers the uses of those who may have been warned, for as long as they hold a seat.
 pub fn Ledger.note_uses(edit self, contract: Contract, account: Account, now: Moment) {
+  claim every user, seat in account.seats {
+    if @may_have_warned(user) {
+      every use in seat.uses {
+        @has_seen(user, contract.name_of(use.tier), min(use.at, now))
+      }
+    }
+  }
+
+  // Whatever the vendor now shows, no holder's use is forgotten.
+  claim every user: Text, tier: Text, at: Moment {
+    if account.seats.has(user) and (old self).has_seen(user, tier, at) { @has_seen(user, tier, at) }
+  }
+
   @seen_uses.retain((user, _) => account.seats.has(user))
+  spec kept = self
   for user, seat in account.seats {
+    invariant @has_seen_all_of(kept)
+
     if not @warned.has(user) and not @warnings.has(user) { continue }
     for use in seat.uses {
+      invariant @has_seen_all_of(kept)
+
       at = min(use.at, now)  // Otherwise one mistaken date could keep the seat for good.
       edit seen = @seen_uses.get_or_insert(user, Map())
       edit latest = seen.get_or_insert(contract.name_of(use.tier), at)
@@ -160,14 +202,27 @@ pub fn Ledger.note_uses(edit self, contract: Contract, account: Account, now: Mo
   }
 }
 
+pub spec fn Ledger.has_restored_uses(self, contract: Contract, account: Account) -> Bool {
+  every user, seat in account.seats {
+    if @seen_uses.get(user) is some(seen) {
+      every name, at in seen {
+        seat.uses.has(Use { tier: contract.rank_of(name) else 0, at })
+      }
+    }
+  }
+}
+
 // Adds those uses to the account, since the vendor may have stopped showing them. If the contract
 // no longer names a tier, its use was at least one of the lowest.
 pub fn Ledger.restore_uses(self, contract: Contract, edit account: Account) {
+  claim @has_restored_uses(contract, account)
+  claim every user, was in (old account).seats {
+    account.seats.get(user) is some(seat) and every use in was.uses { seat.uses.has(use) }
+  }
+
   for user, edit seat in account.seats {
     seen = @seen_uses.get(user) else continue
-    for name, at in seen {
-      seat.uses.push(Use { tier: contract.rank_of(name) else 0, at })
-    }
+    seat.uses.extend(seen.map((name, at) => Use { tier: contract.rank_of(name) else 0, at }))
   }
 }
 
@@ -327,6 +382,12 @@ pub fn Ledger.settle(edit self, placed: Placed, was_carried_out: Bool) {
     @has_end_dates_after(placed.order, old self)
   } else {
     identical(@end_dates, old @end_dates)
+  }
+
+  claim if was_carried_out {
+    @has_needs_after(placed.order, old self)
+  } else {
+    identical(@needs, old @needs)
   }
 
   claim @history
@@ -492,9 +553,33 @@ pub fn Ledger.endings(self, account: Account, now: Moment) -> List<Ending> {
   })
 }
 
+spec fn latest_need(rows: [Row], user: Str, earlier: Need?) -> Need? {
+  last = rows.last() else return earlier
+  if last.user != user { return latest_need(rows[..rows.size - 1], user, earlier) }
+  day = last.needed_by else return none
+  if last.tier == "none" { none } else { Need { tier: last.tier, day } }
+}
+
+// Whoever loses their seat has no need. Anyone else has their last row's, or keeps what they had.
+spec fn Ledger.has_needs_after(self, order: Order, earlier: Ledger) -> Bool {
+  every user: Text {
+    if order.takes_seat_of(user) {
+      @needs.get(user) is none
+    } else {
+      @needs.get(user) == latest_need(order.requests, user, earlier.needs.get(user))
+    }
+  }
+}
+
 // Leaves the needs as they are after this order. A user's last row is the one that's met.
 pub fn Ledger.update_needs(edit self, order: Order) {
-  for row in order.requests {
+  claim @has_needs_after(order, old self)
+
+  for at, row in order.requests {
+    invariant every user: Text {
+      @needs.get(user) == latest_need(order.requests[..at], user, (old @needs).get(user))
+    }
+
     if row.needed_by is some(day) and row.tier != no_seat {
       @needs[row.user] = Need { tier: row.tier, day }
     } else {
@@ -527,6 +612,10 @@ pub fn Ledger.recover_needs(edit self) {
 
 // Forgets the needs of those who have no seat.
 pub fn Ledger.review_needs(edit self, account: Account) {
+  claim every user: Text {
+    @needs.get(user) == if account.seats.has(user) { (old @needs).get(user) } else { none }
+  }
+
   @needs.retain((user, _) => account.seats.has(user))
 }
 

@@ -95,6 +95,10 @@ pub spec fn was_accepted(user: Str, warning: Warning) -> Bool {
   any Messenger.send(cut: cut) returned :accepted(given) { cut.user == user and given == warning }
 }
 
+pub spec fn was_tried(user: Str) -> Bool {
+  any Messenger.send(cut: cut) returned _ { cut.user == user }
+}
+
 spec fn adds_accepted_warnings(was: [Cut], cuts: [Cut]) -> Bool {
   cuts.size == was.size and every at, cut in cuts {
     Cut { ..cut, warning: was[at].warning } == was[at]
@@ -115,10 +119,14 @@ pub fn Messenger.warn(
   now: Moment,
 ) -> Mailing {
   claim before Messenger.send(cut: sent) {
-    any cut in old cuts { cut.user == sent.user }
+    not postponed.has(sent.user) and any cut in old cuts { cut.user == sent.user }
   }
 
   claim adds_accepted_warnings(old cuts, cuts)
+  claim every user: Text { result.tried.has(user) == was_tried(user) }
+  claim every user in result.tried {
+    any cut in old cuts { cut.user == user }
+  }
 
   var unwarned = List<Size>(), undelivered = List<Undelivered>(), is_down = false
   var tried = Set<Text>()
@@ -126,7 +134,13 @@ pub fn Messenger.warn(
     if cut.warning is none and not postponed.has(cut.user) { unwarned.push(at) }
   }
 
+  prove every at in unwarned { at < cuts.size and not postponed.has(cuts[at].user) }
   for batch in unwarned.chunks(calls_at_once) {
+    invariant every user: Text { tried.has(user) == was_tried(user) }
+
+    prove every at in batch { at < cuts.size and not postponed.has((old cuts)[at].user) }
+    prove every at in batch { cuts[at].user == (old cuts)[at].user }
+
     // Once a whole batch meets an outage, the rest are left for the next run, not to time out too.
     outcomes = if is_down {
       batch.map(at => Outcome.undelivered(Undelivered {
@@ -135,8 +149,14 @@ pub fn Messenger.warn(
         problem: "not tried",
       }))
     } else {
-      for at in batch { tried.add(cuts[at].user) }
-      tasks.map(batch, at => @send(contract, cuts[at], now))
+      users = batch.map(at => cuts[at].user)
+      sent = tasks.map(batch, at => @send(contract, cuts[at], now))
+      prove every index in 0..batch.size { was_tried(cuts[batch[index]].user) }
+      prove every user in users { was_tried(user) }
+      prove every user in tried { was_tried(user) }
+      prove every Messenger.send(cut: cut) returned _ { tried.has(cut.user) or users.has(cut.user) }
+      tried.extend(users)
+      sent
     }
 
     is_down = outcomes.all(outcome => outcome is :undelivered(Undelivered { cause: :outage, .. }))

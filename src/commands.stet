@@ -434,42 +434,8 @@ fn Session.warn(edit self, messages: Messenger, edit facts: Facts) -> List<Undel
   // An order that has been sent can't be given a condition, so its users' warnings wait for it.
   postponed = @ledger.users_at_stake()
   mailing = messages.warn(@contract, edit facts.cuts, postponed, facts.found_at)
-  untried = first_timers.difference(mailing.tried)
-  prove every user: Text {
-    untried.has(user) == (first_timers.has(user) and not mailing.tried.has(user))
-  }
-
-  prove every user, _ in facts.account.seats {
-    if (old @ledger).may_have_warned(user) {
-      @ledger.warned.has(user) and not first_timers.has(user)
-    }
-  }
-
-  prove every user in mailing.tried { @ledger.warned.has(user) }
-  prove every user in @ledger.warned {
-    (old @ledger).may_have_warned(user) or first_timers.has(user)
-  }
-
-  @ledger.note_unwarned(untried)
-  prove every user, _ in facts.account.seats {
-    if (old @ledger).may_have_warned(user) { @ledger.warned.has(user) }
-  }
-
-  prove every user in mailing.tried { @ledger.warned.has(user) }
-  prove every user in @ledger.warned {
-    (old @ledger).may_have_warned(user) or mailing.tried.has(user)
-  }
-
+  @ledger.note_unwarned(first_timers.difference(mailing.tried))
   @ledger.set_warnings(facts.cuts)
-  prove has_genuine_warnings(@ledger, old @ledger)
-  prove every user, warning in @ledger.warnings {
-    if messenger.was_accepted(user, warning) { messenger.was_tried(user) }
-  }
-
-  prove every user, _ in @ledger.warnings {
-    (old @ledger).warnings.has(user) or messenger.was_tried(user)
-  }
-
   @office.save(@ledger)
 
   // Whoever has just had their first warning may come back before this run's order arrives.

@@ -108,11 +108,13 @@ for command in ["plan", "run"]:
 assert sum(user.startswith("new") for user in servers.seats) == tenth
 assert servers.counts == counts and len(servers.messages) == 2 * tenth
 
-# Then the pro holders ask to keep their seats until next week, and as many requests come too late.
+# Then the pro holders ask to have their seats from three days on until next week, and as many
+# requests come too late.
+soon = today + timedelta(days=3)
 (office / "staff.csv").unlink()
 (office / "requests.csv").write_text(
     "id,user,tier,needed_by,until\n"
-    + "".join(f"e{n},pro{n},pro,,{next_week}\n" for n in range(3 * tenth))
+    + "".join(f"e{n},pro{n},pro,{soon},{next_week}\n" for n in range(3 * tenth))
     + "".join(f"l{n},late{n},pro,,{yesterday}\n" for n in range(3 * tenth))
 )
 for n in range(tenth):
@@ -120,6 +122,7 @@ for n in range(tenth):
 for command in ["plan", "run"]:
     closed, _, listed = seats(command).partition("Seats with an end date")
     assert closed.count(f"{yesterday}\n") == listed.count(f"{next_week}\n") == 3 * tenth
+    assert listed.partition("Seats not needed yet")[2].count(f"{soon}\n") == 3 * tenth
 
 # Once those dates are moved into the past, the seats go back and are returned.
 ledger = json.loads((office / "ledger.json").read_text())

@@ -27,7 +27,7 @@ These rest on the vendor doing what README.md says that it has to.
 - The minimum is for each tier. The contract renews every `term_months` on the same terms, until the office edits it.
 - Using only a lower tier's features doesn't keep a higher seat. The holder is warned, and may then be moved down to the highest tier that they do use. Using anything that they would lose cancels the warning.
 - A use outweighs all that came before it, warnings and requests alike. So under rule 1, someone loses what they used only through a warning, a request or the end of a last day that's known to be later than their last use of it.
-- Once someone may have been warned, the uses that a run sees are remembered for as long as they hold a seat. One that's dated in the future is remembered as of that run. A use that the vendor clears before any run has seen it can't count.
+- Once someone may have been warned, the uses that a run sees are remembered for as long as they hold a seat. One that's dated in the future is remembered as of that run. A use that the vendor clears before any run has seen and saved it can't count.
 - A seat isn't idle until its holder has had it for `idle_days`.
 - A notice starts when the message server accepts the warning, and keeps its length if the contract changes. Someone who can't be warned keeps their seat until their last day is over, or the office files a `none` request for them.
 - A warning that isn't accepted is reported, and tried again on the next run. A 4xx other than 401, 408 or 429 never stops the others. If a batch of 16 all fail in any other way, the server is taken to be down, and the rest wait for the next run.
@@ -70,7 +70,7 @@ These rest on the vendor doing what README.md says that it has to.
 - A request for `none` is put on hold like any other. A row that's on hold keeps the time at which it was first found, so a use since then can call it off once it's corrected.
 - "Active after leaving" and "Holders not on the staff list" show the holders as the run found them, even one whose seat it then takes.
 
-### Seats that aren't needed yet
+### Ordering ahead
 - A request sets or clears the day whenever it would an end date, so even if it needs no change. One that's still waiting doesn't, and one for `none` has no day.
 - The day stays when the seat is moved down for being idle, or changed by hand. If the contract no longer names the tier that was asked for, the day covers the whole seat.
 - A ledger from an earlier release gains the days that its history of orders has. It has none for a request that was met with no order.
@@ -79,6 +79,7 @@ These rest on the vendor doing what README.md says that it has to.
 - A request is met, and so sets or clears the date, even if it needs no change, or only the minimum keeps its user on a higher tier. A seat that had no end date before still goes back whole.
 - The date stays when the seat is moved down for being idle, or changed by hand. It's forgotten as soon as an order that takes the seat is confirmed, so one that's given by hand before the next run has none.
 - Only a row that's in the file holds off an end date. Taking the seat is a reclaim under rule 8, so it closes the others.
+- With no `until` column, the error names every unknown column, even if the file has no rows. A column with no name is ignored, whatever it holds.
 - A mistake in `until` stops a run even if its row is closed.
 - A row whose `until` is over is closed even if it's on hold or was replaced. If it's the user's last, no earlier row is met in its place: the rows that it replaced are closed and reported too.
 - If midnight passes while a run sends warnings, and a request or a seat has an end date, it looks at the seats and requests again before it orders.

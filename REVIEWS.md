@@ -1,4 +1,5 @@
 # Reviews
+These are as they were written. Since then, bugs 1 to 3 have been fixed, and so have point 16 and the header in point 2. The two questions that they cite from NOTES.md are now rules there.
 
 ## 2027-01-08, of c2238e6
 I ran the built command against a stand-in for both servers, and moved time by shifting the dates that went in and out. I tried odd CSV text and dates, files that were cut short or linked, lost and late replies, and three runs at once with kills. I also ran about 800 generated histories of 45 runs each with two to four tiers, plans for 6,000 holders with mixed moves, and test/large_bank.py with a million staff. None gave a panic, a doubled purchase or totals that didn't add up, and the times were as README.md says.

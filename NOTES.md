@@ -27,7 +27,7 @@ These rest on the vendor doing what README.md says that it has to.
 - The minimum is for each tier. The contract renews every `term_months` on the same terms, until the office edits it.
 - Using only a lower tier's features doesn't keep a higher seat. The holder is warned, and may then be moved down to the highest tier that they do use. Using anything that they would lose cancels the warning.
 - A use outweighs all that came before it, warnings and requests alike. So under rule 1, someone loses what they used only through a warning, a request or the end of a last day that's known to be later than their last use of it.
-- Once someone may have been warned, the uses that a run sees are remembered for as long as they hold a seat. One that's dated in the future is remembered as of that run. A use that the vendor clears before any run has seen and saved it can't count.
+- Once someone may have been warned, the uses that a run sees are remembered for as long as they hold a seat. One that's dated in the future is remembered as of that run, except against an end date: there it keeps its date until the holder's next request is met. A use that the vendor clears before any run has seen and saved it can't count.
 - A seat isn't idle until its holder has had it for `idle_days`.
 - A notice starts when the message server accepts the warning, and keeps its length if the contract changes. Someone who can't be warned keeps their seat until their last day is over, or the office files a `none` request for them.
 - A warning that isn't accepted is reported, and tried again on the next run. A 4xx other than 401, 408 or 429 never stops the others. If a batch of 16 all fail in any other way, the server is taken to be down, and the rest wait for the next run.

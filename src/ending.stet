@@ -9,7 +9,9 @@ pub data EndDate {
   // request or a later warning.
   uses_count_after: Moment,
 
-  // The latest use that a run has seen. An earlier release remembered only this one.
+  // The latest use of any tier that a run has seen since the request was met, which decides whether
+  // the seat stays. Every run updates it, for any holder. Unlike the ledger's `seen_uses`, it keeps
+  // a date in the future as it is, and in an older ledger it may be the only record of a use.
   last_use: Moment? = none,
 }
 

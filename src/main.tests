@@ -2100,6 +2100,18 @@ test "a use that was dated in the future counts only until the vendor stops show
   })
 }
 
+test "against an end date, a use that was dated in the future keeps its date once it's cleared" {
+  with_office(() => {
+    buy_ann_a_seat(until: 95)
+    Peers.record_use("ann", "pro", day(5000))
+    _ = run_on(1)
+    Peers.clear_uses("ann")
+    _ = run_on(92)
+    expect Peers.inbox("ann").size == 1
+    expect_seat_stays(96, until: 95)
+  })
+}
+
 // ## Seats that aren't needed yet
 
 const not_needed_yet = "Seats not needed yet\n"

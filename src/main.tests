@@ -357,10 +357,14 @@ test "a folder that's copied for another product doesn't take a seat on the firs
 
 // ## Requests
 
-fn ask(user: Str, tier: Str, needed_by: Str = "") {
-  earlier = read_file("office/requests.csv") else "id,user,tier,needed_by\n"
-  write_file("office/requests.csv", "{earlier}{earlier.lines().size},{user},{tier},{needed_by}\n")
-  Peers.note_request(user, tier, Clock.now())
+const requests_header = "id,user,tier,needed_by,until\n"
+
+// Adds a row to requests.csv. The ids count from 1.
+fn ask(user: Str, tier: Str, needed_by: Str = "", until: time.Date? = none) {
+  earlier = read_file("office/requests.csv") else requests_header
+  dates = "{needed_by},{until.map(date => "{date}") else ""}"
+  write_file("office/requests.csv", "{earlier}{earlier.lines().size},{user},{tier},{dates}\n")
+  Peers.note_request(user, tier, Clock.now(), until)
 }
 
 test "a request is met once, and doesn't bring back a seat that was reclaimed later" {
@@ -624,7 +628,7 @@ test "it's called off even if a later request stood in its place, and was then d
     Peers.set_counts(0, 2, 1)
     Peers.give("cat", "top")
     filed = read_file("office/requests.csv") else panic("Ann has asked")
-    write_file("office/requests.csv", "{filed}2,ann,top,\n")
+    write_file("office/requests.csv", "{filed}2,ann,top,,\n")
     expect run().contains("user  wants  needed by\n  ann   top")
 
     write_file("office/requests.csv", filed)
@@ -1070,8 +1074,7 @@ fn correct_request(typed: Str, user: Str, tier: Str) {
 test "a request for an unknown name is on hold until its row or the list is corrected" {
   user = each("bob", "bbo")
   with_office(() => {
-    set_plain_terms()
-    Peers.set_counts(0, 0, 0)
+    start_with_no_seats()
     list_staff(["bob,,", "cy,,"])
     for name in ["bbo", "cy"] { ask(name, "basic") }
     for report in reports_on(0) {
@@ -1132,8 +1135,7 @@ const closed_for_leaving = "Requests that are closed, because the user has left\
 
 test "a leaver's request is closed for good, and only a new one gets them a seat" {
   with_office(() => {
-    set_plain_terms()
-    Peers.set_counts(0, 0, 0)
+    start_with_no_seats()
     list_staff(["dan,{date_of(-1)},"])
     ask("dan", "pro")
     since = checkpoint()
@@ -1460,13 +1462,11 @@ test "a last day outranks being kept, both for waiting and for someone who is ac
 
 // ## Requests with an end date
 
-const header_with_until = "id,user,tier,needed_by,until\n"
-
 test "a mistake in until stops a plan or a run before anything is sent" {
   cells = each<Text>("pro,,2027-02-30", "pro,,always", "none,,{date_of(30)}")
   with_office(() => {
     give_fay_and_gus_seats()
-    write_file("office/requests.csv", "{header_with_until}1,cy,pro,,\n2,fay,{cells}\n")
+    write_file("office/requests.csv", "{requests_header}1,cy,pro,,\n2,fay,{cells}\n")
     wait_until_noon(0)
     for command in ["plan", "run"] {
       result = run_command("{command} office")
@@ -1478,15 +1478,8 @@ test "a mistake in until stops a plan or a run before anything is sent" {
   })
 }
 
-fn file_request(user: Str, tier: Str, until: time.Date?, needed_by: Str = "") {
-  earlier = read_file("office/requests.csv") else header_with_until
-  dates = "{needed_by},{until.map(date => "{date}") else ""}"
-  write_file("office/requests.csv", "{earlier}{earlier.lines().size},{user},{tier},{dates}\n")
-  Peers.note_request(user, tier, Clock.now(), until)
-}
-
-fn ask_until(user: Str, tier: Str, until: Int?) {
-  file_request(user, tier, until.map(number => time.date(day(number))))
+fn ask_until(user: Str, tier: Str, until: Int?, needed_by: Str = "") {
+  ask(user, tier, needed_by, until.map(number => time.date(day(number))))
 }
 
 fn start_with_no_seats() {
@@ -1547,7 +1540,7 @@ test "a request whose until is over is closed for good, even if its name is unkn
       expect report.count("dan") == 1
     }
 
-    write_file("office/requests.csv", "{header_with_until}1,dan,pro,,\n")
+    write_file("office/requests.csv", "{requests_header}1,dan,pro,,\n")
     expect not reports_on(1).any(report => report.contains("dan"))
     expect since.outgoing_calls("PUT").is_empty()
   })
@@ -1637,7 +1630,7 @@ test "end dates are listed soonest first, once their requests are met" {
   with_office(() => {
     give_ann_the_only_seat()
     for (user, until) in [("dan", 60), ("cy", 60), ("eve", 30)] { ask_until(user, "top", until) }
-    ask_until("fay", "top", none)
+    ask("fay", "top")
     ask_until("gus", "pro", 30)  // He waits for Ann's seat.
     for report in reports_on(0) {
       expect end_dates_in(report) == ["eve {date_of(30)}", "cy {date_of(60)}", "dan {date_of(60)}"]
@@ -1746,7 +1739,7 @@ test "an end date is the one that was met, even if the reply is lost and the row
     ask_until("ann", "pro", 30)
     wait_until_noon(0)
     run_despite(mishap)
-    write_file("office/requests.csv", header_with_until + rows)
+    write_file("office/requests.csv", requests_header + rows)
     for today in [1, 30] { expect_end_date(today, 30) }
     expect_seat_goes(31, until: 30)
   })
@@ -1757,7 +1750,7 @@ test "a later request that's in doubt replaces the end date only if its order wa
   with_office(() => {
     buy_ann_a_seat(until: 30)
     ask_until("ann", each("pro", "top"), 60)
-    ask_until("cy", "top", none)
+    ask("cy", "top")
     wait_until_noon(29)
     run_despite(mishap)
     remove_file("office/requests.csv")
@@ -1822,7 +1815,7 @@ test "a request takes a seat whose end date is over, but doesn't wait for one" {
   (today, pro_seats) = each((31, 1), (30, 2))
   with_office(() => {
     buy_ann_a_seat(until: 30)
-    ask_until("cy", "pro", none)
+    ask("cy", "pro")
     expect_end_date(today, if today == 30 { 30 } else { none })
     expect Peers.tier_of("cy") == "pro" and Peers.counts.values() == [0, pro_seats, 0]
   })
@@ -1842,7 +1835,7 @@ test "a seat is reused if its end date passes while the warnings are being sent"
     buy_ann_a_seat(until: 30)
     Peers.set_counts(1, 1, 0)
     Peers.give("gus", "basic")
-    ask_until("cy", "pro", none)
+    ask("cy", "pro")
     wait(midnight_on(31) - 4s - Clock.now())
     if is_slow { set_peer("messages", :slow(8s)) }
     expect run().contains(ann_asked_until(30)) == is_slow
@@ -1887,7 +1880,7 @@ test "a seat that was used after a warning stays, until it's given up or a new n
     expect_end_date(95, 95)
     expect_seat_stays(96, until: 95)
     if each(false, true) {
-      ask_until("ann", "none", none)
+      ask("ann", "none")
     } else {
       for today in [182, 195] { expect_seat_stays(today, until: 95) }
     }
@@ -2048,13 +2041,13 @@ type Threat = idleness | last_day | end_date | giving_up | move_down | move_down
 type Clearing = nothing | uses_are_dropped | tier_is_changed
 
 fn threaten_anns_seat(threat: Threat) {
-  write_file("office/requests.csv", header_with_until)
+  write_file("office/requests.csv", requests_header)
   match threat {
     :idleness => {}
     :last_day => list_staff(["ann,{date_of(0)},"])
     :end_date => ask_until("ann", "pro", 30)
-    :giving_up => ask_until("ann", "none", none)
-    :move_down => ask_until("ann", "basic", none)
+    :giving_up => ask("ann", "none")
+    :move_down => ask("ann", "basic")
     :move_down_with_end_date => ask_until("ann", "basic", 30)
   }
 }
@@ -2123,7 +2116,7 @@ fn expect_needed_later(today: Int, is_listed: Bool) {
 }
 
 fn order_ahead_for_ann(tier: Str = "pro", until: Int? = none) {
-  file_request("ann", tier, until.map(number => time.date(day(number))), date_of(150))
+  ask_until("ann", tier, until, needed_by: date_of(150))
 }
 
 test "a seat's idle days start when its needed_by is over, even if the reply and the row are lost" {
@@ -2155,7 +2148,7 @@ test "a later request that's met with a blank needed_by clears that day" {
     start_with_no_seats()
     order_ahead_for_ann()
     expect_needed_later(0, true)
-    ask_until("ann", "pro", none)
+    ask("ann", "pro")
     for today in [10, 101] { expect_needed_later(today, false) }
     expect Peers.inbox("ann").size == 1
   })
@@ -2182,7 +2175,7 @@ test "a dearer seat is still moved down to the tier that was asked for, or given
     for today in [0, 91] { expect_needed_later(today, true) }
     expect subjects("ann") == ["Your Sketchpad pro seat may be moved down to basic"]
     if gives_up {
-      ask_until("ann", "none", none)
+      ask("ann", "none")
       expect not run_on(100).contains(called_off) and Peers.seats.is_empty()
     } else {
       _ = run_on(170)
@@ -2219,7 +2212,7 @@ test "a request still waits for a leaver's seat that isn't needed yet" {
     list_staff(["ann,{date_of(10)},", "cy,,"])
     order_ahead_for_ann()
     _ = run_on(0)
-    ask_until("cy", "pro", none)
+    ask("cy", "pro")
     for today in [1, 11] { expect not run_on(today).contains("Active after leaving") }
     expect Peers.seats.keys() == ["cy"] and Peers.bought == 1
   })
@@ -2702,16 +2695,16 @@ fn run_and_check_end_dates() {
 }
 
 fn play_project(events: [ProjectEvent]) {
-  write_file("office/requests.csv", header_with_until)
+  write_file("office/requests.csv", requests_header)
   for event in events + [:runs(:quarter, false), :runs(:day, false)] {
     wait(1s)
     match event {
       :uses(user, tier) => play(:uses(user, tier))
       :asks(user, tier, until) =>
-        file_request(user.name, tier.name, until.map(days => time.date(Clock.now() + 24h * days)))
+        ask(user.name, tier.name, until: until.map(days => time.date(Clock.now() + 24h * days)))
       :asks_ahead(user, tier, days) =>
-        file_request(user.name, tier.name, none, "{time.date(Clock.now() + 24h * days)}")
-      :gives_up(user) => file_request(user.name, "none", none)
+        ask(user.name, tier.name, needed_by: "{time.date(Clock.now() + 24h * days)}")
+      :gives_up(user) => ask(user.name, "none")
       :runs(pause, is_reply_lost) => {
         if is_reply_lost {
           run_despite(:reply_is_lost, may_order_nothing: true)

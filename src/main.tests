@@ -1,29 +1,28 @@
 // These tests run the real main on a simulated machine. Each begins on 2027-03-01 at 09:00 UTC.
-import json
 import tasks
 import time
 import server/scenarios {
   Behavior, CommandResult, PeerResponse, Peers, checkpoint, read_file, remove_file, run_command,
-  wait, set_peer, set_peer_behavior, write_file,
+  set_peer, set_peer_behavior, wait, write_file,
 }
 import ./ledger { Ledger }
 import ./requests { Row }
 import ./samples { contract_json }
 import ./services { Services, level }
+import ./stories/helpers {
+  Mishap, ann_asked_until, ann_is_waiting, ann_left_on, ann_uses, ask, ask_for_basic_and_wait,
+  ask_until, buy_ann_a_seat, called_off, date_of, dates_in, day, end_dates_in, expect_end_date,
+  expect_needed_later, expect_seat_goes, expect_seat_stays, give_ann_the_only_seat,
+  give_fay_and_gus_seats, list_staff, make_ann_due, make_ann_light_user, midnight_on,
+  not_needed_yet, recorded_purchases, reports_on, requests_header, run, run_despite, run_on,
+  saved_ledger, set_ordering, set_plain_terms, start_with_no_seats, stays_past_end, subjects,
+  wait_days, wait_until, wait_until_noon, warn_ann_while_she_waits, with_end_date,
+}
 
 with scenarios
 with Peers = Services {}
 
 fn with_office(story: fn()) { services.with_office(main, story) }
-
-// Runs the command, which has to succeed, and returns its report.
-fn run() -> Text {
-  result = run_command("run office")
-  expect result == CommandResult { stdout: result.stdout }
-  result.stdout
-}
-
-fn wait_days(days: Int) { wait(24h * days) }
 
 fn bad_input(message: Str) -> CommandResult {
   CommandResult { exit_code: 2, stderr: "seats: {message}\n" }
@@ -203,20 +202,6 @@ test "sixteen bad addresses in a row don't stop the other warnings" {
 
 // ## Reclaiming and returning
 
-// Ann has the only top seat, and her notice is over. The window is open.
-fn make_ann_due() {
-  Peers.set_counts(2, 1, 1)
-  Peers.give("ann", "top")
-  _ = run()
-  wait_days(21)
-}
-
-// Sets how the vendor responds to orders, and leaves it able to show the subscription.
-fn set_ordering(response: PeerResponse, optional: Bool = false) {
-  behavior = Behavior { path: "/subscriptions/Sketchpad/orders", response }
-  set_peer_behavior("vendor", behavior, optional)
-}
-
 fn orders_reported(report: Str) -> Int { report.count("== Ordered on") }
 
 test "a seat is reclaimed after the notice, and returned when the window opens" {
@@ -356,16 +341,6 @@ test "a folder that's copied for another product doesn't take a seat on the firs
 }
 
 // ## Requests
-
-const requests_header = "id,user,tier,needed_by,until\n"
-
-// Adds a row to requests.csv. The ids count from 1.
-fn ask(user: Str, tier: Str, needed_by: Str = "", until: time.Date? = none) {
-  earlier = read_file("office/requests.csv") else requests_header
-  dates = "{needed_by},{until.map(date => "{date}") else ""}"
-  write_file("office/requests.csv", "{earlier}{earlier.lines().size},{user},{tier},{dates}\n")
-  Peers.note_request(user, tier, Clock.now(), until)
-}
 
 test "a request is met once, and doesn't bring back a seat that was reclaimed later" {
   with_office(() => {
@@ -531,33 +506,6 @@ test "whatever the status, only an outage stops the warnings, and only a refusal
 }
 
 // ## Requests from people who were warned
-
-const called_off = "Requests that are called off, because the seat was used after a warning"
-
-// Ann uses a feature of this tier, at a time when nothing else happens.
-fn ann_uses(tier: Str) {
-  wait(1s)
-  Peers.record_use("ann", tier, Clock.now())
-  wait(1s)
-}
-
-// Ann has a pro seat but uses only basic. None of those is free, so she can't move down until the
-// window opens on 2028-03-21, which is 275 days away.
-fn make_ann_light_user() {
-  wait_days(111)
-  Peers.set_counts(0, 2, 0)
-  for user in ["ann", "bob"] { Peers.give(user, "pro") }
-  Peers.record_use("bob", "pro", Clock.now() + 24h * 1000)
-  ann_uses("basic")
-}
-
-fn ask_for_basic_and_wait() {
-  ask("ann", "basic")
-  expect run().contains("Requests that are waiting for a seat")
-  wait_days(274)
-  ann_uses("basic")  // Otherwise she'd be warned as a leaver.
-  _ = run()
-}
 
 test "a request for less is called off if its user was warned, and then uses what they'd lose" {
   (is_warned, latest_use) = (each(true, false), each("pro", "basic"))
@@ -735,26 +683,6 @@ test "a warning that an earlier release saved protects its user too" {
 
 // ## Dearer seats than people need
 
-// The renewal is on day 200, so the window opens on day 170.
-fn day(number: Int) -> Moment { samples.midnight("2028-04-20") + 24h * (number - 200) + 9h }
-
-fn wait_until(number: Int) { wait(day(number) - Clock.now()) }
-
-fn run_on(number: Int) -> Text {
-  wait_until(number)
-  run()
-}
-
-// The tiers cost 120, 480 and 2,400, and have no minimum unless it's given.
-fn set_plain_terms(pro_minimum: Int = 0, top_minimum: Int = 0) {
-  terms = contract_json
-    .replace(`100, "minimum": 2`, `120, "minimum": 0`)
-    .replace(`250.50, "minimum": 1`, "480, \"minimum\": {pro_minimum}")
-    .replace(`1000, "minimum": 0`, "2400, \"minimum\": {top_minimum}")
-  write_file("office/contract.json", terms)
-  Peers.set_minimums(0, pro_minimum, top_minimum)
-}
-
 fn expect_totals(cost: Str, saving: Str) {
   expect run_command("history office").stdout
     .contains("purchases cost {cost} a year, and reductions save {saving}.")
@@ -798,28 +726,6 @@ test "in the window, a move down stops at a free middle tier only if the minimum
 }
 
 // ## Leavers whose requests are waiting
-
-const ann_is_waiting = "waiting for a seat\n  user  wants  needed by\n  ann   basic"
-
-fn subjects(user: Str) -> List<Text> { Peers.inbox(user).map(message => message.subject) }
-
-fn give_ann_the_only_seat() {
-  set_plain_terms()
-  Peers.set_counts(0, 1, 0)
-  Peers.give("ann", "pro")
-}
-
-// Ann last used pro on day -1. Her request for basic is found on day 0, and she's warned on day 91.
-fn warn_ann_while_she_waits() {
-  give_ann_the_only_seat()
-  Peers.record_use("ann", "pro", day(-1))
-  wait_until(0)
-  ask("ann", "basic")
-  _ = run()
-  expect not run_on(89).contains("Idle seats") and Peers.deliveries.is_empty()
-  expect run_on(91).contains(ann_is_waiting)
-  expect subjects("ann") == ["Your Sketchpad pro seat may be reclaimed"]
-}
 
 test "a leaver's seat is reclaimed though they asked to move down, and that closes the request" {
   (is_reply_lost, replaced) = (each(false, true), each<List<Text>>([], ["top"]))
@@ -996,34 +902,6 @@ test "it waits for a leaver's seat too, and doesn't buy them the one that they a
 
 // ## The staff list
 
-fn date_of(number: Int) -> Text { "{time.date(day(number))}" }
-
-fn wait_until_noon(number: Int) { wait(day(number) + 3h - Clock.now()) }
-
-// Returns the reports of a plan and then of a run, which both have to succeed.
-fn reports_on(number: Int) -> List<Text> {
-  wait_until_noon(number)
-  planned = run_command("plan office")
-  expect planned == CommandResult { stdout: planned.stdout }
-  [planned.stdout, run()]
-}
-
-// Each row is `user,last_day,keep_until`.
-fn list_staff(rows: [Text]) {
-  write_file("office/staff.csv", "user,last_day,keep_until\n{rows.join("\n")}\n")
-  Peers.note_staff(rows)
-}
-
-// Fay last used her basic seat on day -1, and Gus his on day -100.
-fn give_fay_and_gus_seats() {
-  set_plain_terms()
-  Peers.set_counts(2, 0, 0)
-  for (user, last_use) in [("fay", -1), ("gus", -100)] {
-    Peers.give(user, "basic")
-    Peers.record_use(user, "basic", day(last_use))
-  }
-}
-
 test "a holder who's missing from the list is reported, and isn't a leaver" {
   with_office(() => {
     give_fay_and_gus_seats()
@@ -1184,10 +1062,6 @@ test "a purchase that's still on its way is called off if its user turns out to 
 }
 
 // ## The seats of people who have left
-
-fn midnight_on(number: Int) -> Moment { day(number) - 9h }
-
-fn ann_left_on(number: Int) -> Text { "ann   pro   none  left on {date_of(number)}\n" }
 
 fn ann_is_active() -> Text {
   "Active after leaving\n  user  has  last day\n  ann   pro  {date_of(10)}\n"
@@ -1478,15 +1352,6 @@ test "a mistake in until stops a plan or a run before anything is sent" {
   })
 }
 
-fn ask_until(user: Str, tier: Str, until: Int?, needed_by: Str = "") {
-  ask(user, tier, needed_by, until.map(number => time.date(day(number))))
-}
-
-fn start_with_no_seats() {
-  set_plain_terms()
-  Peers.set_counts(0, 0, 0)
-}
-
 const closed_as_lapsed =
   "Requests that are closed, because the seat is no longer needed\n  id  user  wants  until\n"
 
@@ -1599,33 +1464,6 @@ test "a purchase that's still on its way is called off if its request lapses" {
 
 // ## Seats with an end date
 
-const with_end_date = "Seats with an end date\n"
-
-// One of the report's lists of dates, as "user date".
-fn dates_in(report: Str, title: Str) -> List<Text> {
-  (_, some(rest)) = report.cut_text(title) else return []
-  rest.cut_text("\n\n").0.lines()[1..].map(line => line.words().list().join(" "))
-}
-
-fn end_dates_in(report: Str) -> List<Text> { dates_in(report, with_end_date) }
-
-fn anns_end_date(until: Int?) -> List<Text> {
-  if until is some(number) { ["ann {date_of(number)}"] } else { [] }
-}
-
-// A plan and a run on this day both list just this end date of Ann's, or none at all.
-fn expect_end_date(today: Int, until: Int?) {
-  for report in reports_on(today) { expect end_dates_in(report) == anns_end_date(until) }
-}
-
-// The run on day 0 buys Ann a pro seat.
-fn buy_ann_a_seat(until: Int) {
-  start_with_no_seats()
-  ask_until("ann", "pro", until)
-  expect_end_date(0, until)
-  expect Peers.tier_of("ann") == "pro" and Peers.bought == 1
-}
-
 test "end dates are listed soonest first, once their requests are met" {
   with_office(() => {
     give_ann_the_only_seat()
@@ -1683,16 +1521,6 @@ test "an idle seat is reclaimed before its end date, and one that's moved down k
 }
 
 // ## Seats that go back at their end date
-
-fn ann_asked_until(number: Int) -> Text { "ann   pro   none  asked until {date_of(number)}\n" }
-
-fn expect_seat_goes(today: Int, until: Int) {
-  for report in reports_on(today) {
-    expect report.contains(ann_asked_until(until)) and report.count("ann") == 1
-  }
-
-  expect Peers.tier_of("ann") == "none"
-}
 
 // Tells the fake vendor that Ann's later request is withdrawn, so her first is her last word again.
 fn note_withdrawal() { Peers.note_request("ann", "pro", day(0), time.date(day(30))) }
@@ -1845,23 +1673,12 @@ test "a seat is reused if its end date passes while the warnings are being sent"
 
 // ## End dates of people who were warned
 
-const stays_past_end = "Seats that stay past their end date, because they were used after a warning"
-
 // Ann uses her seat on day 0 only, and is warned on day 91.
 fn warn_ann_before_the_end(until: Int) {
   buy_ann_a_seat(until)
   ann_uses("pro")
   expect_end_date(91, until)
   expect Peers.inbox("ann").size == 1
-}
-
-fn expect_seat_stays(today: Int, until: Int) {
-  for report in reports_on(today) {
-    expect report.contains("{stays_past_end}\n  user  until\n  ann   {date_of(until)}\n")
-    expect end_dates_in(report) == anns_end_date(until)
-  }
-
-  expect Peers.tier_of("ann") == "pro"
 }
 
 test "an end date doesn't wait for a notice, even one that being kept has canceled" {
@@ -2107,14 +1924,6 @@ test "against an end date, a use that was dated in the future keeps its date onc
 
 // ## Seats that aren't needed yet
 
-const not_needed_yet = "Seats not needed yet\n"
-
-// A plan and a run on this day both list Ann's seat as not needed until day 150, or else nothing.
-fn expect_needed_later(today: Int, is_listed: Bool) {
-  expected: List<Text> = if is_listed { ["ann {date_of(150)}"] } else { [] }
-  for report in reports_on(today) { expect dates_in(report, not_needed_yet) == expected }
-}
-
 fn order_ahead_for_ann(tier: Str = "pro", until: Int? = none) {
   ask_until("ann", tier, until, needed_by: date_of(150))
 }
@@ -2311,14 +2120,6 @@ test "the history lists every order, with totals and what's still in doubt" {
 
 // ## Failures
 // The fake vendor checks the rules at every order, so these tests only add what holds in the end.
-
-fn saved_ledger() -> Ledger {
-  json.decode_saved<Ledger>(read_file("office/ledger.json") else panic("a run saves the ledger"))
-}
-
-fn recorded_purchases() -> Int {
-  saved_ledger().history.sum(placed => placed.order.purchases.sum(line => line.seats))
-}
 
 // Ann's seat is due to be reclaimed, two people want one like it, and Dan has yet to be warned.
 fn make_busy_day() {
@@ -2593,28 +2394,6 @@ test "whatever three things someone does after a warning, the rules hold" {
     _ = run()
     expect Peers.bought == 0
   })
-}
-
-type Mishap = nothing | file_is_missing | reply_is_lost | order_is_lost
-
-fn run_despite(mishap: Mishap, may_order_nothing: Bool = false) {
-  filed = read_file("office/requests.csv") else panic("someone has asked")
-  match mishap {
-    :nothing => {}
-    :file_is_missing => remove_file("office/requests.csv")
-    :reply_is_lost => set_ordering(:late(5s), optional: may_order_nothing)
-    :order_is_lost => set_ordering(:status(500), optional: may_order_nothing)
-  }
-
-  since = checkpoint()
-  exit_code = run_command("run office").exit_code
-  is_lost = mishap is :reply_is_lost | :order_is_lost
-  was_order_at_stake = since.outgoing_calls("PUT").size > 0
-    or since.outgoing_calls("GET").any(call => call.contains("/orders/"))
-  expect exit_code == if is_lost and was_order_at_stake { 5 } else { 0 }
-  wait(1m)
-  set_peer("vendor", :ok)
-  write_file("office/requests.csv", filed)
 }
 
 test "whatever a leaver asked for, their seat goes after one notice, and never comes back" {

@@ -1,0 +1,74 @@
+// Ledgers that earlier releases saved.
+import server/scenarios { Peers, write_file }
+import /src/main { with_office }
+import /src/samples
+import /src/services { Services }
+import ./helpers {
+  ann_uses, ask, ask_for_basic_and_wait, called_off, expect_needed_later, give_ann_the_only_seat,
+  make_ann_light_user, run, run_on, wait_days,
+}
+
+with scenarios
+with Peers = Services {}
+
+// An earlier release bought Ann pro on day 0 for day 150, and warned her on day 91.
+const ledger_without_needs = `
+  {"closed": {"1": {"user": "ann", "tier": "pro", "at": "2027-10-03T09:00:00Z"}},
+   "warnings": {"ann": {"to": "none", "unused_since": "2027-10-04T09:00:00Z",
+     "sent": "2028-01-02T09:00:00Z", "ends": "2028-01-16T09:00:00Z"}},
+   "history": [{"id": "a", "at": "2027-10-03T09:00:00Z", "order": {
+     "version": 1, "counts": [], "reductions": [],
+     "changes": [{"user": "ann", "from": "none", "to": "pro", "reason": "requested"}],
+     "requests": [{"id": "1", "user": "ann", "tier": "pro", "needed_by": "2028-03-01"}]}}]}
+  `
+
+test "a warning that an earlier release saved protects its user too" {
+  with_office(() => {
+    make_ann_light_user()
+    write_file(
+      "office/ledger.json",
+      `
+        {"warnings": {"ann": {"to": "basic", "unused_since": "2027-03-01T00:00:00Z",
+          "sent": "2027-05-30T00:00:00Z", "ends": "2027-06-13T00:00:00Z"}}}
+        `,
+    )
+    Peers.record_use("ann", "pro", samples.midnight("2027-01-01"))
+    ask_for_basic_and_wait()
+    ann_uses("pro")
+    wait_days(1)
+    expect run().contains(called_off) and Peers.tier_of("ann") == "pro"
+  })
+}
+
+test "a request that an earlier release left waiting counts from the next run" {
+  with_office(() => {
+    give_ann_the_only_seat()
+    ask("ann", "basic")
+    write_file(
+      "office/ledger.json",
+      `{"requests_read": "2027-02-28T09:00:00Z", "filed_after": {"1": "2026-06-01T09:00:00Z"}}`,
+    )
+    for today in [0, 89] { _ = run_on(today) }
+    expect Peers.inbox("ann").is_empty()
+    _ = run_on(91)
+    expect Peers.inbox("ann").size == 1
+  })
+}
+
+test "an earlier release's ledger gains the day that its history has" {
+  with_office(() => {
+    give_ann_the_only_seat()
+    write_file("office/ledger.json", ledger_without_needs)
+    for today in [106, 107] { expect_needed_later(today, true) }
+    expect Peers.tier_of("ann") == "pro" and Peers.deliveries.is_empty()
+  })
+}
+
+test "it doesn't if a later request was met with no order" {
+  later = `"2": {"user": "ann", "tier": "pro", "at": "2027-10-04T08:00:00Z"}, "1":`
+  with_office(() => {
+    give_ann_the_only_seat()
+    write_file("office/ledger.json", ledger_without_needs.replace(`"1":`, later))
+    expect_needed_later(92, false)
+  })
+}

@@ -79,7 +79,7 @@ test "in the window, free seats are returned down to the minimum" {
   ]
 }
 
-test "outside the window, the same reductions wait" {
+test "outside the window, the reductions that it would allow are put off" {
   plan = before_window([5, 3, 1]).plan()
   expect plan.counts() == [5, 3, 1] and plan.order.is_empty()
   expect plan.deferred == in_window([5, 3, 1]).plan().order.reductions
@@ -100,7 +100,7 @@ test "the cheapest suitable seat is reused as it is, before the window" {
   expect office.plan().deferred == [Reduction { from: "top", to: "none", seats: 1, saving: 1000 }]
 }
 
-test "in the window it's converted, which isn't a purchase" {
+test "in the window, a dearer seat that's reused is converted, which isn't a purchase" {
   var office = in_window([0, 2, 1])
   office.holds("ann", pro)
   office.asks("bob", basic)
@@ -202,13 +202,13 @@ test "someone moves down into a free seat at any time" {
   expect plan.deferred == [Reduction { from: "pro", to: "none", seats: 1, saving: 250.50 }]
 }
 
-test "if the tier that they need has none free, one in between will do" {
+test "someone moves down to a tier in between if the one that they need has no free seat" {
   var office = before_window([0, 1, 1])
   office.warned("ann", top, basic)
   expect office.plan().moves() == ["ann: top to pro"]
 }
 
-test "with none free, their seat is converted, which has to wait for the window" {
+test "with no cheaper seat free, a move down converts the seat, and so waits for the window" {
   conversion = Reduction { from: "pro", to: "basic", seats: 1, saving: 150.50 }
   early = with_light_user(before_window([0, 2, 0])).plan()
   expect early.order.is_empty() and early.deferred == [conversion]
@@ -224,7 +224,7 @@ test "nobody is moved out of a seat that the minimum keeps paid for" {
   expect office.plan().order.is_empty()
 }
 
-test "a request takes their seat, so that only a cheaper one is bought" {
+test "a request takes a light user's seat, so that only a cheaper one is bought" {
   var office = with_light_user(before_window([1, 2, 0]))
   office.warned("dan", basic, none, days_left: 3)
   office.asks("cat", pro)
@@ -240,7 +240,7 @@ test "a request waits for an unused seat, even if a light user's notice ends soo
   expect office.plan().order.is_empty() and office.plan().waiting_users() == ["cy"]
 }
 
-test "if the unused seat would come too late, it still waits for the light user's" {
+test "a request waits for a light user's seat if an unused one would come too late" {
   var office = before_window([0, 2, 0])
   office.warned("ann", pro, basic, days_left: 1)
   office.warned("bob", pro, none, days_left: 9)
@@ -248,7 +248,7 @@ test "if the unused seat would come too late, it still waits for the light user'
   expect office.plan().order.is_empty() and office.plan().waiting_users() == ["cy"]
 }
 
-test "it doesn't wait if a light user's move to a free seat leaves it one" {
+test "a request doesn't wait if a light user's move to a free seat leaves it one" {
   var office = before_window([1, 2, 0])
   office.warned("ann", pro, basic)
   office.warned("bob", pro, none, days_left: 9)
@@ -589,7 +589,7 @@ test "any office gets a plan that passes the audit, and leaves nothing undone" (
   expect_sound_plan(any_office(people, free, minimums, is_open))
 }
 
-test "so does any office in which people have left, or are about to" (
+test "any office in which people have left, or are about to, gets a sound plan" (
   people: List<(Person, Few?)>,
   free: [Few; 3],
   minimums: [Few; 3],
@@ -599,7 +599,7 @@ test "so does any office in which people have left, or are about to" (
   expect_sound_plan(with_last_days(office, people.map(pair => pair.1)))
 }
 
-test "so does every small office in which a request may wait for a last day" {
+test "the plan is sound for every small office in which a request may wait for a last day" {
   holders: List<Person> = [
     :holder(pro),
     :idler(pro, none, 2),
@@ -625,7 +625,7 @@ test "so does every small office in which a request may wait for a last day" {
 }
 
 // Generated offices seldom have several people moving down through a tier that's near its minimum.
-test "so does every small office in which three people may move down" {
+test "the plan is sound for every small office in which three people may move down" {
   var movers = List<Person>()
   for (from, to) in [(pro, basic), (top, basic), (top, pro)] {
     movers.extend([:idler(from, to, 0), :asker(from, to, none)])
@@ -642,7 +642,7 @@ test "so does every small office in which three people may move down" {
   }
 }
 
-test "so does every small office in which dearer seats are free in the window" {
+test "the plan is sound for every small office in which dearer seats are free in the window" {
   choices: List<Person> = [
     :asker(none, basic, none),
     :asker(none, pro, none),
@@ -661,7 +661,7 @@ test "so does every small office in which dearer seats are free in the window" {
   }
 }
 
-test "so does every small office in which a request may wait or take someone's seat" {
+test "the plan is sound for every small office in which a request may wait or take someone's seat" {
   askers: List<Person> = [
     :asker(none, basic, none),
     :asker(none, pro, none),

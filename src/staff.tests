@@ -41,7 +41,7 @@ test "a mistake is refused, with its line and its reason" {
   panic("the mistake was accepted")
 }
 
-test "so is a list that isn't UTF-8" {
+test "a list that isn't UTF-8 is refused, with its line" {
   expect read_list(concat(["{header}ann,,\njos", [u8(0xe9)], ",,\n"])) fails BadList { line: 3, .. }
 }
 

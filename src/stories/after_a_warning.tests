@@ -34,7 +34,7 @@ test "a request for less is called off if its user was warned, and then uses wha
   })
 }
 
-test "it's called off even if that use comes while the order is on its way" {
+test "a request for less is called off by a use while its order is on its way" {
   wanted = each("basic", "none")
   with_office(() => {
     make_ann_due()
@@ -45,7 +45,7 @@ test "it's called off even if that use comes while the order is on its way" {
   })
 }
 
-test "it's called off even if the vendor shows that use a week late" {
+test "a request for less is called off by a use that the vendor shows a week late" {
   with_office(() => {
     make_ann_light_user()
     _ = run()
@@ -56,7 +56,7 @@ test "it's called off even if the vendor shows that use a week late" {
   })
 }
 
-test "it's called off even if the file was missing for a run after that use" {
+test "a use calls off a request for less, even if the file is then missing for a run" {
   with_office(() => {
     make_ann_light_user()
     _ = run()
@@ -72,7 +72,7 @@ test "it's called off even if the file was missing for a run after that use" {
   })
 }
 
-test "it's called off even if a later request stood in its place, and was then deleted" {
+test "a use calls off a request for less, even if a later one stood in its place and was deleted" {
   with_office(() => {
     make_ann_light_user()
     _ = run()
@@ -92,7 +92,7 @@ test "it's called off even if a later request stood in its place, and was then d
   })
 }
 
-test "it's called off even if the warning arrived, but was never confirmed" {
+test "a use calls off a request for less, even if the warning arrived but was never confirmed" {
   set_time_limit(120s)
   with_office(() => {
     make_ann_light_user()
@@ -106,7 +106,7 @@ test "it's called off even if the warning arrived, but was never confirmed" {
   })
 }
 
-test "if a use and a request come between the same two runs, it takes a second request" {
+test "a warned holder who uses a seat and gives it up between two runs has to ask again" {
   is_use_first = each(true, false)
   with_office(() => {
     make_ann_due()
@@ -135,7 +135,7 @@ test "someone whose request was called off can still lose their seat after a new
   })
 }
 
-test "a request that's known to be later than the use is met" {
+test "a warned holder's request for less is met if it's known to be later than their use" {
   with_office(() => {
     make_ann_light_user()
     _ = run()
@@ -188,7 +188,7 @@ fn threaten_anns_seat(threat: Threat) {
   }
 }
 
-test "whatever came before a use after a warning, and whatever the vendor then shows, it counts" {
+test "a use after a warning counts, whatever came before it and whatever the vendor then shows" {
   set_time_limit(120s)
   (threat, used, clearing) = (each(Threat.all), each("basic", "pro"), each(Clearing.all))
   with_office(() => {

@@ -211,7 +211,7 @@ test "a later request that's in doubt replaces the end date only if its order wa
   })
 }
 
-test "a last day is the reason if both apply, but not for someone who is active after it" {
+test "a last day is given as the reason before an end date, unless its holder is active after it" {
   is_active = each(false, true)
   with_office(() => {
     buy_ann_a_seat(until: 30)
@@ -252,7 +252,7 @@ test "a waiting request holds off the end date, until it lapses or leaves the fi
   })
 }
 
-test "whatever goes wrong as the seat goes back, a request that's filed afterward is met" {
+test "whatever goes wrong as a seat goes back at its end date, a later request is met" {
   with_office(() => {
     buy_ann_a_seat(until: 30)
     wait_until_noon(31)

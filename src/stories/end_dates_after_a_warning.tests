@@ -37,7 +37,7 @@ test "an end date doesn't wait for a notice, even one that being kept has cancel
   })
 }
 
-test "a seat that was used after a warning stays, until it's given up or a new notice is over" {
+test "a seat used after a warning outlasts its end date, until it's given up or a new notice ends" {
   with_office(() => {
     warn_ann_before_the_end(until: 95)
     ann_uses("pro")
@@ -53,7 +53,7 @@ test "a seat that was used after a warning stays, until it's given up or a new n
   })
 }
 
-test "it stays even if that use comes while the order is on its way" {
+test "a warned holder's seat outlasts its end date if it's used while the order is on its way" {
   tier = each("basic", "pro")
   with_office(() => {
     warn_ann_before_the_end(until: 95)
@@ -64,7 +64,7 @@ test "it stays even if that use comes while the order is on its way" {
   })
 }
 
-test "it stays even if the warning arrived, but was never confirmed" {
+test "a seat outlasts its end date if it's used after a warning that was never confirmed" {
   with_office(() => {
     buy_ann_a_seat(until: 95)
     wait_until(91)
@@ -76,7 +76,7 @@ test "it stays even if the warning arrived, but was never confirmed" {
   })
 }
 
-test "it stays even if a move down then clears that use at the vendor" {
+test "a seat used after a warning outlasts its end date, even if a move down clears that use" {
   with_office(() => {
     warn_ann_before_the_end(until: 95)
     Peers.set_counts(1, 1, 0)
@@ -90,7 +90,7 @@ test "it stays even if a move down then clears that use at the vendor" {
   })
 }
 
-test "it stays even if that use came while the request was waiting to move down" {
+test "a warned holder's seat outlasts its end date if it was used while it waited to move down" {
   set_time_limit(120s)
   is_warned = each(true, false)
   with_office(() => {
@@ -128,7 +128,7 @@ test "a request with an until outweighs the uses since a warning, but not those 
   })
 }
 
-test "so does a new warning that comes by the end date" {
+test "a new warning by the end date outweighs the uses before it, but not those that follow it" {
   uses_again = each(false, true)
   with_office(() => {
     warn_ann_before_the_end(until: 182)
@@ -141,7 +141,7 @@ test "so does a new warning that comes by the end date" {
   })
 }
 
-test "it doesn't stay for a warning that was never tried, but does for one that failed" {
+test "a use outlasts an end date after a warning that failed, but not one that was never tried" {
   set_time_limit(120s)
   is_tried = each(false, true)
   with_office(() => {

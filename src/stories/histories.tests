@@ -250,7 +250,7 @@ test "whatever people ask for, a seat goes back at the end of their latest reque
 }
 
 // Generated histories seldom do several things to one person's end date.
-test "so it does whatever three things someone does with a seat that they have for a week" {
+test "whatever three things someone does with a seat for a week, it goes at their latest end date" {
   set_time_limit(120s)
   choices: List<ProjectEvent> = [
     :uses(:ann, :basic),

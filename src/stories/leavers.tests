@@ -213,7 +213,7 @@ test "a request waits for the seat of someone who is about to leave" {
   })
 }
 
-test "it's bought one if that would come too late, or the last day is too far off" {
+test "a request is bought a seat if a last day would come too late for it, or is too far off" {
   (last_day, needed_by) = each<(Int, Int?)>((14, 14), (15, none))
   with_office(() => {
     ask_for_anns_seat(last_day, needed_by)
@@ -221,7 +221,7 @@ test "it's bought one if that would come too late, or the last day is too far of
   })
 }
 
-test "it stops waiting if they stay active" {
+test "a request stops waiting for a leaver's seat if they're active after their last day" {
   with_office(() => {
     ask_for_anns_seat(14, none)
     Peers.record_use("ann", "pro", day(15))

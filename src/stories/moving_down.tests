@@ -55,7 +55,7 @@ test "someone who comes back to the tier that they asked for keeps their seat an
   })
 }
 
-test "if they come back to the tier that they'd lose, the request is called off" {
+test "a waiting move down is called off if its warned user comes back to the tier they'd lose" {
   with_office(() => {
     warn_ann_while_she_waits()
     ann_uses("pro")
@@ -65,7 +65,7 @@ test "if they come back to the tier that they'd lose, the request is called off"
   })
 }
 
-test "so it is if the run that meets it sends their first warning, however late its order arrives" {
+test "a use calls off a move down that's ordered in the run of a first warning, however late" {
   (comes_back, is_late) = each((true, false), (true, true), (false, false))
   with_office(() => {
     give_ann_the_only_seat()
@@ -125,7 +125,7 @@ test "a request to move down cancels a warning, but only once" {
   })
 }
 
-test "a request that can be met during the notice is met" {
+test "a waiting move down is met during its user's notice, if a seat comes free" {
   with_office(() => {
     warn_ann_while_she_waits()
     Peers.set_counts(1, 1, 0)

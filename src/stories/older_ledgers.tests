@@ -22,7 +22,7 @@ const ledger_without_needs = `
      "requests": [{"id": "1", "user": "ann", "tier": "pro", "needed_by": "2028-03-01"}]}}]}
   `
 
-test "a warning that an earlier release saved protects its user too" {
+test "a use after a warning that an earlier release saved calls off a request for less" {
   with_office(() => {
     make_ann_light_user()
     write_file(
@@ -55,7 +55,7 @@ test "a request that an earlier release left waiting counts from the next run" {
   })
 }
 
-test "an earlier release's ledger gains the day that its history has" {
+test "an earlier release's ledger gains the needed_by day that its history has" {
   with_office(() => {
     give_ann_the_only_seat()
     write_file("office/ledger.json", ledger_without_needs)
@@ -64,7 +64,7 @@ test "an earlier release's ledger gains the day that its history has" {
   })
 }
 
-test "it doesn't if a later request was met with no order" {
+test "an earlier release's ledger gains no needed_by day if a later request was met with no order" {
   later = `"2": {"user": "ann", "tier": "pro", "at": "2027-10-04T08:00:00Z"}, "1":`
   with_office(() => {
     give_ann_the_only_seat()

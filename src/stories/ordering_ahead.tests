@@ -39,7 +39,7 @@ test "a seat's idle days start when its needed_by is over, even if the reply and
   })
 }
 
-test "a later request that's met with a blank needed_by clears that day" {
+test "a later request that's met with a blank needed_by clears the earlier one's" {
   with_office(() => {
     start_with_no_seats()
     order_ahead_for_ann()
@@ -50,7 +50,7 @@ test "a later request that's met with a blank needed_by clears that day" {
   })
 }
 
-test "a last day or an end date still takes the seat, and the day is forgotten with it" {
+test "a last day or an end date takes a seat that isn't needed yet, and its needed_by goes too" {
   is_leaving = each(true, false)
   with_office(() => {
     start_with_no_seats()
@@ -62,7 +62,7 @@ test "a last day or an end date still takes the seat, and the day is forgotten w
   })
 }
 
-test "a dearer seat is still moved down to the tier that was asked for, or given up on request" {
+test "a dearer seat that isn't needed yet can be moved down to the tier asked for, or given up" {
   gives_up = each(false, true)
   with_office(() => {
     set_plain_terms()
@@ -80,7 +80,7 @@ test "a dearer seat is still moved down to the tier that was asked for, or given
   })
 }
 
-test "the day outlasts a move down for being idle, but not a seat that's removed by hand" {
+test "a needed_by day outlasts a move down for being idle, but not a seat that's removed by hand" {
   with_office(() => {
     set_plain_terms()
     Peers.set_counts(0, 1, 0)

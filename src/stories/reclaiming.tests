@@ -68,7 +68,7 @@ test "someone who comes back after their notice keeps their seat" {
   })
 }
 
-test "so does someone who comes back while the order is on its way" {
+test "someone who comes back while the order to reclaim their seat is on its way keeps it" {
   with_office(() => {
     make_ann_due()
     set_ordering(:slow(10s))
@@ -115,7 +115,7 @@ test "in the window, a free dearer seat is converted to the tier that was asked 
   })
 }
 
-test "it's taken as it is before the window, or if the minimum keeps it paid for" {
+test "a free dearer seat is taken as it is before the window, or if the minimum keeps it paid for" {
   (today, top_minimum) = each((0, 0), (190, 1))
   with_office(() => {
     set_plain_terms(top_minimum: top_minimum)

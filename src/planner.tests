@@ -259,7 +259,7 @@ test "a request doesn't wait if a light user's move to a free seat leaves it one
   expect office.plan().moves() == ["dee: none to basic"] and office.plan().counts() == [1, 2, 0]
 }
 
-test "a leaver's seat goes to one request only, whether it's taken or waited for" {
+test "the seat of an idle holder who asked to move down goes to one request only" {
   is_urgent = each(false, true)
   var office = before_window([0, 0, 1])
   office.warned("ann", top, none, days_left: 9)
@@ -270,7 +270,7 @@ test "a leaver's seat goes to one request only, whether it's taken or waited for
   expect office.plan().counts() == [if is_urgent { 1 } else { 0 }, 0, 2]
 }
 
-test "nobody waits for a leaver whose request can be met, in a free seat or by the window" {
+test "nobody waits for an idle holder who can move down, into a free seat or by the window" {
   var office = each(before_window([1, 0, 1]), in_window([0, 0, 1]))
   office.warned("ann", top, none, days_left: 9)
   office.asks("ann", basic)
@@ -394,8 +394,8 @@ type Person =
   | holder(Tier)
   | idler(from: Tier, to: Tier?, days_left: Few)
   | asker(from: Tier?, to: Tier?, days_to_spare: Few?)
-  | leaver(from: Tier, to: Tier, days_left: Few)  // idle, after asking to move down
-  | finisher(Tier)                                // past their end date
+  | idle_asker(from: Tier, to: Tier, days_left: Few)  // idle, after asking to move down
+  | finisher(Tier)                                    // past their end date
 
 fn any_office(people: [Person], free: [Few; 3], minimums: [Few; 3], is_open: Bool) -> Scene {
   var office = if is_open { in_window([]) } else { before_window([]) }
@@ -417,7 +417,7 @@ fn any_office(people: [Person], free: [Few; 3], minimums: [Few; 3], is_open: Boo
       }
       :idler(from, to, days) =>
         office.warned(user, from, if covers(to, from) { none } else { to }, days)
-      :leaver(from, to, days) => {
+      :idle_asker(from, to, days) => {
         office.warned(user, from, none, days)
         if to < from { office.asks(user, to) }
       }
@@ -608,7 +608,7 @@ test "the plan is sound for every small office in which a request may wait for a
     :asker(basic, pro, none),
     :asker(pro, top, 0),
     :asker(top, basic, none),
-    :leaver(top, pro, 1),
+    :idle_asker(top, pro, 1),
   ]
   (first, second, is_open) = (each(0..3), each(0..3), each(false, true))
   askers: List<Person> = [:asker(none, first, none), :asker(none, second, none)]
@@ -676,8 +676,8 @@ test "the plan is sound for every small office in which a request may wait or ta
     :idler(pro, basic, 0),
     :idler(top, pro, 0),
     :idler(pro, basic, 1),
-    :leaver(pro, basic, 1),
-    :leaver(top, basic, 3),
+    :idle_asker(pro, basic, 1),
+    :idle_asker(top, basic, 3),
   ]
   (first, second, is_open) = (each(askers), each(askers), each(false, true))
   stocks: List<[Few; 3]> = [[0, 0, 0], [1, 0, 0], [0, 1, 0]]
@@ -691,14 +691,14 @@ test "the plan is sound for every small office in which a request may wait or ta
 }
 
 // Long random searches found these three.
-test "so do some offices in which leavers have asked to move down" {
+test "the plan is sound for three offices in which idle holders have asked to move down" {
   (wants_basic, wants_pro, wants_top): (Person, Person, Person) =
     (:asker(none, basic, none), :asker(none, pro, none), :asker(none, top, none))
-  (to_basic, to_pro): (Person, Person) = (:leaver(top, basic, 1), :leaver(top, pro, 1))
+  (to_basic, to_pro): (Person, Person) = (:idle_asker(top, basic, 1), :idle_asker(top, pro, 1))
   upgrade: Person = :asker(pro, top, none)
   expect_sound_plan(any_office([to_basic, wants_top, wants_basic], [0, 0, 1], [0, 0, 1], true))
 
-  crowd = [wants_top, to_basic, upgrade, :leaver(top, basic, 3), to_pro]
+  crowd = [wants_top, to_basic, upgrade, :idle_asker(top, basic, 3), to_pro]
   expect_sound_plan(any_office(crowd, [1, 2, 0], [0, 1, 2], true))
 
   light: Person = :idler(top, pro, 0)

@@ -237,7 +237,7 @@ pub fn ask_for_basic_and_wait() {
   ask("ann", "basic")
   expect run().contains("Requests that are waiting for a seat")
   wait_days(274)
-  ann_uses("basic")  // Otherwise she'd be warned as a leaver.
+  ann_uses("basic")  // Otherwise she'd be warned for not using her seat at all.
   _ = run()
 }
 

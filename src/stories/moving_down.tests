@@ -27,7 +27,7 @@ fn run_while_ann_reads_her_mail(ordering: PeerResponse) -> Bool {
   came_back
 }
 
-test "a leaver's seat is reclaimed though they asked to move down, and that closes the request" {
+test "an idle holder's seat is reclaimed though they asked to move down, which closes the request" {
   (is_reply_lost, replaced) = (each(false, true), each<List<Text>>([], ["top"]))
   with_office(() => {
     for tier in replaced { ask("ann", tier) }
@@ -135,7 +135,7 @@ test "a waiting move down is met during its user's notice, if a seat comes free"
   })
 }
 
-test "whatever a leaver asked for, their seat goes after one notice, and never comes back" {
+test "whatever an idle holder asked for, their seat goes after one notice, and never comes back" {
   set_time_limit(120s)
   tiers: List<Text> = ["basic", "pro", "top"]
   (first, second, was_warned) = (each(tiers), each(tiers), each(false, true))

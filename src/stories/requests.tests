@@ -124,7 +124,7 @@ test "a request waits for an unused seat before it takes a light user's, if it h
   })
 }
 
-test "it waits for a leaver's seat too, and doesn't buy them the one that they asked for" {
+test "a request waits for the seat of an idle holder who asked to move down, and buys none" {
   with_office(() => {
     warn_ann_while_she_waits()
     ask("cy", "pro")

@@ -60,6 +60,10 @@ pub shared type Services {
 
   // Each holder's latest use of each tier that was ever shown, even if it has been cleared since.
   pub shown: Map<Text, Map<Text, Moment>> = Map(),
+
+  // A leaver's request is closed unmet, which leaves the end date of one that it replaced.
+  pub replaced: Map<Text, List<Ask>> = Map(),
+  pub seen_to_have_left: Set<Text> = Set(),
 }
 
 pub Services is Peers {
@@ -70,7 +74,7 @@ pub Services is Peers {
 
     // Easel stands for a second product, whose seats and usage happen to be the same.
     match request.route {
-      ["GET", "subscriptions", "Sketchpad" | "Easel"] => @show()
+      ["GET", "subscriptions", "Sketchpad" | "Easel"] => @show(request.at)
       ["PUT", "subscriptions", "Sketchpad" | "Easel", "orders", id] => @take_order(id, request)
       ["GET", "subscriptions", "Sketchpad" | "Easel", "orders", id]
         if @orders.has(id) => FakeResponse {}
@@ -80,8 +84,9 @@ pub Services is Peers {
   }
 }
 
-fn Services.show(edit self) -> FakeResponse {
+fn Services.show(edit self, now: Moment) -> FakeResponse {
   for user, seat in @seats {
+    if @has_left(user, now) { @seen_to_have_left.add(user) }
     for tier, at in seat.last_used { @shown.get_or_insert(user, Map())[tier] = at }
   }
 
@@ -123,10 +128,23 @@ fn Services.take_order(edit self, id: Str, request: PeerRequest) -> FakeResponse
   FakeResponse { status: 201 }
 }
 
+fn Services.was_asked_for(self, change: SeatChange, previous: FakeSeat?, now: Moment) -> Bool {
+  latest = @asked_for.get(change.user) else return false
+  if @follows_from(latest, change, previous, now) { return true }
+  @seen_to_have_left.has(change.user)
+    and @replaced.get(change.user) is some(asks)
+    and asks.any(ask => ask.is_over(now) and @follows_from(ask, change, previous, now))
+}
+
 // If they were ever warned about this seat, their request has to be their last word. Once its
 // `until` is over, it's for no seat.
-fn Services.was_asked_for(self, change: SeatChange, previous: FakeSeat?, now: Moment) -> Bool {
-  ask = @asked_for.get(change.user) else return false
+fn Services.follows_from(
+  self,
+  ask: Ask,
+  change: SeatChange,
+  previous: FakeSeat?,
+  now: Moment,
+) -> Bool {
   is_overtaken = previous is some(seat)
     and seat.was_used_above(change.tier, ask.at)
     and @inbox(change.user).any(warning => {
@@ -204,6 +222,12 @@ pub fn Services.note_request(
   at: Moment,
   until: time.Date? = none,
 ) {
+  if @asked_for.get(user) is some(ask) {
+    @replaced.get_or_insert(user, []).push(ask)
+  } else {
+    _ = @replaced.swap_remove(user)
+  }
+
   @asked_for[user] = Ask { tier, at, until }
 }
 

@@ -223,6 +223,16 @@ test "a last day is given as the reason before an end date, unless its holder is
   })
 }
 
+test "a request that's closed because its user has left doesn't hold off their end date" {
+  with_office(() => {
+    buy_ann_a_seat(until: 30)
+    list_staff(["ann,{date_of(30)},"])
+    Peers.record_use("ann", "pro", day(31))
+    ask("ann", "basic")
+    expect run_on(32).contains(ann_asked_until(30)) and Peers.seats.is_empty()
+  })
+}
+
 test "a request that's found after the end date keeps the seat, and nothing is bought" {
   until = each<Int?>(60, none)
   with_office(() => {

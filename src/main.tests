@@ -7,8 +7,9 @@ import server/scenarios {
 import ./samples { contract_json }
 import ./services { Services }
 import ./stories/helpers {
-  ask, ask_until, date_of, expect_end_date, give_fay_and_gus_seats, make_ann_due, requests_header,
-  run, set_ordering, start_with_no_seats, wait_until_noon,
+  ask, ask_until, date_of, day, expect_end_date, give_fay_and_gus_seats, list_staff, make_ann_due,
+  reports_on, requests_header, run, set_ordering, set_plain_terms, start_with_no_seats,
+  wait_until_noon,
 }
 
 with scenarios
@@ -45,6 +46,88 @@ test "a plan shows what's idle and what must wait, and changes nothing" {
 
       """
     expect since.outgoing_calls("POST").is_empty() and read_file("office/ledger.json") is none
+  })
+}
+
+test "a plan and a run print the same sections, in the same order" {
+  with_office(() => {
+    set_plain_terms()
+    Peers.set_counts(3, 0, 0)
+    for user in ["ann", "bob"] { Peers.give(user, "basic") }
+    Peers.record_use("bob", "basic", day(-1))
+    list_staff(["ann,,", "cy,,", "eve,,", "dan,{date_of(-1)},"])
+    ask_until("cy", "pro", 60, needed_by: date_of(30))
+    ask("dan", "pro")
+    ask_until("eve", "pro", -1)
+    for user in ["zed", "bob"] { ask(user, "basic") }
+
+    [planned, report] = reports_on(0) else panic("there's a plan and a run")
+    ordered = "Ordered on {date_of(0)}, as {Peers.orders.keys()[0]}"
+    expect planned == report
+      .replace(ordered, "A run would order")
+      .replace("notice until 2027-10-17", "not warned yet")
+    expect report == """
+      Sketchpad on 2027-10-03. It renews on 2028-04-20, and seats can be returned from 2028-03-21.
+
+      Requests that are closed, because the user has left
+        id  user  wants  last day
+        2   dan   pro    2027-10-02
+
+      Requests that are closed, because the seat is no longer needed
+        id  user  wants  until
+        3   eve   pro    2027-10-02
+
+      == {ordered} ==
+
+      Seat changes
+        user  from  to   why
+        cy    none  pro  requested
+
+      Purchases
+        tier   seats  cost a year
+        pro        1       480.00
+        total      1       480.00
+
+      == Afterward ==
+
+      Seats
+        tier   paid for  held  minimum
+        basic         3     2        0
+        pro           1     1        0
+        top           0     0        0
+
+      Requests that needed no change
+        id  user  wants
+        5   bob   basic
+
+      Idle seats
+        user  has    needs  status
+        ann   basic  none   notice until 2027-10-17
+
+      Reductions that must wait for the window on 2028-03-21
+        from   to    seats  saving a year
+        basic  none      1         120.00
+        total            1         120.00
+
+      Seats with an end date
+        user  until
+        cy    2027-12-02
+
+      Seats not needed yet
+        user  needed by
+        cy    2027-11-02
+
+      == To check with personnel ==
+
+      Requests on hold
+        id  unknown user  wants
+        4   zed           basic
+
+      Holders not on the staff list
+        user  has
+        bob   basic
+
+      """
   })
 }
 
@@ -225,6 +308,21 @@ test "a header with another column in place of until stops a plan or a run, unti
 
     write_file("office/requests.csv", filed)
     expect_end_date(0, 30)
+  })
+}
+
+test "every unknown column is named, even in a file with no rows, and the history is still shown" {
+  with_office(() => {
+    write_file("office/requests.csv", "id,user,tier,needed_by,notes,Until\n")
+    problem = `unknown column "notes" and "Until". Rename it, or add an until column.`
+    for command in ["plan", "run"] {
+      result = run_command("{command} office")
+      expect result.exit_code == 2 and result.stderr == "seats: requests.csv: {problem}\n"
+    }
+
+    stdout = "The vendor has confirmed 0 orders.\n\n"
+      + "In all, purchases cost 0.00 a year, and reductions save 0.00.\n"
+    expect run_command("history office") == CommandResult { stdout }
   })
 }
 

@@ -24,11 +24,13 @@ data SeatChange { user: Text, tier: Text, unless_used_after: Moment? }
 
 data FakeOrder is Json { version: Int, counts: Map<Text, Int>, seats: List<SeatChange> }
 
+// Some stories add a tier called lite, or rename pro to plus.
 pub table level(tier: Str) -> Int {
-  "basic" => 1
-  "pro"   => 2
-  "top"   => 3
-  else    => 0
+  "lite"          => 1
+  "basic"         => 2
+  "pro" or "plus" => 3
+  "top"           => 4
+  else            => 0
 }
 
 fn is_in_window(at: Moment) -> Bool {
@@ -107,7 +109,7 @@ fn Services.take_order(edit self, id: Str, request: PeerRequest) -> FakeResponse
 
   for change in order.seats { @change_seat(change, request.at) }
   var higher_lost = 0
-  for tier in ["top", "pro", "basic"] {
+  for tier in reverse @counts.keys().sorted_by(tier => level(tier)) {
     count = order.counts[tier]
     expect @held(tier) <= count
     if count < @counts[tier] { expect count >= @minimums[tier] and is_in_window(request.at) }
@@ -307,6 +309,23 @@ pub fn Services.set_minimums(edit self, basic: Int, pro: Int, top: Int) {
   @minimums = Map.of_pairs([("basic", basic), ("pro", pro), ("top", top)])
 }
 
+pub fn Services.add_tier(edit self, tier: Str) {
+  @counts[tier] = 0
+  @minimums[tier] = 0
+  @version += 1
+}
+
+// No seat of that tier may have been used.
+pub fn Services.rename_tier(edit self, from: Str, to: Str) {
+  @counts[to] = @counts.swap_remove(from) else panic("that's a tier")
+  @minimums[to] = @minimums.swap_remove(from) else panic("that's a tier")
+  for _, edit seat in @seats {
+    if seat.tier == from { seat.tier = to }
+  }
+
+  @version += 1
+}
+
 // Gives the user a seat that they've had for years and never used.
 pub fn Services.give(edit self, user: Str, tier: Str) {
   @seats[user] = FakeSeat { user, tier, since: Moment.epoch(), last_used: Map() }
@@ -326,6 +345,9 @@ pub fn Services.change_by_hand(edit self, user: Str, tier: Str, at: Moment) {
 }
 
 pub fn Services.clear_uses(edit self, user: Str) { @seats[user].last_used.clear() }
+
+// For a story that takes every record of these uses out of the ledger, so that none can count.
+pub fn Services.forget_uses(edit self, user: Str) { _ = @shown.swap_remove(user) }
 
 pub fn Services.remove_by_hand(edit self, user: Str) {
   _ = @seats.swap_remove(user)

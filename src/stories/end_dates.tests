@@ -4,10 +4,10 @@ import server/scenarios { Peers, checkpoint, remove_file, run_command, set_peer,
 import /src/main { with_office }
 import /src/services { Services }
 import ./helpers {
-  Mishap, ann_asked_until, ann_left_on, ask, ask_until, buy_ann_a_seat, date_of, day, end_dates_in,
-  expect_end_date, expect_seat_goes, give_ann_the_only_seat, give_fay_and_gus_seats, list_staff,
-  midnight_on, reports_on, requests_header, run, run_despite, run_on, set_ordering, set_plain_terms,
-  start_with_no_seats, wait_until_noon, with_end_date,
+  Mishap, ann_asked_until, ann_left_on, ann_uses, ask, ask_until, buy_ann_a_seat, date_of, day,
+  end_dates_in, expect_end_date, expect_seat_goes, give_ann_the_only_seat, give_fay_and_gus_seats,
+  list_staff, midnight_on, reports_on, requests_header, run, run_despite, run_on, set_ordering,
+  set_plain_terms, start_with_no_seats, wait_until_noon, with_end_date,
 }
 
 with scenarios
@@ -180,6 +180,20 @@ test "a seat that's asked for until today goes back tomorrow, even if it's still
     Peers.give("ann", "pro")
     expect_end_date(2, none)
     expect Peers.tier_of("ann") == "pro"
+  })
+}
+
+test "the end date of a short upgrade takes the whole seat, even one that's used afterward" {
+  with_office(() => {
+    set_plain_terms()
+    Peers.set_counts(1, 0, 0)
+    Peers.give("ann", "basic")
+    Peers.record_use("ann", "basic", day(-1))
+    ask_until("ann", "pro", 30)
+    for today in [0, 30] { expect_end_date(today, 30) }
+    ann_uses("basic")
+    expect_seat_goes(31, until: 30)
+    expect Peers.deliveries.is_empty() and Peers.counts.values() == [1, 1, 0]
   })
 }
 

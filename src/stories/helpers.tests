@@ -40,6 +40,12 @@ pub fn set_plain_terms(pro_minimum: Int = 0, top_minimum: Int = 0) {
   Peers.set_minimums(0, pro_minimum, top_minimum)
 }
 
+pub fn edit_contract(from: Str, to: Str) {
+  terms = read_file("office/contract.json") else panic("the office has a contract")
+  expect terms.contains(from)
+  write_file("office/contract.json", terms.replace(from, to))
+}
+
 pub const requests_header = "id,user,tier,needed_by,until\n"
 
 // Adds a row to requests.csv. The ids count from 1.

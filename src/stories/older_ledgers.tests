@@ -1,11 +1,13 @@
 // Ledgers that earlier releases saved.
-import server/scenarios { Peers, write_file }
+import json
+import server/scenarios { Peers, read_file, write_file }
 import /src/main { with_office }
 import /src/samples
 import /src/services { Services }
 import ./helpers {
-  ann_uses, ask, ask_for_basic_and_wait, called_off, expect_needed_later, give_ann_the_only_seat,
-  make_ann_light_user, run, run_on, wait_days,
+  ann_asked_until, ann_uses, ask, ask_for_basic_and_wait, buy_ann_a_seat, called_off,
+  expect_needed_later, expect_seat_stays, give_ann_the_only_seat, make_ann_light_user, reports_on,
+  run, run_on, wait_days,
 }
 
 with scenarios
@@ -70,5 +72,31 @@ test "an earlier release's ledger gains no needed_by day if a later request was 
     give_ann_the_only_seat()
     write_file("office/ledger.json", ledger_without_needs.replace(`"1":`, later))
     expect_needed_later(92, false)
+  })
+}
+
+// Makes the ledger an older one, by taking out the field at this path.
+fn take_out(path: [Str]) {
+  saved = read_file("office/ledger.json") else panic("a run saves the ledger")
+  var fields = json.decode<json.Tree>(saved)
+  expect fields.remove_at(path) is not none
+  write_file("office/ledger.json", fields.json())
+}
+
+test "a use that only an end date records keeps the seat past that date" {
+  is_recorded = each(true, false)
+  with_office(() => {
+    buy_ann_a_seat(until: 95)
+    _ = reports_on(91)
+    ann_uses("pro")
+    _ = reports_on(92)
+    for field in ["seen_uses", "needs", "has_needs"] { take_out([field]) }
+    if not is_recorded { take_out(["end_dates", "ann", "last_use"]) }
+    Peers.clear_uses("ann")
+    if is_recorded { return expect_seat_stays(96, until: 95) }
+
+    Peers.forget_uses("ann")
+    for report in reports_on(96) { expect report.contains(ann_asked_until(95)) }
+    expect Peers.tier_of("ann") == "none"
   })
 }

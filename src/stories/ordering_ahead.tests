@@ -3,9 +3,9 @@ import server/scenarios { Peers, remove_file }
 import /src/main { with_office }
 import /src/services { Services }
 import ./helpers {
-  ask, ask_until, called_off, date_of, dates_in, expect_needed_later, list_staff, not_needed_yet,
-  reports_on, run, run_despite, run_on, set_plain_terms, start_with_no_seats, subjects,
-  wait_until_noon,
+  ask, ask_until, called_off, date_of, dates_in, edit_contract, expect_needed_later, list_staff,
+  not_needed_yet, reports_on, run, run_despite, run_on, set_plain_terms, start_with_no_seats,
+  subjects, wait_until_noon,
 }
 
 with scenarios
@@ -99,6 +99,21 @@ test "a needed_by day outlasts a move down for being idle, but not a seat that's
       Peers.give("ann", "basic")
       expect run().contains("ann   basic  none   notice until")
     }
+  })
+}
+
+test "a needed_by day covers the whole seat if its tier is renamed" {
+  with_office(() => {
+    start_with_no_seats()
+    order_ahead_for_ann()
+    expect_needed_later(0, true)
+    remove_file("office/requests.csv")
+    edit_contract(`"pro"`, `"plus"`)
+    Peers.rename_tier("pro", "plus")
+    _ = reports_on(240)
+    expect Peers.inbox("ann").is_empty()
+    _ = reports_on(241)
+    expect subjects("ann") == ["Your Sketchpad plus seat may be reclaimed"]
   })
 }
 

@@ -2,7 +2,7 @@
 import server/scenarios { Peers, checkpoint, run_command, set_peer, wait }
 import /src/main { with_office }
 import /src/services { Services }
-import ./helpers { ask, run, wait_days }
+import ./helpers { ask, day, edit_contract, reports_on, run, set_plain_terms, wait_days }
 
 with scenarios
 with Peers = Services {}
@@ -67,6 +67,37 @@ test "a message server that's slow to accept a warning doesn't shorten its notic
     wait(4s)
     _ = run()
     expect Peers.tier_of("ann") == "none"
+  })
+}
+
+test "a notice keeps its length if the contract's notice_days changes" {
+  notice_days = each(1, 60)
+  with_office(() => {
+    set_plain_terms()
+    Peers.set_counts(1, 0, 0)
+    Peers.give("ann", "basic")
+    _ = reports_on(0)
+    edit_contract(`"notice_days": 14`, "\"notice_days\": {notice_days}")
+    _ = reports_on(13)
+    expect Peers.tier_of("ann") == "basic"
+    _ = reports_on(15)
+    expect Peers.tier_of("ann") == "none" and Peers.inbox("ann").size == 1
+  })
+}
+
+test "a warning of a move down still stands if the contract gains a lower tier" {
+  with_office(() => {
+    set_plain_terms()
+    Peers.set_counts(1, 1, 0)
+    Peers.give("ann", "pro")
+    Peers.record_use("ann", "basic", day(-1))
+    _ = reports_on(0)
+    edit_contract(`"tiers": [`, `"tiers": [{"name": "lite", "yearly_price": 12, "minimum": 0},`)
+    Peers.add_tier("lite")
+    counts = Peers.counts
+    _ = reports_on(15)
+    expect Peers.tier_of("ann") == "basic" and Peers.inbox("ann").size == 1
+    expect Peers.counts == counts
   })
 }
 

@@ -5,9 +5,9 @@ import /src/main { with_office }
 import /src/samples
 import /src/services { Services }
 import ./helpers {
-  ann_asked_until, ann_uses, ask, ask_for_basic_and_wait, buy_ann_a_seat, called_off,
+  ann_asked_until, ann_uses, ask, ask_for_basic_and_wait, buy_ann_a_seat, called_off, day,
   expect_needed_later, expect_seat_stays, give_ann_the_only_seat, make_ann_light_user, reports_on,
-  run, run_on, wait_days,
+  run, run_on, wait_days, wait_until,
 }
 
 with scenarios
@@ -57,12 +57,40 @@ test "a request that an earlier release left waiting counts from the next run" {
   })
 }
 
+test "a row keeps the time that an earlier release gave it, even after a run without the file" {
+  (filed_after, is_user_known) = (each(1, 3), each(false, true))
+  with_office(() => {
+    give_ann_the_only_seat()
+    wait_until(4)
+    Peers.record_use("ann", "pro", day(2))
+    row = `"1": {"user": "ann", "tier": "none", "first_found": "2027-10-07T09:00:00Z"}`
+    ledger = `{"warned": ["ann"], "requests_read": "2027-10-07T09:00:00Z", `
+      + "\"filed_after\": \{\"1\": \"{day(filed_after)}\"\}, "
+      + "\"open_rows\": \{{if is_user_known { row } else { "" }}\}\}"
+    write_file("office/ledger.json", ledger)
+    _ = run_on(5)
+
+    ask("ann", "none")
+    expect run_on(6).contains(called_off) == (filed_after == 1)
+    expect Peers.tier_of("ann") == if filed_after == 1 { "pro" } else { "none" }
+  })
+}
+
 test "an earlier release's ledger gains the needed_by day that its history has" {
   with_office(() => {
     give_ann_the_only_seat()
     write_file("office/ledger.json", ledger_without_needs)
     for today in [106, 107] { expect_needed_later(today, true) }
     expect Peers.tier_of("ann") == "pro" and Peers.deliveries.is_empty()
+  })
+}
+
+test "an earlier release's ledger gains no end date from its history" {
+  with_until = ledger_without_needs.replace(`"needed_by"`, `"until": "2028-01-01", "needed_by"`)
+  with_office(() => {
+    give_ann_the_only_seat()
+    write_file("office/ledger.json", with_until)
+    expect not run_on(106).contains("end date") and Peers.tier_of("ann") == "pro"
   })
 }
 

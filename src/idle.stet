@@ -1,8 +1,9 @@
 // Decides who has more of a seat than they use, and whether a warning to them still stands.
 import time
 import ./account { Account, Seat, Use }
+import ./calendar { end_of, is_later_day }
 import ./contract { Contract, Rank, covers }
-import ./staff { Staff, end_of, is_later_day }
+import ./staff { Staff }
 
 // A warning that the message server has accepted. It's saved, so it names its tier, whose rank
 // changes if the contract gains one.

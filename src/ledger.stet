@@ -2,13 +2,14 @@
 import json { Json }
 import time
 import ./account { Account, Seat, Use }
+import ./calendar { end_of, is_later_day }
 import ./contract { Contract, covers, no_seat }
 import ./ending { EndDate, Ending }
 import ./failure { Failure }
 import ./idle { Cut, Need, Warning }
 import ./order { Order, Placed }
 import ./requests { Closed, Request, Row }
-import ./staff { Staff, end_of, is_later_day }
+import ./staff { Staff }
 
 // What's known of a row that hasn't been closed.
 data OpenRow {

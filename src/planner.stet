@@ -2,13 +2,14 @@
 import time
 import ./account { Account }
 import ./audit
+import ./calendar { end_of }
 import ./contract { Contract, Rank, covers }
 import ./ending { Ending }
 import ./idle { Cut }
 import ./order { Change, Order, Purchase, Reason, Reduction, TierCount }
 import ./pool { Pool }
 import ./requests { Request, Row }
-import ./staff { Departure, Staff, end_of }
+import ./staff { Departure, Staff }
 
 pub data Plan {
   order: Order,

@@ -2,8 +2,9 @@
 import csv
 import time
 import ./account { Account, user_named }
+import ./calendar { end_of, is_later_day }
 import ./contract { Contract, Rank, covers, no_seat }
-import ./staff { Staff, end_of, is_later_day }
+import ./staff { Staff }
 
 type Cell = Text where not it.is_blank(), "can't be blank"
 

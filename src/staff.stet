@@ -2,6 +2,7 @@
 import csv
 import time
 import ./account { Account, Seat, user_named }
+import ./calendar { end_of, is_later_day }
 import ./contract { Rank }
 
 pub type Keep = until(time.Date) | always
@@ -15,17 +16,6 @@ pub fn Staff.omits(self, user: Str) -> Bool { @has_list and not @people.has(user
 
 pub fn Staff.is_unknown(self, account: Account, user: Str) -> Bool {
   @omits(user) and not account.seats.has(user)
-}
-
-pub spec fn is_later_day(at: Moment, day: time.Date) -> Bool {
-  at.micros() >= (time.epoch_day(day) + 1) * 86_400_000_000
-}
-
-// The last moment of a day in UTC. A Moment counts microseconds.
-pub fn end_of(day: time.Date) -> Moment {
-  claim result.micros() == (time.epoch_day(day) + 1) * 86_400_000_000 - 1
-
-  day.start_of_day() + 24h - 1us
 }
 
 pub fn Staff.last_day(self, user: Str) -> time.Date? { @people.get(user)?.last_day }

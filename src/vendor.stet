@@ -5,11 +5,11 @@ import system
 import time
 import web
 import ./account { Account, Seat, Use, user_named }
+import ./calendar { end_of }
 import ./contract { Contract, Count, Rank }
 import ./excerpt
 import ./failure { Failure }
 import ./order { Change, Order, Placed }
-import ./staff
 
 pub type Vendor { api: web.Client }
 
@@ -110,7 +110,7 @@ fn seat_request(account: Account, change: Change) -> SeatRequest {
   unless_used_after: Moment? = match change.reason {
     :requested => none
     :requested_after_warning(since) | :idle(since) => since
-    :left(last_day) => staff.end_of(last_day)
+    :left(last_day) => end_of(last_day)
     :asked_until(_, since) => since
   }
 

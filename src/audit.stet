@@ -26,8 +26,8 @@ fn honors_warning(
     and level(contract, warning.to) <= kept
     and seat.since < warning.sent
     and seat.uses.all(use => use.tier <= kept or use.at < warning.sent)
-    and change.reason is :idle(unused_since)
-    and unused_since < warning.sent
+    and change.reason is :idle(unless_used_after)
+    and unless_used_after < warning.sent
 }
 
 fn is_kept(person: Person, now: Moment) -> Bool {

@@ -462,7 +462,7 @@ pub fn Ledger.close(edit self, rows: [Row], at: Moment) {
 
 // A time before this row was filed, or before its user's first warning if that's later. Neither is
 // known if the row was called off while an order that met it was still on its way.
-fn Ledger.uses_count_after(self, row: Row) -> Moment {
+fn Ledger.unless_used_after(self, row: Row) -> Moment {
   filed = @filed_after.get(row.id) else Moment.epoch()
   if @open_rows.get(row.id) is some(known) and known.user == row.user {
     return max(filed, known.unwarned_at else filed)
@@ -499,7 +499,7 @@ pub fn Ledger.update_end_dates(edit self, order: Order) {
     }
 
     if row.until is some(day) {
-      @end_dates[row.user] = EndDate { day, uses_count_after: @uses_count_after(row) }
+      @end_dates[row.user] = EndDate { day, unless_used_after: @unless_used_after(row) }
     } else {
       _ = @end_dates.swap_remove(row.user)
     }
@@ -522,10 +522,10 @@ pub fn Ledger.review_end_dates(edit self, account: Account, now: Moment) {
     if @warnings.get(user) is some(warning) {
       // A warning after the end date mustn't revive it, which would cut its own notice short.
       if warning.sent <= end_of(end.day) {
-        end.uses_count_after = max(end.uses_count_after, warning.unused_since)
+        end.unless_used_after = max(end.unless_used_after, warning.unused_since)
       }
     } else if not @warned.has(user) {
-      end.uses_count_after = now
+      end.unless_used_after = now
     }
   }
 }
@@ -549,7 +549,7 @@ pub fn Ledger.endings(self, account: Account, now: Moment) -> List<Ending> {
       last_use: end.last_use,
     }
 
-    if @warned.has(user) or @warnings.has(user) { ending.unless_used_after = end.uses_count_after }
+    if @warned.has(user) or @warnings.has(user) { ending.unless_used_after = end.unless_used_after }
     ending
   })
 }

@@ -4,13 +4,14 @@ import time
 import ./contract { Contract, Money, Rank, no_seat }
 import ./requests { Request, Row }
 
-// The vendor refuses the order if what's taken was used after an `unused_since` or a `last_day`.
+// `unless_used_after` is a change's condition, under that name throughout the program: the vendor
+// refuses the order if what's taken was used after that time. The end of a `last_day` is one too.
 pub type Reason =
   | requested
-  | requested_after_warning(unused_since: Moment)
-  | idle(unused_since: Moment)
+  | requested_after_warning(unless_used_after: Moment)
+  | idle(unless_used_after: Moment)
   | left(last_day: time.Date)
-  | asked_until(day: time.Date, unused_since: Moment?)
+  | asked_until(day: time.Date, unless_used_after: Moment?)
 
 fn Reason.is_reclaim(self) -> Bool { self is :idle(_) | :left(_) | :asked_until(_, _) }
 

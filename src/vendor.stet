@@ -109,9 +109,9 @@ data OrderRequest is Json { version: Int, counts: Map<Text, Int>, seats: List<Se
 fn seat_request(account: Account, change: Change) -> SeatRequest {
   unless_used_after: Moment? = match change.reason {
     :requested => none
-    :requested_after_warning(since) | :idle(since) => since
+    :requested_after_warning(after) | :idle(after) => after
     :left(last_day) => end_of(last_day)
-    :asked_until(_, since) => since
+    :asked_until(_, after) => after
   }
 
   user = account.seats.get(change.user)?.holder else change.user
@@ -133,10 +133,10 @@ spec fn SeatRequest.asks_for(self, account: Account, change: Change) -> Bool {
   name = if account.seats.get(change.user) is some(seat) { seat.holder } else { change.user }
   @user == name and @tier == change.to and match change.reason {
     :requested => @unless_used_after is none
-    :requested_after_warning(since) | :idle(since) => @unless_used_after == since
+    :requested_after_warning(after) | :idle(after) => @unless_used_after == after
     :left(last_day) => @unless_used_after is some(after)
       and after.micros() + 1 == (time.epoch_day(last_day) + 1) * 86_400_000_000
-    :asked_until(_, since) => @unless_used_after == since
+    :asked_until(_, after) => @unless_used_after == after
   }
 }
 

@@ -150,15 +150,15 @@ fn Session.find_cuts(
   claim every cut in result {
     (cut.warning is none or cut.warning == @ledger.warnings.get(cut.user))
       and not @staff.excuses(cut.user, now, @contract.idle_days)
-      and cut.respects(@contract, @ledger.needs.get(cut.user), now)
+      and cut.respects(@contract, @ledger.bookings.get(cut.user), now)
   }
 
-  var cuts = idle.find_cuts(@contract, account, @staff, @ledger.needs, @ledger.warnings, now)
+  var cuts = idle.find_cuts(@contract, account, @staff, @ledger.bookings, @ledger.warnings, now)
   cuts.retain(cut => not exempt.has(cut.user))
 
   // But a move down can wait for months, so its user can still lose a seat that's not used at all.
   movers = @ledger.moving_down(@contract, account, requests)
-  for cut in idle.find_cuts(@contract, movers, @staff, @ledger.needs, @ledger.warnings, now) {
+  for cut in idle.find_cuts(@contract, movers, @staff, @ledger.bookings, @ledger.warnings, now) {
     if cut.to is none { cuts.push(cut) }
   }
 
@@ -229,7 +229,7 @@ fn Session.gather(edit self) -> Facts {
   // Nobody is found idle in a tier before they need it, or within the idle days after that.
   claim if succeeds {
     every cut in result.cuts {
-      cut.respects(@contract, @ledger.needs.get(cut.user), result.found_at)
+      cut.respects(@contract, @ledger.bookings.get(cut.user), result.found_at)
     }
   }
 
@@ -249,13 +249,13 @@ fn Session.gather(edit self) -> Facts {
   }
 
   @ledger.dedicate_to(@contract.product)
-  @ledger.recover_needs()
+  @ledger.recover_bookings()
   var account = @catch_up()
   found_at = Clock.now()
   @ledger.note_uses(@contract, account, found_at)
   @ledger.restore_uses(@contract, edit account)
   @ledger.review_end_dates(account, found_at)
-  @ledger.review_needs(account)
+  @ledger.review_bookings(account)
   var requests = @read_requests(account, found_at)
   on_hold = requests.filter(request => @staff.is_unknown(account, request.user))
   requests.retain(request => not @staff.is_unknown(account, request.user))
@@ -318,7 +318,7 @@ fn Session.place(edit self, account: Account, order: Order) -> Placement {
   if order.is_empty() and @ledger.unconfirmed.is_empty() {
     @ledger.close(order.requests, Clock.now())
     @ledger.update_end_dates(order)
-    @ledger.update_needs(order)
+    @ledger.update_bookings(order)
     @office.save(@ledger)
     return :done
   }
@@ -368,9 +368,9 @@ pub fn preview(office: Office) {
   if not plan.order.is_empty() { print(report.planned_order(plan.order)) }
   print(report.outlook(contract, cuts, plan, now))
   session.ledger.update_end_dates(plan.order)
-  session.ledger.update_needs(plan.order)
+  session.ledger.update_bookings(plan.order)
   print(report.end_dates(session.ledger.end_dates, overtaken))
-  print(report.not_needed_yet(session.ledger.needs, now))
+  print(report.not_needed_yet(session.ledger.bookings, now))
   print(report.staff_findings(contract, session.staff, account, on_hold, now))
   print(report.unconfirmed_orders(session.ledger.unconfirmed))
 }
@@ -523,7 +523,7 @@ fn Session.trim(edit self, messages: Messenger) -> List<Undelivered> {
       :done => {
         print(report.outlook(@contract, facts.cuts, plan, now))
         print(report.end_dates(@ledger.end_dates, facts.overtaken))
-        print(report.not_needed_yet(@ledger.needs, now))
+        print(report.not_needed_yet(@ledger.bookings, now))
         print(report.staff_findings(@contract, @staff, facts.account, facts.on_hold, now))
         return undelivered
       }

@@ -14,8 +14,9 @@ pub data Warning {
   ends: Moment,  // when their notice is over
 } where unused_since < sent < ends
 
-// The tier that a holder asked for, and the day by which they need it. It's saved too.
-pub data Need { tier: Text, day: time.Date }
+// The tier that a holder's request asked for, and its `needed_by` day, before which that tier isn't
+// idle. It's saved too.
+pub data Booking { tier: Text, day: time.Date }
 
 // A seat that should be taken back, or moved down if there's a `to`.
 pub data Cut { user: Text, from: Rank, to: Rank?, last_needed: Moment, warning: Warning? }
@@ -101,8 +102,8 @@ fn review_seat(contract: Contract, user: Str, seat: Seat, given: Warning?, now: 
 
 // If it would take the tier that's needed, that day ended at least `idle_days` ago, and before the
 // time from which its warning found the tier unused.
-pub spec fn Cut.respects(self, contract: Contract, need: Need?, now: Moment) -> Bool {
-  if need is some(Need { tier, day })
+pub spec fn Cut.respects(self, contract: Contract, booking: Booking?, now: Moment) -> Bool {
+  if booking is some(Booking { tier, day })
       and contract.rank_of(tier) is some(rank)
       and is_lost(rank, @to) {
     is_later_day(now - 24h * contract.idle_days + 1us, day)
@@ -110,14 +111,14 @@ pub spec fn Cut.respects(self, contract: Contract, need: Need?, now: Moment) -> 
   }
 }
 
-// The end of being kept counts as a use of the whole seat, and the end of a need's day as one of
+// The end of being kept counts as a use of the whole seat, and the end of a booking's day as one of
 // its tier. That's only here, so they call off no request, and hold off no last day or end date.
 fn review_holder(
   contract: Contract,
   staff: Staff,
   user: Str,
   seat: Seat,
-  need: Need?,
+  booking: Booking?,
   given: Warning?,
   now: Moment,
 ) -> Cut? {
@@ -125,10 +126,10 @@ fn review_holder(
     cut.user == user and not staff.excuses(user, now, contract.idle_days)
   }
 
-  claim if result is some(cut) { cut.respects(contract, need, now) }
+  claim if result is some(cut) { cut.respects(contract, booking, now) }
 
   kept_until = staff.kept_until(user, now)
-  if kept_until is none and need is none { return review_seat(contract, user, seat, given, now) }
+  if kept_until is none and booking is none { return review_seat(contract, user, seat, given, now) }
 
   var credited = copy seat
   if kept_until is some(at) {
@@ -137,7 +138,7 @@ fn review_holder(
   }
 
   // If the contract no longer names that tier, any of the seat may be what they asked for.
-  if need is some(Need { tier, day }) {
+  if booking is some(Booking { tier, day }) {
     credited.uses.push(Use { tier: contract.rank_of(tier) else seat.tier, at: end_of(day) })
   }
 
@@ -148,7 +149,7 @@ pub fn find_cuts(
   contract: Contract,
   account: Account,
   staff: Staff,
-  needs: Map<Text, Need>,
+  bookings: Map<Text, Booking>,
   warnings: Map<Text, Warning>,
   now: Moment,
 ) -> List<Cut> {
@@ -158,7 +159,7 @@ pub fn find_cuts(
   claim every cut in result { not staff.excuses(cut.user, now, contract.idle_days) }
 
   // Nor in the tier that they asked for, until those days have passed since it was needed.
-  claim every cut in result { cut.respects(contract, needs.get(cut.user), now) }
+  claim every cut in result { cut.respects(contract, bookings.get(cut.user), now) }
 
   account.seats.filter_map(
     (user, seat) => review_holder(
@@ -166,7 +167,7 @@ pub fn find_cuts(
       staff,
       user,
       seat,
-      needs.get(user),
+      bookings.get(user),
       warnings.get(user),
       now,
     )

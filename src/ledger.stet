@@ -6,7 +6,7 @@ import ./calendar { end_of, is_later_day }
 import ./contract { Contract, covers, no_seat }
 import ./ending { EndDate, Ending }
 import ./failure { Failure }
-import ./idle { Cut, Need, Warning }
+import ./idle { Booking, Cut, Warning }
 import ./order { Order, Placed }
 import ./requests { Closed, Request, Row }
 import ./staff { Staff }
@@ -39,8 +39,8 @@ pub type Ledger {
   pub readonly end_dates: Map<Text, EndDate> = Map(),
 
   // Likewise its `needed_by`, with the tier that it asked for.
-  pub readonly needs: Map<Text, Need> = Map(),
-  has_needs: Bool = false,  // false if it's new, or an earlier release saved it
+  pub readonly bookings: Map<Text, Booking> = Map(),
+  has_bookings: Bool = false,  // false if it's new, or an earlier release saved it
 
   // A request has no date, so all that's known is that it came after the last run not to find it.
   requests_read: Moment = Moment.epoch(),
@@ -70,13 +70,17 @@ pub type Ledger {
     identical(@end_dates, old @end_dates)
   }
 
-  claim every method except [settle, update_needs, review_needs, recover_needs] {
-    identical(@needs, old @needs)
+  claim every method except [settle, update_bookings, review_bookings, recover_bookings] {
+    identical(@bookings, old @bookings)
   }
 
   claim every method except [note_uses] { identical(@seen_uses, old @seen_uses) }
 
-pub Ledger is Json { is_saved = true }
+pub Ledger is Json {
+  is_saved = true
+  bookings as "needs"
+  has_bookings as "has_needs"
+}
 
 pub spec fn Ledger.reopens_nothing(self, earlier: Ledger) -> Bool {
   every id, _ in earlier.closed { @closed.has(id) }
@@ -386,9 +390,9 @@ pub fn Ledger.settle(edit self, placed: Placed, was_carried_out: Bool) {
   }
 
   claim if was_carried_out {
-    @has_needs_after(placed.order, old self)
+    @has_bookings_after(placed.order, old self)
   } else {
-    identical(@needs, old @needs)
+    identical(@bookings, old @bookings)
   }
 
   claim @history
@@ -403,7 +407,7 @@ pub fn Ledger.settle(edit self, placed: Placed, was_carried_out: Bool) {
   @close(placed.order.requests, placed.at)
   @close_reclaimed(placed)
   @update_end_dates(placed.order)
-  @update_needs(placed.order)
+  @update_bookings(placed.order)
   if not placed.order.is_empty() { @history.push(placed) }
 }
 
@@ -554,70 +558,71 @@ pub fn Ledger.endings(self, account: Account, now: Moment) -> List<Ending> {
   })
 }
 
-spec fn latest_need(rows: [Row], user: Str, earlier: Need?) -> Need? {
+spec fn latest_booking(rows: [Row], user: Str, earlier: Booking?) -> Booking? {
   last = rows.last() else return earlier
-  if last.user != user { return latest_need(rows[..rows.size - 1], user, earlier) }
+  if last.user != user { return latest_booking(rows[..rows.size - 1], user, earlier) }
   day = last.needed_by else return none
-  if last.tier == "none" { none } else { Need { tier: last.tier, day } }
+  if last.tier == "none" { none } else { Booking { tier: last.tier, day } }
 }
 
-// Whoever loses their seat has no need. Anyone else has their last row's, or keeps what they had.
-spec fn Ledger.has_needs_after(self, order: Order, earlier: Ledger) -> Bool {
+// Whoever loses their seat has no booking. Anyone else has their last row's, or keeps what they
+// had.
+spec fn Ledger.has_bookings_after(self, order: Order, earlier: Ledger) -> Bool {
   every user: Text {
     if order.takes_seat_of(user) {
-      @needs.get(user) is none
+      @bookings.get(user) is none
     } else {
-      @needs.get(user) == latest_need(order.requests, user, earlier.needs.get(user))
+      @bookings.get(user) == latest_booking(order.requests, user, earlier.bookings.get(user))
     }
   }
 }
 
-// Leaves the needs as they are after this order. A user's last row is the one that's met.
-pub fn Ledger.update_needs(edit self, order: Order) {
-  claim @has_needs_after(order, old self)
+// Leaves the bookings as they are after this order. A user's last row is the one that's met.
+pub fn Ledger.update_bookings(edit self, order: Order) {
+  claim @has_bookings_after(order, old self)
 
   for at, row in order.requests {
     invariant every user: Text {
-      @needs.get(user) == latest_need(order.requests[..at], user, (old @needs).get(user))
+      @bookings.get(user) == latest_booking(order.requests[..at], user, (old @bookings).get(user))
     }
 
     if row.needed_by is some(day) and row.tier != no_seat {
-      @needs[row.user] = Need { tier: row.tier, day }
+      @bookings[row.user] = Booking { tier: row.tier, day }
     } else {
-      _ = @needs.swap_remove(row.user)
+      _ = @bookings.swap_remove(row.user)
     }
   }
 
   for change in order.changes {
-    if change.to == no_seat { _ = @needs.swap_remove(change.user) }
+    if change.to == no_seat { _ = @bookings.swap_remove(change.user) }
   }
 }
 
-// An earlier release kept no needs, but its history has the rows that its orders met.
-pub fn Ledger.recover_needs(edit self) {
-  if @has_needs { return }
-  @has_needs = true
+// An earlier release kept no bookings, but its history has the rows that its orders met.
+pub fn Ledger.recover_bookings(edit self) {
+  if @has_bookings { return }
+  @has_bookings = true
   var ordered_at = Map<Text, Moment>()
   for placed in copy @history {
-    @update_needs(placed.order)
+    @update_bookings(placed.order)
     for row in placed.order.requests { ordered_at[row.user] = placed.at }
   }
 
   // A later request may have been met with no order, and then its `needed_by` wasn't recorded.
   for _, row in @closed {
     if row.was_met and ordered_at.get(row.user) is some(at) and at < row.at {
-      _ = @needs.swap_remove(row.user)
+      _ = @bookings.swap_remove(row.user)
     }
   }
 }
 
-// Forgets the needs of those who have no seat.
-pub fn Ledger.review_needs(edit self, account: Account) {
+// Forgets the bookings of those who have no seat.
+pub fn Ledger.review_bookings(edit self, account: Account) {
   claim every user: Text {
-    @needs.get(user) == if account.seats.has(user) { (old @needs).get(user) } else { none }
+    @bookings.get(user) == if account.seats.has(user) { (old @bookings).get(user) } else { none }
   }
 
-  @needs.retain((user, _) => account.seats.has(user))
+  @bookings.retain((user, _) => account.seats.has(user))
 }
 
 spec fn Ledger.has_met(self, contract: Contract, user: Str, use: Use) -> Bool {

@@ -4,7 +4,7 @@ import unicode { Align }
 import ./account { Account }
 import ./contract { Contract, Money, Window }
 import ./ending { EndDate, Ending }
-import ./idle { Cut, Need }
+import ./idle { Booking, Cut }
 import ./messenger { Undelivered }
 import ./order { Order, Placed, Purchase, Reason, Reduction }
 import ./planner { Plan }
@@ -174,9 +174,10 @@ pub fn end_dates(by_user: Map<Text, EndDate>, overtaken: [Ending]) -> Text {
     + end_date_table(title, by_user.filter((user, _) => staying.has(user)))
 }
 
-pub fn not_needed_yet(needs: Map<Text, Need>, now: Moment) -> Text {
+pub fn not_needed_yet(bookings: Map<Text, Booking>, now: Moment) -> Text {
   today = time.date(now)
-  later = needs.filter((_, need) => need.day > today).map((user, need) => (need.day, user))
+  later =
+    bookings.filter((_, booking) => booking.day > today).map((user, booking) => (booking.day, user))
   rows: List<List<Text>> = later.sorted().map(((day, user)) => [user, "{day}"])
   section("Seats not needed yet", ["user", "needed by"], 2, rows)
 }

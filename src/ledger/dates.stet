@@ -1,0 +1,152 @@
+// The end dates and bookings that requests give their users' seats once they're met.
+part of ledger
+
+pub spec fn Ledger.end_date(self, user: Str) -> time.Date? { @end_dates.get(user)?.day }
+
+spec fn latest_until(rows: [Row], user: Str, earlier: time.Date?) -> time.Date? {
+  last = rows.last() else return earlier
+  if last.user == user { last.until } else { latest_until(rows[..rows.size - 1], user, earlier) }
+}
+
+// Whoever loses their seat has no date. Anyone else has their last row's, or keeps what they had.
+spec fn Ledger.has_end_dates_after(self, order: Order, earlier: Ledger) -> Bool {
+  every user: Text {
+    if order.takes_seat_of(user) {
+      @end_date(user) is none
+    } else {
+      @end_date(user) == latest_until(order.requests, user, earlier.end_date(user))
+    }
+  }
+}
+
+// Leaves the end dates as they are after this order. A user's last row is the one that's met.
+pub fn Ledger.update_end_dates(edit self, order: Order) {
+  claim @has_end_dates_after(order, old self)
+
+  for at, row in order.requests {
+    invariant every user: Text {
+      @end_date(user) == latest_until(order.requests[..at], user, (old self).end_date(user))
+    }
+
+    if row.until is some(day) {
+      @end_dates[row.user] = EndDate { day, unless_used_after: @unless_used_after(row) }
+    } else {
+      _ = @end_dates.swap_remove(row.user)
+    }
+  }
+
+  for change in order.changes {
+    if change.to == no_seat { _ = @end_dates.swap_remove(change.user) }
+  }
+}
+
+spec fn latest_booking(rows: [Row], user: Str, earlier: Booking?) -> Booking? {
+  last = rows.last() else return earlier
+  if last.user != user { return latest_booking(rows[..rows.size - 1], user, earlier) }
+  day = last.needed_by else return none
+  if last.tier == "none" { none } else { Booking { tier: last.tier, day } }
+}
+
+// Whoever loses their seat has no booking. Anyone else has their last row's, or keeps what they
+// had.
+spec fn Ledger.has_bookings_after(self, order: Order, earlier: Ledger) -> Bool {
+  every user: Text {
+    if order.takes_seat_of(user) {
+      @bookings.get(user) is none
+    } else {
+      @bookings.get(user) == latest_booking(order.requests, user, earlier.bookings.get(user))
+    }
+  }
+}
+
+// Leaves the bookings as they are after this order. A user's last row is the one that's met.
+pub fn Ledger.update_bookings(edit self, order: Order) {
+  claim @has_bookings_after(order, old self)
+
+  for at, row in order.requests {
+    invariant every user: Text {
+      @bookings.get(user) == latest_booking(order.requests[..at], user, (old @bookings).get(user))
+    }
+
+    if row.needed_by is some(day) and row.tier != no_seat {
+      @bookings[row.user] = Booking { tier: row.tier, day }
+    } else {
+      _ = @bookings.swap_remove(row.user)
+    }
+  }
+
+  for change in order.changes {
+    if change.to == no_seat { _ = @bookings.swap_remove(change.user) }
+  }
+}
+
+// An earlier release kept no bookings, but its history has the rows that its orders met.
+pub fn Ledger.recover_bookings(edit self) {
+  if @has_bookings { return }
+  @has_bookings = true
+  var ordered_at = Map<Text, Moment>()
+  for placed in copy @history {
+    @update_bookings(placed.order)
+    for row in placed.order.requests { ordered_at[row.user] = placed.at }
+  }
+
+  // A later request may have been met with no order, and then its `needed_by` wasn't recorded.
+  for _, row in @closed {
+    if row.was_met and ordered_at.get(row.user) is some(at) and at < row.at {
+      _ = @bookings.swap_remove(row.user)
+    }
+  }
+}
+
+// Forgets the end dates of those who have no seat, and notes which uses could save the others'.
+pub fn Ledger.review_end_dates(edit self, account: Account, now: Moment) {
+  claim every user: Text {
+    @end_date(user) == if account.seats.has(user) { (old self).end_date(user) } else { none }
+  }
+
+  @end_dates.retain((user, _) => account.seats.has(user))
+  for user, edit end in @end_dates {
+    for use in account.seats[user].uses { end.last_use = max(use.at, end.last_use else use.at) }
+    if @warnings.get(user) is some(warning) {
+      // A warning after the end date mustn't revive it, which would cut its own notice short.
+      if warning.sent <= end_of(end.day) {
+        end.unless_used_after = max(end.unless_used_after, warning.unused_since)
+      }
+    } else if not @warned.has(user) {
+      end.unless_used_after = now
+    }
+  }
+}
+
+// Forgets the bookings of those who have no seat.
+pub fn Ledger.review_bookings(edit self, account: Account) {
+  claim every user: Text {
+    @bookings.get(user) == if account.seats.has(user) { (old @bookings).get(user) } else { none }
+  }
+
+  @bookings.retain((user, _) => account.seats.has(user))
+}
+
+// It's for the holder's end date, which is over, and has a condition if they may have been warned.
+pub spec fn Ledger.calls_for(self, ending: Ending, now: Moment) -> Bool {
+  @end_date(ending.user) == ending.day
+    and is_later_day(now, ending.day)
+    and @may_have_warned(ending.user) == (ending.unless_used_after is not none)
+}
+
+pub fn Ledger.endings(self, account: Account, now: Moment) -> List<Ending> {
+  claim every ending in result { @calls_for(ending, now) }
+
+  @end_dates.filter_map((user, end) => {
+    if now <= end_of(end.day) { return none }
+    var ending = Ending {
+      user,
+      from: try account.tier_of(user),
+      day: end.day,
+      last_use: end.last_use,
+    }
+
+    if @warned.has(user) or @warnings.has(user) { ending.unless_used_after = end.unless_used_after }
+    ending
+  })
+}

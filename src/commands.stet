@@ -254,8 +254,7 @@ fn Session.gather(edit self) -> Facts {
   found_at = Clock.now()
   @ledger.note_uses(@contract, account, found_at)
   @ledger.restore_uses(@contract, edit account)
-  @ledger.review_end_dates(account, found_at)
-  @ledger.review_bookings(account)
+  @ledger.review_dates(account, found_at)
   var requests = @read_requests(account, found_at)
   on_hold = requests.filter(request => @staff.is_unknown(account, request.user))
   requests.retain(request => not @staff.is_unknown(account, request.user))
@@ -317,8 +316,7 @@ fn Session.place(edit self, account: Account, order: Order) -> Placement {
   // An empty order is still sent if another is unconfirmed, to stop that one from arriving late.
   if order.is_empty() and @ledger.unconfirmed.is_empty() {
     @ledger.close(order.requests, Clock.now())
-    @ledger.update_end_dates(order)
-    @ledger.update_bookings(order)
+    @ledger.update_dates(order)
     @office.save(@ledger)
     return :done
   }
@@ -367,8 +365,7 @@ pub fn preview(office: Office) {
   plan = planner.make_plan(contract, account, session.staff, cuts, endings, requests, now)
   if not plan.order.is_empty() { print(report.planned_order(plan.order)) }
   print(report.outlook(contract, cuts, plan, now))
-  session.ledger.update_end_dates(plan.order)
-  session.ledger.update_bookings(plan.order)
+  session.ledger.update_dates(plan.order)
   print(report.end_dates(session.ledger.end_dates, overtaken))
   print(report.not_needed_yet(session.ledger.bookings, now))
   print(report.staff_findings(contract, session.staff, account, on_hold, now))

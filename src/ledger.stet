@@ -60,11 +60,11 @@ pub type Ledger {
   }
 
   // So editing or deleting a row can't change an end date, or the day that a seat is needed by.
-  claim every method except [settle, update_end_dates, review_end_dates] {
+  claim every method except [settle, update_dates, review_dates] {
     identical(@end_dates, old @end_dates)
   }
 
-  claim every method except [settle, update_bookings, review_bookings, recover_bookings] {
+  claim every method except [settle, update_dates, review_dates, recover_bookings] {
     identical(@bookings, old @bookings)
   }
 

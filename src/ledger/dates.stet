@@ -19,27 +19,6 @@ spec fn Ledger.has_end_dates_after(self, order: Order, earlier: Ledger) -> Bool 
   }
 }
 
-// Leaves the end dates as they are after this order. A user's last row is the one that's met.
-pub fn Ledger.update_end_dates(edit self, order: Order) {
-  claim @has_end_dates_after(order, old self)
-
-  for at, row in order.requests {
-    invariant every user: Text {
-      @end_date(user) == latest_until(order.requests[..at], user, (old self).end_date(user))
-    }
-
-    if row.until is some(day) {
-      @end_dates[row.user] = EndDate { day, unless_used_after: @unless_used_after(row) }
-    } else {
-      _ = @end_dates.swap_remove(row.user)
-    }
-  }
-
-  for change in order.changes {
-    if change.to == no_seat { _ = @end_dates.swap_remove(change.user) }
-  }
-}
-
 spec fn latest_booking(rows: [Row], user: Str, earlier: Booking?) -> Booking? {
   last = rows.last() else return earlier
   if last.user != user { return latest_booking(rows[..rows.size - 1], user, earlier) }
@@ -59,24 +38,41 @@ spec fn Ledger.has_bookings_after(self, order: Order, earlier: Ledger) -> Bool {
   }
 }
 
-// Leaves the bookings as they are after this order. A user's last row is the one that's met.
-pub fn Ledger.update_bookings(edit self, order: Order) {
-  claim @has_bookings_after(order, old self)
+// Leaves the end dates and bookings as they are after this order. A user's last row is the one
+// that's met.
+pub fn Ledger.update_dates(edit self, order: Order) {
+  claim @has_end_dates_after(order, old self) and @has_bookings_after(order, old self)
 
   for at, row in order.requests {
+    invariant every user: Text {
+      @end_date(user) == latest_until(order.requests[..at], user, (old self).end_date(user))
+    }
+
     invariant every user: Text {
       @bookings.get(user) == latest_booking(order.requests[..at], user, (old @bookings).get(user))
     }
 
-    if row.needed_by is some(day) and row.tier != no_seat {
-      @bookings[row.user] = Booking { tier: row.tier, day }
-    } else {
-      _ = @bookings.swap_remove(row.user)
-    }
+    end = row.until.map(day => EndDate { day, unless_used_after: @unless_used_after(row) })
+    put_or_remove(edit @end_dates, row.user, end)
+    put_or_remove(edit @bookings, row.user, booking_for(row))
   }
 
   for change in order.changes {
-    if change.to == no_seat { _ = @bookings.swap_remove(change.user) }
+    if change.to != no_seat { continue }
+    _ = @end_dates.swap_remove(change.user)
+    _ = @bookings.swap_remove(change.user)
+  }
+}
+
+fn booking_for(row: Row) -> Booking? {
+  if row.tier == no_seat { return none }
+  Booking { tier: row.tier, day: try row.needed_by }
+}
+
+fn put_or_remove<T>(edit by_user: Map<Text, T>, user: Str, take value: T?) {
+  match take value {
+    some(present) => by_user[user] = present
+    none => _ = by_user.swap_remove(user)
   }
 }
 
@@ -84,11 +80,15 @@ pub fn Ledger.update_bookings(edit self, order: Order) {
 pub fn Ledger.recover_bookings(edit self) {
   if @has_bookings { return }
   @has_bookings = true
-  var ordered_at = Map<Text, Moment>()
-  for placed in copy @history {
-    @update_bookings(placed.order)
+
+  // They're replayed on another ledger, so that this one's end dates stay as they are.
+  var replayed = Ledger { bookings: @bookings }, ordered_at = Map<Text, Moment>()
+  for placed in @history {
+    replayed.update_dates(placed.order)
     for row in placed.order.requests { ordered_at[row.user] = placed.at }
   }
+
+  @bookings = replayed.bookings
 
   // A later request may have been met with no order, and then its `needed_by` wasn't recorded.
   for _, row in @closed {
@@ -98,12 +98,17 @@ pub fn Ledger.recover_bookings(edit self) {
   }
 }
 
-// Forgets the end dates of those who have no seat, and notes which uses could save the others'.
-pub fn Ledger.review_end_dates(edit self, account: Account, now: Moment) {
+// Forgets the dates of those who have no seat, and notes which uses could hold off an end date.
+pub fn Ledger.review_dates(edit self, account: Account, now: Moment) {
   claim every user: Text {
     @end_date(user) == if account.seats.has(user) { (old self).end_date(user) } else { none }
   }
 
+  claim every user: Text {
+    @bookings.get(user) == if account.seats.has(user) { (old @bookings).get(user) } else { none }
+  }
+
+  @bookings.retain((user, _) => account.seats.has(user))
   @end_dates.retain((user, _) => account.seats.has(user))
   for user, edit end in @end_dates {
     for use in account.seats[user].uses { end.last_use = max(use.at, end.last_use else use.at) }
@@ -116,15 +121,6 @@ pub fn Ledger.review_end_dates(edit self, account: Account, now: Moment) {
       end.unless_used_after = now
     }
   }
-}
-
-// Forgets the bookings of those who have no seat.
-pub fn Ledger.review_bookings(edit self, account: Account) {
-  claim every user: Text {
-    @bookings.get(user) == if account.seats.has(user) { (old @bookings).get(user) } else { none }
-  }
-
-  @bookings.retain((user, _) => account.seats.has(user))
 }
 
 // It's for the holder's end date, which is over, and has a condition if they may have been warned.

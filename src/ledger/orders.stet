@@ -76,7 +76,6 @@ pub fn Ledger.settle(edit self, placed: Placed, was_carried_out: Bool) {
   if not was_carried_out { return }
   @close(placed.order.requests, placed.at)
   @close_reclaimed(placed)
-  @update_end_dates(placed.order)
-  @update_bookings(placed.order)
+  @update_dates(placed.order)
   if not placed.order.is_empty() { @history.push(placed) }
 }

@@ -249,7 +249,7 @@ fn Session.gather(edit self) -> Facts {
   }
 
   @ledger.dedicate_to(@contract.product)
-  @ledger.recover_bookings()
+  @ledger.upgrade()
   var account = @catch_up()
   found_at = Clock.now()
   @ledger.note_uses(@contract, account, found_at)

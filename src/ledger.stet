@@ -1,5 +1,5 @@
 // What the program remembers from one run to the next. Each part looks after one subject.
-part ledger/warnings, ledger/uses, ledger/rows, ledger/dates, ledger/orders
+part ledger/warnings, ledger/uses, ledger/rows, ledger/dates, ledger/orders, ledger/older
 
 import json { Json }
 import time
@@ -14,7 +14,7 @@ import ./requests { Closed, Request, Row }
 import ./staff { Staff }
 
 pub type Ledger {
-  pub readonly product: Text? = none,  // none if it's new, or an earlier release saved it
+  pub readonly product: Text? = none,  // none until a run saves it
   pub readonly warnings: Map<Text, Warning> = Map(),  // by user
   pub readonly closed: Map<Text, Closed> = Map(),  // the requests that have been dealt with, by id
   pub readonly unconfirmed: List<Placed> = [],  // orders that the vendor may carry out, or may have
@@ -34,7 +34,7 @@ pub type Ledger {
 
   // Likewise its `needed_by`, with the tier that it asked for.
   pub readonly bookings: Map<Text, Booking> = Map(),
-  has_bookings: Bool = false,  // false if it's new, or an earlier release saved it
+  has_bookings: Bool = false,  // false until `upgrade` has recovered those of an older ledger
 
   // A request has no date, so all that's known is that it came after the last run not to find it.
   requests_read: Moment = Moment.epoch(),
@@ -64,7 +64,7 @@ pub type Ledger {
     identical(@end_dates, old @end_dates)
   }
 
-  claim every method except [settle, update_dates, review_dates, recover_bookings] {
+  claim every method except [settle, update_dates, review_dates, upgrade, recover_bookings] {
     identical(@bookings, old @bookings)
   }
 

@@ -76,28 +76,6 @@ fn put_or_remove<T>(edit by_user: Map<Text, T>, user: Str, take value: T?) {
   }
 }
 
-// An earlier release kept no bookings, but its history has the rows that its orders met.
-pub fn Ledger.recover_bookings(edit self) {
-  if @has_bookings { return }
-  @has_bookings = true
-
-  // They're replayed on another ledger, so that this one's end dates stay as they are.
-  var replayed = Ledger { bookings: @bookings }, ordered_at = Map<Text, Moment>()
-  for placed in @history {
-    replayed.update_dates(placed.order)
-    for row in placed.order.requests { ordered_at[row.user] = placed.at }
-  }
-
-  @bookings = replayed.bookings
-
-  // A later request may have been met with no order, and then its `needed_by` wasn't recorded.
-  for _, row in @closed {
-    if row.was_met and ordered_at.get(row.user) is some(at) and at < row.at {
-      _ = @bookings.swap_remove(row.user)
-    }
-  }
-}
-
 // Forgets the dates of those who have no seat, and notes which uses could hold off an end date.
 pub fn Ledger.review_dates(edit self, account: Account, now: Moment) {
   claim every user: Text {
@@ -110,15 +88,15 @@ pub fn Ledger.review_dates(edit self, account: Account, now: Moment) {
 
   @bookings.retain((user, _) => account.seats.has(user))
   @end_dates.retain((user, _) => account.seats.has(user))
-  for user, edit end in @end_dates {
+  for user in @end_dates.keys() {
+    is_warned = @counts_as_warned(user)
+    edit end = @end_dates[user]
     for use in account.seats[user].uses { end.last_use = max(use.at, end.last_use else use.at) }
-    if @warnings.get(user) is some(warning) {
-      // A warning after the end date mustn't revive it, which would cut its own notice short.
-      if warning.sent <= end_of(end.day) {
-        end.unless_used_after = max(end.unless_used_after, warning.unused_since)
-      }
-    } else if not @warned.has(user) {
-      end.unless_used_after = now
+    if not is_warned { end.unless_used_after = now }
+
+    // A warning after the end date mustn't revive it, which would cut its own notice short.
+    if @warnings.get(user) is some(warning) and warning.sent <= end_of(end.day) {
+      end.unless_used_after = max(end.unless_used_after, warning.unused_since)
     }
   }
 }
@@ -142,7 +120,7 @@ pub fn Ledger.endings(self, account: Account, now: Moment) -> List<Ending> {
       last_use: end.last_use,
     }
 
-    if @warned.has(user) or @warnings.has(user) { ending.unless_used_after = end.unless_used_after }
+    if @counts_as_warned(user) { ending.unless_used_after = end.unless_used_after }
     ending
   })
 }

@@ -32,16 +32,10 @@ pub fn Ledger.note_requests(edit self, requests: [Request], read_at: Moment) {
         noted = OpenRow { ..known, tier: row.tier }
       }
 
-      if not @warned.has(row.user) and not @warnings.has(row.user) { noted.unwarned_at = read_at }
+      if not @counts_as_warned(row.user) { noted.unwarned_at = read_at }
       @open_rows[row.id] = noted
     }
   }
-}
-
-// A time before the filing of a row that no run has found until now.
-fn Ledger.earliest_filing(self, user: Str) -> Moment {
-  if @warned.has(user) { return @requests_read }
-  @warnings.get(user)?.sent else @requests_read  // An earlier release saved only the warnings.
 }
 
 // A time before this row was filed, or before its user's first warning if that's later. Neither is
@@ -96,7 +90,7 @@ pub fn Ledger.add_conditions(
       if not @filed_after.has(row.id) { @filed_after[row.id] = earliest }
     }
 
-    if (@warned.has(request.user) or @warnings.has(request.user))
+    if @counts_as_warned(request.user)
         and account.tier_of(request.user) is some(held)
         and not covers(request.tier, held) {
       id = request.id()

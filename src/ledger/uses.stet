@@ -32,7 +32,7 @@ pub fn Ledger.note_uses(edit self, contract: Contract, account: Account, now: Mo
   for user, seat in account.seats {
     invariant @has_seen_all_of(kept)
 
-    if not @warned.has(user) and not @warnings.has(user) { continue }
+    if not @counts_as_warned(user) { continue }
     for use in seat.uses {
       invariant @has_seen_all_of(kept)
 

@@ -32,7 +32,7 @@ pub fn Ledger.note_warned(edit self, account: Account, cuts: [Cut]) -> Set<Text>
       and not (account.seats.has(user) and (old self).may_have_warned(user))
   }
 
-  @warned.extend(@warnings.keys())  // An earlier release saved only these.
+  @warned = @warned_users()
   @warned.retain(user => account.seats.has(user))
   first_timers = Set.of(cuts.map(cut => cut.user)).difference(@warned)
   @warned.add_all(first_timers)
@@ -52,7 +52,7 @@ pub fn Ledger.note_unwarned(edit self, users: Set<Text>) {
 // Otherwise the message server would take the next warning for a repeat, and not deliver it.
 pub fn Ledger.note_kept(edit self, staff: Staff, now: Moment) {
   @last_kept.retain((user, _) => @warned.has(user))
-  for user in @warned.keys() + @warnings.keys() {
+  for user in @warned_users() {
     end = staff.kept_until(user, now) else continue
     kept = min(end, now)
     @last_kept[user] = max(kept, @last_kept.get(user) else kept)

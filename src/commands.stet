@@ -103,7 +103,7 @@ fn Session.read_requests(edit self, account: Account, read_at: Moment) -> List<R
 
   var requests = @office.open_requests(@contract, @ledger).values()
   @ledger.note_requests(requests, read_at)
-  @ledger.add_conditions(account, edit requests, read_at)
+  @ledger.add_conditions(account, edit requests)
 
   too_late = requests.filter(request => request.comes_too_late(@staff, read_at))
   for request in too_late { @ledger.call_off(request.rows, read_at) }

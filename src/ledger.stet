@@ -34,12 +34,14 @@ pub type Ledger {
 
   // Likewise its `needed_by`, with the tier that it asked for.
   pub readonly bookings: Map<Text, Booking> = Map(),
-  has_bookings: Bool = false,  // false until `upgrade` has recovered those of an older ledger
 
   // A request has no date, so all that's known is that it came after the last run not to find it.
   requests_read: Moment = Moment.epoch(),
-  filed_after: Map<Text, Moment> = Map(),  // by id, for the open rows, even if they leave the file
-  open_rows: Map<Text, OpenRow> = Map(),   // likewise
+  open_rows: Map<Text, OpenRow> = Map(),  // by id, even if they leave the file
+
+  // Only `upgrade` uses these two. It leaves the first true, and the second empty.
+  has_bookings: Bool = false,
+  older_filing_times: Map<Text, Moment> = Map(),
 }
   // A closed request is never reopened, and an order is in doubt until it's settled.
   claim every method { @reopens_nothing(old self) }
@@ -51,12 +53,18 @@ pub type Ledger {
 
   // A row that's still open keeps its time, so a use that was later than it always will be.
   claim every method {
-    every id, time in old @filed_after { @closed.has(id) or @filed_after.get(id) == time }
+    every id, was in old @open_rows {
+      @closed.has(id)
+        or was.filed_after is none
+        or @open_rows.get(id)?.filed_after == was.filed_after
+    }
   }
 
   // Nor is it forgotten, so it can be closed even while it's out of the file.
   claim every method {
-    every id, _ in old @open_rows { @closed.has(id) or @open_rows.has(id) }
+    every id, was in old @open_rows {
+      @closed.has(id) or was.filer is none or @open_rows.get(id)?.filer is not none
+    }
   }
 
   // So editing or deleting a row can't change an end date, or the day that a seat is needed by.
@@ -69,11 +77,13 @@ pub type Ledger {
   }
 
   claim every method except [note_uses] { identical(@seen_uses, old @seen_uses) }
+  claim every method except [upgrade] { identical(@older_filing_times, old @older_filing_times) }
 
 pub Ledger is Json {
   is_saved = true
   bookings as "needs"
   has_bookings as "has_needs"
+  older_filing_times as "filed_after"
 }
 
 pub spec fn Ledger.reopens_nothing(self, earlier: Ledger) -> Bool {

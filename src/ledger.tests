@@ -26,6 +26,22 @@ test "an order that an earlier release left in doubt sets no end date" {
   expect ledger.closed["1"].was_met and ledger.end_dates.is_empty()
 }
 
+test "an older ledger's two records of an open row become one, even if either is missing" {
+  var ledger = json.decode_saved<Ledger>(`
+    {"filed_after": {"1": "2027-01-01T00:00:00Z", "3": "2027-01-03T00:00:00Z"}, "open_rows": {
+      "1": {"user": "ann", "tier": "pro", "first_found": "2027-02-01T00:00:00Z"},
+      "2": {"user": "ann", "tier": "pro", "first_found": "2027-02-01T00:00:00Z"}}}
+    `)
+  ledger.upgrade()
+  filer = Filer { user: "ann", tier: "pro", first_found: midnight("2027-02-01") }
+  expect ledger.open_rows.values() == [
+    OpenRow { filed_after: midnight("2027-01-01"), filer },
+    OpenRow { filer },
+    OpenRow { filed_after: midnight("2027-01-03") },
+  ]
+  expect json.decode_saved<Ledger>(json.encode(ledger)).open_rows == ledger.open_rows
+}
+
 test "no part of a request that's called off was met" {
   var ledger = Ledger {}
   rows = [row("1", "ann", "pro"), row("2", "ann", "basic")]
@@ -45,15 +61,14 @@ test "someone counts as warned until they have no seat" {
 
 test "a row keeps the time before it was first found, until it's closed" {
   var ledger = Ledger { requests_read: midnight("2027-03-01") }
-  account = Account { version: 1, counts: [1], seats: Map() }
   rows = [row("1", "ann", "pro"), row("2", "ann", "basic")]
-  var found: List<Request> = [Request { user: "ann", tier: basic, needed_by: none, rows }]
-  ledger.add_conditions(account, edit found, midnight("2027-03-02"))
+  found = Request { user: "ann", tier: basic, needed_by: none, rows }
+  ledger.note_requests([found], midnight("2027-03-02"))
 
   ledger.close(rows[1..], midnight("2027-03-02"))
-  found.clear()
-  ledger.add_conditions(account, edit found, midnight("2027-03-03"))
-  expect ledger.filed_after.map((id, time) => (id, time)) == [("1", midnight("2027-03-01"))]
+  ledger.note_requests([], midnight("2027-03-03"))
+  expect ledger.open_rows.map((id, open) => (id, open.filed_after))
+    == [("1", some(midnight("2027-03-01")))]
 }
 
 fn asks_for_basic(id: Str, user: Str) -> Request {

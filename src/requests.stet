@@ -41,7 +41,9 @@ pub data Request {
   unless_used_after: Moment? = none,  // set if they were warned, and this asks for less
 }
 
-pub fn Request.id(self) -> Text { @rows.last()?.id else panic("a request has a row") }
+pub fn Request.last_row(self) -> read Row { @rows.last() else panic("a request has a row") }
+
+pub fn Request.id(self) -> Text { @last_row().id }
 
 pub spec fn Request.is_open(self, closed: Map<Text, Closed>) -> Bool {
   @rows.size > 0 and every row in @rows { not closed.has(row.id) }

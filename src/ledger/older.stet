@@ -3,7 +3,8 @@
 // - `product`: it's taken to be for the contract that it's next used with.
 // - Someone in `warned`: a warning that stands shows that too. See `counts_as_warned`.
 // - `requests_read`: a row is taken to be later than its user's warning. See `earliest_filing`.
-// - A row's `open_rows` entry: it's made when a run next finds the row.
+// - An open row's `filed_after`: it's moved there from a map of its own. See `upgrade`.
+// - An open row's `filer`: it's filled in when a run next finds the row.
 // - `bookings`: they're recovered from the history. See `upgrade`.
 // - `seen_uses`, `last_kept` or `end_dates`: they start empty. An end date's `last_use` may then be
 //   the only record of a use.
@@ -11,8 +12,28 @@
 // - An order's `purchases` or `requests`, or a row's `until`: it had none.
 part of ledger
 
-// Fills in what can be worked out from the rest. It has to come before any order is settled.
+// An open row used to be saved as just its filer.
+pub Filer is Json
+
+pub OpenRow is Json {
+  version = 2
+  fn upgrade(take old: Filer) -> OpenRow { OpenRow { filer: old } }
+}
+
+// Fills in what can be worked out from the rest. It has to come before any order is settled, or any
+// row is noted.
 pub fn Ledger.upgrade(edit self) {
+  // A row keeps the time that an earlier release gave it.
+  claim every id, time in old @older_filing_times {
+    @open_rows.get(id)?.filed_after == ((old @open_rows).get(id)?.filed_after else time)
+  }
+
+  for id, time in @older_filing_times {
+    edit open = @open_rows.get_or_insert(id, OpenRow {})
+    if open.filed_after is none { open.filed_after = time }
+  }
+
+  @older_filing_times = Map()
   if not @has_bookings { @recover_bookings() }
   @has_bookings = true
 }

@@ -46,11 +46,7 @@ pub fn Ledger.settle(edit self, placed: Placed, was_carried_out: Bool) {
   }
 
   // Nobody whose seat it reclaimed has a row left that could get them another.
-  claim if was_carried_out {
-    every id, row in @open_rows {
-      if placed.order.reclaims_from(row.user) { @closed.get(id)?.was_met == false }
-    }
-  }
+  claim if was_carried_out { @has_closed_reclaimed(placed.order) }
 
   // An order whose reply was lost sets the same end dates as any other, if it was carried out.
   claim if was_carried_out {

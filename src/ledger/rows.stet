@@ -1,52 +1,66 @@
 // The rows of requests.csv: when each open one was filed, and which are closed.
 part of ledger
 
-// What's known of a row that hasn't been closed.
+// What's known of a row that hasn't been closed. Only an older ledger lacks either field.
 data OpenRow {
+  filed_after: Moment? = none,  // this stays with the id, whatever is edited
+  filer: Filer? = none,         // and this starts again if the id passes to another user
+}
+
+data Filer {
   user: Text,
   tier: Text,
   first_found: Moment,
-  unwarned_at: Moment? = none,  // the latest run to find it before its user was ever warned
+  unwarned_at: Moment? = none,  // the latest run to find the row before its user was ever warned
 }
 
-// Remembers the rows of these requests, which were open at `read_at`.
+// None if the row is unknown, or was another user's when it was last found.
+fn Ledger.filer_of(self, row: Row) -> read Filer? {
+  if @open_rows.get(row.id)?.filer is some(filer) and filer.user == row.user { filer } else { none }
+}
+
+// Remembers the rows of these requests, which are all those that were open at `read_at`.
 pub fn Ledger.note_requests(edit self, requests: [Request], read_at: Moment) {
+  // Every row that a run finds is remembered, and given a time.
   claim every request in requests {
-    every row in request.rows { @open_rows.has(row.id) }
+    every row in request.rows {
+      @open_rows.get(row.id) is some(open)
+        and open.filed_after is not none
+        and open.filer is not none
+    }
   }
 
   // Once someone may have been warned, no row of theirs gets a later `unwarned_at`.
-  claim every id, row in @open_rows {
-    if @may_have_warned(row.user) and row.unwarned_at is not none {
-      (old @open_rows).get(id) is some(was)
-        and was.user == row.user
-        and was.unwarned_at == row.unwarned_at
+  claim every id, open in @open_rows {
+    if open.filer is some(filer)
+        and @may_have_warned(filer.user)
+        and filer.unwarned_at is not none {
+      (old @open_rows).get(id)?.filer is some(was)
+        and was.user == filer.user
+        and was.unwarned_at == filer.unwarned_at
     }
   }
 
   @open_rows.retain((id, _) => not @closed.has(id))
   for request in requests {
     for row in request.rows {
-      var noted = OpenRow { user: row.user, tier: row.tier, first_found: read_at }
-      if @open_rows.get(row.id) is some(known) and known.user == row.user {
-        noted = OpenRow { ..known, tier: row.tier }
-      }
-
-      if not @counts_as_warned(row.user) { noted.unwarned_at = read_at }
-      @open_rows[row.id] = noted
+      var filer = Filer { user: row.user, tier: row.tier, first_found: read_at }
+      if @filer_of(row) is some(known) { filer = Filer { ..known, tier: row.tier } }
+      if not @counts_as_warned(row.user) { filer.unwarned_at = read_at }
+      filed_after = @open_rows.get(row.id)?.filed_after else @earliest_filing(row.user)
+      @open_rows[row.id] = OpenRow { filed_after, filer }
     }
   }
+
+  @requests_read = read_at
 }
 
-// A time before this row was filed, or before its user's first warning if that's later. Neither is
-// known if the row was called off while an order that met it was still on its way.
+// A use after this time outweighs the row. It's a time before the row was filed, or before its
+// user's first warning if that's later. Neither is known if the row was called off while an order
+// that met it was still on its way.
 fn Ledger.unless_used_after(self, row: Row) -> Moment {
-  filed = @filed_after.get(row.id) else Moment.epoch()
-  if @open_rows.get(row.id) is some(known) and known.user == row.user {
-    return max(filed, known.unwarned_at else filed)
-  }
-
-  filed
+  filed = @open_rows.get(row.id)?.filed_after else Moment.epoch()
+  max(filed, @filer_of(row)?.unwarned_at else filed)
 }
 
 // If someone who was warned asks for less, that holds only while they don't use what they'd lose.
@@ -58,48 +72,29 @@ pub spec fn Ledger.protects(self, request: Request, account: Account) -> Bool {
   }
 }
 
-// Puts that condition on the requests that need it. They're all those that were open at `read_at`.
-pub fn Ledger.add_conditions(
-  edit self,
-  account: Account,
-  edit requests: List<Request>,
-  read_at: Moment,
-) {
+// Puts that condition on the requests that need it, once their rows have been noted.
+pub fn Ledger.add_conditions(self, account: Account, edit requests: List<Request>) {
   claim requests.size == (old requests).size
   claim every at, request in requests {
-    (old self).protects(request, account) and request.rows == (old requests)[at].rows
+    @protects(request, account) and request.rows == (old requests)[at].rows
   }
 
-  // Every row that a run finds is given a time, and a request's condition is its last row's. If
-  // its user was first warned later than that, it's the time just before the warning.
-  claim every request in requests {
-    every row in request.rows { @filed_after.has(row.id) }
-  }
-
+  // A request's condition is its last row's time. If its user was first warned later than that,
+  // it's the time just before the warning.
   claim every at, request in requests {
     request.unless_used_after == (old requests)[at].unless_used_after
       or (request.rows.last() is some(row)
-        and (request.unless_used_after == @filed_after.get(row.id)
-          or request.unless_used_after == @open_rows.get(row.id)?.unwarned_at))
+        and (request.unless_used_after == (@open_rows.get(row.id)?.filed_after else Moment.epoch())
+          or request.unless_used_after == @open_rows.get(row.id)?.filer?.unwarned_at))
   }
 
-  @filed_after.retain((id, _) => not @closed.has(id))
   for edit request in requests {
-    earliest = @earliest_filing(request.user)
-    for row in request.rows {
-      if not @filed_after.has(row.id) { @filed_after[row.id] = earliest }
-    }
-
     if @counts_as_warned(request.user)
         and account.tier_of(request.user) is some(held)
         and not covers(request.tier, held) {
-      id = request.id()
-      filed = @filed_after[id]
-      request.unless_used_after = max(filed, @open_rows.get(id)?.unwarned_at else filed)
+      request.unless_used_after = @unless_used_after(request.last_row())
     }
   }
-
-  @requests_read = read_at
 }
 
 pub spec fn Ledger.has_closed(self, rows: [Row]) -> Bool {
@@ -153,16 +148,22 @@ pub fn Ledger.close(edit self, rows: [Row], at: Moment) {
   }
 }
 
+spec fn Ledger.has_closed_reclaimed(self, order: Order) -> Bool {
+  every id, open in @open_rows {
+    if open.filer is some(filer) and order.reclaims_from(filer.user) {
+      @closed.get(id)?.was_met == false
+    }
+  }
+}
+
 // Closes, as not met, every row of those whose seats were reclaimed, even one out of the file.
 fn Ledger.close_reclaimed(edit self, placed: Placed) {
-  claim every id, row in @open_rows {
-    if placed.order.reclaims_from(row.user) { @closed.get(id)?.was_met == false }
-  }
+  claim @has_closed_reclaimed(placed.order)
 
   reclaimed = placed.order.reclaimed_users()
-  for id, row in @open_rows {
-    if reclaimed.has(row.user) {
-      @closed[id] = Closed { user: row.user, tier: row.tier, at: placed.at, was_met: false }
+  for id, open in @open_rows {
+    if open.filer is some(filer) and reclaimed.has(filer.user) {
+      @closed[id] = Closed { user: filer.user, tier: filer.tier, at: placed.at, was_met: false }
     }
   }
 }

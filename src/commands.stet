@@ -436,12 +436,7 @@ fn Session.warn(edit self, messages: Messenger, edit facts: Facts) -> List<Undel
   @office.save(@ledger)
 
   // Whoever has just had their first warning may come back before this run's order arrives.
-  for edit request in facts.requests {
-    if mailing.tried.has(request.user) and request.unless_used_after is none {
-      request.unless_used_after = facts.found_at
-    }
-  }
-
+  @ledger.add_conditions(facts.account, edit facts.requests, just_warned: mailing.tried)
   mailing.undelivered
 }
 

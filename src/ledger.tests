@@ -75,6 +75,20 @@ fn asks_for_basic(id: Str, user: Str) -> Request {
   Request { user, tier: basic, needed_by: none, rows: [row(id, user, "basic")] }
 }
 
+test "a first warning protects a request at once, even if the clock has been set back" {
+  var ledger = Ledger { requests_read: midnight("2027-06-01") }
+  seat = Seat { holder: "ann", tier: pro, since: Moment.epoch(), uses: [] }
+  account = Account { version: 1, counts: [0, 1], seats: Map.of_pairs([("ann", seat)]) }
+  var open: List<Request> = [asks_for_basic("1", "ann")]
+  ledger.note_requests(open, midnight("2027-03-01"))
+  ledger.add_conditions(account, edit open)
+  expect open[0].unless_used_after is none
+
+  ledger.warned.add("ann")
+  ledger.add_conditions(account, edit open, just_warned: ledger.warned)
+  expect open[0].unless_used_after == midnight("2027-03-01")
+}
+
 // The times at which this request's user counts as having used their seat.
 fn Ledger.counts_at(self, request: Request) -> List<Moment> {
   seat = Seat { holder: request.user, tier: pro, since: Moment.epoch(), uses: [] }

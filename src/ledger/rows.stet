@@ -72,27 +72,49 @@ pub spec fn Ledger.protects(self, request: Request, account: Account) -> Bool {
   }
 }
 
-// Puts that condition on the requests that need it, once their rows have been noted.
-pub fn Ledger.add_conditions(self, account: Account, edit requests: List<Request>) {
-  claim requests.size == (old requests).size
-  claim every at, request in requests {
-    @protects(request, account) and request.rows == (old requests)[at].rows
+// The condition for a request that has none yet, if it needs one.
+fn Ledger.condition_for(
+  self,
+  request: Request,
+  account: Account,
+  just_warned: Set<Text>,
+) -> Moment? {
+  // Only someone who asks to move down is warned while they have a request. This was their first
+  // warning, and the run read their request before it, whatever an earlier run's clock said.
+  if just_warned.has(request.user) { return @requests_read }
+
+  held = try account.tier_of(request.user)
+  if covers(request.tier, held) or not @counts_as_warned(request.user) { return none }
+  @unless_used_after(request.last_row())
+}
+
+// Gives a condition to each request that needs one, once its rows have been noted. A run does this
+// again after its warnings, for those whom it has `just_warned`.
+pub fn Ledger.add_conditions(
+  self,
+  account: Account,
+  edit open: List<Request>,
+  just_warned: Set<Text> = Set(),
+) {
+  claim requests.only_gain_conditions(old open, open)
+  claim every request in open {
+    @protects(request, account)
+      and if just_warned.has(request.user) { request.unless_used_after is not none }
   }
 
   // A request's condition is its last row's time. If its user was first warned later than that,
   // it's the time just before the warning.
-  claim every at, request in requests {
-    request.unless_used_after == (old requests)[at].unless_used_after
+  claim every at, request in open {
+    request.unless_used_after == (old open)[at].unless_used_after
+      or (just_warned.has(request.user) and request.unless_used_after == @requests_read)
       or (request.rows.last() is some(row)
         and (request.unless_used_after == (@open_rows.get(row.id)?.filed_after else Moment.epoch())
           or request.unless_used_after == @open_rows.get(row.id)?.filer?.unwarned_at))
   }
 
-  for edit request in requests {
-    if @counts_as_warned(request.user)
-        and account.tier_of(request.user) is some(held)
-        and not covers(request.tier, held) {
-      request.unless_used_after = @unless_used_after(request.last_row())
+  for edit request in open {
+    if request.unless_used_after is none {
+      request.unless_used_after = @condition_for(request, account, just_warned)
     }
   }
 }

@@ -78,48 +78,35 @@ fn Session.catch_up(edit self) -> Account {
   account
 }
 
-// Returns the open requests, after calling off leavers', lapsed ones, and any that a use has
-// overtaken.
+// Returns the requests that are open in the file, each with its condition if it needs one.
 fn Session.read_requests(edit self, account: Account, read_at: Moment) -> List<Request> {
   claim if succeeds {
-    every request in result { request.is_open(old @ledger.closed) }
-  }
-
-  claim if succeeds {
     every request in result {
-      (old @ledger).protects(request, account) and request.meets_condition(account)
+      request.is_open(old @ledger.closed) and (old @ledger).protects(request, account)
     }
   }
 
-  claim if succeeds {
-    every request in result { not request.comes_too_late(@staff, read_at) }
+  var open = @office.open_requests(@contract, @ledger).values()
+  @ledger.note_requests(open, read_at)
+  @ledger.add_conditions(account, edit open)
+  open
+}
+
+// Closes and reports the requests that can no longer be met, and returns the rest.
+fn Session.close_unmeetable(
+  edit self,
+  found: [Request],
+  account: Account,
+  now: Moment,
+) -> List<Request> {
+  claim every request in result {
+    request.can_be_met(@staff, account, now) and any whole in found { request.is_rest_of(whole) }
   }
 
-  claim if succeeds {
-    every request in result {
-      every row in request.rows { not row.has_lapsed(read_at) }
-    }
-  }
-
-  var requests = @office.open_requests(@contract, @ledger).values()
-  @ledger.note_requests(requests, read_at)
-  @ledger.add_conditions(account, edit requests)
-
-  too_late = requests.filter(request => request.comes_too_late(@staff, read_at))
-  for request in too_late { @ledger.call_off(request.rows, read_at) }
-  print(report.leavers_requests(@staff, too_late))
-  requests.retain(request => not request.comes_too_late(@staff, read_at))
-
-  lapsed = requests.flat_map(request => request.lapsed_rows(read_at))
-  @ledger.call_off(lapsed, read_at)
-  print(report.lapsed_requests(lapsed))
-  requests = requests.filter_map(request => request.without_lapsed_rows(read_at))
-
-  overtaken = requests.filter(request => request.is_overtaken(account))
-  for request in overtaken { @ledger.call_off(request.rows, read_at) }
-  print(report.called_off_requests(@contract, overtaken))
-  requests.retain(request => not request.is_overtaken(account))
-  requests
+  (rest, unmeetable) = requests.sort_out(found, @staff, account, now)
+  @ledger.call_off(unmeetable.rows(), now)
+  print(report.unmeetable_requests(@contract, @staff, unmeetable))
+  rest
 }
 
 // What a plan is made from, as it was at `found_at`.
@@ -255,7 +242,8 @@ fn Session.gather(edit self) -> Facts {
   @ledger.note_uses(@contract, account, found_at)
   @ledger.restore_uses(@contract, edit account)
   @ledger.review_dates(account, found_at)
-  var requests = @read_requests(account, found_at)
+  found = @read_requests(account, found_at)
+  var requests = @close_unmeetable(found, account, found_at)
   on_hold = requests.filter(request => @staff.is_unknown(account, request.user))
   requests.retain(request => not @staff.is_unknown(account, request.user))
 

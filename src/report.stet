@@ -8,7 +8,7 @@ import ./idle { Booking, Cut }
 import ./messenger { Undelivered }
 import ./order { Order, Placed, Purchase, Reason, Reduction }
 import ./planner { Plan }
-import ./requests { Request, Row }
+import ./requests { Request, Row, Unmeetable }
 import ./staff { Staff, is_active_after }
 
 pub fn heading(contract: Contract, now: Moment) -> Text {
@@ -114,7 +114,7 @@ fn unchanged_requests(order: Order, changed: Set<Text>) -> Text {
   section("Requests that needed no change", ["id", "user", "wants"], 3, rows)
 }
 
-pub fn called_off_requests(contract: Contract, requests: [Request]) -> Text {
+fn called_off_requests(contract: Contract, requests: [Request]) -> Text {
   rows: List<List<Text>> =
     requests.map(request => [request.id(), request.user, contract.name_of(request.tier)])
   title = "Requests that are called off, because the seat was used after a warning"
@@ -125,7 +125,7 @@ fn last_day(staff: Staff, leaver: Str) -> Text {
   "{staff.last_day(leaver) else panic("a leaver has a last day")}"
 }
 
-pub fn leavers_requests(staff: Staff, requests: [Request]) -> Text {
+fn leavers_requests(staff: Staff, requests: [Request]) -> Text {
   rows: List<List<Text>> = requests
     .flat_map(request => request.rows)
     .map(row => [row.id, row.user, row.tier, last_day(staff, row.user)])
@@ -133,11 +133,17 @@ pub fn leavers_requests(staff: Staff, requests: [Request]) -> Text {
   section(title, ["id", "user", "wants", "last day"], 4, rows)
 }
 
-pub fn lapsed_requests(lapsed: [Row]) -> Text {
+fn lapsed_requests(lapsed: [Row]) -> Text {
   rows: List<List<Text>> =
     lapsed.map(row => [row.id, row.user, row.tier, row.until.map(day => "{day}") else ""])
   title = "Requests that are closed, because the seat is no longer needed"
   section(title, ["id", "user", "wants", "until"], 4, rows)
+}
+
+pub fn unmeetable_requests(contract: Contract, staff: Staff, closed: Unmeetable) -> Text {
+  leavers_requests(staff, closed.too_late)
+    + lapsed_requests(closed.lapsed)
+    + called_off_requests(contract, closed.overtaken)
 }
 
 fn seat_counts(contract: Contract, plan: Plan) -> Text {

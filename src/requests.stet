@@ -65,7 +65,7 @@ pub spec fn only_gain_conditions(was: [Request], requests: [Request]) -> Bool {
 }
 
 // Whether its user was warned, and may have used what they would lose since they asked.
-pub fn Request.is_overtaken(self, account: Account) -> Bool {
+fn Request.is_overtaken(self, account: Account) -> Bool {
   claim result != @meets_condition(account)
 
   @unless_used_after is some(after)
@@ -74,7 +74,7 @@ pub fn Request.is_overtaken(self, account: Account) -> Bool {
 }
 
 // Someone who has left can ask only to give up their seat.
-pub fn Request.comes_too_late(self, staff: Staff, now: Moment) -> Bool {
+fn Request.comes_too_late(self, staff: Staff, now: Moment) -> Bool {
   @tier is not none and staff.has_left(@user, now)
 }
 
@@ -83,20 +83,72 @@ fn Request.has_lapsed(self, now: Moment) -> Bool {
 }
 
 // The last row replaced the others, so they all lapse with it.
-pub fn Request.lapsed_rows(self, now: Moment) -> List<Row> {
+fn Request.lapsed_rows(self, now: Moment) -> List<Row> {
   @rows.filter(row => row.has_lapsed(now) or @has_lapsed(now))
 }
 
-pub fn Request.without_lapsed_rows(self, now: Moment) -> Request? {
+fn Request.without_lapsed_rows(self, now: Moment) -> Request? {
   claim if result is some(rest) {
-    Request { ..rest, rows: @rows } == self
-      and rest.rows.last() == @rows.last()
-      and every row in rest.rows { @rows.has(row) and not row.has_lapsed(now) }
+    rest.is_rest_of(self) and every row in rest.rows { not row.has_lapsed(now) }
   }
 
   if @has_lapsed(now) { return none }
   Request { ..self, rows: @rows.filter(row => not row.has_lapsed(now)) }
 }
+
+// The requests that can no longer be met, by the first of these reasons that applies.
+pub data Unmeetable {
+  too_late: List<Request> = [],
+  lapsed: List<Row> = [],
+  overtaken: List<Request> = [],
+}
+
+pub fn Unmeetable.rows(self) -> List<Row> {
+  @too_late.flat_map(request => request.rows)
+    + @lapsed
+    + @overtaken.flat_map(request => request.rows)
+}
+
+pub spec fn Request.can_be_met(self, staff: Staff, account: Account, now: Moment) -> Bool {
+  (@tier is none or not staff.has_left(@user, now))
+    and every row in @rows { not row.has_lapsed(now) }
+    and @meets_condition(account)
+}
+
+// It's the same request, though it may have lost some of the rows that its last one replaced.
+pub spec fn Request.is_rest_of(self, whole: Request) -> Bool {
+  Request { ..self, rows: whole.rows } == whole
+    and @rows.last() == whole.rows.last()
+    and every row in @rows { whole.rows.has(row) }
+}
+
+// Returns what can still be met of these requests, and what can't.
+pub fn sort_out(
+  found: [Request],
+  staff: Staff,
+  account: Account,
+  now: Moment,
+) -> (List<Request>, Unmeetable) {
+  claim every request in result.0 {
+    request.can_be_met(staff, account, now) and any whole in found { request.is_rest_of(whole) }
+  }
+
+  var open = List<Request>(), unmeetable = Unmeetable {}
+  for request in found {
+    if request.comes_too_late(staff, now) {
+      unmeetable.too_late.push(request)
+      continue
+    }
+
+    unmeetable.lapsed.append(request.lapsed_rows(now))
+    rest = request.without_lapsed_rows(now) else continue
+    if rest.is_overtaken(account) { unmeetable.overtaken.push(rest) } else { open.push(rest) }
+  }
+
+  (open, unmeetable)
+}
+
+// ## Reading the file
 
 pub data BadRequest { problem: Text }
 

@@ -10,7 +10,7 @@ import ./ledger { Ledger }
 import ./messenger { Messenger, Undelivered }
 import ./office { Office }
 import ./order { Order, Placed }
-import ./planner
+import ./planner { Plan }
 import ./report
 import ./requests { Request }
 import ./staff { Staff }
@@ -127,6 +127,17 @@ fn Session.has_deadlines(self, requests: [Request]) -> Bool {
     or requests.any(request => request.rows.any(row => row.until is not none))
 }
 
+// Everyone who has an open request, or who loses their seat now by leaving.
+fn Session.askers_and_leavers(self, account: Account, open: [Request], now: Moment) -> Set<Text> {
+  var users = Set.of(open.map(request => request.user))
+  for departure in @staff.departures(account) {
+    if departure.is_due(now) { users.add(departure.user) }
+  }
+
+  users
+}
+
+// The seats that are idle, other than those of the `exempt`.
 fn Session.find_cuts(
   self,
   account: Account,
@@ -159,6 +170,7 @@ fn Session.find_cuts(
   cuts
 }
 
+// Reads the subscription and the requests, and brings the ledger up to date with them.
 fn Session.gather(edit self) -> Facts {
   claim if succeeds {
     (old @ledger).may_serve(@contract.product) and @ledger.product == @contract.product
@@ -235,31 +247,34 @@ fn Session.gather(edit self) -> Facts {
     every ending in result.endings { @ledger.calls_for(ending, result.found_at) }
   }
 
+  // Nothing is settled in a ledger until it's known to be this product's, and is up to date.
   @ledger.dedicate_to(@contract.product)
   @ledger.upgrade()
+
+  // Orders in doubt come first, since one that was carried out closes requests and sets dates.
   var account = @catch_up()
   found_at = Clock.now()
+
+  // Uses come next, since every later step judges by them, even those that the vendor has cleared.
   @ledger.note_uses(@contract, account, found_at)
   @ledger.restore_uses(@contract, edit account)
   @ledger.review_dates(account, found_at)
+
+  // Requests come before end dates and idleness, which only one that stays open can hold off.
   found = @read_requests(account, found_at)
   var requests = @close_unmeetable(found, account, found_at)
   on_hold = requests.filter(request => @staff.is_unknown(account, request.user))
   requests.retain(request => not @staff.is_unknown(account, request.user))
 
-  // Whoever has an open request, or loses their seat by leaving, is dealt with by that, and not as
-  // idle. Their earlier requests don't count as uses, so none makes a leaver look active.
-  var exempt = Set.of(requests.map(request => request.user))
-  for departure in @staff.departures(account) {
-    if departure.is_due(found_at) { exempt.add(departure.user) }
-  }
-
-  // An end date comes after both of those, and its holder isn't found idle either.
+  // Each holder is dealt with for one reason: a request or a last day, or else an end date.
+  var exempt = @askers_and_leavers(account, requests, found_at)
   var endings = @ledger.endings(account, found_at).filter(ending => not exempt.has(ending.user))
   overtaken = endings.filter(ending => ending.is_overtaken())
   endings.retain(ending => not ending.is_overtaken())
   exempt.extend(endings.map(ending => ending.user))
 
+  // Idleness is for the rest. It comes last because a request that was met counts as a use only
+  // here: it mustn't call off a later one, make a leaver look active or hold off an end date.
   @ledger.add_requests_as_uses(@contract, exempt, edit account)
   prove every request in requests { exempt.has(request.user) }
   prove every request in requests { request.meets_condition(account) }
@@ -346,18 +361,25 @@ pub fn preview(office: Office) {
   claim Office.save never called
 
   var session = Session(office, office.contract())
-  contract = session.contract
-  print(report.heading(contract, Clock.now()))
+  print(report.heading(session.contract, Clock.now()))
 
-  Facts { account, requests, on_hold, cuts, endings, overtaken, found_at: now } = session.gather()
-  plan = planner.make_plan(contract, account, session.staff, cuts, endings, requests, now)
+  facts = session.gather()
+  Facts { account, requests, cuts, endings, found_at: now, .. } = facts
+  plan = planner.make_plan(session.contract, account, session.staff, cuts, endings, requests, now)
   if not plan.order.is_empty() { print(report.planned_order(plan.order)) }
-  print(report.outlook(contract, cuts, plan, now))
+
+  // The report has the dates as they would be after the order. This ledger is never saved.
   session.ledger.update_dates(plan.order)
-  print(report.end_dates(session.ledger.end_dates, overtaken))
-  print(report.not_needed_yet(session.ledger.bookings, now))
-  print(report.staff_findings(contract, session.staff, account, on_hold, now))
+  session.print_outcome(facts, plan, now)
   print(report.unconfirmed_orders(session.ledger.unconfirmed))
+}
+
+// The end of a report: how things stand after the plan's order.
+fn Session.print_outcome(self, facts: Facts, plan: Plan, now: Moment) {
+  print(report.outlook(@contract, facts.cuts, plan, now))
+  print(report.end_dates(@ledger.end_dates, facts.overtaken))
+  print(report.not_needed_yet(@ledger.bookings, now))
+  print(report.staff_findings(@contract, @staff, facts.account, facts.on_hold, now))
 }
 
 // The ledger had this warning already, or the message server has accepted it since.
@@ -501,10 +523,7 @@ fn Session.trim(edit self, messages: Messenger) -> List<Undelivered> {
     match @place(facts.account, plan.order) {
       :outdated(problem) => last_problem = problem
       :done => {
-        print(report.outlook(@contract, facts.cuts, plan, now))
-        print(report.end_dates(@ledger.end_dates, facts.overtaken))
-        print(report.not_needed_yet(@ledger.bookings, now))
-        print(report.staff_findings(@contract, @staff, facts.account, facts.on_hold, now))
+        @print_outcome(facts, plan, now)
         return undelivered
       }
     }

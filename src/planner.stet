@@ -64,6 +64,7 @@ type Draft {
   pool: Pool,
   wanted: List<Move> = [],  // the people who need a seat that they don't have yet
   downgrades: List<Move> = [],  // the people who may be moved down, and haven't been yet
+  awaited: List<Move> = [],  // those of them who are held back, since their seats are waited for
   expected: List<Expected> = [],  // the seats under notice that nobody is waiting for yet
   waiting: Map<Rank, Deque<Move>> = Map(),  // those who wait for such a seat, by the tier they need
   spoken_for: Set<Text> = Set(),  // the holders whose seats someone has taken, or is waiting for
@@ -167,31 +168,56 @@ fn Draft.record(edit self, contract: Contract, move: Move, to: Rank?) {
 }
 
 // Makes all the moves that don't need the window, and decides who waits.
+//
+// Someone under notice may have asked to move. If they can, nobody should be waiting for their
+// seat. So a first attempt finds who seems able to, and the plan is made again without their
+// notices, until it bears that out.
 fn Draft.with_seats_found(self, contract: Contract, is_open: Bool) -> Draft {
-  var draft = copy self
-  draft.fill_all(contract)
-  draft.move_down(contract)
-
-  // Someone who is about to leave may be due to move down. That mustn't convert an awaited seat.
-  idlers = extract(
-    edit draft.downgrades,
-    move => move.reason is :idle(_) and draft.spoken_for.has(move.user),
-  )
-  draft.restore_unless_wanted(idlers)
-
-  // Someone under notice may have asked to move. If they can, nobody should be waiting for
-  // their seat, so the plan is made again without those notices, until it bears that out.
+  first = @first_attempt(contract)
   holders = Set.of(@expected.map(seat => seat.holder))
-  var moving = holders.intersection(draft.moved_users(contract, is_open))
-  if moving.is_empty() { return draft }
+  var moving = holders.intersection(first.moved_users(contract, is_open))
+  if moving.is_empty() { return first }
+
+  // This ends, since each attempt that fails drops someone from `moving`, and it can't fail once
+  // that's empty.
   loop {
-    draft = copy self
-    draft.expected.retain(seat => not moving.has(seat.holder))
-    draft.fill_all(contract)
-    draft.move_down_unless_awaited(contract)
+    draft = @attempt_without_notices(contract, moving)
     moved = draft.moved_users(contract, is_open)
     if moved.has_all(moving) { return draft }
     moving = moving.intersection(moved)
+  }
+}
+
+// This lets the holder of an awaited seat take a free one, or have theirs converted if they asked.
+// It holds just those who are due to move down for being idle, as someone about to leave may be.
+fn Draft.first_attempt(self, contract: Contract) -> Draft {
+  var draft = copy self
+  draft.fill_all(contract)
+  draft.move_down(contract)
+  draft.hold_awaited(move => move.reason is :idle(_))
+  draft
+}
+
+// Nobody waits for the seats of those who are `moving`, and every seat that's waited for is held.
+fn Draft.attempt_without_notices(self, contract: Contract, moving: Set<Text>) -> Draft {
+  var draft = copy self
+  draft.expected.retain(seat => not moving.has(seat.holder))
+  draft.fill_all(contract)
+  draft.hold_awaited(_ => true)
+  draft.move_down(contract)
+  draft
+}
+
+// Sets aside the downgrades that pass the test, if someone is waiting for their seats.
+fn Draft.hold_awaited(edit self, test: fn(Move) -> Bool) {
+  @awaited = extract(edit @downgrades, move => @spoken_for.has(move.user) and test(move))
+}
+
+// Lets those people move down after all, if nobody who is still waiting could use their seats.
+fn Draft.release_unwanted(edit self) {
+  for move in replace(edit @awaited, []) {
+    is_wanted = @waiting.any((need, queue) => covers(move.from, need) and not queue.is_empty())
+    if not is_wanted { @downgrades.push(move) }
   }
 }
 
@@ -308,21 +334,6 @@ fn Draft.move_down(edit self, contract: Contract) {
   }
 }
 
-// Leaves out those whose seats are waited for. They may still be converted if the waiting ends.
-fn Draft.move_down_unless_awaited(edit self, contract: Contract) {
-  awaited = extract(edit @downgrades, move => @spoken_for.has(move.user))
-  @move_down(contract)
-  @restore_unless_wanted(awaited)
-}
-
-// Lets these people move down after all, if nobody who is still waiting could use their seats.
-fn Draft.restore_unless_wanted(edit self, awaited: [Move]) {
-  for move in awaited {
-    is_wanted = @waiting.any((need, queue) => covers(move.from, need) and not queue.is_empty())
-    if not is_wanted { @downgrades.push(move) }
-  }
-}
-
 // Puts the holder of a seat on a lower tier, by converting the seat unless one has come free there.
 fn Draft.shrink(edit self, from: Rank, to: Rank) {
   if @pool.lowest_free(to) == to {
@@ -337,6 +348,7 @@ fn Draft.shrink(edit self, from: Rank, to: Rank) {
 // Moves the rest down by converting their seats, which is a reduction and so needs the window. It
 // starts at the top, so that those who arrive in a tier count before its minimum holds anyone back.
 fn Draft.convert(edit self, contract: Contract, is_open: Bool) {
+  @release_unwanted()
   for tier in reverse 0..contract.tiers.size {
     leaving = extract(edit @downgrades, move => move.from == tier)
     for move in leaving.sorted_by(move => move.ranks()) {

@@ -64,7 +64,7 @@ type Draft {
   pool: Pool,
   wanted: List<Move> = [],  // the people who need a seat that they don't have yet
   downgrades: List<Move> = [],  // the people who may be moved down, and haven't been yet
-  awaited: List<Move> = [],  // those of them who are held back, since their seats are waited for
+  awaited: List<Move> = [],  // those of them who are set aside, since their seats are waited for
   expected: List<Expected> = [],  // the seats under notice that nobody is waiting for yet
   waiting: Map<Rank, Deque<Move>> = Map(),  // those who wait for such a seat, by the tier they need
   spoken_for: Set<Text> = Set(),  // the holders whose seats someone has taken, or is waiting for
@@ -425,6 +425,105 @@ fn Draft.reductions(self, contract: Contract, account: Account) -> List<Reductio
   reductions
 }
 
+// Returns the rows that the order closes, and the requests that stay open. `staying` has those whom
+// the minimum would keep on their tier, even in the window.
+fn Draft.close_requests(
+  self,
+  contract: Contract,
+  account: Account,
+  cuts: [Cut],
+  requests: [Request],
+  staying: Set<Text>,
+) -> (List<Row>, List<Request>) {
+  changed = Set.of(@changes.map(change => change.user))
+  idlers = Set.of(cuts.map(cut => cut.user))
+  var closed = List<Row>(), waiting = List<Request>()
+  for request in requests {
+    // If only the minimum is in the way, the request could stay open for good. Its user has what
+    // they asked for and more, so it's closed, unless that would cancel their notice by counting as
+    // a use. The tier has to be at its minimum already, since later conversions may be called off.
+    held = account.tier_of(request.user)
+    is_held_back = staying.has(request.user)
+      and not idlers.has(request.user)
+      and held is some(tier)
+      and not @can_shrink(contract, tier)
+    is_met = changed.has(request.user) or request.tier == held or is_held_back
+    if is_met { closed.extend(request.rows) } else { waiting.push(request) }
+  }
+
+  (closed, waiting)
+}
+
+fn draft_plan(
+  contract: Contract,
+  account: Account,
+  staff: Staff,
+  cuts: [Cut],
+  endings: [Ending],
+  requests: [Request],
+  now: Moment,
+) -> Plan {
+  is_open = contract.is_window_open(now)
+  var draft = Draft { pool: Pool(account) }
+  draft.add_people(contract, account, staff, cuts, endings, requests, now)
+  draft = draft.with_seats_found(contract, is_open)
+
+  // The reductions are worked out on a copy, which is only adopted if the window is open.
+  var trimmed = copy draft
+  trimmed.convert(contract, is_open)
+  reductions = trimmed.reductions(contract, account)
+  if is_open { draft = trimmed }
+
+  (closed, waiting) = draft.close_requests(contract, account, cuts, requests, trimmed.staying)
+  proposed = Order {
+    version: account.version,
+    counts: draft.counts(contract, account, may_return: is_open),
+    changes: draft.changes,
+    purchases: draft.purchases(contract),
+    reductions: if is_open { reductions } else { [] },
+    requests: closed,
+  }
+
+  Plan {
+    order: proposed,
+    held: draft.pool.tiers.map(stock => stock.held),
+    deferred: if is_open { [] } else { reductions },
+    waiting,
+  }
+}
+
+// Only a bug can fail the audit, and then no order should be sent.
+fn panic_unless_audited(
+  contract: Contract,
+  account: Account,
+  staff: Staff,
+  cuts: [Cut],
+  endings: [Ending],
+  requests: [Request],
+  proposed: Order,
+  now: Moment,
+) {
+  if not audit.is_fair_to_users(contract, account, staff, cuts, endings, requests, proposed, now) {
+    panic("the plan would take a seat unfairly")
+  }
+
+  if not audit.gives_only_to_staff(contract, account, staff, proposed, now) {
+    panic("the plan would give a seat to someone who isn't on the staff")
+  }
+
+  if not audit.meets_no_lapsed_request(contract, requests, proposed, now) {
+    panic("the plan would give a seat that's no longer needed")
+  }
+
+  if not audit.buys_only_what_is_needed(contract, account, proposed) {
+    panic("the plan would buy the wrong seats")
+  }
+
+  if not audit.renews_no_dearer_seat(contract, cuts, requests, proposed, now) {
+    panic("the plan would renew a dearer seat than someone needs")
+  }
+}
+
 pub fn make_plan(
   contract: Contract,
   account: Account,
@@ -463,73 +562,14 @@ pub fn make_plan(
     }
   }
 
-  // These five hold because they're checked below.
+  // These five hold because they're checked on every call.
   claim audit.is_fair_to_users(contract, account, staff, cuts, endings, requests, result.order, now)
   claim audit.gives_only_to_staff(contract, account, staff, result.order, now)
   claim audit.meets_no_lapsed_request(contract, requests, result.order, now)
   claim audit.buys_only_what_is_needed(contract, account, result.order)
   claim audit.renews_no_dearer_seat(contract, cuts, requests, result.order, now)
 
-  is_open = contract.is_window_open(now)
-  var draft = Draft { pool: Pool(account) }
-  draft.add_people(contract, account, staff, cuts, endings, requests, now)
-  draft = draft.with_seats_found(contract, is_open)
-
-  // The reductions are worked out on a copy, which is only adopted if the window is open.
-  var trimmed = copy draft
-  trimmed.convert(contract, is_open)
-  reductions = trimmed.reductions(contract, account)
-  if is_open { draft = trimmed }
-
-  changed = Set.of(draft.changes.map(change => change.user))
-  idlers = Set.of(cuts.map(cut => cut.user))
-  var closed = List<Row>(), waiting = List<Request>()
-  for request in requests {
-    // If only the minimum is in the way, the request could stay open for good. Its user has what
-    // they asked for and more, so it's closed, unless that would cancel their notice by counting as
-    // a use. The tier has to be at its minimum already, since later conversions may be called off.
-    held = account.tier_of(request.user)
-    is_held_back = trimmed.staying.has(request.user)
-      and not idlers.has(request.user)
-      and held is some(tier)
-      and not draft.can_shrink(contract, tier)
-    is_met = changed.has(request.user) or request.tier == held or is_held_back
-    if is_met { closed.extend(request.rows) } else { waiting.push(request) }
-  }
-
-  proposed = Order {
-    version: account.version,
-    counts: draft.counts(contract, account, may_return: is_open),
-    changes: draft.changes,
-    purchases: draft.purchases(contract),
-    reductions: if is_open { reductions } else { [] },
-    requests: closed,
-  }
-
-  if not audit.is_fair_to_users(contract, account, staff, cuts, endings, requests, proposed, now) {
-    panic("the plan would take a seat unfairly")
-  }
-
-  if not audit.gives_only_to_staff(contract, account, staff, proposed, now) {
-    panic("the plan would give a seat to someone who isn't on the staff")
-  }
-
-  if not audit.meets_no_lapsed_request(contract, requests, proposed, now) {
-    panic("the plan would give a seat that's no longer needed")
-  }
-
-  if not audit.buys_only_what_is_needed(contract, account, proposed) {
-    panic("the plan would buy the wrong seats")
-  }
-
-  if not audit.renews_no_dearer_seat(contract, cuts, requests, proposed, now) {
-    panic("the plan would renew a dearer seat than someone needs")
-  }
-
-  Plan {
-    order: proposed,
-    held: draft.pool.tiers.map(stock => stock.held),
-    deferred: if is_open { [] } else { reductions },
-    waiting,
-  }
+  plan = draft_plan(contract, account, staff, cuts, endings, requests, now)
+  panic_unless_audited(contract, account, staff, cuts, endings, requests, plan.order, now)
+  plan
 }

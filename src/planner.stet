@@ -435,6 +435,12 @@ fn Draft.close_requests(
   requests: [Request],
   staying: Set<Text>,
 ) -> (List<Row>, List<Request>) {
+  claim every request in requests {
+    if @changes.any(change => change.user == request.user) {
+      every row in request.rows { result.0.has(row) }
+    }
+  }
+
   changed = Set.of(@changes.map(change => change.user))
   idlers = Set.of(cuts.map(cut => cut.user))
   var closed = List<Row>(), waiting = List<Request>()

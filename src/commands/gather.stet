@@ -104,7 +104,9 @@ fn Session.gather(edit self) -> Facts {
 
   // Requests come before end dates and idleness, which only one that stays open can hold off.
   found = @read_requests(account, found_at)
+  prove every request in found { request.is_open(old @ledger.closed) }
   var requests = @close_unmeetable(found, account, found_at)
+  prove every request in requests { request.is_open(old @ledger.closed) }
   on_hold = requests.filter(request => @staff.is_unknown(account, request.user))
   requests.retain(request => not @staff.is_unknown(account, request.user))
 

@@ -44,10 +44,12 @@ pub fn Ledger.update_dates(edit self, order: Order) {
   claim @has_end_dates_after(order, old self) and @has_bookings_after(order, old self)
 
   for at, row in order.requests {
+    // Everyone has the end date of their latest row so far.
     invariant every user: Text {
       @end_date(user) == latest_until(order.requests[..at], user, (old self).end_date(user))
     }
 
+    // The same goes for their booking.
     invariant every user: Text {
       @bookings.get(user) == latest_booking(order.requests[..at], user, (old @bookings).get(user))
     }

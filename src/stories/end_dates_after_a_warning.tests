@@ -4,7 +4,7 @@ import server/scenarios { Peers, run_command, set_peer, wait }
 import /src/main { with_office }
 import /src/services { Services }
 import ./helpers {
-  ann_uses, ask, ask_until, buy_ann_a_seat, day, expect_end_date, expect_seat_goes,
+  ann_uses, ask, ask_until, buy_ann_a_seat, called_off, day, expect_end_date, expect_seat_goes,
   expect_seat_stays, give_ann_the_only_seat, list_staff, reports_on, run, run_on, set_ordering,
   set_plain_terms, stays_past_end, wait_until, wait_until_noon,
 }
@@ -50,6 +50,20 @@ test "a seat used after a warning outlasts its end date, until it's given up or 
     }
 
     expect not run_on(197).contains("end date") and Peers.seats.is_empty()
+  })
+}
+
+test "a none request takes a seat that outlasts its end date only if a run has followed every use" {
+  runs_first = each(true, false)
+  with_office(() => {
+    warn_ann_before_the_end(until: 95)
+    ann_uses("pro")
+    expect_seat_stays(96, until: 95)
+    ann_uses("pro")
+    if runs_first { _ = run() }
+    ask("ann", "none")
+    expect run().contains(called_off) != runs_first
+    expect Peers.seats.is_empty() == runs_first
   })
 }
 

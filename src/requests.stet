@@ -87,13 +87,14 @@ fn Request.lapsed_rows(self, now: Moment) -> List<Row> {
   @rows.filter(row => row.has_lapsed(now) or @has_lapsed(now))
 }
 
-fn Request.without_lapsed_rows(self, now: Moment) -> Request? {
+fn Request.without_lapsed_rows(take self, now: Moment) -> Request? {
   claim if result is some(rest) {
-    rest.is_rest_of(self) and every row in rest.rows { not row.has_lapsed(now) }
+    rest.is_rest_of(old self) and every row in rest.rows { not row.has_lapsed(now) }
   }
 
   if @has_lapsed(now) { return none }
-  Request { ..self, rows: @rows.filter(row => not row.has_lapsed(now)) }
+  @rows.retain(row => not row.has_lapsed(now))
+  self
 }
 
 // The requests that can no longer be met, by the first of these reasons that applies.
@@ -124,17 +125,17 @@ pub spec fn Request.is_rest_of(self, whole: Request) -> Bool {
 
 // Returns what can still be met of these requests, and what can't.
 pub fn sort_out(
-  found: [Request],
+  take found: List<Request>,
   staff: Staff,
   account: Account,
   now: Moment,
 ) -> (List<Request>, Unmeetable) {
   claim every request in result.0 {
-    request.can_be_met(staff, account, now) and any whole in found { request.is_rest_of(whole) }
+    request.can_be_met(staff, account, now) and any whole in old found { request.is_rest_of(whole) }
   }
 
   var open = List<Request>(), unmeetable = Unmeetable {}
-  for request in found {
+  for request in take found {
     if request.comes_too_late(staff, now) {
       unmeetable.too_late.push(request)
       continue

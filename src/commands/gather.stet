@@ -181,12 +181,13 @@ fn Session.read_requests(edit self, account: Account, read_at: Moment) -> List<R
 // Closes and reports the requests that can no longer be met, and returns the rest.
 fn Session.close_unmeetable(
   edit self,
-  found: [Request],
+  take found: List<Request>,
   account: Account,
   now: Moment,
 ) -> List<Request> {
   claim every request in result {
-    request.can_be_met(@staff, account, now) and any whole in found { request.is_rest_of(whole) }
+    request.can_be_met(@staff, account, now)
+      and any whole in old found { request.is_rest_of(whole) }
   }
 
   (rest, unmeetable) = requests.sort_out(found, @staff, account, now)

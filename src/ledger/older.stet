@@ -62,7 +62,14 @@ fn Ledger.recover_bookings(edit self) {
 fn Ledger.counts_as_warned(self, user: Str) -> Bool { @warned.has(user) or @warnings.has(user) }
 
 // Everyone who counts as warned.
-fn Ledger.warned_users(self) -> Set<Text> { @warned.union(Set.of(@warnings.keys())) }
+fn Ledger.warned_users(self) -> Set<Text> {
+  var users = copy @warned
+  for user, _ in @warnings {
+    if not users.has(user) { users.add(user) }
+  }
+
+  users
+}
 
 // A time before the filing of a row of this user's that no run has found until now.
 fn Ledger.earliest_filing(self, user: Str) -> Moment {

@@ -63,7 +63,7 @@ pub type Ledger {
   // Nor is it forgotten, so it can be closed even while it's out of the file.
   claim every method {
     every id, was in old @open_rows {
-      @closed.has(id) or was.filer is none or @open_rows.get(id)?.filer is not none
+      @closed.has(id) or was.user is none or @open_rows.get(id)?.user is not none
     }
   }
 

@@ -33,10 +33,10 @@ test "an older ledger's two records of an open row become one, even if either is
       "2": {"user": "ann", "tier": "pro", "first_found": "2027-02-01T00:00:00Z"}}}
     `)
   ledger.upgrade()
-  filer = Filer { user: "ann", tier: "pro", first_found: midnight("2027-02-01") }
+  found = OpenRow { user: "ann", tier: "pro", first_found: midnight("2027-02-01") }
   expect ledger.open_rows.values() == [
-    OpenRow { filed_after: midnight("2027-01-01"), filer },
-    OpenRow { filer },
+    OpenRow { ..found, filed_after: midnight("2027-01-01") },
+    found,
     OpenRow { filed_after: midnight("2027-01-03") },
   ]
   expect json.decode_saved<Ledger>(json.encode(ledger)).open_rows == ledger.open_rows

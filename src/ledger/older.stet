@@ -4,21 +4,13 @@
 // - Someone in `warned`: a warning that stands shows that too. See `counts_as_warned`.
 // - `requests_read`: a row is taken to be later than its user's warning. See `earliest_filing`.
 // - An open row's `filed_after`: it's moved there from a map of its own. See `upgrade`.
-// - An open row's `filer`: it's filled in when a run next finds the row.
+// - The rest of an open row: it's filled in when a run next finds the row.
 // - `bookings`: they're recovered from the history. See `upgrade`.
 // - `seen_uses`, `last_kept` or `end_dates`: they start empty. An end date's `last_use` may then be
 //   the only record of a use.
 // - A closed row's `was_met`: it counts as met.
 // - An order's `purchases` or `requests`, or a row's `until`: it had none.
 part of ledger
-
-// An open row used to be saved as just its filer.
-pub Filer is Json
-
-pub OpenRow is Json {
-  version = 2
-  fn upgrade(take old: Filer) -> OpenRow { OpenRow { filer: old } }
-}
 
 // Fills in what can be worked out from the rest. It has to come before any order is settled, or any
 // row is noted.

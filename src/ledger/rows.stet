@@ -1,22 +1,14 @@
 // The rows of requests.csv: when each open one was filed, and which are closed.
 part of ledger
 
-// What's known of a row that hasn't been closed. Only an older ledger lacks either field.
+// What's known of a row that hasn't been closed. An older ledger may lack its time, or may have
+// only that. Then it has no user, and the fields after that mean nothing until a run finds the row.
 data OpenRow {
-  filed_after: Moment? = none,  // this stays with the id, whatever is edited
-  filer: Filer? = none,         // and this starts again if the id passes to another user
-}
-
-data Filer {
-  user: Text,
-  tier: Text,
-  first_found: Moment,
-  unwarned_at: Moment? = none,  // the latest run to find the row before its user was ever warned
-}
-
-// None if the row is unknown, or was another user's when it was last found.
-fn Ledger.filer_of(self, row: Row) -> read Filer? {
-  if @open_rows.get(row.id)?.filer is some(filer) and filer.user == row.user { filer } else { none }
+  filed_after: Moment? = none,  // this stays with the id, and the rest start again for another user
+  user: Text? = none,
+  tier: Text = "",
+  first_found: Moment = Moment.epoch(),
+  unwarned_at: Moment? = none,  // the latest run to find it before its user was ever warned
 }
 
 // Remembers the rows of these requests, which are all those that were open at `read_at`.
@@ -26,29 +18,31 @@ pub fn Ledger.note_requests(edit self, requests: [Request], read_at: Moment) {
     every row in request.rows {
       @open_rows.get(row.id) is some(open)
         and open.filed_after is not none
-        and open.filer is not none
+        and open.user is not none
     }
   }
 
   // Once someone may have been warned, no row of theirs gets a later `unwarned_at`.
-  claim every id, open in @open_rows {
-    if open.filer is some(filer)
-        and @may_have_warned(filer.user)
-        and filer.unwarned_at is not none {
-      (old @open_rows).get(id)?.filer is some(was)
-        and was.user == filer.user
-        and was.unwarned_at == filer.unwarned_at
+  claim every id, row in @open_rows {
+    if row.user is some(user) and @may_have_warned(user) and row.unwarned_at is not none {
+      (old @open_rows).get(id) is some(was)
+        and was.user == row.user
+        and was.unwarned_at == row.unwarned_at
     }
   }
 
   @open_rows.retain((id, _) => not @closed.has(id))
   for request in requests {
     for row in request.rows {
-      var filer = Filer { user: row.user, tier: row.tier, first_found: read_at }
-      if @filer_of(row) is some(known) { filer = Filer { ..known, tier: row.tier } }
-      if not @counts_as_warned(row.user) { filer.unwarned_at = read_at }
-      filed_after = @open_rows.get(row.id)?.filed_after else @earliest_filing(row.user)
-      @open_rows[row.id] = OpenRow { filed_after, filer }
+      var noted = OpenRow { user: row.user, tier: row.tier, first_found: read_at }
+      if @open_rows.get(row.id) is some(known) {
+        if known.user == row.user { noted = OpenRow { ..known, tier: row.tier } }
+        noted.filed_after = known.filed_after
+      }
+
+      if noted.filed_after is none { noted.filed_after = @earliest_filing(row.user) }
+      if not @counts_as_warned(row.user) { noted.unwarned_at = read_at }
+      @open_rows[row.id] = noted
     }
   }
 
@@ -59,8 +53,9 @@ pub fn Ledger.note_requests(edit self, requests: [Request], read_at: Moment) {
 // user's first warning if that's later. Neither is known if the row was called off while an order
 // that met it was still on its way.
 fn Ledger.unless_used_after(self, row: Row) -> Moment {
-  filed = @open_rows.get(row.id)?.filed_after else Moment.epoch()
-  max(filed, @filer_of(row)?.unwarned_at else filed)
+  known = @open_rows.get(row.id) else return Moment.epoch()
+  filed = known.filed_after else Moment.epoch()
+  if known.user == row.user { max(filed, known.unwarned_at else filed) } else { filed }
 }
 
 // If someone who was warned asks for less, that holds only while they don't use what they'd lose.
@@ -109,7 +104,7 @@ pub fn Ledger.add_conditions(
       or (just_warned.has(request.user) and request.unless_used_after == @requests_read)
       or (request.rows.last() is some(row)
         and (request.unless_used_after == (@open_rows.get(row.id)?.filed_after else Moment.epoch())
-          or request.unless_used_after == @open_rows.get(row.id)?.filer?.unwarned_at))
+          or request.unless_used_after == @open_rows.get(row.id)?.unwarned_at))
   }
 
   for edit request in open {
@@ -172,9 +167,7 @@ pub fn Ledger.close(edit self, rows: [Row], at: Moment) {
 
 spec fn Ledger.has_closed_reclaimed(self, order: Order) -> Bool {
   every id, open in @open_rows {
-    if open.filer is some(filer) and order.reclaims_from(filer.user) {
-      @closed.get(id)?.was_met == false
-    }
+    if open.user is some(user) and order.reclaims_from(user) { @closed.get(id)?.was_met == false }
   }
 }
 
@@ -184,8 +177,8 @@ fn Ledger.close_reclaimed(edit self, placed: Placed) {
 
   reclaimed = placed.order.reclaimed_users()
   for id, open in @open_rows {
-    if open.filer is some(filer) and reclaimed.has(filer.user) {
-      @closed[id] = Closed { user: filer.user, tier: filer.tier, at: placed.at, was_met: false }
+    if open.user is some(user) and reclaimed.has(user) {
+      @closed[id] = Closed { user, tier: open.tier, at: placed.at, was_met: false }
     }
   }
 }

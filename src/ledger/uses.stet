@@ -128,8 +128,7 @@ pub fn Ledger.moving_down(
     if request.tier is some(tier)
         and account.seats.get(request.user) is some(seat)
         and tier < seat.tier {
-      filer = @open_rows[request.id()].filer else panic("an open request's rows have been noted")
-      asking = Use { tier, at: filer.first_found }
+      asking = Use { tier, at: @open_rows[request.id()].first_found }
       movers.seats[request.user] = Seat { ..seat, uses: seat.uses + [asking] }
     }
   }

@@ -55,6 +55,8 @@ fn Ledger.counts_as_warned(self, user: Str) -> Bool { @warned.has(user) or @warn
 
 // Everyone who counts as warned.
 fn Ledger.warned_users(self) -> Set<Text> {
+  claim every user: Text { result.has(user) == @may_have_warned(user) }
+
   var users = copy @warned
   for user, _ in @warnings {
     if not users.has(user) { users.add(user) }

@@ -9,6 +9,7 @@
 // - `seen_uses`, `last_kept` or `end_dates`: they start empty. An end date's `last_use` may then be
 //   the only record of a use.
 // - A closed row's `was_met`: it counts as met.
+// - Composed accents in a closed row's name: `requests.still_open` composes them to compare it.
 // - An order's `purchases` or `requests`, or a row's `until`: it had none.
 part of ledger
 

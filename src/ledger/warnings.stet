@@ -51,6 +51,7 @@ pub fn Ledger.note_unwarned(edit self, users: Set<Text>) {
 // Being kept cancels a warning, so it ends an idle spell even if the list later says nothing of it.
 // Otherwise the message server would take the next warning for a repeat, and not deliver it.
 pub fn Ledger.note_kept(edit self, staff: Staff, now: Moment) {
+  // Whoever has been dropped from `warned`, for having no seat, is dropped here too.
   @last_kept.retain((user, _) => @warned.has(user))
   for user in @warned_users() {
     end = staff.kept_until(user, now) else continue
